@@ -1,0 +1,38 @@
+# Notes
+
+## Open questions
+- **Should there be a gap between groups?** There's none now: a booking that ends at 12:00 doesn't
+  overlap one that starts at 12:00. The ground is released when a booking ends, even if its group is
+  late, so an instructor has to extend it.
+- **May two groups share a waiting area or a path?** Not now. Every place holds one group at a time.
+- **Should closing a route cancel its bookings?** It doesn't. A group may already be on the route, so
+  they stay, are marked, and keep their ground until someone moves, cancels or ends them.
+- **What if a new link puts one booked group below another?** The link is refused, and the head guide
+  is shown the bookings, and can cancel one. Until then the hazard isn't in the book.
+
+## Rules that always hold
+1. Two groups are never booked at overlapping times with one below the other, directly or through
+   other places, whichever booked first. That holds when a booking is changed or a link is added too.
+2. Two groups are never booked on the same place at overlapping times.
+3. Nobody books a closed place, or gets more time on one, however old their screen is.
+4. Only a head guide adds, edits, links, removes, closes or reopens a place.
+5. Nobody books in someone else's name. Only its instructor changes a booking, though a head guide
+   can also cancel or end it.
+6. A booking is never deleted, and one that was canceled never comes back.
+7. Every booking and link is of a place that's in the book, and no place lies below itself.
+8. A visitor sees nothing. Instructors see the whole route book and all the school's bookings. Only a
+   head guide sees email addresses, invites people, gives roles or disables an account.
+
+## Other rules
+- A place is a route, a waiting area or a path. All three can be booked, linked and closed.
+- Ice falls through a place whether it's empty, booked or closed, and from one crag to another.
+- Two groups may climb side by side above the same ground, as long as nobody is booked on it.
+- An instructor's own groups stand in each other's way like any others.
+- Times are Alberta's, whatever the device's zone. A booking starts and ends on the same day.
+- A booking can start up to 15 minutes ago, and up to 366 days ahead.
+- Once a booking has begun, its place and its start are fixed. It can be extended, shortened or ended,
+  but not canceled. Once it's over, it can't be changed.
+- Time that has already passed doesn't hold up a new link.
+- A head guide has to give a reason to close a place, or to cancel someone else's booking.
+- A place can only be removed if it has no links and has never been booked.
+- No two places have the same name.
