@@ -1,0 +1,24 @@
+// What the route book says about a place. A form shows the message that follows each `where`.
+
+pub type Kind = route | waiting_area | path
+
+pub table Kind.label(self) -> Str {
+  :route        => "Route"
+  :waiting_area => "Waiting area"
+  :path         => "Path"
+}
+
+pub type Name = Text
+  where not it.is_blank() and it.char_count() <= 60, "Enter a name of up to 60 characters."
+
+pub type Grade = Text where it.char_count() <= 20, "Keep the grade to 20 characters."
+pub type Notes = Text where it.char_count() <= 1_000, "Keep the notes to 1,000 characters."
+
+// The crag only decides which places are drawn together. It has no say in who is below whom.
+pub data Details {
+  name: Name,
+  kind: Kind = :route,
+  crag: Name,
+  grade: Grade = "",
+  notes: Notes = "",
+}

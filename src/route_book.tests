@@ -1,0 +1,51 @@
+import test_tabs { css }
+import server/scenarios { anonymous }
+import ./account { head_guide, joined }
+import ./main { play }
+
+const pillar = Details { name: "Pillar", crag: "Raven Creek", grade: "WI4" }
+
+test "the head guide adds a place, which an instructor sees and a visitor doesn't" with scenarios {
+  play(() => {
+    id = head_guide().send(Server.route_book.add(pillar))
+    listed = joined("Ann").send(Server.route_book.contents()).places
+    expect listed.map(place => (place.id, place.details)) == [(id, pillar)]
+    expect anonymous().send(Server.route_book.contents()) fails e and e.kind is :signed_out
+  })
+}
+
+test "an instructor can't add a place" with scenarios {
+  play(() => {
+    expect joined("Ann").send(Server.route_book.add(pillar)) fails e
+      and e.message == "Only the head guide can add a place."
+  })
+}
+
+test "two places can't share a name, however it's typed" with scenarios {
+  play(() => {
+    guide = head_guide()
+    _ = guide.send(Server.route_book.add(pillar))
+    expect guide.send(Server.route_book.add(Details {
+      name: " PILLAR ",
+      crag: "Elsewhere",
+    })) fails e and e.message == "Pillar is already in the book, at Raven Creek."
+  })
+}
+
+// ## Through the page
+
+test "the head guide adds a place by the form, which an instructor isn't offered"
+    with scenarios, test_tabs {
+  play(() => {
+    tab = head_guide().open_tab("/")
+    tab.click("Add a place")
+    tab.type("Name", "Base")
+    tab.type("At crag", "Raven Creek")
+    tab.type("Kind of place", "Waiting area")
+    tab.click("Add to the book")
+
+    ann = joined("Ann").open_tab("/")
+    expect ann.has_text(css("tbody"), "Base") and ann.has_text(css("tbody"), "Waiting area")
+    expect not ann.is_visible("Add a place")
+  })
+}
