@@ -1,0 +1,104 @@
+// Where falling ice can go. The head guide records only which place lies directly below which, and
+// everything else is worked out from those links. Places are known by their ids.
+import graph
+
+pub data Link { upper: Text, lower: Text }
+
+pub fn directly_below(links: [Link], place: Str) -> List<Text> {
+  claim every id: Text {
+    result.has(id) == (any link in links { link.upper == place and link.lower == id })
+  }
+
+  links.filter(link => link.upper == place).map(link => link.lower)
+}
+
+pub fn directly_above(links: [Link], place: Str) -> List<Text> {
+  links.filter(link => link.lower == place).map(link => link.upper)
+}
+
+// The ground that a group on `top` reserves: that place, and everything below it, all the way down.
+pub fn fall_zone(links: [Link], top: Text) -> Set<Text> {
+  claim every place: Text { result.has(place) == ice_reaches(links, top, place) }
+
+  zone = graph.reachable([top], place => directly_below(links, place))
+  prove every place: Text, steps: Int {
+    if falls_within(links, top, place, steps) { zone.has(place) }
+  } by {
+    nothing_is_missed(links, zone, top, place, steps)
+  }
+
+  prove every i in 0..zone.size { ice_reaches(links, top, zone.keys()[i]) } by {
+    nothing_is_added(links, zone.keys(), top, i)
+  }
+
+  zone
+}
+
+// The shortest way down from `top` to `bottom`, including both, or none if ice can't get there.
+pub fn way_down(links: [Link], top: Text, bottom: Text) -> List<Text>? {
+  nearest_first = fall_zone(links, top).keys()
+  var way: List<Text> = [bottom]
+  while way[0] != top {
+    above = directly_above(links, way[0])
+    way.insert(0, try nearest_first.first_where(place => above.has(place)))
+  }
+
+  way
+}
+
+// ## What "below" means
+// The rule about bookings is stated with these, so that it doesn't depend on the search above.
+
+pub spec fn ice_reaches(links: [Link], top: Text, place: Text) -> Bool {
+  any steps: Int { falls_within(links, top, place, steps) }
+}
+
+// Whether `place` is `top`, or a chain of up to `steps` links leads down to it from there.
+spec fn falls_within(links: [Link], top: Text, place: Text, steps: Int) -> Bool {
+  decreases max(steps, 0)
+
+  place == top
+    or (steps > 0 and any link in links {
+      link.lower == place and falls_within(links, top, link.upper, steps - 1)
+    })
+}
+
+// Ice can't leave a zone that has the lower end of each link that starts in it.
+proof fn nothing_is_missed(links: [Link], zone: Set<Text>, top: Text, place: Text, steps: Int) {
+  require zone.has(top) and every link in links {
+    if zone.has(link.upper) { zone.has(link.lower) }
+  }
+
+  claim if falls_within(links, top, place, steps) { zone.has(place) }
+  decreases max(steps, 0)
+
+  if steps > 0 {
+    prove every link in links {
+      if falls_within(links, top, link.upper, steps - 1) { zone.has(link.upper) }
+    } by {
+      nothing_is_missed(links, zone, top, link.upper, steps - 1)
+    }
+  }
+}
+
+// Ice reaches each place that's found, since it's directly below one that was found before it.
+proof fn nothing_is_added(links: [Link], found: [Text], top: Text, at: Int) {
+  require 0 <= at < found.size
+  require every i in 0..found.size {
+    found[i] == top or any j in 0..i {
+      any link in links { link.upper == found[j] and link.lower == found[i] }
+    }
+  }
+
+  claim every steps: Int {
+    if steps >= at { falls_within(links, top, found[at], steps) }
+  }
+
+  prove every j in 0..at {
+    every steps: Int {
+      if steps >= j { falls_within(links, top, found[j], steps) }
+    }
+  } by {
+    nothing_is_added(links, found, top, j)
+  }
+}
