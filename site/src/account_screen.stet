@@ -1,22 +1,26 @@
 // A user's own account.
+import editing { Draft }
 import widgets/toasts
 import ../../src/account
 import ./layout { Field, Shell }
 
 view AccountScreen() at "/account" in Shell {
   live me = await Server.account.me()
+  var name = Draft.of(@me.name)
 
   <title>"Your account"</title>
   <main class="flow narrow">
     <h1>"Your account"</h1>
     <form
       class="card"
+      edits={edit @name}
+      key={@me.id}
       on.submit={
         await Server.account.rename(form)
         toasts.show("Your name has been saved.", kind: :success)
       }
     >
-      <Field label="Your name" name="name" value={@me.name} required autocomplete="name"/>
+      <Field label="Your name" value={edit @name} required autocomplete="name"/>
       <button>"Save name"</button>
     </form>
     <PasswordForm/>
