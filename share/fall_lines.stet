@@ -1,8 +1,10 @@
 // Where falling ice can go. The head guide records only which place lies directly below which, and
 // everything else is worked out from those links. Places are known by their ids.
 import graph
+import json { Json }
 
 pub data Link { upper: Text, lower: Text }
+pub Link is Json
 
 pub fn directly_below(links: [Link], place: Str) -> List<Text> {
   claim every id: Text {

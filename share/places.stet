@@ -1,4 +1,5 @@
 // What the route book says about a place. A form shows the message that follows each `where`.
+import ./fall_lines { Link }
 
 pub type Kind = route | waiting_area | path
 
@@ -21,4 +22,15 @@ pub data Details {
   crag: Name,
   grade: Grade = "",
   notes: Notes = "",
+}
+
+pub data Place { key id: Text, details: Details }
+
+// The places are in the order that they were added.
+pub data Book { places: List<Place>, links: List<Link> }
+
+pub fn Book.place(self, id: Str) -> Place? { @places.first_where(place => place.id == id) }
+
+pub fn Book.crags(self) -> List<Text> {
+  Set.of(@places.map(place => Text(place.details.crag))).keys()
 }

@@ -3,8 +3,13 @@
 import calls
 import server/backend { Tx }
 import ./roles { is_head_guide }
+import ./state { Place, State }
 
 // `action` finishes the sentence "Only the head guide can…".
 pub fn check_head_guide(tx: Tx, action: Str) {
   if not is_head_guide(tx.role) { fail calls.forbidden("Only the head guide can {action}.") }
+}
+
+pub fn place(db: State, id: Str) -> Place {
+  db.places.get(id) else fail calls.not_found("That place isn't in the route book.")
 }

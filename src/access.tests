@@ -12,6 +12,7 @@ test "each route keeps users apart" with scenarios {
   access_test.run(play, set_up_users, [
     :shared("/_calls/reset/*"),
     :shared("/_calls/route_book/contents"),
+    :shared("/_calls/route_book/one"),
   ])
 }
 
@@ -38,7 +39,11 @@ fn set_up_users(name: Str) -> Customer {
   Customer {
     people: [instructor],
     staff: [copy guide],
-    staff_only: ["/_calls/people/*", "/_calls/route_book/* except /_calls/route_book/contents"],
+    staff_only: [
+      "/_calls/people/*",
+      "/_calls/links/*",
+      "/_calls/route_book/* except /_calls/route_book/contents /_calls/route_book/one",
+    ],
     refused: [(signed_out, "/_calls/account/me")],
     leavers: [(leaver, guide.new_call(Server.people.set_disabled(leaver_id, true)))],
   }

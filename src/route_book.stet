@@ -1,19 +1,18 @@
 // The school's routes, waiting areas and paths.
-import calls
+import calls { Edit, Seen }
 import unicode
 import server/backend { Tx, User }
-import ../share/places { Details }
+import ../share/places { Book, Details, Place }
 import ./access
 import ./state { State }
 
-pub data Place { key id: Text, details: Details }
-
-// The places are in the order that they were added.
-pub data Book { places: List<Place> }
+fn shown(id: Str, saved: state.Place) -> Place { Place { id, details: saved.details } }
 
 export query contents(_: User, db: State) -> Book {
-  Book { places: db.places.all().map(row => Place { id: row.key(), details: row.value().details }) }
+  Book { places: db.places.all().map(row => shown(row.key(), row.value())), links: db.links }
 }
+
+export query one(_: User, db: State, id: Text) -> Place { shown(id, access.place(db, id)) }
 
 // Returns the new place's id.
 export mutation add(edit db: State, edit tx: Tx, details: Details) -> Text {
@@ -22,6 +21,30 @@ export mutation add(edit db: State, edit tx: Tx, details: Details) -> Text {
   check_name_is_free(db, id, details.name)
   db.places.insert(id, state.Place { details })
   id
+}
+
+export mutation update(edit db: State, edit tx: Tx, id: Text, change: Edit<Details>) -> Details {
+  access.check_head_guide(tx, "edit a place")
+  var place = access.place(db, id)
+  place.details = change.over(place.details)
+  check_name_is_free(db, id, place.details.name)
+  db.places.put(id, place)
+  place.details
+}
+
+// This is for a place that was added by mistake. Taking its links away with it would cut the way
+// down from the places above it, so the head guide has to remove each of those on purpose.
+export mutation remove(edit db: State, edit tx: Tx, seen: Seen<Place>) {
+  access.check_head_guide(tx, "remove a place")
+  id = seen.value.id
+  seen.check_unchanged(shown(id, access.place(db, id)))
+  if db.links.any(link => link.upper == id or link.lower == id) {
+    fail calls.invalid(
+      "{seen.value.details.name} is still linked to other places. Remove those links first."
+    )
+  }
+
+  db.places.remove(id)
 }
 
 // If two places shared a name, a group could book one and go to the other.

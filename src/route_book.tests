@@ -2,6 +2,7 @@ import test_tabs { css }
 import server/scenarios { anonymous }
 import ./account { head_guide, joined }
 import ./main { play }
+import ./school { open_school }
 
 const pillar = Details { name: "Pillar", crag: "Raven Creek", grade: "WI4" }
 
@@ -29,6 +30,34 @@ test "two places can't share a name, however it's typed" with scenarios {
       name: " PILLAR ",
       crag: "Elsewhere",
     })) fails e and e.message == "Pillar is already in the book, at Raven Creek."
+  })
+}
+
+test "only the head guide edits a place, and not over a newer edit" with scenarios {
+  play(() => {
+    school = open_school()
+    seen = school.place(school.slab).details
+    regrading =
+      Server.route_book.update(school.slab, Edit.of(seen, Details { ..seen, grade: "WI2" }))
+    expect school.ann.send(regrading) fails e and e.kind is :forbidden
+    _ = school.guide.send(regrading)
+
+    renaming = Edit.of(seen, Details { ..seen, name: "Apron" })
+    expect school.guide.send(Server.route_book.update(school.slab, renaming)) fails e
+      and e.code == "changed_elsewhere"
+    expect school.place(school.slab).details == Details { ..seen, grade: "WI2" }
+  })
+}
+
+test "only the head guide removes a place, and not one that ice falls through" with scenarios {
+  play(() => {
+    school = open_school()
+    (slab, curtain) = (Seen.of(school.place(school.slab)), Seen.of(school.place(school.curtain)))
+    expect school.ann.send(Server.route_book.remove(slab)) fails e and e.kind is :forbidden
+    expect school.guide.send(Server.route_book.remove(curtain)) fails e
+      and e.message.contains("Curtain is still linked")
+    school.guide.send(Server.route_book.remove(slab))
+    expect school.ann.send(Server.route_book.one(school.slab)) fails e and e.kind is :not_found
   })
 }
 

@@ -1,8 +1,8 @@
 // The head guide's forms for a place's details.
 import editing { Draft }
 import widgets/dialog
-import ../../share/places { Details, Kind }
-import ../../src/route_book { Book }
+import ../../share/places { Book, Details, Kind }
+import ../../src/route_book
 import ./layout { Field }
 
 pub view NewPlaceDialog(book: Book, on.close) {
@@ -31,7 +31,7 @@ view PlaceFields(book: Book, edit details: Draft<Details>) {
   <Field label="Name" value={edit @details.name} required autofocus autocomplete="off"/>
   <Field label="At crag" value={edit @details.crag} list="crags" required autocomplete="off"/>
   <datalist id="crags">
-    for crag in Set.of(book.places.map(place => place.details.crag)).keys() {
+    for crag in book.crags() {
       <option value={crag}></option>
     }
   </datalist>

@@ -2,9 +2,9 @@
 import fields
 import icons { Icon }
 import extra/data_table { DataTable }
-import ../../share/places { Details }
+import ../../share/places { Details, Place }
 import ../../src/account
-import ../../src/route_book { Place }
+import ../../src/route_book
 import ./layout { Shell }
 import ./place_forms { NewPlaceDialog }
 

@@ -1,0 +1,40 @@
+import server/scenarios
+import ./main { play }
+import ./school { open_school }
+import ./route_book
+
+with scenarios
+
+test "a link is recorded once, and can be removed" {
+  play(() => {
+    school = open_school()
+    link = Link { upper: school.slab, lower: school.gully }
+    for _ in 0..2 { school.guide.send(Server.links.add(link.upper, link.lower)) }
+    expect school.ann.send(Server.route_book.contents()).links.count(it => it == link) == 1
+    school.guide.send(Server.links.remove(link.upper, link.lower))
+    left = school.ann.send(Server.route_book.contents()).links
+    expect left.size == 3 and not left.has(link)
+  })
+}
+
+test "a link can't make a loop, or lead out of the book" {
+  play(() => {
+    school = open_school()
+    expect school.link(school.base, school.pillar) fails e
+      and e.message == "Pillar is above Base, so it can't lie below it too."
+    expect school.link(school.base, school.base) fails e
+      and e.message == "Base can't lie below itself."
+    expect school.link(school.base, "nowhere") fails e and e.kind is :not_found
+  })
+}
+
+test "an instructor can't add a link or remove one" {
+  play(() => {
+    school = open_school()
+    link = Link { upper: school.pillar, lower: school.curtain }
+    expect school.ann.send(Server.links.add(link.upper, link.lower)) fails e
+      and e.kind is :forbidden
+    expect school.ann.send(Server.links.remove(link.upper, link.lower)) fails e
+      and e.kind is :forbidden
+  })
+}
