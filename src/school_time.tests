@@ -1,0 +1,36 @@
+// Scenes start at about 03:00 in Alberta, on this day.
+pub const today = "2027-03-01"
+
+// Reads hours such as "09:00-12:00".
+pub fn slot(hours: Str, day: Str = today) -> Slot {
+  (from, until) = hours.cut('-')
+  Slot {
+    day: Date.parse(day) else panic("not a date"),
+    from: TimeOfDay.parse(from) else panic("not a time"),
+    until: TimeOfDay.parse(until else "") else panic("not a time"),
+  }
+}
+
+fn in_utc(span: Span) -> Text { "{time.format(span.starts)} {time.format(span.ends)}" }
+
+test "an evening in Alberta is the next day in UTC, and reads back as it was given" {
+  evening = slot("16:30-20:00", "2026-01-10")
+  expect in_utc(span_of(evening)) == "2026-01-10T23:30:00.000Z 2026-01-11T03:00:00.000Z"
+  expect slot_of(span_of(evening)) == evening
+}
+
+test "a time that the clocks skip is refused, and one that they repeat counts both times" {
+  expect span_of(slot("02:30-06:00", "2025-03-09")) fails e and e.message.contains("skip 02:30")
+  expect in_utc(span_of(slot("01:15-01:45", "2025-11-02")))
+    == "2025-11-02T07:15:00.000Z 2025-11-02T08:45:00.000Z"
+}
+
+test "a slot has to end at least a minute after it starts" {
+  expect span_of(slot(each("12:00-09:00", "09:00-09:00", "09:00:10-09:00:50"))) fails e
+    and e.message == "The end has to be later than the start."
+}
+
+test "the first and last days of the calendar don't crash it" {
+  whole_day = slot("00:00-23:59", each("0000-01-01", "9999-12-31"))
+  expect span_of(whole_day) succeeds
+}
