@@ -48,6 +48,22 @@ pub fn way_down(links: [Link], top: Text, bottom: Text) -> List<Text>? {
   way
 }
 
+pub fn without(links: [Link], removed: Link) -> List<Link> {
+  // Removing a link never exposes anything.
+  claim every top: Text, place: Text {
+    if ice_reaches(result, top, place) { ice_reaches(links, top, place) }
+  }
+
+  kept = links.filter(link => link != removed)
+  prove every top: Text, place: Text, steps: Int {
+    if falls_within(kept, top, place, steps) { falls_within(links, top, place, steps) }
+  } by {
+    more_links_reach_further(kept, links, top, place, steps)
+  }
+
+  kept
+}
+
 // ## What "below" means
 // The rule about bookings is stated with these, so that it doesn't depend on the search above.
 
@@ -102,5 +118,21 @@ proof fn nothing_is_added(links: [Link], found: [Text], top: Text, at: Int) {
     }
   } by {
     nothing_is_added(links, found, top, j)
+  }
+}
+
+proof fn more_links_reach_further(few: [Link], more: [Link], top: Text, place: Text, steps: Int) {
+  require every link in few { more.has(link) }
+  claim if falls_within(few, top, place, steps) { falls_within(more, top, place, steps) }
+  decreases max(steps, 0)
+
+  if steps > 0 {
+    prove every link in few {
+      if falls_within(few, top, link.upper, steps - 1) {
+        falls_within(more, top, link.upper, steps - 1)
+      }
+    } by {
+      more_links_reach_further(few, more, top, link.upper, steps - 1)
+    }
   }
 }

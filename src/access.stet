@@ -2,8 +2,8 @@
 // Mutations ask here, and don't test the caller themselves.
 import calls
 import server/backend { Tx }
-import ./roles { is_head_guide }
-import ./state { Place, State }
+import ./roles { Role, is_head_guide }
+import ./state { Booking, Place, State }
 
 // `action` finishes the sentence "Only the head guide can…".
 pub fn check_head_guide(tx: Tx, action: Str) {
@@ -12,4 +12,35 @@ pub fn check_head_guide(tx: Tx, action: Str) {
 
 pub fn place(db: State, id: Str) -> Place {
   db.places.get(id) else fail calls.not_found("That place isn't in the route book.")
+}
+
+pub fn booking(db: State, id: Str) -> Booking {
+  db.bookings.get(id) else fail calls.not_found("There's no such booking.")
+}
+
+// To call a booking off is to cancel it before it begins, or to end it afterward.
+pub type BookingAction = change | call_off
+
+// Returns the booking if the caller may do `action` to it.
+pub fn booking_to(db: State, tx: Tx, id: Str, action: BookingAction) -> Booking {
+  saved = booking(db, id)
+  if booking_refusal(tx.user_id, tx.role, saved, action) is some(reason) {
+    fail calls.forbidden(reason)
+  }
+
+  saved
+}
+
+// Returns why the user may not do `action`, or none if they may. The page is told this too, so it
+// offers only what the server would allow.
+pub fn booking_refusal(user_id: Str, rank: Int, saved: Booking, action: BookingAction) -> Str? {
+  booking_rules(action, is_theirs: saved.instructor_id == user_id, role: roles.with_rank(rank))
+}
+
+// A head guide can't move someone else's booking, since its group might still go to the old place.
+table booking_rules(action: BookingAction, is_theirs: Bool, role: Role) -> Str? {
+  _         | true  | _           => none
+  :change   | false | _           => "Only the instructor who made a booking can change it."
+  :call_off | false | :head_guide => none
+  :call_off | false | :instructor => "Only its instructor or the head guide can call off a booking."
 }

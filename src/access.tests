@@ -4,6 +4,7 @@ import server/two_worlds
 import ./account { head_guide, joined }
 import ./main { play }
 import ./people { invited }
+import ./school { add_place, book, call_off, change, end_early, plan }
 
 // This finds each export by itself, and fails if an instructor can see or change what's another's,
 // or use what's only for a head guide. What the whole school is meant to see is listed as shared.
@@ -13,6 +14,10 @@ test "each route keeps users apart" with scenarios {
     :shared("/_calls/reset/*"),
     :shared("/_calls/route_book/contents"),
     :shared("/_calls/route_book/one"),
+    :shared("/_calls/schedule/*"),
+    // The places are the school's, so anyone may book any of them.
+    :shared_input("POST /_calls/bookings/add", "place_id"),
+    :shared_input("POST /_calls/bookings/update", "place_id"),
   ])
 }
 
@@ -28,6 +33,7 @@ test "only a head guide can tell what someone's email address is" with scenarios
       () => guide.post_call(Server.people.invite("Ann", "ann@example.com", :instructor)),
       () => guide.post_call(Server.people.invite("Ann", "amy@example.com", :instructor)),
     )
+    use_bookings(bo, add_place(guide, "Pillar"))
   })
 }
 
@@ -36,6 +42,7 @@ fn set_up_users(name: Str) -> Customer {
   (instructor, signed_out, guide) = (joined(name), joined("old-{name}"), head_guide())
   expect signed_out.post("/_calls/sign_out", "").status() == 204
   (leaver, leaver_id) = invited("left-{name}", :head_guide)
+  use_bookings(instructor, add_place(guide, "Route for {name}"))
   Customer {
     people: [instructor],
     staff: [copy guide],
@@ -47,4 +54,11 @@ fn set_up_users(name: Str) -> Customer {
     refused: [(signed_out, "/_calls/account/me")],
     leavers: [(leaver, guide.new_call(Server.people.set_disabled(leaver_id, true)))],
   }
+}
+
+// The tests can't make up times that fit, so this shows them a call of each kind that works.
+fn use_bookings(instructor: scenarios.TestClient, place_id: Str) {
+  change(instructor, book(instructor, place_id, "09:00-12:00"), plan(place_id, "09:00-13:00"))
+  call_off(instructor, book(instructor, place_id, "14:00-15:00"))
+  end_early(instructor, book(instructor, place_id, "03:00-05:00"))
 }

@@ -3,18 +3,27 @@ import calls
 import server/backend { Tx }
 import ../share/fall_lines { Link, fall_zone }
 import ./access
+import ./ground
+import ./schedule
 import ./state { State }
 
 export mutation add(edit db: State, edit tx: Tx, upper: Text, lower: Text) {
   access.check_head_guide(tx, "link two places")
   check_is_downhill(db, upper, lower)
   link = Link { upper, lower }
-  if not db.links.has(link) { db.links.push(link) }
+  if db.links.has(link) { return }
+  db.links.push(link)
+  if ground.above_others(db, db.links, tx.now).first() is some(above_id) {
+    above = schedule.shown(db, above_id, tx.now)
+    below = schedule.shown(db, ground.beneath(db, db.links, above_id, tx.now)[0], tx.now)
+    clash = "{below.summary()}, below {above.party()} on {above.place_name}"
+    fail calls.invalid("That would put {clash}. One of them has to be moved or canceled first.")
+  }
 }
 
 export mutation remove(edit db: State, edit tx: Tx, upper: Text, lower: Text) {
   access.check_head_guide(tx, "remove a link")
-  db.links.retain(link => link != Link { upper, lower })
+  db.links = fall_lines.without(db.links, Link { upper, lower })
 }
 
 fn check_is_downhill(db: State, upper: Text, lower: Text) {

@@ -44,6 +44,10 @@ export mutation remove(edit db: State, edit tx: Tx, seen: Seen<Place>) {
     )
   }
 
+  if db.was_ever_booked(id) {
+    fail calls.invalid("{seen.value.details.name} has bookings on record. Close it instead.")
+  }
+
   db.places.remove(id)
 }
 

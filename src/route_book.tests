@@ -2,7 +2,7 @@ import test_tabs { css }
 import server/scenarios { anonymous }
 import ./account { head_guide, joined }
 import ./main { play }
-import ./school { open_school }
+import ./school { book, open_school }
 
 const pillar = Details { name: "Pillar", crag: "Raven Creek", grade: "WI4" }
 
@@ -58,6 +58,15 @@ test "only the head guide removes a place, and not one that ice falls through" w
       and e.message.contains("Curtain is still linked")
     school.guide.send(Server.route_book.remove(slab))
     expect school.ann.send(Server.route_book.one(school.slab)) fails e and e.kind is :not_found
+  })
+}
+
+test "a place that has been booked can't be removed" with scenarios {
+  play(() => {
+    school = open_school()
+    _ = book(school.ann, school.slab, "09:00-12:00")
+    expect school.guide.send(Server.route_book.remove(Seen.of(school.place(school.slab)))) fails e
+      and e.message == "Slab has bookings on record. Close it instead."
   })
 }
 

@@ -4,6 +4,8 @@ import server/http
 import ./account
 import ./account_mail
 import ./links
+import ./bookings
+import ./schedule
 import ./people
 import ./reset
 import ./route_book
@@ -18,10 +20,12 @@ pub fn config() -> http.Config {
 // A file's add_routes serves its queries and mutations.
 pub fn add(edit router: backend.Router) {
   account.add_routes(edit router)
+  bookings.add_routes(edit router)
   links.add_routes(edit router)
   people.add_routes(edit router)
   reset.add_routes(edit router)
   route_book.add_routes(edit router)
+  schedule.add_routes(edit router)
   backend.add_sign_out(edit router, database)
   router.background(() => account_mail.send_links(database))
 }

@@ -5,11 +5,16 @@
 //   Curtain   Gully      Slab (at another crag)
 //       \     /
 //        Base
+import calls { Edit, Seen }
 import server/scenarios { TestClient }
 import ../share/places { Details, Kind, Name, Place }
+import ../share/plans { Booking, GroupName, Plan, Reason }
 import ./account { head_guide, joined }
+import ./bookings
 import ./links
 import ./route_book
+import ./schedule
+import ./school_time { slot, today }
 
 pub data School {
   guide: TestClient,
@@ -41,7 +46,7 @@ pub fn open_school() -> School {
   school
 }
 
-fn add_place(
+pub fn add_place(
   guide: TestClient,
   name: Name,
   kind: Kind = :route,
@@ -54,4 +59,35 @@ pub fn School.link(self, upper: Str, lower: Str) { @guide.send(Server.links.add(
 
 pub fn School.place(self, id: Str) -> Place {
   @ann.send(Server.route_book.contents()).place(id) else panic("not in the book")
+}
+
+pub fn plan(place_id: Str, hours: Str, day: Str = today, group: GroupName = "Intro") -> Plan {
+  Plan { place_id, slot: slot(hours, day), group, size: 4 }
+}
+
+// Returns the booking's id.
+pub fn book(
+  instructor: TestClient,
+  place_id: Str,
+  hours: Str,
+  day: Str = today,
+  group: GroupName = "Intro",
+) -> Text {
+  instructor.send(Server.bookings.add(plan(place_id, hours, day, group)))
+}
+
+pub fn booking(viewer: TestClient, id: Str) -> Booking {
+  viewer.send(Server.schedule.one(id)).booking
+}
+
+pub fn change(user: TestClient, id: Str, new_plan: Plan) {
+  _ = user.send(Server.bookings.update(id, Edit.of(booking(user, id).plan, new_plan)))
+}
+
+pub fn call_off(user: TestClient, id: Str, reason: Reason? = none) {
+  user.send(Server.bookings.cancel(id, Seen.of(booking(user, id).plan), reason))
+}
+
+pub fn end_early(user: TestClient, id: Str) {
+  user.send(Server.bookings.end_now(id, Seen.of(booking(user, id).plan)))
 }

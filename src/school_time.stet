@@ -5,8 +5,10 @@ import tzdata
 import zone { LocalTime }
 import ../share/slots { Slot, clock }
 
+pub const longest_day = 25h  // when the clocks go back
+
 // A span includes its start but not its end, so one group can follow straight after another.
-pub data Span { starts: Moment, ends: Moment } where starts < ends
+pub data Span { starts: Moment, ends: Moment } where starts < ends <= starts + longest_day
 
 // What's left of the span at `now`, if anything.
 pub fn Span.rest(self, now: Moment) -> Span? {

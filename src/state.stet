@@ -5,12 +5,58 @@ import server/saved_state { Tx }
 import server/store
 import ../share/fall_lines { Link, fall_zone }
 import ../share/places { Details }
+import ../share/plans { GroupName, GroupSize, Phase, Plan, Reason }
+import ./ground
 import ./roles { Role, is_head_guide }
+import ./school_time { Span }
 
 pub type UserName = Text
   where not it.is_blank() and it.char_count() <= 100, "Enter a name of up to 100 characters."
 
 pub data Place { details: Details }
+
+pub data Booking {
+  instructor_id: Text,
+  place_id: Text,
+  span: Span,
+  group: GroupName,
+  size: GroupSize,
+  cancellation: Cancellation? = none,
+}
+
+pub data Cancellation { by_id: Text, reason: Reason? }
+
+pub fn Booking.holds_ground(self) -> Bool { @cancellation is none }
+
+// The time from `now` on for which the booking holds its ground, if there's any.
+pub fn Booking.held_from(self, now: Moment) -> Span? {
+  if @holds_ground() { @span.rest(now) } else { none }
+}
+
+pub fn Booking.phase(self, now: Moment) -> Phase {
+  if not @holds_ground() { return :canceled }
+  if now < @span.starts { :upcoming } else if now < @span.ends { :under_way } else { :over }
+}
+
+pub fn Booking.plan(self) -> Plan {
+  Plan { place_id: @place_id, slot: school_time.slot_of(@span), group: @group, size: @size }
+}
+
+// Whether this is `earlier`, apart from being canceled or ending sooner.
+fn Booking.is_cut_from(self, earlier: Booking) -> Bool {
+  self == Booking { ..earlier, span: @span, cancellation: @cancellation }
+    and @span.starts == earlier.span.starts
+    and @span.ends <= earlier.span.ends
+}
+
+pub data BookingIndexes { ends: store.Index<Moment>, place: store.Index<Text> }
+
+pub BookingIndexes is store.Indexes<Text, Booking> {
+  fn add_keys(edit self, _id: Text, booking: Booking) {
+    @ends.add(booking.span.ends)
+    @place.add(booking.place_id)
+  }
+}
 
 // Everyone who is signed in may see all of these rows.
 pub type State {
@@ -19,9 +65,19 @@ pub type State {
   pub places: store.Table<Text, Place> = store.Table(),
   // A school has few links, and every search reads them all, so they aren't in a table.
   pub links: List<Link> = [],
+  pub bookings: store.Table<Text, Booking, store.InMemory, BookingIndexes> = store.Table(),
 }
 
 pub State is store.Tables
+
+// Their ids, in the order that they end.
+pub fn State.bookings_ending_after(self, at: Moment) -> List<Text> {
+  @bookings.all_by(it => it.ends).after(at).keys()
+}
+
+pub fn State.was_ever_booked(self, place_id: Str) -> Bool {
+  @bookings.count_by(it => it.place, place_id) > 0
+}
 
 pub const database = saved_state.Database<State>.new()
 
@@ -44,7 +100,7 @@ pub State is saved_state.Stored {
   // followed by `proved require`, `stet prove` also shows that no mutation can break it.
   fn rules(before: State, after: State, edit tx: Tx) {
     // A new table won't compile until it's listed here.
-    State { names, places, links } = after
+    State { names, places, links, bookings } = after
 
     only_own_name = names.all_changes(before.names, (member_id, _, _) => member_id == tx.user_id)
     tx.guard_rule(
@@ -58,12 +114,69 @@ pub State is saved_state.Stored {
       is_same_book or is_head_guide(tx.role),
     )
     proved require kept_book
+
+    in_own_name = bookings.all_new_values(
+      before.bookings,
+      booking => booking.instructor_id,
+      id => id == tx.user_id,
+    )
+    kept_own_name = tx.keeps_rule("nobody books in someone else's name", in_own_name)
+    proved require kept_own_name
+
+    only_own_bookings = bookings.all_changes(before.bookings, (_, old_row, new_row) => {
+      earlier = old_row else return true
+      earlier.instructor_id == tx.user_id
+        or (is_head_guide(tx.role) and new_row is some(later) and later.is_cut_from(earlier))
+    })
+
+    kept_own_bookings = tx.keeps_rule(
+      "only its instructor changes a booking, though a head guide can call it off",
+      only_own_bookings,
+    )
+    proved require kept_own_bookings
+
+    is_record_kept = bookings.all_changes(before.bookings, (_, old_row, new_row) => {
+      earlier = old_row else return true
+      new_row is not none and earlier.cancellation is none and tx.now < earlier.span.ends
+    })
+
+    kept_record = tx.keeps_rule(
+      "a booking isn't deleted, or changed once it's canceled or over",
+      is_record_kept,
+    )
+    proved require kept_record
+
+    // The guard looks only at what has changed. The proof is of the whole rule, for all the rows.
+    are_bookings_clear = bookings.all_changes(before.bookings, (id, _, changed) => {
+      booking = changed else return true
+      rest = booking.held_from(tx.now) else return true
+      ground.in_the_way(after, id, booking.place_id, rest).is_empty()
+    })
+
+    are_links_clear = links == before.links or ground.above_others(after, links, tx.now).is_empty()
+    tx.guard_rule("nobody is booked below anyone else", are_bookings_clear and are_links_clear)
+    if not tx.skips_proof {
+      proved require if ground.nobody_is_below(before, tx.now) {
+        ground.nobody_is_below(after, tx.now)
+      }
+    }
   }
 
   // These also run after every change, and a new release tests them on the rows that it starts
   // with.
   fn invariants(before: State, after: State, edit checks: saved_state.Checks) {
-    State { places, links, .. } = after
+    State { places, links, bookings, .. } = after
+
+    are_booked_places_listed = bookings.all_new_values(
+      before.bookings,
+      booking => booking.place_id,
+      id => places.has(id),
+    )
+      and places.all_changes(
+        before.places,
+        (id, _, _) => places.has(id) or not after.was_ever_booked(id),
+      )
+    checks.guard_rule("a booking's place is in the book", are_booked_places_listed)
 
     are_linked_places_listed = links.all(link => places.has(link.upper) and places.has(link.lower))
     checks.guard_rule("a link's places are in the book", are_linked_places_listed)

@@ -6,16 +6,26 @@ fn open_place() -> Place {
   Place { details: Details { name: "Somewhere", crag: "Raven Creek" } }
 }
 
+fn booking_of(instructor_id: Str, place_id: Str, from: Int = 9, until: Int = 12) -> Booking {
+  span = Span { starts: Moment.epoch() + 1h * from, ends: Moment.epoch() + 1h * until }
+  Booking { instructor_id, place_id, span, group: "Intro", size: 4 }
+}
+
+// Ann has the pillar from 9 to 12.
 fn school() -> State {
   var saved = State { links: links_of("pillar>curtain curtain>base") }
   for id in ["pillar", "curtain", "base", "gully"] { saved.places.insert(id, open_place()) }
+  saved.bookings.insert("anns", booking_of("ann", "pillar"))
   saved
 }
 
-// Returns whether the rules let `user_id` make this edit to the school. Its head guide is "guide".
 fn is_allowed(user_id: Str, make_edit: fn(edit State)) -> Bool {
+  is_allowed_from(school(), user_id, make_edit)
+}
+
+// Returns whether the rules let `user_id` make this edit. The head guide is "guide".
+fn is_allowed_from(before: State, user_id: Str, make_edit: fn(edit State)) -> Bool {
   role: Role = if user_id == "guide" { :head_guide } else { :instructor }
-  before = school()
   var after = copy before, tx = saved_state.fake_tx(user_id, Moment.epoch(), role.rank())
   make_edit(edit after)
   saved_state.run_rules(before, after, edit tx)
@@ -41,4 +51,67 @@ test "a link's places are in the book" {
 
 test "no place lies below itself" {
   expect not is_allowed("guide", db => db.links.append(links_of(each("base>pillar", "base>base"))))
+}
+
+test "a booking's place is in the book" {
+  expect not is_allowed("bo", db => db.bookings.put("new", booking_of("bo", "cave")))
+  expect not is_allowed("guide", db => {
+    db.links.clear()
+    db.places.remove("pillar")
+  })
+}
+
+test "nobody books in someone else's name" {
+  who = each("ann", "bo", "guide")
+  expect is_allowed(who, db => db.bookings.put("new", booking_of("bo", "gully"))) == (who == "bo")
+}
+
+test "nobody is booked below anyone else" {
+  expect is_allowed("bo", db => db.bookings.put("new", booking_of("bo", "base", 12, 13)))
+  expect not is_allowed(
+    "bo",
+    db => db.bookings.put("new", booking_of("bo", each("pillar", "base"))),
+  )
+}
+
+test "a link can't put one booked group below another" {
+  var before = school()
+  before.bookings.insert("bos", booking_of("bo", "gully"))
+  expect is_allowed_from(before, "guide", db => db.links.append(links_of("gully>base")))
+  expect not is_allowed_from(
+    before,
+    "guide",
+    db => db.links.append(links_of(each("base>gully", "gully>pillar"))),
+  )
+}
+
+fn canceled(booking: Booking) -> Booking {
+  Booking { ..booking, cancellation: Cancellation { by_id: "guide", reason: none } }
+}
+
+test "only its instructor changes a booking, though a head guide can call it off" {
+  who = each("ann", "bo", "guide")
+  moved = each(
+    booking_of("ann", "gully"),
+    booking_of("ann", "pillar", 9, 13),
+    booking_of("ann", "pillar", 10, 12),
+  )
+  called_off = each(canceled(booking_of("ann", "pillar")), booking_of("ann", "pillar", 9, 10))
+  expect is_allowed(who, db => db.bookings.put("anns", moved)) == (who == "ann")
+  expect is_allowed(who, db => db.bookings.put("anns", called_off)) == (who != "bo")
+}
+
+test "a booking isn't deleted, or changed once it's canceled or over" {
+  expect not is_allowed("ann", db => db.bookings.remove("anns"))
+
+  var before = school()
+  before.bookings.put(
+    "anns",
+    each(canceled(booking_of("ann", "pillar")), booking_of("ann", "pillar", -3, 0)),
+  )
+  expect not is_allowed_from(
+    before,
+    "ann",
+    db => db.bookings.put("anns", booking_of("ann", "pillar")),
+  )
 }

@@ -1,0 +1,33 @@
+// What an instructor asks for, and how a booking is shown.
+import ./slots { Slot }
+
+pub type GroupName = Text
+  where not it.is_blank() and it.char_count() <= 60, "Name the group, in up to 60 characters."
+
+pub type GroupSize = Int where 1 <= it <= 99, "Enter a number from 1 to 99."
+
+pub data Plan { place_id: Text, slot: Slot, group: GroupName, size: GroupSize }
+
+pub type Reason = Text
+  where not it.is_blank() and it.char_count() <= 300, "Give a reason, in up to 300 characters."
+
+pub type Phase = upcoming | under_way | over | canceled
+
+// Whether the group is on the ice, or still means to go.
+pub fn Phase.is_live(self) -> Bool { self is :upcoming | :under_way }
+
+pub data Cancellation { by_id: Text, by_name: Text, reason: Text? }
+
+pub data Booking {
+  key id: Text,
+  plan: Plan,
+  place_name: Text,
+  instructor_id: Text,
+  instructor: Text,
+  phase: Phase,
+  cancellation: Cancellation?,
+}
+
+pub fn Booking.party(self) -> Text { "{@plan.group} ({@instructor})" }
+
+pub fn Booking.summary(self) -> Text { "{@party()} on {@place_name}, {@plan.slot.label()}" }

@@ -1,0 +1,46 @@
+// Reading the school's bookings.
+import server/backend { Now, User }
+import ../share/plans { Booking, Cancellation }
+import ./access
+import ./account
+import ./state { State }
+
+pub fn shown(db: State, id: Str, now: Moment) -> Booking {
+  saved = access.booking(db, id)
+  place = access.place(db, saved.place_id)
+  Booking {
+    id,
+    plan: saved.plan(),
+    place_name: place.details.name,
+    instructor_id: saved.instructor_id,
+    instructor: account.name_of(db, saved.instructor_id),
+    phase: saved.phase(now),
+    cancellation: saved.cancellation.map(it => Cancellation {
+      by_id: it.by_id,
+      by_name: account.name_of(db, it.by_id),
+      reason: it.reason,
+    }),
+  }
+}
+
+// Shows these bookings in the order that they start.
+pub fn listed(db: State, ids: [Text], now: Moment) -> List<Booking> {
+  ids.map(id => shown(db, id, now)).sorted_by(it => (it.plan.slot.day, it.plan.slot.from))
+}
+
+// A booking, and what the user may do with it while it's live.
+pub data BookingPage { booking: Booking, may_change: Bool, may_call_off: Bool }
+
+export query one(user: User, db: State, now: Now, id: Text) -> BookingPage {
+  saved = access.booking(db, id)
+  BookingPage {
+    booking: shown(db, id, now),
+    may_change: access.booking_refusal(user.id, user.role, saved, :change) is none,
+    may_call_off: access.booking_refusal(user.id, user.role, saved, :call_off) is none,
+  }
+}
+
+// Every booking whose time isn't over, including those that were canceled.
+export query upcoming(_: User, db: State, now: Now) -> List<Booking> {
+  listed(db, db.bookings_ending_after(now), now)
+}
