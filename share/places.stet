@@ -1,4 +1,5 @@
 // What the route book says about a place. A form shows the message that follows each `where`.
+import time
 import ./fall_lines { Link }
 
 pub type Kind = route | waiting_area | path
@@ -24,7 +25,8 @@ pub data Details {
   notes: Notes = "",
 }
 
-pub data Place { key id: Text, details: Details }
+pub data Closure { reason: Text, by_name: Text, at: Moment, day: time.Date }
+pub data Place { key id: Text, details: Details, closure: Closure? = none }
 
 // The places are in the order that they were added.
 pub data Book { places: List<Place>, links: List<Link> }

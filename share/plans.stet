@@ -26,6 +26,7 @@ pub data Booking {
   instructor: Text,
   phase: Phase,
   cancellation: Cancellation?,
+  closure_reason: Text?,  // if it's live, and its place is closed
 }
 
 pub fn Booking.party(self) -> Text { "{@plan.group} ({@instructor})" }

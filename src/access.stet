@@ -14,6 +14,15 @@ pub fn place(db: State, id: Str) -> Place {
   db.places.get(id) else fail calls.not_found("That place isn't in the route book.")
 }
 
+pub fn open_place(db: State, id: Str) -> Place {
+  saved = place(db, id)
+  if saved.closure is some(closure) {
+    fail calls.invalid("{saved.details.name} is closed: {closure.reason}")
+  }
+
+  saved
+}
+
 pub fn booking(db: State, id: Str) -> Booking {
   db.bookings.get(id) else fail calls.not_found("There's no such booking.")
 }

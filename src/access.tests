@@ -11,6 +11,7 @@ import ./school { add_place, book, call_off, change, end_early, plan }
 test "each route keeps users apart" with scenarios {
   set_time_limit(5m)
   access_test.run(play, set_up_users, [
+    :shared("/_calls/closures/affected"),
     :shared("/_calls/reset/*"),
     :shared("/_calls/route_book/contents"),
     :shared("/_calls/route_book/one"),
@@ -49,6 +50,7 @@ fn set_up_users(name: Str) -> Customer {
     staff_only: [
       "/_calls/people/*",
       "/_calls/links/*",
+      "/_calls/closures/* except /_calls/closures/affected",
       "/_calls/route_book/* except /_calls/route_book/contents /_calls/route_book/one",
     ],
     refused: [(signed_out, "/_calls/account/me")],

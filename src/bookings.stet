@@ -17,7 +17,7 @@ export mutation add(edit db: State, edit tx: Tx, plan: Plan) -> Text {
   Plan { place_id, slot, group, size } = plan
   (id, span) = (tx.new_id(), school_time.span_of(slot))
   check_is_bookable_time(span, tx.now)
-  _ = access.place(db, place_id)
+  _ = access.open_place(db, place_id)
   check_is_clear(db, id, place_id, span, tx.now)
   db.bookings.insert(id, Booking { instructor_id: tx.user_id, place_id, span, group, size })
   id
@@ -29,7 +29,7 @@ export mutation update(edit db: State, edit tx: Tx, id: Text, change: Edit<Plan>
   Plan { place_id, slot, group, size } = change.over(saved.plan())
   span = school_time.span_of(slot)
   needed = time_needed(saved, place_id, span, tx.now)
-  _ = access.place(db, place_id)
+  _ = access.open_place(db, place_id)
   check_is_clear(db, id, place_id, needed, tx.now)
   changed = Booking { ..saved, place_id, span, group, size }
   db.bookings.put(id, changed)

@@ -2,17 +2,29 @@
 import calls { Edit, Seen }
 import unicode
 import server/backend { Tx, User }
-import ../share/places { Book, Details, Place }
+import ../share/places { Book, Closure, Details, Place }
 import ./access
+import ./account
+import ./school_time
 import ./state { State }
 
-fn shown(id: Str, saved: state.Place) -> Place { Place { id, details: saved.details } }
+pub fn shown(db: State, id: Str) -> Place {
+  saved = access.place(db, id)
+  closure = saved.closure.map(it => Closure {
+    reason: it.reason,
+    by_name: account.name_of(db, it.by_id),
+    at: it.at,
+    day: school_time.local(it.at).date,
+  })
 
-export query contents(_: User, db: State) -> Book {
-  Book { places: db.places.all().map(row => shown(row.key(), row.value())), links: db.links }
+  Place { id, details: saved.details, closure }
 }
 
-export query one(_: User, db: State, id: Text) -> Place { shown(id, access.place(db, id)) }
+export query contents(_: User, db: State) -> Book {
+  Book { places: db.places.all().keys().map(id => shown(db, id)), links: db.links }
+}
+
+export query one(_: User, db: State, id: Text) -> Place { shown(db, id) }
 
 // Returns the new place's id.
 export mutation add(edit db: State, edit tx: Tx, details: Details) -> Text {
@@ -37,7 +49,7 @@ export mutation update(edit db: State, edit tx: Tx, id: Text, change: Edit<Detai
 export mutation remove(edit db: State, edit tx: Tx, seen: Seen<Place>) {
   access.check_head_guide(tx, "remove a place")
   id = seen.value.id
-  seen.check_unchanged(shown(id, access.place(db, id)))
+  seen.check_unchanged(shown(db, id))
   if db.links.any(link => link.upper == id or link.lower == id) {
     fail calls.invalid(
       "{seen.value.details.name} is still linked to other places. Remove those links first."

@@ -6,6 +6,7 @@ import ./account_mail
 import ./links
 import ./bookings
 import ./schedule
+import ./closures
 import ./people
 import ./reset
 import ./route_book
@@ -21,6 +22,7 @@ pub fn config() -> http.Config {
 pub fn add(edit router: backend.Router) {
   account.add_routes(edit router)
   bookings.add_routes(edit router)
+  closures.add_routes(edit router)
   links.add_routes(edit router)
   people.add_routes(edit router)
   reset.add_routes(edit router)

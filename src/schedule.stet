@@ -15,6 +15,7 @@ pub fn shown(db: State, id: Str, now: Moment) -> Booking {
     instructor_id: saved.instructor_id,
     instructor: account.name_of(db, saved.instructor_id),
     phase: saved.phase(now),
+    closure_reason: if saved.phase(now).is_live() { place.closure?.reason } else { none },
     cancellation: saved.cancellation.map(it => Cancellation {
       by_id: it.by_id,
       by_name: account.name_of(db, it.by_id),

@@ -11,6 +11,7 @@ import ../share/places { Details, Kind, Name, Place }
 import ../share/plans { Booking, GroupName, Plan, Reason }
 import ./account { head_guide, joined }
 import ./bookings
+import ./closures
 import ./links
 import ./route_book
 import ./schedule
@@ -60,6 +61,12 @@ pub fn School.link(self, upper: Str, lower: Str) { @guide.send(Server.links.add(
 pub fn School.place(self, id: Str) -> Place {
   @ann.send(Server.route_book.contents()).place(id) else panic("not in the book")
 }
+
+pub fn School.close(self, id: Str, reason: Reason) {
+  @guide.send(Server.closures.close(id, reason))
+}
+
+pub fn School.reopen(self, id: Str) { @guide.send(Server.closures.reopen(Seen.of(@place(id)))) }
 
 pub fn plan(place_id: Str, hours: Str, day: Str = today, group: GroupName = "Intro") -> Plan {
   Plan { place_id, slot: slot(hours, day), group, size: 4 }

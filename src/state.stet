@@ -13,7 +13,8 @@ import ./school_time { Span }
 pub type UserName = Text
   where not it.is_blank() and it.char_count() <= 100, "Enter a name of up to 100 characters."
 
-pub data Place { details: Details }
+pub data Place { details: Details, closure: Closure? = none }
+pub data Closure { reason: Reason, by_id: Text, at: Moment }
 
 pub data Booking {
   instructor_id: Text,
@@ -145,6 +146,15 @@ pub State is saved_state.Stored {
       is_record_kept,
     )
     proved require kept_record
+
+    only_open_places = bookings.all_changes(before.bookings, (_, old_row, new_row) => {
+      later = new_row else return true
+      (places.get(later.place_id) is some(place) and place.closure is none)
+        or (old_row is some(earlier) and later.is_cut_from(earlier))
+    })
+
+    kept_closures = tx.keeps_rule("nobody books a closed place", only_open_places)
+    proved require kept_closures
 
     // The guard looks only at what has changed. The proof is of the whole rule, for all the rows.
     are_bookings_clear = bookings.all_changes(before.bookings, (id, _, changed) => {

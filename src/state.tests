@@ -115,3 +115,35 @@ test "a booking isn't deleted, or changed once it's canceled or over" {
     db => db.bookings.put("anns", booking_of("ann", "pillar")),
   )
 }
+
+fn with_pillar_closed() -> State {
+  var saved = school()
+  closure = Closure { reason: "Cracked", by_id: "guide", at: Moment.epoch() }
+  saved.places.put("pillar", Place { ..open_place(), closure })
+  saved
+}
+
+test "only a head guide reopens a place" {
+  who = each("ann", "guide")
+  expect is_allowed_from(with_pillar_closed(), who, db => db.places.put("pillar", open_place()))
+    == (who == "guide")
+}
+
+test "nobody books a closed place" {
+  before = with_pillar_closed()
+  expect not is_allowed_from(
+    before,
+    "guide",
+    db => db.bookings.put("new", booking_of("guide", "pillar", 13, 14)),
+  )
+  expect not is_allowed_from(
+    before,
+    "ann",
+    db => db.bookings.put("anns", booking_of("ann", "pillar", 9, 13)),
+  )
+  expect is_allowed_from(
+    before,
+    "ann",
+    db => db.bookings.put("anns", canceled(booking_of("ann", "pillar"))),
+  )
+}

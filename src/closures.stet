@@ -1,0 +1,48 @@
+// Closing a place and reopening it. Its bookings stay and keep their ground, since a group may
+// already be there, and that also means that reopening can't put anyone below anyone else.
+import calls { Seen }
+import server/backend { Now, Tx, User }
+import ../share/fall_lines { fall_zone }
+import ../share/places { Place }
+import ../share/plans { Booking, Reason }
+import ./access
+import ./route_book
+import ./schedule
+import ./state { Closure, State }
+
+// The live bookings that closing a place would affect, or does.
+pub data Affected { on_it: List<Booking>, below_it: List<Booking> }
+
+export query affected(_: User, db: State, now: Now, id: Text) -> Affected {
+  affected_by(db, id, now)
+}
+
+fn affected_by(db: State, id: Text, now: Moment) -> Affected {
+  zone = fall_zone(db.links, id)
+  nearby = db.bookings_ending_after(now).filter(it => {
+    db.bookings.get(it) is some(saved) and zone.has(saved.place_id)
+  })
+
+  planned = schedule.listed(db, nearby, now).filter(booking => booking.phase.is_live())
+  Affected {
+    on_it: planned.filter(booking => booking.plan.place_id == id),
+    below_it: planned.filter(booking => booking.plan.place_id != id),
+  }
+}
+
+export mutation close(edit db: State, edit tx: Tx, id: Text, reason: Reason) {
+  access.check_head_guide(tx, "close a place")
+  var place = access.open_place(db, id)
+  place.closure = Closure { reason, by_id: tx.user_id, at: tx.now }
+  db.places.put(id, place)
+}
+
+// `seen` has the closure that the head guide was shown, so they can't lift a newer one unread.
+export mutation reopen(edit db: State, edit tx: Tx, seen: Seen<Place>) {
+  access.check_head_guide(tx, "reopen a place")
+  id = seen.value.id
+  var place = access.place(db, id)
+  seen.check_unchanged(route_book.shown(db, id))
+  place.closure = none
+  db.places.put(id, place)
+}

@@ -1,0 +1,112 @@
+import calls { Edit }
+import tasks
+import server/scenarios { kill, start, wait }
+import ../share/places { Details }
+import ./main { play }
+import ./school { book, booking, call_off, change, open_school, plan }
+import ./bookings
+
+with scenarios
+
+test "a closed place can't be booked until the head guide reopens it, even after a restart" {
+  play(() => {
+    school = open_school()
+    expect school.ann.send(Server.closures.close(school.pillar, "Mine")) fails e
+      and e.kind is :forbidden
+    school.close(school.pillar, "Cracked")
+    expect school.ann.send(Server.closures.reopen(Seen.of(school.place(school.pillar)))) fails e
+      and e.message == "Only the head guide can reopen a place."
+    kill()
+    start([])
+    for user in [copy school.ann, copy school.guide] {
+      expect book(user, school.pillar, "09:00-12:00") fails e
+        and e.message == "Pillar is closed: Cracked"
+    }
+
+    school.reopen(school.pillar)
+    expect book(school.ann, school.pillar, "09:00-12:00") succeeds
+  })
+}
+
+test "a booking on a closed place keeps its ground, and can move off it but not grow or come back" {
+  play(() => {
+    school = open_school()
+    anns = book(school.ann, school.pillar, "09:00-12:00")
+    school.close(school.pillar, "Cracked")
+    expect booking(school.ann, anns).closure_reason == "Cracked"
+    expect book(school.bo, school.base, "09:00-12:00") fails e and e.message.contains("in the way")
+    expect change(school.ann, anns, plan(school.pillar, "09:00-13:00")) fails e
+      and e.message.contains("is closed")
+    change(school.ann, anns, plan(school.slab, "09:00-12:00"))
+    expect booking(school.ann, anns).closure_reason is none
+    expect change(school.ann, anns, plan(school.pillar, "09:00-12:00")) fails e
+      and e.message.contains("is closed")
+  })
+}
+
+test "ice still falls through a closed place" {
+  play(() => {
+    school = open_school()
+    school.close(school.curtain, "Thin")
+    _ = book(school.ann, school.pillar, "09:00-12:00")
+    expect book(school.bo, school.base, "09:00-12:00") fails e and e.message.contains("in the way")
+  })
+}
+
+test "an old screen can't lift a newer closure, and editing a place doesn't reopen it" {
+  play(() => {
+    school = open_school()
+    details = school.place(school.pillar).details
+    school.close(school.pillar, "Wet")
+    seen = Seen.of(school.place(school.pillar))
+    school.reopen(school.pillar)
+    school.close(school.pillar, "Cracked")
+    expect school.guide.send(Server.closures.reopen(seen)) fails e and e.code == "changed_elsewhere"
+    _ = school.guide.send(Server.route_book.update(school.pillar, Edit.of(details, Details {
+      ..details,
+      grade: "WI5",
+    })))
+
+    expect school.place(school.pillar).closure?.reason == "Cracked"
+  })
+}
+
+test "a closure affects the live bookings on the place and below it, and no others" {
+  play(() => {
+    school = open_school()
+    _ = book(school.ann, school.curtain, "03:00-03:10")
+    call_off(school.ann, book(school.ann, school.curtain, "15:00-16:00"))
+    later = book(school.bo, school.curtain, "09:00-10:00", day: "2027-03-20")
+    on_the_ice = book(school.ann, school.curtain, "03:10-05:00")
+    below = book(school.bo, school.base, "09:00-10:00")
+    _ = book(school.bo, school.pillar, "10:00-11:00")
+    _ = book(school.bo, school.gully, "10:00-11:00")
+    wait(20m)
+    found = school.guide.send(Server.closures.affected(school.curtain))
+    expect found.on_it.map(it => it.id) == [on_the_ice, later]
+    expect found.below_it.map(it => it.id) == [below]
+  })
+}
+
+test "a booking that races a closure is either refused or listed as affected" {
+  play(() => {
+    school = open_school()
+    simulate(only: [], () => {
+      replies = tasks.map_index(2, i => {
+        if i == 0 {
+          return school.ann.post_call(Server.bookings.add(plan(school.pillar, "09:00-12:00")))
+        }
+
+        school.guide.post_call(Server.closures.close(school.pillar, "Cracked"))
+      })
+
+      listed = school.guide.send(Server.closures.affected(school.pillar)).on_it
+      expect school.place(school.pillar).closure is not none
+      expect if replies[0].status() == 200 {
+        listed.size == 1
+      } else {
+        listed.is_empty() and replies[0].contains("Pillar is closed")
+      }
+    })
+  })
+}
