@@ -1,6 +1,6 @@
 // What the route book says about a place. A form shows the message that follows each `where`.
 import time
-import ./fall_lines { Link }
+import ./fall_lines { Link, fall_zone }
 
 pub type Kind = route | waiting_area | path
 
@@ -25,6 +25,11 @@ pub data Details {
   notes: Notes = "",
 }
 
+pub fn Details.summary(self) -> Text {
+  parts: List<Text> = [@kind.label(), @grade, @crag]
+  parts.filter(part => not part.is_blank()).join(" · ")
+}
+
 pub data Closure { reason: Text, by_name: Text, at: Moment, day: time.Date }
 pub data Place { key id: Text, details: Details, closure: Closure? = none }
 
@@ -32,6 +37,15 @@ pub data Place { key id: Text, details: Details, closure: Closure? = none }
 pub data Book { places: List<Place>, links: List<Link> }
 
 pub fn Book.place(self, id: Str) -> Place? { @places.first_where(place => place.id == id) }
+
+pub fn Book.names(self, ids: [Text]) -> List<Text> {
+  ids.filter_map(id => @place(id)).map(place => Text(place.details.name))
+}
+
+// The names of all the places below this one, nearest first.
+pub fn Book.names_below(self, id: Text) -> List<Text> {
+  @names(fall_zone(@links, id).keys().filter(other => other != id))
+}
 
 pub fn Book.crags(self) -> List<Text> {
   Set.of(@places.map(place => Text(place.details.crag))).keys()

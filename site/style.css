@@ -1,8 +1,19 @@
 @import "stet/look";
 
-/* Glacier blue. Amber is kept for ground that ice can reach, and red for what's closed or refused. */
+/* Glacier blue. Hatching is kept for ground that ice can reach, and red for what's closed or refused. */
 @palette { color: #0b6fa4; gray: cool }
 
+/* Amber ice is from a group that's booked, and violet ice is from the place that you've chosen. */
+:root {
+  --amber-hatch: repeating-linear-gradient(135deg, #f59e0b66 0 4px, transparent 4px 10px);
+  --violet-hatch: repeating-linear-gradient(45deg, #8b5cf64d 0 4px, transparent 4px 10px);
+}
+
+.with-panel { display: grid; grid-template-columns: minmax(0, 1fr); gap: 1.25rem; align-items: start }
+@media (width > 58rem) {
+  .with-panel { grid-template-columns: minmax(0, 1fr) 22rem }
+}
+.notes { max-width: 45rem; white-space: pre-line; overflow-wrap: anywhere }
 .field-row { display: grid; grid-template-columns: repeat(auto-fit, minmax(8rem, 1fr)); gap: 0.75rem; align-items: start }
 
 .doorway {
@@ -18,3 +29,36 @@
 .sign-in-again[open] { display: grid; gap: 1rem }
 .sign-in-again > .row { order: -1 }
 .sign-in-again::backdrop { background: var(--background) }
+
+/* A place on the wall. The wall is dark in both themes, so these colors don't follow the theme. */
+.tile {
+  --paper: #f4faff;
+  --amber: none;
+  --violet: none;
+  display: grid;
+  align-content: center;
+  justify-content: stretch;
+  gap: 0.125rem;
+  width: 100%;
+  height: 100%;
+  padding: 0.25rem 0.5rem;
+  overflow: hidden;
+  border: 0;
+  border-radius: 0.5rem;
+  background: var(--violet), var(--amber), var(--paper);
+  color: #10263b;
+  text-align: center;
+  text-decoration: none;
+  white-space: normal;
+  cursor: pointer;
+}
+.tile:hover { filter: brightness(1.04); box-shadow: 0 0 0 2px #fff8 }
+.tile:focus-visible { outline: 2px solid #fff; outline-offset: 4px }
+.tile strong, .tile small { display: -webkit-box; -webkit-box-orient: vertical; -webkit-line-clamp: 2; overflow: hidden; line-height: 1.2 }
+.tile strong { font-size: 0.875rem; font-weight: 600 }
+.tile small { color: inherit; font-size: 0.75rem; font-weight: 400 }
+.tile svg { display: inline; width: 1em; height: 1em; margin-inline-end: 0.3em; vertical-align: -0.13em }
+.tile.exposed { --paper: #fff4d6; --amber: var(--amber-hatch) }
+.tile.shaded { --paper: #efeaff; --violet: var(--violet-hatch) }
+.tile.closed { --paper: #fde4e4; color: #8c1616 }
+.tile.chosen { box-shadow: 0 0 0 4px #a78bfa }

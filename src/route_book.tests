@@ -75,14 +75,14 @@ test "a place that has been booked can't be removed" with scenarios {
 test "the head guide adds a place by the form, which an instructor isn't offered"
     with scenarios, test_tabs {
   play(() => {
-    tab = head_guide().open_tab("/")
+    tab = head_guide().open_tab("/places")
     tab.click("Add a place")
     tab.type("Name", "Base")
     tab.type("At crag", "Raven Creek")
     tab.type("Kind of place", "Waiting area")
     tab.click("Add to the book")
 
-    ann = joined("Ann").open_tab("/")
+    ann = joined("Ann").open_tab("/places")
     expect ann.has_text(css("tbody"), "Base") and ann.has_text(css("tbody"), "Waiting area")
     expect not ann.is_visible("Add a place")
   })

@@ -34,7 +34,7 @@ pub view Shell(children: view()) in Layout {
     <header>
       <a class="brand" href="/"><Icon name={icons.mountain_snow}/>"Nobody Climbing Below"</a>
       <nav>
-        <a href="/" aria-current={if is_in("") { "page" }}>
+        <a href="/places" aria-current={if is_in("places") { "page" }}>
           <Icon name={icons.book_open}/>"Route book"
         </a>
         if @me.is_head_guide {

@@ -1,7 +1,8 @@
 // The head guide's forms for a place's details.
 import editing { Draft }
+import router
 import widgets/dialog
-import ../../share/places { Book, Details, Kind }
+import ../../share/places { Book, Details, Kind, Place }
 import ../../src/route_book
 import ./layout { Field }
 
@@ -13,8 +14,8 @@ pub view NewPlaceDialog(book: Book, on.close) {
       edits={edit @draft}
       key={1}
       on.submit={
-        _ = await Server.route_book.add(form)
-        on.close()
+        id = await Server.route_book.add(form)
+        router.push("/places/{id}")
       }
     >
       <h2>"New place"</h2>
@@ -22,6 +23,28 @@ pub view NewPlaceDialog(book: Book, on.close) {
       <footer>
         <button type="button" on.click={on.close()}>"Cancel"</button>
         <button class="primary">"Add to the book"</button>
+      </footer>
+    </form>
+  </dialog.Dialog>
+}
+
+pub view EditPlaceDialog(book: Book, place: Place, on.close) {
+  var draft = Draft.of(place.details)
+
+  <dialog.Dialog aria-label="Edit place" on.close={on.close()}>
+    <form
+      edits={edit @draft}
+      key={place.id}
+      on.submit={
+        await Server.route_book.update(place.id, form)
+        on.close()
+      }
+    >
+      <h2>"Edit {place.details.name}"</h2>
+      <PlaceFields book={book} details={edit @draft}/>
+      <footer>
+        <button type="button" on.click={on.close()}>"Cancel"</button>
+        <button class="primary">"Save"</button>
       </footer>
     </form>
   </dialog.Dialog>

@@ -2,16 +2,26 @@
 import fields
 import icons { Icon }
 import extra/data_table { DataTable }
-import ../../share/places { Details, Place }
+import ../../share/places { Book, Details, Place }
 import ../../src/account
 import ../../src/route_book
 import ./layout { Shell }
 import ./place_forms { NewPlaceDialog }
 
-data Row { id: Text, name: Text, crag: Text, kind: Text, grade: Text }
+data Row {
+  id: Text,
+  name: Text,
+  crag: Text,
+  kind: Text,
+  grade: Text,
+  reach: Text,
+  status: Text,
+  is_closed: Bool,
+}
+
 Row is fields.Fields
 
-view RouteBookScreen() at "/" in Shell {
+view RouteBookScreen() at "/places" in Shell {
   live me = await Server.account.me()
   live book = await Server.route_book.contents()
   live columns = [
@@ -19,8 +29,11 @@ view RouteBookScreen() at "/" in Shell {
     data_table.column("crag", "Crag", filter: true),
     data_table.column("kind", "Kind", filter: true),
     data_table.column("grade", "Grade"),
+    data_table.column("reach", "Ice from it reaches", sortable: false),
+    data_table.column("status", "Status", filter: true),
   ]
-  live table = data_table.table(@book.places.map(row_for), row => row.id, @columns)
+  live table =
+    data_table.table(@book.places.map(place => row_for(@book, place)), row => row.id, @columns)
   var is_adding = false
 
   <title>"Route book"</title>
@@ -33,14 +46,32 @@ view RouteBookScreen() at "/" in Shell {
         </button>
       }
     </header>
-    <DataTable table={@table} label="Places" empty="The head guide hasn't listed any places yet."/>
+    <DataTable table={@table} label="Places" empty="No places have been listed yet.">
+      view cell(row, field) {
+        match field {
+          "name" => <a class="row-link" href="/places/{row.id}">{row.name}</a>
+          "reach" => <span class="reach muted">{row.reach}</span>
+          "status" => <span
+            class="status"
+            class.danger={row.is_closed}
+            class.success={not row.is_closed}
+          >
+            {row.status}
+          </span>
+          else => "{@table.cell_text(row, field)}"
+        }
+      }
+    </DataTable>
   </main>
   if @is_adding {
     <NewPlaceDialog book={@book} on.close={@is_adding = false}/>
   }
 }
 
-fn row_for(place: Place) -> Row {
+fn row_for(book: Book, place: Place) -> Row {
   Details { name, crag, kind, grade, .. } = place.details
-  Row { id: place.id, name, crag, kind: kind.label(), grade }
+  (below, is_closed) = (book.names_below(place.id), place.closure is not none)
+  reach: Text = if below.is_empty() { "Nothing" } else { below.join(", ") }
+  status = if is_closed { "Closed" } else { "Open" }
+  Row { id: place.id, name, crag, kind: kind.label(), grade, reach, status, is_closed }
 }

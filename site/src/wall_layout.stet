@@ -14,6 +14,11 @@ pub data Line { link: Link, spots: List<Spot> }
 
 pub data Arrangement { width: Int, row_count: Int, spots: Map<Text, Spot>, lines: List<Line> }
 
+// The places in reading order, which is also the order that the Tab key takes.
+pub fn Arrangement.from_the_top(self) -> List<(Text, Spot)> {
+  @spots.map((id, spot) => (id, spot)).sorted_by(((_, spot)) => (spot.row, spot.x))
+}
+
 // A place, or else a lane that keeps room in a row for a link to pass through.
 data Node { row: Int, width: Int, x: Int = 0, above: List<Int> = [], below: List<Int> = [] }
 

@@ -1,0 +1,53 @@
+// One place's page in the route book.
+import calls
+import icons { Icon }
+import router
+import widgets/dialog
+import widgets/menus
+import ../../share/places { Book, Place }
+import ../../src/account
+import ../../src/route_book
+import ./layout { Shell }
+import ./place_forms { EditPlaceDialog }
+import ./wall { FallZone }
+
+view PlaceScreen(id: Text) at "/places/{id}" in Shell {
+  live me = await Server.account.me()
+  live book = await Server.route_book.contents()
+  live place = await Server.route_book.one(id)
+
+  <title>{@place.details.name}</title>
+  <main class="flow">
+    <header>
+      <hgroup><h1>{@place.details.name}</h1><p>{@place.details.summary()}</p></hgroup>
+      if @me.is_head_guide { <PlaceMenu book={@book} place={@place}/> }
+    </header>
+    if not @place.details.notes.is_blank() { <p class="notes">{@place.details.notes}</p> }
+    <div class="with-panel">
+      <FallZone book={@book} top={@place}/>
+    </div>
+  </main>
+}
+
+view PlaceMenu(book: Book, place: Place) {
+  live decision = calls.deciding_on(place)
+  var is_editing = false
+
+  action remove() {
+    skip if running
+
+    question = "Remove {place.details.name} from the book?"
+    if not await dialog.confirm(question, accept: "Remove", is_destructive: true) { return }
+    await Server.route_book.remove(@decision.seen)
+    router.replace("/places")
+  }
+
+  <menus.Menu class="icon" aria-label="More">
+    view label() { <Icon name={icons.ellipsis}/> }
+    <menus.MenuItem on.click={@is_editing = true}>"Edit details"</menus.MenuItem>
+    <menus.MenuItem on.click={remove()}>"Remove from the book"</menus.MenuItem>
+  </menus.Menu>
+  if @is_editing {
+    <EditPlaceDialog book={book} place={place} on.close={@is_editing = false}/>
+  }
+}
