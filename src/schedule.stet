@@ -45,3 +45,9 @@ export query one(user: User, db: State, now: Now, id: Text) -> BookingPage {
 export query upcoming(_: User, db: State, now: Now) -> List<Booking> {
   listed(db, db.bookings_ending_after(now), now)
 }
+
+// The bookings that ended in the last 90 days, latest first.
+export query recent(_: User, db: State, now: Now) -> List<Booking> {
+  ids = db.bookings.all_by(it => it.ends).after(now - 24h * 90).through(now).keys()
+  listed(db, ids, now).reversed()
+}

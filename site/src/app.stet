@@ -3,6 +3,8 @@ import calls { CallError }
 import site
 import ./layout { Doorway }
 import ./account_screen
+import ./booking_screen
+import ./bookings_screen
 import ./people_screen
 import ./place_screen
 import ./reset_screens

@@ -34,13 +34,14 @@ pub view Shell(children: view()) in Layout {
     <header>
       <a class="brand" href="/"><Icon name={icons.mountain_snow}/>"Nobody Climbing Below"</a>
       <nav>
-        <a href="/places" aria-current={if is_in("places") { "page" }}>
+        <NavLink href="/bookings" section="bookings">
+          <Icon name={icons.calendar_days}/>"Bookings"
+        </NavLink>
+        <NavLink href="/places" section="places">
           <Icon name={icons.book_open}/>"Route book"
-        </a>
+        </NavLink>
         if @me.is_head_guide {
-          <a href="/people" aria-current={if is_in("people") { "page" }}>
-            <Icon name={icons.users}/>"People"
-          </a>
+          <NavLink href="/people" section="people"><Icon name={icons.users}/>"People"</NavLink>
         }
       </nav>
       <div class="row">
@@ -56,7 +57,13 @@ pub view Shell(children: view()) in Layout {
   <toasts.ToastList/>
 }
 
-fn is_in(section: Str) -> Bool { (router.segments().first() else "") == section }
+view NavLink(section: Str, children: view(), ...a) {
+  live is_current = (router.segments().first() else "") == section
+
+  <a aria-current={if @is_current { "page" }} ...>
+    children()
+  </a>
+}
 
 // An input and its label. If what's typed is refused, Stet puts the reason after the label, inside
 // the div.

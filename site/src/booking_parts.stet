@@ -1,0 +1,28 @@
+// The ways that a booking is drawn on several screens.
+import ../../share/plans { Booking }
+
+pub fn status_of(booking: Booking) -> Text {
+  status(booking.phase, is_closed: booking.closure_reason is not none)
+}
+
+table status(phase: plans.Phase, is_closed: Bool) -> Str {
+  :canceled  | _     => "Canceled"
+  :over      | _     => "Over"
+  :under_way | true  => "On closed ice"
+  :under_way | false => "On the ice"
+  :upcoming  | true  => "Place closed"
+  :upcoming  | false => "Booked"
+}
+
+pub view StatusBadge(booking: Booking) {
+  live is_closed = booking.closure_reason is not none
+
+  <span
+    class="badge"
+    class.danger={@is_closed}
+    class.success={not @is_closed and booking.phase is :under_way}
+    class.primary={not @is_closed and booking.phase is :upcoming}
+  >
+    {status_of(booking)}
+  </span>
+}

@@ -1,0 +1,116 @@
+// One booking, with the ground that it reserves.
+import calls
+import widgets/dialog
+import ../../share/places { Book }
+import ../../share/plans { Booking }
+import ../../src/bookings
+import ../../src/route_book
+import ../../src/schedule
+import ./booking_parts { StatusBadge }
+import ./layout { Field, Shell }
+import ./wall { FallZone }
+
+view BookingScreen(id: Text) at "/bookings/{id}" in Shell {
+  live book = await Server.route_book.contents()
+  live page = await Server.schedule.one(id)
+  live booking = @page.booking
+
+  <title>"{@booking.plan.group} on {@booking.place_name}"</title>
+  <main class="flow">
+    <header>
+      <hgroup>
+        <h1>"{@booking.plan.group} on {@booking.place_name}"</h1>
+        <p>{@booking.plan.slot.label()}</p>
+      </hgroup>
+      if @page.may_call_off {
+        match @booking.phase {
+          :upcoming => <CancelButton booking={@booking} is_own={@page.may_change}/>
+          :under_way => <EndButton booking={@booking}/>
+          :over | :canceled => {}
+        }
+      }
+    </header>
+    <BadNews booking={@booking}/>
+    <div class="with-panel">
+      if @book.place(@booking.plan.place_id) is some(place) { <FallZone book={@book} top={place}/> }
+      <Facts book={@book} booking={@booking}/>
+    </div>
+  </main>
+}
+
+view BadNews(booking: Booking) {
+  if booking.closure_reason is some(reason) {
+    <div class="alert danger">
+      <div>
+        <strong>"{booking.place_name} is closed: {reason}"</strong>
+        <p>"This booking keeps its ground until it's moved or called off."</p>
+      </div>
+    </div>
+  }
+  if booking.cancellation is some(cancellation) {
+    <p class="alert warning">
+      "Canceled by {cancellation.by_name}"
+      if cancellation.reason is some(reason) { ": {reason}" }
+    </p>
+  }
+}
+
+view Facts(book: Book, booking: Booking) {
+  live below = book.names_below(booking.plan.place_id)
+
+  <dl class="card facts">
+    <dt>"Status"</dt><dd><StatusBadge booking={booking}/></dd>
+    <dt>"Instructor"</dt><dd>{booking.instructor}</dd>
+    <dt>"Group"</dt><dd>{booking.plan.size.with_noun("person", "people")}</dd>
+    <dt>"Place"</dt><dd><a href="/places/{booking.plan.place_id}">{booking.place_name}</a></dd>
+    if booking.phase.is_live() and not @below.is_empty() {
+      <dt>"Keeps clear"</dt><dd>{@below.join(", ")}</dd>
+    }
+  </dl>
+}
+
+view CancelButton(booking: Booking, is_own: Bool) {
+  live decision = calls.deciding_on(booking.plan)
+  var is_asking = false
+
+  <button on.click={@is_asking = true}>"Cancel booking"</button>
+  if @is_asking {
+    <dialog.Dialog aria-label="Cancel this booking?" on.close={@is_asking = false}>
+      <form on.submit={await Server.bookings.cancel(booking.id, @decision.seen, form)}>
+        <h2>"Cancel this booking?"</h2>
+        <p>"{booking.summary()}. Other groups can then book above and below it."</p>
+        <Field
+          label={if is_own { "Reason, if any" } else { "Reason" }}
+          name="reason"
+          required={not is_own}
+          autocomplete="off"
+        />
+        <footer>
+          <button type="button" on.click={@is_asking = false}>"Keep it"</button>
+          <button class="danger">"Cancel it"</button>
+        </footer>
+      </form>
+    </dialog.Dialog>
+  }
+}
+
+view EndButton(booking: Booking) {
+  live decision = calls.deciding_on(booking.plan)
+
+  <button
+    on.click={
+      question = "Is everyone off {booking.place_name}?"
+      detail = "Other groups can book above and below it straight away."
+      if await dialog.confirm(
+        question,
+        detail: detail,
+        accept: "Everyone is off",
+        is_destructive: true,
+      ) {
+        await Server.bookings.end_now(booking.id, @decision.seen)
+      }
+    }
+  >
+    "End now"
+  </button>
+}

@@ -1,0 +1,58 @@
+// The table of bookings and a booking's own screen, through the page.
+import test_tabs { css }
+import server/scenarios { wait }
+import ./main { play }
+import ./school { book, booking, call_off, open_school }
+
+test "the table lists bookings by when they start, with each one's status"
+    with scenarios, test_tabs {
+  play(() => {
+    school = open_school()
+    _ = book(school.ann, school.pillar, "09:00-12:00", day: "2027-03-02", group: "Tomorrow")
+    _ = book(school.ann, school.slab, "03:00-17:00", group: "All day")
+    _ = book(school.ann, school.gully, "03:00-03:10", group: "Done")
+    call_off(school.bo, book(school.bo, school.gully, "10:00-11:00", group: "Dropped"))
+    school.close(school.pillar, "Cracked")
+    wait(15m)
+
+    tab = school.ann.open_tab("/bookings")
+    expect tab.texts(css("tbody a")) == ["All day", "Tomorrow"]
+    expect tab.texts(css("tbody time")) == ["Mon Mar 1, 03:00–17:00", "Tue Mar 2, 09:00–12:00"]
+    tab.click("Everyone's")
+    expect tab.texts(css("tbody a")) == ["All day", "Dropped", "Tomorrow"]
+    expect tab.texts(css("tbody .badge")) == ["On the ice", "Canceled", "Place closed"]
+    tab.click("Last 90 days")
+    expect tab.texts(css("tbody a")) == ["Done"]
+  })
+}
+
+test "anyone sees what a booking keeps clear, and the head guide can cancel it"
+    with scenarios, test_tabs {
+  play(() => {
+    school = open_school()
+    address = "/bookings/{book(school.ann, school.pillar, "09:00-12:00")}"
+    (bo, guide) = (school.bo.open_tab(address), school.guide.open_tab(address))
+    expect bo.texts(css("dd")) == ["Booked", "Ann", "4 people", "Pillar", "Curtain, Base"]
+    expect not bo.is_visible("Cancel booking")
+
+    guide.click("Cancel booking")
+    guide.type("Reason", "Too warm")
+    guide.click("Cancel it")
+    wait(3s)
+    expect bo.is_visible("Canceled by Head guide: Too warm")
+    expect bo.texts(css("dd")) == ["Canceled", "Ann", "4 people", "Pillar"]
+  })
+}
+
+test "once a booking begins, its screen offers to end it" with scenarios, test_tabs {
+  play(() => {
+    school = open_school()
+    id = book(school.ann, school.pillar, "03:01-05:00")
+    tab = school.ann.open_tab("/bookings/{id}")
+    expect tab.is_visible("Cancel booking") and not tab.is_visible("End now")
+    wait(3m)
+    tab.click("End now")
+    tab.click("Everyone is off")
+    expect tab.is_visible("Mon Mar 1, 03:01–03:03") and booking(school.ann, id).phase is :over
+  })
+}
