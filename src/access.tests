@@ -12,6 +12,7 @@ test "each route keeps users apart" with scenarios {
   set_time_limit(5m)
   access_test.run(play, set_up_users, [
     :shared("/_calls/closures/affected"),
+    :shared("/_calls/links/clashing"),
     :shared("/_calls/reset/*"),
     :shared("/_calls/route_book/contents"),
     :shared("/_calls/route_book/one"),
@@ -49,7 +50,7 @@ fn set_up_users(name: Str) -> Customer {
     staff: [copy guide],
     staff_only: [
       "/_calls/people/*",
-      "/_calls/links/*",
+      "/_calls/links/* except /_calls/links/clashing",
       "/_calls/closures/* except /_calls/closures/affected",
       "/_calls/route_book/* except /_calls/route_book/contents /_calls/route_book/one",
     ],

@@ -1,11 +1,20 @@
 // Recording which place lies directly below which.
 import calls
-import server/backend { Tx }
+import server/backend { Now, Tx, User }
 import ../share/fall_lines { Link, fall_zone }
+import ../share/plans { Booking }
 import ./access
 import ./ground
 import ./schedule
 import ./state { State }
+
+// Every booking that this link would put above or below another.
+export query clashing(_: User, db: State, now: Now, upper: Text, lower: Text) -> List<Booking> {
+  proposed = db.links + [Link { upper, lower }]
+  above = ground.above_others(db, proposed, now)
+  below = above.flat_map(id => ground.beneath(db, proposed, id, now))
+  schedule.listed(db, Set.of(above + below).keys(), now)
+}
 
 export mutation add(edit db: State, edit tx: Tx, upper: Text, lower: Text) {
   access.check_head_guide(tx, "link two places")

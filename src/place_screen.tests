@@ -1,8 +1,8 @@
 // The route book and a place's own screen, through the page.
 import test_tabs { css }
-import server/scenarios
+import server/scenarios { wait }
 import ./main { play }
-import ./school { open_school }
+import ./school { book, call_off, open_school }
 
 test "a place's screen shades everything below it, and marks what's overhead"
     with scenarios, test_tabs {
@@ -12,6 +12,8 @@ test "a place's screen shades everything below it, and marks what's overhead"
     expect tab.texts(css(".tile.shaded strong")) == ["Curtain", "Base"]
     expect tab.count(css(".face > svg path")) == 3 and tab.count(css("path.shaded")) == 2
     expect not tab.is_visible("More")
+      and not tab.is_visible("Link below")
+      and not tab.is_visible("Unlink Curtain")
 
     tab.visit("/places/{school.curtain}")
     expect tab.texts(css(".tile"))
@@ -35,5 +37,43 @@ test "the head guide edits a place, and then removes it" with scenarios, test_ta
     expect tab.address() == "/places"
     expect tab.texts(css("tbody a")) == ["Pillar", "Curtain", "Gully", "Base"]
     expect tab.texts(css(".reach")) == ["Curtain, Base", "Base", "Base", "Nothing"]
+  })
+}
+
+test "the head guide links places above and below, and removes a link" with scenarios, test_tabs {
+  play(() => {
+    school = open_school()
+    tab = school.guide.open_tab("/places/{school.slab}")
+    tab.type("Add a place below", "Gully")
+    tab.click("Link below")
+    tab.type("Add a place above", "Pillar")
+    tab.click("Link above")
+    expect tab.texts(css(".neighbors-above a")) == ["Pillar"]
+    expect tab.texts(css(".neighbors-below a")) == ["Gully"]
+    expect tab.texts(css(".tile.shaded strong")) == ["Gully", "Base"]
+
+    tab.click("Unlink Gully")
+    tab.click("Remove the link")
+    expect tab.count(css(".tile.shaded")) == 0
+  })
+}
+
+test "a refused link lists the bookings in its way, and goes in once one is canceled"
+    with scenarios, test_tabs {
+  play(() => {
+    school = open_school()
+    _ = book(school.ann, school.pillar, "09:00-12:00")
+    _ = book(school.ann, school.gully, "13:00-14:00", group: "Later")
+    bos = book(school.bo, school.gully, "10:00-11:00", group: "Teens")
+    tab = school.guide.open_tab("/places/{school.curtain}")
+    tab.type("Add a place below", "Gully")
+    tab.click("Link below")
+    expect tab.has_text(css("body"), "One of them has to be moved or canceled first.")
+    expect tab.texts(css(".neighbors-below .bookings a")) == ["Intro (Ann)", "Teens (Bo)"]
+
+    call_off(school.bo, bos)
+    wait(3s)
+    tab.click("Link below")
+    expect tab.texts(css(".neighbors-below a")) == ["Base", "Gully"]
   })
 }

@@ -26,3 +26,21 @@ pub view StatusBadge(booking: Booking) {
     {status_of(booking)}
   </span>
 }
+
+pub view BookingList(bookings: [Booking], empty: Str = "") {
+  if bookings.is_empty() {
+    <p class="muted">{empty}</p>
+  } else {
+    <ul class="list bookings">
+      for booking in bookings {
+        <li>
+          <div>
+            <a href="/bookings/{booking.id}">{booking.party()}</a>
+            <small>"{booking.place_name} · {booking.plan.slot.label()}"</small>
+          </div>
+          <StatusBadge booking={booking}/>
+        </li>
+      }
+    </ul>
+  }
+}

@@ -8,6 +8,7 @@ import ../../share/places { Book, Place }
 import ../../src/account
 import ../../src/route_book
 import ./layout { Shell }
+import ./link_editor { Neighbors }
 import ./place_forms { EditPlaceDialog }
 import ./wall { FallZone }
 
@@ -25,6 +26,10 @@ view PlaceScreen(id: Text) at "/places/{id}" in Shell {
     if not @place.details.notes.is_blank() { <p class="notes">{@place.details.notes}</p> }
     <div class="with-panel">
       <FallZone book={@book} top={@place}/>
+      <div class="stack">
+        <Neighbors book={@book} place={@place} side={:above} may_edit={@me.is_head_guide}/>
+        <Neighbors book={@book} place={@place} side={:below} may_edit={@me.is_head_guide}/>
+      </div>
     </div>
   </main>
 }
