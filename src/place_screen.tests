@@ -77,3 +77,31 @@ test "a refused link lists the bookings in its way, and goes in once one is canc
     expect tab.texts(css(".neighbors-below a")) == ["Base", "Gully"]
   })
 }
+
+test "the head guide sees whose plans a closure affects, and only they can reopen"
+    with scenarios, test_tabs {
+  play(() => {
+    school = open_school()
+    _ = book(school.ann, school.curtain, "09:00-12:00")
+    _ = book(school.bo, school.curtain, "09:00-12:00", day: "2027-03-02", group: "Teens")
+    _ = book(school.bo, school.base, "12:00-13:00", group: "Lunch")
+    guide = school.guide.open_tab("/places/{school.curtain}")
+    ann = school.ann.open_tab("/places/{school.curtain}")
+    expect not ann.is_visible("Close to bookings")
+
+    guide.click("Close to bookings")
+    expect guide.is_visible("This affects 2 bookings, for 8 people.")
+    guide.type("Reason", "Cracked")
+    guide.click("Close it")
+    expect guide.texts(css("#on-it a")) == ["Intro (Ann)", "Teens (Bo)"]
+    expect guide.texts(css("#below-it a")) == ["Lunch (Bo)"]
+    wait(3s)
+    expect ann.is_visible("Closed: Cracked") and not ann.is_visible("Reopen")
+    ann.click("Route book")
+    expect ann.texts(css("tbody .status")) == ["Open", "Closed", "Open", "Open", "Open"]
+
+    guide.click("Reopen")
+    guide.click("Reopen it")
+    expect guide.texts(css("#on-it .badge")) == ["Booked", "Booked"]
+  })
+}

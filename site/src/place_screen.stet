@@ -6,7 +6,9 @@ import widgets/dialog
 import widgets/menus
 import ../../share/places { Book, Place }
 import ../../src/account
+import ../../src/closures
 import ../../src/route_book
+import ./closure_parts { AffectedPlans, CloseButton, ClosureNotice }
 import ./layout { Shell }
 import ./link_editor { Neighbors }
 import ./place_forms { EditPlaceDialog }
@@ -16,13 +18,27 @@ view PlaceScreen(id: Text) at "/places/{id}" in Shell {
   live me = await Server.account.me()
   live book = await Server.route_book.contents()
   live place = await Server.route_book.one(id)
+  live affected = await Server.closures.affected(id)
 
   <title>{@place.details.name}</title>
   <main class="flow">
     <header>
       <hgroup><h1>{@place.details.name}</h1><p>{@place.details.summary()}</p></hgroup>
-      if @me.is_head_guide { <PlaceMenu book={@book} place={@place}/> }
+      if @me.is_head_guide {
+        if @place.closure is none { <CloseButton place={@place} affected={@affected}/> }
+        <PlaceMenu book={@book} place={@place}/>
+      }
     </header>
+    if @place.closure is some(closure) {
+      <ClosureNotice
+        place={@place}
+        closure={closure}
+        affected={@affected}
+        may_reopen={@me.is_head_guide}
+      />
+      // Once a place is closed, these matter more than the wall does.
+      <AffectedPlans place={@place} affected={@affected}/>
+    }
     if not @place.details.notes.is_blank() { <p class="notes">{@place.details.notes}</p> }
     <div class="with-panel">
       <FallZone book={@book} top={@place}/>
@@ -31,6 +47,7 @@ view PlaceScreen(id: Text) at "/places/{id}" in Shell {
         <Neighbors book={@book} place={@place} side={:below} may_edit={@me.is_head_guide}/>
       </div>
     </div>
+    if @place.closure is none { <AffectedPlans place={@place} affected={@affected}/> }
   </main>
 }
 
