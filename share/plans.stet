@@ -1,4 +1,5 @@
 // What an instructor asks for, and how a booking is shown.
+import time { Date, TimeOfDay }
 import ./slots { Slot }
 
 pub type GroupName = Text
@@ -32,3 +33,14 @@ pub data Booking {
 pub fn Booking.party(self) -> Text { "{@plan.group} ({@instructor})" }
 
 pub fn Booking.summary(self) -> Text { "{@party()} on {@place_name}, {@plan.slot.label()}" }
+
+// One day's bookings, without those that were canceled. `today` and `time_now` are the school's.
+pub data Day {
+  date: Date,
+  bookings: List<Booking>,
+  week: List<Weekday>,
+  today: Date,
+  time_now: TimeOfDay,
+}
+
+pub data Weekday { key date: Date, group_count: Int }

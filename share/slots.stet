@@ -4,6 +4,18 @@ import time { Date, TimeOfDay }
 
 pub data Slot { day: Date, from: TimeOfDay, until: TimeOfDay }
 
+pub fn Slot.overlaps(self, other: Slot) -> Bool {
+  @day == other.day and @from < other.until and other.from < @until
+}
+
+pub fn Slot.minutes(self) -> Int { minute_of(@until) - minute_of(@from) }
+
+pub const last_minute = 24 * 60 - 1
+
+pub fn minute_of(at: TimeOfDay) -> Int { at.hour * 60 + at.minute }
+
+pub fn at_minute(minute: Int) -> TimeOfDay { TimeOfDay.from_ms_since_midnight(minute * 60_000) }
+
 pub fn clock(at: TimeOfDay) -> Text { "{at.hour.zero_pad(2)}:{at.minute.zero_pad(2)}" }
 
 pub fn Slot.hours(self) -> Text { "{clock(@from)}–{clock(@until)}" }

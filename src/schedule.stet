@@ -1,8 +1,11 @@
 // Reading the school's bookings.
+import time { Date }
 import server/backend { Now, User }
-import ../share/plans { Booking, Cancellation }
+import ../share/plans { Booking, Cancellation, Day, Weekday }
 import ./access
 import ./account
+import ./ground
+import ./school_time
 import ./state { State }
 
 pub fn shown(db: State, id: Str, now: Moment) -> Booking {
@@ -50,4 +53,25 @@ export query upcoming(_: User, db: State, now: Now) -> List<Booking> {
 export query recent(_: User, db: State, now: Now) -> List<Booking> {
   ids = db.bookings.all_by(it => it.ends).after(now - 24h * 90).through(now).keys()
   listed(db, ids, now).reversed()
+}
+
+// With no date, this gives today.
+export query day(_: User, db: State, now: Now, date: Date?) -> Day {
+  day_of(db, date else school_time.local(now).date, now)
+}
+
+pub fn day_of(db: State, date: Date, now: Moment) -> Day {
+  clock = school_time.local(school_time.start_of_minute(now))
+  week = [1, 2, 3, 4, 5, 6, 7].filter_map(weekday => date.plus_days(weekday - date.weekday()))
+  Day {
+    date,
+    bookings: listed(db, held_on(db, date), now),
+    week: week.map(it => Weekday { date: it, group_count: held_on(db, it).size }),
+    today: clock.date,
+    time_now: clock.time,
+  }
+}
+
+fn held_on(db: State, date: Date) -> List<Text> {
+  ground.held_during(db, school_time.whole_day(date))
 }

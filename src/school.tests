@@ -9,13 +9,13 @@ import calls { Edit, Seen }
 import server/scenarios { TestClient }
 import ../share/places { Details, Kind, Name, Place }
 import ../share/plans { Booking, GroupName, Plan, Reason }
+import ../share/slots { slot, today }
 import ./account { head_guide, joined }
 import ./bookings
 import ./closures
 import ./links
 import ./route_book
 import ./schedule
-import ./school_time { slot, today }
 
 pub data School {
   guide: TestClient,

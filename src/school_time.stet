@@ -20,7 +20,13 @@ const alberta = tzdata.load("America/Edmonton") else panic("tzdata has this zone
 
 pub fn local(at: Moment) -> LocalTime { alberta.to_local(at) }
 
-pub fn start_of_day(day: Date) -> Moment { alberta.start_of_day(day) }
+pub fn whole_day(day: Date) -> Span {
+  starts = alberta.start_of_day(day)
+  Span {
+    starts,
+    ends: day.plus_days(1).map(next => alberta.start_of_day(next)) else (starts + 24h),
+  }
+}
 
 pub fn start_of_minute(at: Moment) -> Moment { at - Duration.from_ms(at.ms().floor_mod(60_000)) }
 

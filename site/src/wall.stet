@@ -1,6 +1,7 @@
 // A crag drawn as a wall, with each place above those that its ice falls on.
 import icons { Icon }
 import ../../share/fall_lines { fall_zone }
+import ../../share/obstacles
 import ../../share/places { Book, Kind, Place }
 import ./wall_layout { Line, place_width }
 
@@ -105,12 +106,10 @@ pub view FallZone(book: Book, top: Place) {
 }
 
 fn position_note(book: Book, top: Place, place: Place) -> Text {
-  position: Text = if place.id != top.id and fall_zone(book.links, top.id).has(place.id) {
-    "Exposed"
-  } else if place.id != top.id and fall_zone(book.links, place.id).has(top.id) {
-    "Overhead"
-  } else {
-    place.details.kind.label()
+  position: Text = match obstacles.relation_of(book.links, place.id, top.id) {
+    some(:beneath) => "Exposed"
+    some(:overhead) => "Overhead"
+    some(:same_place) | none => place.details.kind.label()
   }
 
   if place.closure is none { position } else { "Closed · {position}" }
