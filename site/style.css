@@ -60,7 +60,10 @@
 .tile strong { font-size: 0.875rem; font-weight: 600 }
 .tile small { color: inherit; font-size: 0.75rem; font-weight: 400 }
 .tile svg { display: inline; width: 1em; height: 1em; margin-inline-end: 0.3em; vertical-align: -0.13em }
+.tile.over-group { --paper: #a9bacb }
 .tile.exposed { --paper: #fff4d6; --amber: var(--amber-hatch) }
-.tile.shaded { --paper: #efeaff; --violet: var(--violet-hatch) }
+.tile.shaded { --violet: var(--violet-hatch) }
+.tile.occupied { --paper: #0b72b5; color: #fff }
 .tile.closed { --paper: #fde4e4; color: #8c1616 }
 .tile.chosen { box-shadow: 0 0 0 4px #a78bfa }
+.tile.blocking { box-shadow: 0 0 0 4px #f87171 }

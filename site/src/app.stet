@@ -3,6 +3,7 @@ import calls { CallError }
 import site
 import ./layout { Doorway }
 import ./account_screen
+import ./board_screen
 import ./booking_screen
 import ./bookings_screen
 import ./people_screen
@@ -12,10 +13,6 @@ import ./route_book_screen
 import ./sign_in { SignInForm }
 
 const config = site.Config {}
-
-view Home() at "/" in layout.Shell {
-  <main class="flow"><a href="/places">"Open the route book"</a></main>
-}
 
 // This takes a screen's place if there's no such address, or if a query that the screen awaits is
 // refused.

@@ -1,6 +1,11 @@
 // The ways that a booking is drawn on several screens.
 import ../../share/plans { Booking }
 
+pub fn headcount(bookings: [Booking]) -> Text {
+  people = bookings.sum(booking => Int(booking.plan.size))
+  "{bookings.size.with_noun("booking", "bookings")}, for {people.with_noun("person", "people")}"
+}
+
 pub fn status_of(booking: Booking) -> Text {
   status(booking.phase, is_closed: booking.closure_reason is not none)
 }

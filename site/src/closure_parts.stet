@@ -5,7 +5,7 @@ import widgets/dialog
 import ../../share/places { Closure, Place }
 import ../../share/slots { day_label }
 import ../../src/closures { Affected }
-import ./booking_parts { BookingList }
+import ./booking_parts { BookingList, headcount }
 import ./layout { Field }
 
 pub view CloseButton(place: Place, affected: Affected) {
@@ -38,8 +38,7 @@ pub view CloseButton(place: Place, affected: Affected) {
 
 fn impact(affected: Affected) -> Text {
   if affected.on_it.is_empty() { return "Nobody is booked on it." }
-  people = affected.on_it.sum(booking => Int(booking.plan.size))
-  "This affects {affected.on_it.size.with_noun("booking", "bookings")}, for {people.with_noun("person", "people")}."
+  "This affects {headcount(affected.on_it)}."
 }
 
 pub view ClosureNotice(place: Place, closure: Closure, affected: Affected, may_reopen: Bool) {

@@ -34,6 +34,7 @@ pub view Shell(children: view()) in Layout {
     <header>
       <a class="brand" href="/"><Icon name={icons.mountain_snow}/>"Nobody Climbing Below"</a>
       <nav>
+        <NavLink href="/" section=""><Icon name={icons.pickaxe}/>"Board"</NavLink>
         <NavLink href="/bookings" section="bookings">
           <Icon name={icons.calendar_days}/>"Bookings"
         </NavLink>

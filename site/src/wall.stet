@@ -6,8 +6,8 @@ import ../../share/places { Book, Kind, Place }
 import ./wall_layout { Line, place_width }
 
 // These are in the drawing's own units, of which 16 make a rem.
-const row_height = 112
-const tile_height = 78
+const row_height = 102
+const tile_height = 70
 
 // `shaded` is the fall zone of the place that's chosen, and `exposed` is that of the groups that
 // are booked. `tile` draws one place.

@@ -88,8 +88,8 @@ fn settle(edit nodes: List<Node>, row_count: Int) -> Int {
   width = rows.map(row => row.sum(i => nodes[i].width)).max() else 0
   for edit node in nodes { node.x = width / 2 }
   for _ in 0..3 {
-    for row in reverse rows { line_up(edit nodes, row, width, node => node.below) }
     for row in rows { line_up(edit nodes, row, width, node => node.above) }
+    for row in reverse rows { line_up(edit nodes, row, width, node => node.below) }
   }
 
   width

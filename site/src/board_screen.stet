@@ -1,0 +1,95 @@
+// The board shows one crag on one day. What's chosen is kept in the address, so it can be shared.
+import locale
+import time { Date, TimeOfDay }
+import widgets/tabs
+import ../../share/plans { Day }
+import ../../share/slots { Slot, at_minute, day_label, last_minute, minute_of }
+import ../../src/route_book
+import ../../src/schedule
+import ./board_wall { BoardWall }
+import ./booking_parts { headcount }
+import ./layout { Shell }
+import ./week_strip { WeekStrip }
+
+view BoardScreen(
+  edit date: Date? = none,
+  edit from: TimeOfDay? = none,
+  edit until: TimeOfDay? = none,
+  edit crag: Text = "",
+  edit place: Text = "",
+) at "/" in Shell {
+  live book = await Server.route_book.contents()
+  live day = await Server.schedule.day(@date)
+  live usual = usual_slot(@day)
+  live slot = Slot { day: @day.date, from: @from else @usual.from, until: @until else @usual.until }
+  live chosen = @book.place(@place)
+  live wanted_crag = @chosen?.details.crag else @crag
+  live shown_crag =
+    @book.crags().first_where(it => it == @wanted_crag) else @book.crags().first() else ""
+
+  // The usual slot moves with the clock, so this fixes it before anyone fills in a request.
+  fn choose(place_id: Str, wanted: Slot) {
+    (@crag, @place) = (@shown_crag, place_id)
+    (@date, @from, @until) = (wanted.day, wanted.from, wanted.until)
+  }
+
+  <title>"Board for {day_label(@day.date)}"</title>
+  <main class="flow">
+    <div class="heading">
+      <hgroup>
+        <h1>{locale.date(@day.date, :full)}</h1>
+        <p>
+          if @day.bookings.is_empty() { "Nobody is booked." } else { "{headcount(@day.bookings)}." }
+        </p>
+      </hgroup>
+      <WeekStrip day={@day} on.pick={@date = value}/>
+    </div>
+    if @book.places.is_empty() {
+      <div class="empty">
+        <h2>"The route book is empty"</h2>
+        <p>
+          "Once the head guide has listed the routes, and what lies below each, they're drawn here."
+        </p>
+        <a class="button" href="/places">"Open the route book"</a>
+      </div>
+    } else {
+      <div class="toolbar">
+        <tabs.Tabs
+          id="crags"
+          aria-label="Crags"
+          items={@book.crags()}
+          selected={@shown_crag}
+          on.select={(@crag, @place) = (value, "")}
+        >
+          view label(name) { {name} }
+        </tabs.Tabs>
+        <div class="when">
+          <label>"Day" <input type="date" value={@slot.day} on.change={@date = value}/></label>
+          <label>"From" <input type="time" value={@slot.from} on.change={@from = value}/></label>
+          <label>"Until" <input type="time" value={@slot.until} on.change={@until = value}/></label>
+        </div>
+      </div>
+      <tabs.Panel id="crags">
+        if @slot.minutes() <= 0 {
+          <p class="alert warning">"The end has to be later than the start."</p>
+        } else {
+          <BoardWall
+            book={@book}
+            crag={@shown_crag}
+            bookings={@day.bookings}
+            slot={@slot}
+            chosen_id={@place}
+            on.choose={choose(if value == @place { "" } else { value }, @slot)}
+          />
+        }
+      </tabs.Panel>
+    }
+  </main>
+}
+
+// Three hours from 09:00, or later in the day from the current quarter of an hour.
+fn usual_slot(day: Day) -> Slot {
+  earliest = if day.date == day.today { minute_of(day.time_now) / 15 * 15 } else { 0 }
+  start = max(9 * 60, earliest)
+  Slot { day: day.date, from: at_minute(start), until: at_minute(min(start + 3 * 60, last_minute)) }
+}
