@@ -7,6 +7,9 @@ pub type GroupName = Text
 
 pub type GroupSize = Int where 1 <= it <= 99, "Enter a number from 1 to 99."
 
+// Someone who is at the crag at 09:05 can still book from 09:00.
+pub const late_start_minutes = 15
+
 pub data Plan { place_id: Text, slot: Slot, group: GroupName, size: GroupSize }
 
 pub type Reason = Text

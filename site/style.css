@@ -13,6 +13,7 @@
 @media (width > 58rem) {
   .with-panel { grid-template-columns: minmax(0, 1fr) 22rem }
 }
+.group-fields { display: grid; grid-template-columns: minmax(0, 1fr) 5.5rem; gap: 0.75rem }
 .banner { display: flex; align-items: center; gap: 0.75rem }
 .banner > div { flex: 1; min-width: 0; overflow-wrap: anywhere }
 .notes { max-width: 45rem; white-space: pre-line; overflow-wrap: anywhere }

@@ -3,7 +3,8 @@ import test_tabs { BrowserTab, css }
 import server/scenarios { wait }
 import ./account { joined }
 import ./main { play }
-import ./school { book, call_off, open_school }
+import ./schedule
+import ./school { book, call_off, open_school, plan }
 
 fn tiles(tab: BrowserTab) -> List<Text> { tab.texts(css("button.tile")) }
 
@@ -59,5 +60,104 @@ test "the week counts each day's groups, and the board follows the clock"
       and tab.is_visible("2 bookings, for 8 people.")
     tab.click("Next week")
     expect tab.is_visible("Wednesday, March 10, 2027") and tab.is_visible("Nobody is booked.")
+  })
+}
+
+// ## Making a request
+
+const reserve_morning = "Reserve Mon Mar 1, 09:00–12:00"
+
+fn fill_in(tab: BrowserTab, name: Str) {
+  choose(tab, name)
+  tab.type("Group", "Intro")
+  tab.type("How many", "4")
+}
+
+test "a request shows who is in its way and why, and offers a time that works"
+    with scenarios, test_tabs {
+  play(() => {
+    school = open_school()
+    _ = book(school.bo, school.pillar, "07:00-09:30", group: "Leaders")
+    _ = book(school.bo, school.curtain, "09:30-10:00", group: "Teens")
+    _ = book(school.bo, school.base, "11:00-13:00", group: "Lunch")
+    _ = book(school.bo, school.gully, "13:00-15:00", group: "Beside")
+    tab = school.ann.open_tab("/")
+    choose(tab, "Pillar")
+    expect tab.is_visible("Your ice would reach them: Pillar → Curtain → Base")
+
+    fill_in(tab, "Curtain")
+    expect tab.is_visible("3 bookings are in the way.") and tab.is_disabled(reserve_morning)
+    expect tab.texts(css(".verdict li")) == [
+      "Leaders (Bo), 07:00–09:30 Their ice would reach you: Pillar → Curtain",
+      "Teens (Bo), 09:30–10:00 They have Curtain then.",
+      "Lunch (Bo), 11:00–13:00 Your ice would reach them: Curtain → Base",
+    ]
+    expect tab.texts(css(".alternatives button")) == ["10:00–11:00", "13:00–16:00"]
+
+    tab.click("13:00–16:00")
+    expect tab.is_visible("Also keeps clear: Base")
+    tab.click("Reserve Mon Mar 1, 13:00–16:00")
+    expect tab.is_visible("Intro on Curtain") and tab.is_visible("Mon Mar 1, 13:00–16:00")
+  })
+}
+
+test "a screen from before a closure can't book the place" with scenarios, test_tabs {
+  play(() => {
+    school = open_school()
+    tab = school.ann.open_tab("/")
+    fill_in(tab, "Pillar")
+    tab.set_network(:late_request(2s))
+    tab.click(reserve_morning)
+    school.close(school.pillar, "Cracked")
+    tab.set_network(:ok)
+    wait(10s)
+    expect tab.is_visible("Pillar is closed: Cracked") and tiles(tab)[0] == "Pillar Closed"
+    expect tab.is_disabled(reserve_morning) and tab.value("Group") == "Intro"
+    expect school.ann.send(Server.schedule.upcoming()).is_empty()
+  })
+}
+
+test "of two people who both see a line as free, the slower is told who has it"
+    with scenarios, test_tabs {
+  play(() => {
+    school = open_school()
+    (ann, bo) = (school.ann.open_tab("/"), school.bo.open_tab("/"))
+    fill_in(ann, "Pillar")
+    fill_in(bo, "Base")
+    ann.set_network(:late_request(2s))
+    ann.click(reserve_morning)
+    bo.click(reserve_morning)
+    wait(10s)
+    expect ann.is_visible(
+      "Another booking is in the way: Intro (Bo) on Base, Mon Mar 1, 09:00–12:00."
+    )
+    expect school.ann.send(Server.schedule.upcoming()).map(it => it.instructor) == ["Bo"]
+  })
+}
+
+test "a place is reserved once, whatever the network does" with scenarios, test_tabs {
+  play(() => {
+    school = open_school()
+    tab = school.ann.open_tab("/")
+    fill_in(tab, "Pillar")
+    tab.set_network(each(:lost_request(1), :lost_reply(1), :repeat(5s)))
+    tab.click(reserve_morning)
+    wait(45s)
+    expect tab.is_visible("Intro on Pillar")
+    expect school.ann.send(Server.schedule.upcoming()).map(it => it.plan)
+      == [plan(school.pillar, "09:00-12:00")]
+  })
+}
+
+test "a time that has passed can't be reserved" with scenarios, test_tabs {
+  play(() => {
+    tab = open_school().ann.open_tab("/")
+    choose(tab, "Pillar")
+    tab.type("From", "02:45")
+    expect tab.is_visible("That start has already passed. Pick a later one.")
+    tab.type("From", "02:46")
+    expect tab.is_enabled("Reserve Mon Mar 1, 02:46–12:00")
+    tab.type("Day", "2027-02-28")
+    expect tab.is_visible("That time has already passed.")
   })
 }

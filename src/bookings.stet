@@ -1,15 +1,13 @@
 // Making, changing and calling off a booking.
 import calls { Edit, Seen }
 import server/backend { Tx }
-import ../share/plans { Plan, Reason }
+import ../share/plans { Plan, Reason, late_start_minutes }
 import ./access
 import ./ground
 import ./schedule
 import ./school_time { Span }
 import ./state { Booking, Cancellation, State }
 
-// Someone who is at the crag at 09:05 can still book from 09:00.
-const late_start = 15m
 const max_days_ahead = 366
 
 // Returns the new booking's id.
@@ -88,9 +86,9 @@ fn check_is_live(saved: Booking, now: Moment) {
   }
 }
 
-pub fn check_is_bookable_time(span: Span, now: Moment) {
+fn check_is_bookable_time(span: Span, now: Moment) {
   if span.ends <= now { fail calls.invalid("That time has already passed.") }
-  if span.starts < now - late_start {
+  if span.starts < now - 1m * late_start_minutes {
     fail calls.invalid("That start has already passed. Pick a later one.")
   }
 

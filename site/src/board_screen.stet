@@ -7,8 +7,9 @@ import ../../share/slots { Slot, at_minute, day_label, last_minute, minute_of }
 import ../../src/route_book
 import ../../src/schedule
 import ./board_wall { BoardWall }
-import ./booking_parts { headcount }
+import ./booking_parts { BookingList, headcount }
 import ./layout { Shell }
+import ./request_panel { RequestPanel }
 import ./week_strip { WeekStrip }
 
 view BoardScreen(
@@ -70,18 +71,40 @@ view BoardScreen(
         </div>
       </div>
       <tabs.Panel id="crags">
-        if @slot.minutes() <= 0 {
-          <p class="alert warning">"The end has to be later than the start."</p>
-        } else {
-          <BoardWall
-            book={@book}
-            crag={@shown_crag}
-            bookings={@day.bookings}
-            slot={@slot}
-            chosen_id={@place}
-            on.choose={choose(if value == @place { "" } else { value }, @slot)}
-          />
-        }
+        <div class="with-panel">
+          <div>
+            if @slot.minutes() <= 0 {
+              <p class="alert warning">"The end has to be later than the start."</p>
+            } else {
+              <BoardWall
+                book={@book}
+                crag={@shown_crag}
+                bookings={@day.bookings}
+                slot={@slot}
+                chosen_id={@place}
+                on.choose={choose(value, @slot)}
+              />
+            }
+          </div>
+          if @chosen is some(chosen) {
+            <RequestPanel
+              book={@book}
+              day={@day}
+              place={chosen}
+              slot={@slot}
+              on.pick={choose(chosen.id, value)}
+              on.close={choose("", @slot)}
+            />
+          } else {
+            <div class="card stack">
+              <hgroup>
+                <h2>"Pick a place on the wall"</h2>
+                <p>"You'll see what its ice can reach, and who is in the way."</p>
+              </hgroup>
+              <BookingList bookings={@day.bookings} empty="The whole day is free."/>
+            </div>
+          }
+        </div>
       </tabs.Panel>
     }
   </main>

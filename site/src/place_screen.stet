@@ -24,6 +24,7 @@ view PlaceScreen(id: Text) at "/places/{id}" in Shell {
   <main class="flow">
     <header>
       <hgroup><h1>{@place.details.name}</h1><p>{@place.details.summary()}</p></hgroup>
+      if @place.closure is none { <a class="button primary" href="/?place={id}">"Book it"</a> }
       if @me.is_head_guide {
         if @place.closure is none { <CloseButton place={@place} affected={@affected}/> }
         <PlaceMenu book={@book} place={@place}/>
