@@ -9,6 +9,15 @@ pub type Relation = same_place | overhead | beneath
 
 pub data Obstacle { booking: Booking, relation: Relation }
 
+// What to write on the place that it's in the way of.
+pub fn Obstacle.label(self) -> Text {
+  match @relation {
+    :same_place => @booking.party()
+    :overhead => "Under {@booking.plan.group}"
+    :beneath => "Above {@booking.plan.group}"
+  }
+}
+
 // The bookings that are on a place, above it or below it, whatever their times.
 pub fn in_line_with(links: [Link], bookings: [Booking], place_id: Text) -> List<Obstacle> {
   bookings.filter_map(booking => {

@@ -63,6 +63,23 @@ test "the week counts each day's groups, and the board follows the clock"
   })
 }
 
+test "the timeline puts each booking at its hours, on every place that it holds"
+    with scenarios, test_tabs {
+  play(() => {
+    school = open_school()
+    _ = book(school.ann, school.curtain, "09:00-12:30")
+    tab = school.bo.open_tab("/")
+    expect tab.texts(css(".lane"))[1..]
+      == ["Pillar Above Intro", "Curtain Intro (Ann)", "Gully", "Base Under Intro"]
+    expect tab.attribute(css(".bar.occupied"), "style") == "left: 20%; width: 35%;"
+
+    // The scale now runs from 04:00 to midnight.
+    _ = book(school.bo, school.gully, "04:30-23:10")
+    wait(3s)
+    expect tab.attribute(css(".bar.over-group"), "style") == "left: 25%; width: 17.5%;"
+  })
+}
+
 // ## Making a request
 
 const reserve_morning = "Reserve Mon Mar 1, 09:00–12:00"

@@ -10,6 +10,7 @@ import ./board_wall { BoardWall }
 import ./booking_parts { BookingList, headcount }
 import ./layout { Shell }
 import ./request_panel { RequestPanel }
+import ./timeline { Timeline }
 import ./week_strip { WeekStrip }
 
 view BoardScreen(
@@ -106,6 +107,17 @@ view BoardScreen(
           }
         </div>
       </tabs.Panel>
+      <section>
+        <h2>"{@shown_crag}, hour by hour"</h2>
+        <Timeline
+          book={@book}
+          crag={@shown_crag}
+          bookings={@day.bookings}
+          slot={@slot}
+          chosen_id={@place}
+          on.choose={choose(value, @slot)}
+        />
+      </section>
     }
   </main>
 }

@@ -50,12 +50,6 @@ pub view BoardWall(
 
 fn standing_note(place: Place, nearest: Obstacle?) -> Text {
   is_open = place.closure is none
-  Obstacle { booking, relation } = nearest else return if is_open { "Free" } else { "Closed" }
-  note: Text = match relation {
-    :same_place => booking.party()
-    :overhead => "Under {booking.plan.group}"
-    :beneath => "Above {booking.plan.group}"
-  }
-
-  if is_open { note } else { "Closed · {note}" }
+  obstacle = nearest else return if is_open { "Free" } else { "Closed" }
+  if is_open { obstacle.label() } else { "Closed · {obstacle.label()}" }
 }
