@@ -2,7 +2,7 @@
 import test_tabs { css }
 import server/scenarios { wait }
 import ./main { play }
-import ./school { book, booking, call_off, open_school }
+import ./school { book, booking, call_off, open_school, plan }
 
 test "the table lists bookings by when they start, with each one's status"
     with scenarios, test_tabs {
@@ -33,7 +33,7 @@ test "anyone sees what a booking keeps clear, and the head guide can cancel it"
     address = "/bookings/{book(school.ann, school.pillar, "09:00-12:00")}"
     (bo, guide) = (school.bo.open_tab(address), school.guide.open_tab(address))
     expect bo.texts(css("dd")) == ["Booked", "Ann", "4 people", "Pillar", "Curtain, Base"]
-    expect not bo.is_visible("Cancel booking")
+    expect not bo.is_visible("Cancel booking") and not guide.is_visible("Change")
 
     guide.click("Cancel booking")
     guide.type("Reason", "Too warm")
@@ -44,15 +44,45 @@ test "anyone sees what a booking keeps clear, and the head guide can cancel it"
   })
 }
 
-test "once a booking begins, its screen offers to end it" with scenarios, test_tabs {
+test "once a booking begins, its screen offers to extend it or end it" with scenarios, test_tabs {
   play(() => {
     school = open_school()
     id = book(school.ann, school.pillar, "03:01-05:00")
     tab = school.ann.open_tab("/bookings/{id}")
     expect tab.is_visible("Cancel booking") and not tab.is_visible("End now")
     wait(3m)
+    tab.click("Change")
+    expect tab.is_disabled("Where") and tab.is_disabled("From")
+    tab.type("Until", "06:00")
+    tab.click("Save")
+    expect tab.is_visible("Mon Mar 1, 03:01–06:00")
+
     tab.click("End now")
     tab.click("Everyone is off")
     expect tab.is_visible("Mon Mar 1, 03:01–03:03") and booking(school.ann, id).phase is :over
+  })
+}
+
+test "an instructor moves off a closed route, to a time when the new one is free"
+    with scenarios, test_tabs {
+  play(() => {
+    school = open_school()
+    id = book(school.ann, school.pillar, "09:00-12:00")
+    _ = book(school.bo, school.base, "13:00-18:00", group: "Lunch")
+    school.close(school.pillar, "Cracked")
+    tab = school.ann.open_tab("/bookings/{id}")
+    expect tab.is_visible("Pillar is closed: Cracked")
+
+    // The booking isn't in its own way.
+    tab.click("Change")
+    tab.type("Where", "Curtain")
+    expect tab.is_visible("No other group of ours is on it, above it or below it.")
+
+    tab.type("Until", "14:00")
+    expect tab.is_visible("Your ice would reach them: Curtain → Base")
+    tab.click("08:00–13:00")
+    tab.click("Save")
+    expect booking(school.ann, id).plan == plan(school.curtain, "08:00-13:00")
+    expect not tab.is_visible("Pillar is closed: Cracked")
   })
 }

@@ -7,6 +7,7 @@ import ../../src/bookings
 import ../../src/route_book
 import ../../src/schedule
 import ./booking_parts { StatusBadge }
+import ./change_dialog { ChangeDialog }
 import ./layout { Field, Shell }
 import ./wall { FallZone }
 
@@ -14,6 +15,7 @@ view BookingScreen(id: Text) at "/bookings/{id}" in Shell {
   live book = await Server.route_book.contents()
   live page = await Server.schedule.one(id)
   live booking = @page.booking
+  var is_changing = false
 
   <title>"{@booking.plan.group} on {@booking.place_name}"</title>
   <main class="flow">
@@ -22,6 +24,9 @@ view BookingScreen(id: Text) at "/bookings/{id}" in Shell {
         <h1>"{@booking.plan.group} on {@booking.place_name}"</h1>
         <p>{@booking.plan.slot.label()}</p>
       </hgroup>
+      if @page.may_change and @booking.phase.is_live() {
+        <button class="primary" on.click={@is_changing = true}>"Change"</button>
+      }
       if @page.may_call_off {
         match @booking.phase {
           :upcoming => <CancelButton booking={@booking} is_own={@page.may_change}/>
@@ -36,6 +41,9 @@ view BookingScreen(id: Text) at "/bookings/{id}" in Shell {
       <Facts book={@book} booking={@booking}/>
     </div>
   </main>
+  if @is_changing {
+    <ChangeDialog book={@book} booking={@booking} on.close={@is_changing = false}/>
+  }
 }
 
 view BadNews(booking: Booking) {

@@ -1,0 +1,85 @@
+// The form in which an instructor changes their booking.
+import editing { Draft }
+import widgets/dialog
+import ../../share/places { Book, Place }
+import ../../share/plans { Booking, Day }
+import ../../share/slots { Slot }
+import ../../src/bookings
+import ../../src/schedule
+import ./layout { Field }
+import ./verdict { Alternatives, VerdictNotice, judge }
+
+pub view ChangeDialog(book: Book, booking: Booking, on.close) {
+  var draft = Draft.of(booking.plan)
+  live has_begun = booking.phase is :under_way
+
+  <dialog.Dialog aria-label="Change this booking" on.close={on.close()}>
+    <form
+      edits={edit @draft}
+      key={booking.id}
+      on.submit={
+        await Server.bookings.update(booking.id, form)
+        on.close()
+      }
+    >
+      <h2>"Change this booking"</h2>
+      <label>
+        "Where"
+        <select value={edit @draft.place_id} disabled={@has_begun}>
+          <PlaceOptions book={book}/>
+        </select>
+      </label>
+      <Field label="Day" type="date" value={edit @draft.slot.day} disabled={@has_begun} required/>
+      <div class="field-row">
+        <Field
+          label="From"
+          type="time"
+          value={edit @draft.slot.from}
+          disabled={@has_begun}
+          required
+        />
+        <Field label="Until" type="time" value={edit @draft.slot.until} required/>
+      </div>
+      if book.place(@draft.place_id.text()) is some(place) and @draft.slot.value() is some(slot) {
+        <Preview
+          book={book}
+          booking={booking}
+          place={place}
+          slot={slot}
+          on.pick={@draft.slot.set(value)}
+        />
+      }
+      <div class="group-fields">
+        <Field label="Group name" value={edit @draft.group} required/>
+        <Field label="How many" type="number" min="1" value={edit @draft.size} required/>
+      </div>
+      <footer>
+        <button type="button" on.click={on.close()}>"Leave it"</button>
+        <button class="primary">"Save"</button>
+      </footer>
+    </form>
+  </dialog.Dialog>
+}
+
+view PlaceOptions(book: Book) {
+  for crag in book.crags() {
+    <optgroup label={crag}>
+      for place in book.places if place.details.crag == crag {
+        <option value={place.id}>{place.details.name}</option>
+      }
+    </optgroup>
+  }
+}
+
+view Preview(book: Book, booking: Booking, place: Place, slot: Slot, on.pick: Slot) {
+  live loaded = Server.schedule.day(slot.day)
+
+  whole_day = @loaded else return
+  day = Day { ..whole_day, bookings: whole_day.bookings.filter(other => other.id != booking.id) }
+  outcome = judge(book, day, place, slot, has_begun: booking.phase is :under_way)
+
+  <VerdictNotice book={book} place={place} verdict={outcome}/>
+  if outcome is :blocked(_) and booking.phase is :upcoming {
+    <Alternatives book={book} day={day} place={place} wanted={slot} on.pick={on.pick(value)}/>
+  }
+}
