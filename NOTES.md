@@ -34,5 +34,7 @@
   but not canceled. Once it's over, it can't be changed.
 - Time that has already passed doesn't hold up a new link.
 - A head guide has to give a reason to close a place, or to cancel someone else's booking.
+- An instructor is emailed when someone else closes their place or cancels their booking. The board
+  tells them too, if the booking is in the next 14 days. Closing a place leaves those below it open.
 - A place can only be removed if it has no links and has never been booked.
 - No two places have the same name.

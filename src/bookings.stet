@@ -4,6 +4,7 @@ import server/backend { Tx }
 import ../share/plans { Plan, Reason, late_start_minutes }
 import ./access
 import ./ground
+import ./notices
 import ./schedule
 import ./school_time { Span }
 import ./state { Booking, Cancellation, State }
@@ -47,6 +48,7 @@ export mutation cancel(edit db: State, edit tx: Tx, id: Text, seen: Seen<Plan>, 
   }
 
   db.bookings.put(id, Booking { ..saved, cancellation: Cancellation { by_id: tx.user_id, reason } })
+  notices.queue_mail(edit tx, saved.instructor_id, id)
 }
 
 // Gives back the rest of the time, for a group that's off the ice early.

@@ -6,6 +6,7 @@ import ../share/fall_lines { fall_zone }
 import ../share/places { Place }
 import ../share/plans { Booking, Reason }
 import ./access
+import ./notices
 import ./route_book
 import ./schedule
 import ./state { Closure, State }
@@ -35,6 +36,9 @@ export mutation close(edit db: State, edit tx: Tx, id: Text, reason: Reason) {
   var place = access.open_place(db, id)
   place.closure = Closure { reason, by_id: tx.user_id, at: tx.now }
   db.places.put(id, place)
+  for booking in affected_by(db, id, tx.now).on_it {
+    notices.queue_mail(edit tx, booking.instructor_id, booking.id)
+  }
 }
 
 // `seen` has the closure that the head guide was shown, so they can't lift a newer one unread.

@@ -7,6 +7,7 @@ import ./links
 import ./bookings
 import ./schedule
 import ./closures
+import ./notices
 import ./people
 import ./reset
 import ./route_book
@@ -24,12 +25,14 @@ pub fn add(edit router: backend.Router) {
   bookings.add_routes(edit router)
   closures.add_routes(edit router)
   links.add_routes(edit router)
+  notices.add_routes(edit router)
   people.add_routes(edit router)
   reset.add_routes(edit router)
   route_book.add_routes(edit router)
   schedule.add_routes(edit router)
   backend.add_sign_out(edit router, database)
   router.background(() => account_mail.send_links(database))
+  router.background(() => notices.send_mails())
 }
 
 // Says who sent each request.

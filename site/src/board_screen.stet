@@ -1,9 +1,11 @@
 // The board shows one crag on one day. What's chosen is kept in the address, so it can be shared.
+import icons { Icon }
 import locale
 import time { Date, TimeOfDay }
 import widgets/tabs
 import ../../share/plans { Day }
 import ../../share/slots { Slot, at_minute, day_label, last_minute, minute_of }
+import ../../src/notices { Notice }
 import ../../src/route_book
 import ../../src/schedule
 import ./board_wall { BoardWall }
@@ -22,6 +24,7 @@ view BoardScreen(
 ) at "/" in Shell {
   live book = await Server.route_book.contents()
   live day = await Server.schedule.day(@date)
+  live upsets = await Server.notices.mine()
   live usual = usual_slot(@day)
   live slot = Slot { day: @day.date, from: @from else @usual.from, until: @until else @usual.until }
   live chosen = @book.place(@place)
@@ -37,6 +40,7 @@ view BoardScreen(
 
   <title>"Board for {day_label(@day.date)}"</title>
   <main class="flow">
+    for notice in @upsets { <Upset notice={notice}/> }
     <div class="heading">
       <hgroup>
         <h1>{locale.date(@day.date, :full)}</h1>
@@ -120,6 +124,14 @@ view BoardScreen(
       </section>
     }
   </main>
+}
+
+view Upset(notice: Notice) {
+  <div class="alert warning banner upset">
+    <Icon name={icons.triangle_alert}/>
+    <div><strong>{notice.headline}</strong><p>{notice.detail}</p></div>
+    <a class="button small" href="/bookings/{notice.booking_id}">"Open"</a>
+  </div>
 }
 
 // Three hours from 09:00, or later in the day from the current quarter of an hour.

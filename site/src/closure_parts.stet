@@ -26,7 +26,9 @@ pub view CloseButton(place: Place, affected: Affected) {
           autofocus
           autocomplete="off"
         />
-        <small class="muted">"The places below it stay open, unless you close them too."</small>
+        <small class="muted">
+          "Those booked on it are told by email. The places below it stay open, unless you close them too."
+        </small>
         <footer>
           <button type="button" on.click={@is_asking = false}>"Keep it open"</button>
           <button class="danger">"Close it"</button>

@@ -1,0 +1,74 @@
+// Tells an instructor, on the board and by email, when the head guide has upset their plans.
+import error
+import smtp
+import server/backend { Now, Tx, User }
+import server/jobs
+import server/mail
+import ../share/plans { Booking }
+import ./mail_settings
+import ./schedule
+import ./state { database, State }
+
+pub data Notice { key booking_id: Text, headline: Text, detail: Text }
+
+fn notice_for(booking: Booking) -> Notice? {
+  what = "{booking.plan.group} on {booking.plan.slot.label()}"
+  if booking.closure_reason is some(reason) {
+    headline = "{booking.place_name} is closed: {reason}"
+    return Notice { booking_id: booking.id, headline, detail: "You have it for {what}." }
+  }
+
+  cancellation = try booking.cancellation
+  if cancellation.by_id == booking.instructor_id { return none }
+  Notice {
+    booking_id: booking.id,
+    headline: "{cancellation.by_name} canceled your booking: {cancellation.reason else ""}",
+    detail: "You no longer have {booking.place_name} for {what}.",
+  }
+}
+
+const days_shown = 14
+
+// The notices about the user's own bookings in the coming days.
+export query mine(user: User, db: State, now: Now) -> List<Notice> {
+  soon = db.bookings.all_by(it => it.ends).after(now).through(now + 24h * days_shown).keys()
+  schedule.listed(db, soon, now).filter(it => it.instructor_id == user.id).filter_map(notice_for)
+}
+
+// Each job holds a booking's id.
+data Mails {}
+Mails is jobs.Queue { name = "booking-notices" }
+
+// Call this in the change that upsets the booking, so that a crash can't lose the email.
+pub fn queue_mail(edit tx: Tx, instructor_id: Str, booking_id: Text) {
+  if instructor_id != tx.user_id { Mails {}.add(edit tx, instructor_id, booking_id) }
+}
+
+// Sends the queued emails until the server stops.
+pub fn send_mails() {
+  Mails {}.run_calls(database, :one_peer, job => send_mail(job.value))
+}
+
+// This reads the booking afresh at each try, so a late email doesn't report a closure that's over.
+fn send_mail(booking_id: Str) {
+  booking = schedule.shown(database.state(), booking_id, Clock.now()) catch _ {
+    panic("a booking is never deleted")
+  }
+
+  notice = notice_for(booking) else return
+  instructor = database.members().get(booking.instructor_id) else return
+  if instructor.disabled { return }
+
+  address = smtp.Address.parse_international(instructor.name)
+    else fail jobs.give_up(error.other("bad address"))
+  mailer = mail_settings.mailer()
+  link: Href = "{mail_settings.site_url()}/bookings/{booking_id}"
+  message = smtp.Mail {
+    sender: smtp.Mailbox { name: "", address: mailer.sender },
+    to: [smtp.Mailbox { name: "", address }],
+    subject: "Your plans for {booking.plan.slot.label()} have to change",
+    text: "{notice.headline}\n\n{notice.detail}\n\n{link}\n",
+  }
+
+  jobs.require_sent(mail.try_send_smtp(mailer.relay, "", message))
+}

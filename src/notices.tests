@@ -1,0 +1,56 @@
+import test_tabs { css }
+import server/scenarios { checkpoint, last_as_reply, wait }
+import ./main { play }
+import ./people { invited }
+import ./school { book, call_off, open_school }
+
+test "a closure is emailed to those booked on the place, unless they've left the school"
+    with scenarios {
+  play(() => {
+    (school, (leaver, leaver_id)) = (open_school(), invited("cy"))
+    anns = book(school.ann, school.pillar, "09:00-12:00")
+    _ = book(school.bo, school.slab, "09:00-12:00")
+    _ = book(leaver, school.pillar, "13:00-14:00")
+    school.guide.send(Server.people.set_disabled(leaver_id, true))
+    since = checkpoint()
+    school.close(school.pillar, "Cracked")
+    wait(30s)
+    expect since.outgoing_calls("MAIL").size == 1
+    sent = last_as_reply(since.outgoing_calls("MAIL ann@example.com"))
+    expect sent.contains("Pillar is closed: Cracked")
+      and sent.contains("https://app.example/bookings/{anns}")
+  })
+}
+
+test "a cancellation is emailed only if someone else made it" with scenarios {
+  play(() => {
+    school = open_school()
+    since = checkpoint()
+    call_off(school.ann, book(school.ann, school.pillar, "09:00-12:00"))
+    call_off(school.guide, book(school.bo, school.slab, "09:00-12:00"), "Too warm")
+    wait(30s)
+    expect since.outgoing_calls("MAIL").size == 1
+    expect last_as_reply(since.outgoing_calls("MAIL bo@example.com")).contains("Too warm")
+  })
+}
+
+test "the board tells an instructor about their own upset plans, while they matter"
+    with scenarios, test_tabs {
+  play(() => {
+    school = open_school()
+    _ = book(school.ann, school.pillar, "09:00-12:00")
+    _ = book(school.bo, school.pillar, "13:00-14:00")
+    call_off(school.ann, book(school.ann, school.gully, "09:00-12:00"))
+    call_off(school.guide, book(school.ann, school.slab, "03:01-03:02"), "Too warm")
+    school.close(school.pillar, "Cracked")
+    tab = school.ann.open_tab("/")
+    expect tab.texts(css(".upset > div")) == [
+      "Head guide canceled your booking: Too warm You no longer have Slab for Intro on Mon Mar 1, 03:01–03:02.",
+      "Pillar is closed: Cracked You have it for Intro on Mon Mar 1, 09:00–12:00.",
+    ]
+
+    school.reopen(school.pillar)
+    wait(130s)
+    expect tab.count(css(".upset")) == 0
+  })
+}
