@@ -44,7 +44,9 @@ fn set_up_users(name: Str) -> Customer {
   (instructor, signed_out, guide) = (joined(name), joined("old-{name}"), head_guide())
   expect signed_out.post("/_calls/sign_out", "").status() == 204
   (leaver, leaver_id) = invited("left-{name}", :head_guide)
-  use_bookings(instructor, add_place(guide, "Route for {name}"))
+  route = add_place(guide, "Route for {name}")
+  use_bookings(instructor, route)
+  call_off(guide, book(instructor, route, "16:00-17:00"), "A notice for {name}")
   Customer {
     people: [instructor],
     staff: [copy guide],
