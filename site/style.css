@@ -16,6 +16,9 @@
 .group-fields { display: grid; grid-template-columns: minmax(0, 1fr) 5.5rem; gap: 0.75rem }
 .banner { display: flex; align-items: center; gap: 0.75rem }
 .banner > div { flex: 1; min-width: 0; overflow-wrap: anywhere }
+.bookings small { white-space: normal }
+.bookings time { white-space: nowrap }
+.invitation { max-width: none; margin-block-start: 2rem }
 .notes { max-width: 45rem; white-space: pre-line; overflow-wrap: anywhere }
 .field-row { display: grid; grid-template-columns: repeat(auto-fit, minmax(8rem, 1fr)); gap: 0.75rem; align-items: start }
 
@@ -23,7 +26,8 @@
   display: grid;
   align-content: center;
   min-height: 100dvh;
-  background: linear-gradient(color-mix(in oklab, var(--primary) 28%, var(--background)), var(--background) 75%);
+  padding: 8rem 1rem 4rem;
+  background: url(./src/skyline.svg) top / 80rem 7rem repeat-x, linear-gradient(#27425c 7rem, #15263a);
 }
 .sign-in { width: 100%; max-width: 25rem; margin-inline: auto }
 .sign-in .logo { width: 2.5rem; height: 2.5rem; color: var(--primary-text) }
@@ -51,6 +55,7 @@
   background: var(--violet), var(--amber), var(--paper);
   color: #10263b;
   text-align: center;
+  text-shadow: 0 0 3px var(--paper), 0 0 3px var(--paper), 0 0 3px var(--paper);
   text-decoration: none;
   white-space: normal;
   cursor: pointer;
@@ -61,6 +66,11 @@
 .tile strong { font-size: 0.875rem; font-weight: 600 }
 .tile small { color: inherit; font-size: 0.75rem; font-weight: 400 }
 .tile svg { display: inline; width: 1em; height: 1em; margin-inline-end: 0.3em; vertical-align: -0.13em }
+@media (width < 36rem) {
+  .tile { padding: 0.125rem 0.25rem }
+  .tile strong { font-size: 0.75rem }
+  .tile small { font-size: 0.6875rem }
+}
 .tile.over-group { --paper: #a9bacb }
 .tile.exposed { --paper: #fff4d6; --amber: var(--amber-hatch) }
 .tile.shaded { --violet: var(--violet-hatch) }

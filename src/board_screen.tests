@@ -1,7 +1,7 @@
 // The board, through the page.
-import test_tabs { BrowserTab, css }
+import test_tabs { BrowserTab, css, open_blank_tab }
 import server/scenarios { wait }
-import ./account { joined }
+import ./account { joined, sign_in_by_form }
 import ./main { play }
 import ./schedule
 import ./school { book, call_off, open_school, plan }
@@ -43,7 +43,7 @@ test "the wall shows who is out during the slot, and shades what's under them"
   })
 }
 
-test "the week counts each day's groups, and the board follows the clock"
+test "the week counts each day's groups, and the board follows Alberta's clock"
     with scenarios, test_tabs {
   play(() => {
     school = open_school()
@@ -52,7 +52,10 @@ test "the week counts each day's groups, and the board follows the clock"
     }
 
     wait(10h + 20m)
-    tab = school.bo.open_tab("/")
+    tab = open_blank_tab()
+    tab.set_time_zone("Asia/Tokyo")
+    tab.visit("/")
+    sign_in_by_form(tab, "bo", "a-password")
     expect (tab.value("From"), tab.value("Until")) == ("13:15", "16:15")
     expect tab.texts(css(".weekday"))[..4] == ["Today 1", "Tue 2", "Wed 3 2 out", "Thu 4"]
     tab.click(css(".weekday strong", text: "3"))
@@ -86,7 +89,7 @@ const reserve_morning = "Reserve Mon Mar 1, 09:00–12:00"
 
 fn fill_in(tab: BrowserTab, name: Str) {
   choose(tab, name)
-  tab.type("Group", "Intro")
+  tab.type("Group name", "Intro")
   tab.type("How many", "4")
 }
 
@@ -129,7 +132,7 @@ test "a screen from before a closure can't book the place" with scenarios, test_
     tab.set_network(:ok)
     wait(10s)
     expect tab.is_visible("Pillar is closed: Cracked") and tiles(tab)[0] == "Pillar Closed"
-    expect tab.is_disabled(reserve_morning) and tab.value("Group") == "Intro"
+    expect tab.is_disabled(reserve_morning) and tab.value("Group name") == "Intro"
     expect school.ann.send(Server.schedule.upcoming()).is_empty()
   })
 }

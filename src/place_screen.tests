@@ -36,7 +36,7 @@ test "the head guide edits a place, and then removes it" with scenarios, test_ta
     tab.click("Remove")
     expect tab.address() == "/places"
     expect tab.texts(css("tbody a")) == ["Pillar", "Curtain", "Gully", "Base"]
-    expect tab.texts(css(".reach")) == ["Curtain, Base", "Base", "Base", "Nothing"]
+    expect tab.texts(css(".reach")) == ["Curtain, Base", "Base", "Base", "Nothing listed"]
   })
 }
 

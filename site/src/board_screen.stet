@@ -36,6 +36,7 @@ view BoardScreen(
   fn choose(place_id: Str, wanted: Slot) {
     (@crag, @place) = (@shown_crag, place_id)
     (@date, @from, @until) = (wanted.day, wanted.from, wanted.until)
+    if not place_id.is_empty() { Window.scroll_into_view("request") }
   }
 
   <title>"Board for {day_label(@day.date)}"</title>

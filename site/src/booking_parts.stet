@@ -41,7 +41,7 @@ pub view BookingList(bookings: [Booking], empty: Str = "") {
         <li>
           <div>
             <a href="/bookings/{booking.id}">{booking.party()}</a>
-            <small>"{booking.place_name} · {booking.plan.slot.label()}"</small>
+            <small>"{booking.place_name} · " <time>{booking.plan.slot.label()}</time></small>
           </div>
           <StatusBadge booking={booking}/>
         </li>

@@ -14,6 +14,7 @@ pub view CloseButton(place: Place, affected: Affected) {
   <button on.click={@is_asking = true}><Icon name={icons.ban}/>"Close to bookings"</button>
   if @is_asking {
     <dialog.Dialog aria-label="Close {place.details.name}?" on.close={@is_asking = false}>
+      // allow(unchecked-edit): The reason starts blank, and a second closure is refused.
       <form on.submit={await Server.closures.close(place.id, form)}>
         <h2>"Close {place.details.name}?"</h2>
         <p>{impact(affected)}</p>

@@ -21,9 +21,7 @@ pub view Layout(children: view()) {
 }
 
 // Goes around the screens that a visitor can see.
-pub view Doorway(children: view()) in Layout {
-  <div class="doorway"><main class="flow narrow">children()</main></div>
-}
+pub view VisitorLayout(children: view()) in Layout { <main class="flow narrow">children()</main> }
 
 // Goes around the screens that need an account.
 pub view Shell(children: view()) in Layout {

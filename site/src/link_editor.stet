@@ -86,6 +86,7 @@ view LinkForm(place: Place, side: Side, choices: List<Place>) {
 
   <form
     on.submit={
+      // allow(unchecked-edit): This only adds a link, and its field starts blank.
       await add(form)
       form.reset()
       @search = ""

@@ -86,7 +86,7 @@ view PersonMenu(person: Person) {
 
 view InvitationForm() {
   <form
-    class="card"
+    class="card invitation"
     on.submit={
       await Server.people.invite(form)
       form.reset()

@@ -19,7 +19,8 @@ pub view RequestPanel(book: Book, day: Day, place: Place, slot: Slot, on.pick: S
     router.push("/bookings/{id}")
   }
 
-  <form class="card request" on.submit={await reserve(form)}>
+  // allow(unchecked-edit): This only adds a booking, and its fields start blank.
+  <form id="request" class="card" on.submit={await reserve(form)}>
     <div class="banner">
       <div>
         <h2><a href="/places/{place.id}">{place.details.name}</a></h2>
@@ -41,7 +42,7 @@ pub view RequestPanel(book: Book, day: Day, place: Place, slot: Slot, on.pick: S
       <Alternatives book={book} day={day} place={place} wanted={slot} on.pick={on.pick(value)}/>
     }
     <div class="group-fields">
-      <Field label="Group" name="group" placeholder="Intro to ice" required/>
+      <Field label="Group name" name="group" required/>
       <Field label="How many" name="size" type="number" min="1" required/>
     </div>
     <button class="primary" disabled={@outcome is not :clear}>"Reserve {slot.label()}"</button>

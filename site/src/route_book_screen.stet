@@ -71,7 +71,7 @@ view RouteBookScreen() at "/places" in Shell {
 fn row_for(book: Book, place: Place) -> Row {
   Details { name, crag, kind, grade, .. } = place.details
   (below, is_closed) = (book.names_below(place.id), place.closure is not none)
-  reach: Text = if below.is_empty() { "Nothing" } else { below.join(", ") }
+  reach: Text = if below.is_empty() { "Nothing listed" } else { below.join(", ") }
   status = if is_closed { "Closed" } else { "Open" }
   Row { id: place.id, name, crag, kind: kind.label(), grade, reach, status, is_closed }
 }

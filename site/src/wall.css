@@ -10,7 +10,7 @@
 }
 .face { position: relative; margin-inline: auto }
 .face > svg { position: absolute; inset: 0; width: 100%; height: 100% }
-.spot { position: absolute; padding-inline: clamp(3px, 1%, 9px) }
+.spot { position: absolute; padding-inline: clamp(5px, 1.5%, 10px) }
 
 .face > svg path { fill: none; stroke: #8ba3ba; stroke-width: 2; vector-effect: non-scaling-stroke }
 .face > svg path.exposed { stroke: #fbbf24; stroke-width: 4 }

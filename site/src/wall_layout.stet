@@ -86,7 +86,11 @@ fn settle(edit nodes: List<Node>, row_count: Int) -> Int {
   for i, node in nodes { rows[node.row].push(i) }
 
   width = rows.map(row => row.sum(i => nodes[i].width)).max() else 0
-  for edit node in nodes { node.x = width / 2 }
+  for edit node in nodes {
+    // A place that has no links starts at the edge, so that it doesn't seem to be under a route.
+    node.x = if node.above.is_empty() and node.below.is_empty() { width } else { width / 3 }
+  }
+
   for _ in 0..3 {
     for row in rows { line_up(edit nodes, row, width, node => node.above) }
     for row in reverse rows { line_up(edit nodes, row, width, node => node.below) }
