@@ -6,7 +6,8 @@
   late, so an instructor has to extend it.
 - **May two groups share a waiting area or a path?** Not now. Every place holds one group at a time.
 - **Should closing a route cancel its bookings?** It doesn't. A group may already be on the route, so
-  they stay, are marked, and keep their ground until someone moves, cancels or ends them.
+  they stay, are marked, and keep their ground until someone moves, cancels or ends them. They
+  can't be extended, even for a group that's late coming down.
 - **What if a new link puts one booked group below another?** The link is refused, and the head guide
   is shown the bookings, and can cancel one. Until then the hazard isn't in the book.
 
@@ -34,7 +35,9 @@
   but not canceled. Once it's over, it can't be changed.
 - Time that has already passed doesn't hold up a new link.
 - A head guide has to give a reason to close a place, or to cancel someone else's booking.
-- An instructor is emailed when someone else closes their place or cancels their booking. The board
-  tells them too, if the booking is in the next 14 days. Closing a place leaves those below it open.
+- An instructor is emailed when someone else closes their place, or cancels or ends their booking. The
+  board tells them too, from 14 days before the booking until it was due to end.
+- Closing a place leaves those below it open. The head guide is shown their bookings too.
+- A disabled instructor's bookings keep their ground until a head guide cancels them.
 - A place can only be removed if it has no links and has never been booked.
 - No two places have the same name.

@@ -30,6 +30,7 @@ pub data Booking {
   instructor: Text,
   phase: Phase,
   cancellation: Cancellation?,
+  ended_by: Text?,        // the name of whoever ended it early, unless that was its instructor
   closure_reason: Text?,  // if it's live, and its place is closed
 }
 

@@ -7,7 +7,7 @@ import ./ground
 import ./notices
 import ./schedule
 import ./school_time { Span }
-import ./state { Booking, Cancellation, State }
+import ./state { Booking, Cancellation, EarlyEnd, State }
 
 const max_days_ahead = 366
 
@@ -30,7 +30,7 @@ export mutation update(edit db: State, edit tx: Tx, id: Text, change: Edit<Plan>
   needed = time_needed(saved, place_id, span, tx.now)
   _ = access.open_place(db, place_id)
   check_is_clear(db, id, place_id, needed, tx.now)
-  changed = Booking { ..saved, place_id, span, group, size }
+  changed = Booking { ..saved, place_id, span, group, size, early_end: none }
   db.bookings.put(id, changed)
   changed.plan()
 }
@@ -63,7 +63,9 @@ export mutation end_now(edit db: State, edit tx: Tx, id: Text, seen: Seen<Plan>)
   // It ends on a whole minute, so that the next group can book from the time that's shown.
   this_minute = max(school_time.start_of_minute(tx.now), saved.span.starts + 1m)
   span = Span { starts: saved.span.starts, ends: min(this_minute, saved.span.ends) }
-  db.bookings.put(id, Booking { ..saved, span })
+  early_end = EarlyEnd { by_id: tx.user_id, planned_end: saved.planned_end() }
+  db.bookings.put(id, Booking { ..saved, span, early_end })
+  notices.queue_mail(edit tx, saved.instructor_id, id)
 }
 
 // The part of `span` that has to be clear for `saved` to be changed to it.

@@ -5,8 +5,10 @@ import server/backend { Now, Tx, User }
 import server/jobs
 import server/mail
 import ../share/plans { Booking }
+import ../share/slots { clock }
 import ./mail_settings
 import ./schedule
+import ./school_time { longest_day }
 import ./state { database, State }
 
 pub data Notice { key booking_id: Text, headline: Text, detail: Text }
@@ -16,6 +18,14 @@ fn notice_for(booking: Booking) -> Notice? {
   if booking.closure_reason is some(reason) {
     headline = "{booking.place_name} is closed: {reason}"
     return Notice { booking_id: booking.id, headline, detail: "You have it for {what}." }
+  }
+
+  if booking.ended_by is some(name) {
+    return Notice {
+      booking_id: booking.id,
+      headline: "{name} ended your booking at {clock(booking.plan.slot.until)}.",
+      detail: "Other groups may now be above or below {booking.place_name}.",
+    }
   }
 
   cancellation = try booking.cancellation
@@ -29,10 +39,20 @@ fn notice_for(booking: Booking) -> Notice? {
 
 const days_shown = 14
 
-// The notices about the user's own bookings in the coming days.
+// The notices about the user's own bookings. Each lasts until its booking was meant to end.
 export query mine(user: User, db: State, now: Now) -> List<Notice> {
-  soon = db.bookings.all_by(it => it.ends).after(now).through(now + 24h * days_shown).keys()
-  schedule.listed(db, soon, now).filter(it => it.instructor_id == user.id).filter_map(notice_for)
+  nearby = db.bookings
+    .all_by(it => it.ends)
+    .after(now - longest_day)
+    .through(now + 24h * days_shown)
+    .keys()
+  own = nearby.filter(id => {
+    db.bookings.get(id) is some(saved)
+      and saved.instructor_id == user.id
+      and now < saved.planned_end()
+  })
+
+  schedule.listed(db, own, now).filter_map(notice_for)
 }
 
 // Each job holds a booking's id.

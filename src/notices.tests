@@ -2,7 +2,7 @@ import test_tabs { css }
 import server/scenarios { checkpoint, last_as_reply, wait }
 import ./main { play }
 import ./people { invited }
-import ./school { book, call_off, open_school }
+import ./school { book, call_off, end_early, open_school }
 
 test "a closure is emailed to those booked on the place, unless they've left the school"
     with scenarios {
@@ -52,5 +52,25 @@ test "the board tells an instructor about their own upset plans, while they matt
     school.reopen(school.pillar)
     wait(130s)
     expect tab.count(css(".upset")) == 0
+  })
+}
+
+test "an instructor is told if the head guide ends their booking, until it was due to end"
+    with scenarios {
+  play(() => {
+    school = open_school()
+    (anns, bos) =
+      (book(school.ann, school.pillar, "03:00-04:00"), book(school.bo, school.slab, "03:00-04:00"))
+    since = checkpoint()
+    end_early(school.guide, anns)
+    end_early(school.bo, bos)
+    wait(30m)
+    told = "Head guide ended your booking at 03:01."
+    expect since.outgoing_calls("MAIL").size == 1
+    expect last_as_reply(since.outgoing_calls("MAIL ann@example.com")).contains(told)
+    expect school.ann.send(Server.notices.mine()).map(it => it.headline) == [told]
+    expect school.bo.send(Server.notices.mine()).is_empty()
+    wait(30m)
+    expect school.ann.send(Server.notices.mine()).is_empty()
   })
 }

@@ -18,6 +18,11 @@ pub fn shown(db: State, id: Str, now: Moment) -> Booking {
     instructor_id: saved.instructor_id,
     instructor: account.name_of(db, saved.instructor_id),
     phase: saved.phase(now),
+    ended_by: if saved.early_end is some(early) and early.by_id != saved.instructor_id {
+      account.name_of(db, early.by_id)
+    } else {
+      none
+    },
     closure_reason: if saved.phase(now).is_live() { place.closure?.reason } else { none },
     cancellation: saved.cancellation.map(it => Cancellation {
       by_id: it.by_id,

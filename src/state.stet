@@ -23,9 +23,11 @@ pub data Booking {
   group: GroupName,
   size: GroupSize,
   cancellation: Cancellation? = none,
+  early_end: EarlyEnd? = none,
 }
 
 pub data Cancellation { by_id: Text, reason: Reason? }
+pub data EarlyEnd { by_id: Text, planned_end: Moment }
 
 pub fn Booking.holds_ground(self) -> Bool { @cancellation is none }
 
@@ -39,13 +41,15 @@ pub fn Booking.phase(self, now: Moment) -> Phase {
   if now < @span.starts { :upcoming } else if now < @span.ends { :under_way } else { :over }
 }
 
+pub fn Booking.planned_end(self) -> Moment { @early_end?.planned_end else @span.ends }
+
 pub fn Booking.plan(self) -> Plan {
   Plan { place_id: @place_id, slot: school_time.slot_of(@span), group: @group, size: @size }
 }
 
 // Whether this is `earlier`, apart from being canceled or ending sooner.
 fn Booking.is_cut_from(self, earlier: Booking) -> Bool {
-  self == Booking { ..earlier, span: @span, cancellation: @cancellation }
+  self == Booking { ..earlier, span: @span, cancellation: @cancellation, early_end: @early_end }
     and @span.starts == earlier.span.starts
     and @span.ends <= earlier.span.ends
 }

@@ -55,6 +55,7 @@ view BadNews(booking: Booking) {
       </div>
     </div>
   }
+  if booking.ended_by is some(name) { <p class="alert warning">"Ended early by {name}"</p> }
   if booking.cancellation is some(cancellation) {
     <p class="alert warning">
       "Canceled by {cancellation.by_name}"
