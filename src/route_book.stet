@@ -31,14 +31,14 @@ export mutation add(edit db: State, edit tx: Tx, details: Details) -> Text {
   access.check_head_guide(tx, "add a place")
   id = tx.new_id()
   check_name_is_free(db, id, details.name)
-  db.places.insert(id, state.Place { details })
+  db.places.insert(id, state.Place { details: with_known_crag(db, id, details) })
   id
 }
 
 export mutation update(edit db: State, edit tx: Tx, id: Text, change: Edit<Details>) -> Details {
   access.check_head_guide(tx, "edit a place")
   var place = access.place(db, id)
-  place.details = change.over(place.details)
+  place.details = with_known_crag(db, id, change.over(place.details))
   check_name_is_free(db, id, place.details.name)
   db.places.put(id, place)
   place.details
@@ -72,4 +72,15 @@ fn check_name_is_free(db: State, id: Str, name: Str) {
       fail calls.invalid("{other.name} is already in the book, at {other.crag}.", field: "name")
     }
   }
+}
+
+// Spells the crag as the other places there do, so that a stray space or capital can't split it.
+fn with_known_crag(db: State, id: Str, details: Details) -> Details {
+  wanted = unicode.name_key(details.crag)
+  for row in db.places.all() {
+    crag = row.value().details.crag
+    if row.key() != id and unicode.name_key(crag) == wanted { return Details { ..details, crag } }
+  }
+
+  details
 }

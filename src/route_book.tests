@@ -33,6 +33,15 @@ test "two places can't share a name, however it's typed" with scenarios {
   })
 }
 
+test "a crag that's typed differently is still one crag" with scenarios {
+  play(() => {
+    guide = head_guide()
+    _ = guide.send(Server.route_book.add(pillar))
+    _ = guide.send(Server.route_book.add(Details { name: "Gully", crag: "raven creek " }))
+    expect guide.send(Server.route_book.contents()).crags() == ["Raven Creek"]
+  })
+}
+
 test "only the head guide edits a place, and not over a newer edit" with scenarios {
   play(() => {
     school = open_school()
