@@ -1,0 +1,92 @@
+#!/usr/bin/env python3
+"""Fills the built server with a season far busier than a school's, and checks that it keeps up."""
+import datetime
+import http.cookiejar
+import json
+import os
+import subprocess
+import time
+import urllib.error
+import urllib.request
+import uuid
+
+URL = os.environ["URL"]
+LINES, DEPTH, DAYS = 20, 6, 100
+SLOWEST_ALLOWED_SECONDS = 10
+LOGIN = {"email": "guide@example.com", "password": "a-long-test-password"}
+
+opener = urllib.request.build_opener(
+    urllib.request.ProxyHandler({}),
+    urllib.request.HTTPCookieProcessor(http.cookiejar.CookieJar()),
+)
+slowest = {}
+
+
+def call(export, status=200, **arguments):
+    headers = {"content-type": "application/json", "origin": URL, "idempotency-key": uuid.uuid4().hex}
+    request = urllib.request.Request(f"{URL}/_calls/{export}", json.dumps(arguments).encode(), headers)
+    began = time.monotonic()
+    try:
+        reply = opener.open(request, timeout=30)
+    except urllib.error.HTTPError as refusal:
+        reply = refusal
+    body = reply.read()
+    slowest[export] = max(slowest.get(export, 0), time.monotonic() - began)
+    assert reply.status == status, (export, reply.status, body)
+    return json.loads(body or "null")
+
+
+def wait_for_server():
+    for _ in range(300):
+        try:
+            return opener.open(f"{URL}/healthz", timeout=5).read()
+        except OSError:
+            time.sleep(0.1)
+    raise SystemExit("The server didn't start.")
+
+
+def add_fall_line(number):
+    """Returns the ids of its places, from the top."""
+    ids = [
+        call("route_book/add", details={"name": f"Pitch {number}.{row}", "crag": f"Crag {number // 4}"})
+        for row in range(DEPTH)
+    ]
+    for upper, lower in zip(ids, ids[1:]):
+        call("links/add", upper=upper, lower=lower)
+    return ids
+
+
+def plan(place_id, day):
+    slot = {"day": day.isoformat(), "from": "09:00", "until": "15:00"}
+    return {"place_id": place_id, "slot": slot, "group": "Intro", "size": 4}
+
+
+def play_season():
+    call("account/sign_in", **LOGIN)
+    lines = [add_fall_line(number) for number in range(LINES)]
+    days = [datetime.date.today() + datetime.timedelta(2 + n) for n in range(DAYS)]
+    for day in days:
+        for line in lines:
+            call("bookings/add", plan=plan(line[0], day))
+
+    assert len(call("schedule/upcoming")) == LINES * DAYS
+    assert len(call("schedule/day", date=days[50].isoformat())["bookings"]) == LINES
+    assert len(call("closures/affected", id=lines[0][0])["on_it"]) == DAYS
+    assert "in the way" in call("bookings/add", 400, plan=plan(lines[0][-1], days[-1]))["message"]
+    assert "would put" in call("links/add", 400, upper=lines[0][-1], lower=lines[1][0])["message"]
+    call("links/add", upper=lines[0][0], lower=lines[1][-1])
+
+
+settings = {"DATA": "data", "ADMIN_EMAIL": LOGIN["email"], "ADMIN_PASSWORD": LOGIN["password"]}
+with open("server.log", "w") as log:
+    server = subprocess.Popen([os.environ["PROGRAM"]], env=os.environ | settings, stderr=log)
+try:
+    wait_for_server()
+    play_season()
+finally:
+    server.terminate()
+    server.wait()
+
+for export, seconds in slowest.items():
+    print(f"{export} took at most {seconds * 1000:.0f} ms")
+assert max(slowest.values()) < SLOWEST_ALLOWED_SECONDS
