@@ -19,7 +19,7 @@
 4. Only a head guide adds, edits, links, removes, closes or reopens a place.
 5. Nobody books in someone else's name. Only its instructor changes a booking, though a head guide
    can also cancel or end it.
-6. A booking is never deleted, and one that was canceled never comes back.
+6. A booking is never deleted, or changed once it's canceled or over.
 7. Every booking and link is of a place that's in the book, and no place lies below itself.
 8. A visitor sees nothing. Instructors see the whole route book and all the school's bookings. Only a
    head guide sees email addresses, invites people, gives roles or disables an account.
@@ -32,7 +32,7 @@
 - Times are Alberta's, whatever the device's zone. A booking starts and ends on the same day.
 - A booking can start up to 15 minutes ago, and up to 366 days ahead.
 - Once a booking has begun, its place and its start are fixed. It can be extended, shortened or ended,
-  but not canceled. Once it's over, it can't be changed.
+  but not canceled.
 - Time that has already passed doesn't hold up a new link.
 - A head guide has to give a reason to close a place, or to cancel someone else's booking.
 - An instructor is emailed when someone else closes their place, or cancels or ends their booking. The
@@ -40,4 +40,4 @@
 - Closing a place leaves those below it open. The head guide is shown their bookings too.
 - A disabled instructor's bookings keep their ground until a head guide cancels them.
 - A place can only be removed if it has no links and has never been booked.
-- No two places have the same name.
+- No two places have the same name. Names of places and of crags are compared without case or spacing.
