@@ -46,8 +46,7 @@ pub fn held_during(db: State, span: Span) -> List<Text> {
     result.has(id) == (db.bookings.row(id) is some(booking) and is_out_during(booking, span))
   }
 
-  nearby =
-    db.bookings.all_by(it => it.ends).after(span.starts).through(span.ends + longest_day).keys()
+  nearby = db.bookings_ending_between(span.starts, span.ends + longest_day)
   nearby.filter(id => {
     db.bookings.get(id) is some(found) and found.holds_ground() and found.span.starts < span.ends
   })

@@ -41,11 +41,7 @@ const days_shown = 14
 
 // The notices about the user's own bookings. Each lasts until its booking was meant to end.
 export query mine(user: User, db: State, now: Now) -> List<Notice> {
-  nearby = db.bookings
-    .all_by(it => it.ends)
-    .after(now - longest_day)
-    .through(now + 24h * days_shown)
-    .keys()
+  nearby = db.bookings_ending_between(now - longest_day, now + 24h * days_shown)
   own = nearby.filter(id => {
     db.bookings.get(id) is some(saved)
       and saved.instructor_id == user.id

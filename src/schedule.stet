@@ -56,8 +56,7 @@ export query upcoming(_: User, db: State, now: Now) -> List<Booking> {
 
 // The bookings that ended in the last 90 days, latest first.
 export query recent(_: User, db: State, now: Now) -> List<Booking> {
-  ids = db.bookings.all_by(it => it.ends).after(now - 24h * 90).through(now).keys()
-  listed(db, ids, now).reversed()
+  listed(db, db.bookings_ending_between(now - 24h * 90, now), now).reversed()
 }
 
 // With no date, this gives today.

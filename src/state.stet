@@ -80,6 +80,14 @@ pub fn State.bookings_ending_after(self, at: Moment) -> List<Text> {
   @bookings.all_by(it => it.ends).after(at).keys()
 }
 
+pub fn State.bookings_ending_between(self, after: Moment, through: Moment) -> List<Text> {
+  claim every id: Text {
+    result.has(id) == (@bookings.row(id) is some(booking) and after < booking.span.ends <= through)
+  }
+
+  @bookings.all_by(it => it.ends).after(after).through(through).keys()
+}
+
 pub fn State.was_ever_booked(self, place_id: Str) -> Bool {
   @bookings.count_by(it => it.place, place_id) > 0
 }
