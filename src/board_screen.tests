@@ -43,6 +43,16 @@ test "the wall shows who is out during the slot, and shades what's under them"
   })
 }
 
+test "if groups take turns in the slot, each place shows its own" with scenarios, test_tabs {
+  play(() => {
+    school = open_school()
+    _ = book(school.bo, school.base, "09:00-10:00", group: "Lunch")
+    _ = book(school.ann, school.pillar, "10:00-12:00")
+    expect tiles(school.bo.open_tab("/"))
+      == ["Pillar Intro (Ann)", "Curtain Under Intro", "Gully Above Lunch", "Base Lunch (Bo)"]
+  })
+}
+
 test "the week counts each day's groups, and the board follows Alberta's clock"
     with scenarios, test_tabs {
   play(() => {
@@ -179,5 +189,15 @@ test "a time that has passed can't be reserved" with scenarios, test_tabs {
     expect tab.is_enabled("Reserve Mon Mar 1, 02:46–12:00")
     tab.type("Day", "2027-02-28")
     expect tab.is_visible("That time has already passed.")
+  })
+}
+
+test "a time that's offered instead is never one that has passed" with scenarios, test_tabs {
+  play(() => {
+    school = open_school()
+    _ = book(school.bo, school.base, "11:00-18:00")
+    wait(7h + 10m)
+    tab = school.ann.open_tab("/?place={school.pillar}")
+    expect tab.texts(css(".alternatives button")) == ["10:10–11:00"]
   })
 }

@@ -74,3 +74,13 @@ test "an instructor is told if the head guide ends their booking, until it was d
     expect school.ann.send(Server.notices.mine()).is_empty()
   })
 }
+
+test "a notice is shown from 14 days before its booking" with scenarios {
+  play(() => {
+    school = open_school()
+    sooner = book(school.ann, school.pillar, "09:00-12:00", day: "2027-03-14")
+    _ = book(school.ann, school.pillar, "09:00-12:00", day: "2027-03-15")
+    school.close(school.pillar, "Cracked")
+    expect school.ann.send(Server.notices.mine()).map(it => it.booking_id) == [sooner]
+  })
+}

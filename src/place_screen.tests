@@ -21,6 +21,19 @@ test "a place's screen shades everything below it, and marks what's overhead"
   })
 }
 
+test "the wall draws each place under those above it, with a line between them"
+    with scenarios, test_tabs {
+  play(() => {
+    school = open_school()
+    tab = school.ann.open_tab("/places/{school.gully}")
+    expect tab.attribute(css(".spot", text: "Gully Route"), "style")
+      == "left: 50%; width: 50%; top: 6.375rem; height: 4.375rem;"
+    expect tab.attribute(css(".spot", text: "Base Exposed"), "style")
+      == "left: 25%; width: 50%; top: 12.75rem; height: 4.375rem;"
+    expect tab.attribute(css("path.shaded"), "d") == "M150 172C150 188 100 188 100 204"
+  })
+}
+
 test "the head guide edits a place, and then removes it" with scenarios, test_tabs {
   play(() => {
     school = open_school()
