@@ -65,10 +65,10 @@ export mutation remove(edit db: State, edit tx: Tx, seen: Seen<Place>) {
 
 // If two places shared a name, a group could book one and go to the other.
 fn check_name_is_free(db: State, id: Str, name: Str) {
-  wanted = unicode.name_key(name)
+  wanted = name_key(name)
   for row in db.places.all() {
     other = row.value().details
-    if row.key() != id and unicode.name_key(other.name) == wanted {
+    if row.key() != id and name_key(other.name) == wanted {
       fail calls.invalid("{other.name} is already in the book, at {other.crag}.", field: "name")
     }
   }
@@ -76,11 +76,19 @@ fn check_name_is_free(db: State, id: Str, name: Str) {
 
 // Spells the crag as the other places there do, so that a stray space or capital can't split it.
 fn with_known_crag(db: State, id: Str, details: Details) -> Details {
-  wanted = unicode.name_key(details.crag)
+  wanted = name_key(details.crag)
   for row in db.places.all() {
     crag = row.value().details.crag
-    if row.key() != id and unicode.name_key(crag) == wanted { return Details { ..details, crag } }
+    if row.key() != id and name_key(crag) == wanted { return Details { ..details, crag } }
   }
 
   details
 }
+
+// A page shows several spaces as one, so they can't tell two names apart.
+fn name_key(name: Str) -> Text {
+  key = unicode.name_key(name)
+  key.words().list().join(" ")
+}
+
+expect name_key(" Blue  CURTAIN ") == name_key("blue curtain")
