@@ -6,7 +6,7 @@ An ice climbing school's route book, which reserves the ground beneath each part
     stet prove
     stet test --scripts
 
-That account is the first head guide. Add places under Route book, and invite instructors under People. `stet run` prints the emails that it would send. Any head guide can demote or disable another. The tests and `--watch` need Node 22.15 or later, and test/season.py needs Python 3.9.
+That account is the first head guide. Add places under Route book, and invite instructors under People. `stet run` prints the emails that it would send. Any head guide can demote or disable another. The tests and `--watch` need Node 22.15 or later. test/play.sh fails without Chromium, and test/season.py needs Python 3.9.
 
 Start reading at src/ground.stet, which states the main rule, and src/state.stet, which has the data and the other rules. src/ is the server, site/ is the page, and both use share/.
 
