@@ -19,7 +19,9 @@
 4. Only a head guide adds, edits, links, removes, closes or reopens a place.
 5. Nobody books in someone else's name. Only its instructor changes a booking, though a head guide
    can also cancel or end it.
-6. A booking is never deleted, or changed once it's canceled or over.
+6. A booking is never deleted, or changed once it's canceled or over. Once it has begun, its place and
+   its start are fixed, and it can't be canceled. It can be extended, shortened or ended, though its
+   end is never moved to a minute or more ago.
 7. Every booking and link is of a place that's in the book, and no place lies below itself.
 8. A visitor sees nothing. Instructors see the whole route book and all the school's bookings. Only a
    head guide sees email addresses, invites people, gives roles or disables an account.
@@ -31,8 +33,6 @@
 - An instructor's own groups stand in each other's way like any others.
 - Times are Alberta's, whatever the device's zone. A booking starts and ends on the same day.
 - A booking can start up to 15 minutes ago, and up to 366 days ahead.
-- Once a booking has begun, its place and its start are fixed. It can be extended, shortened or ended,
-  but not canceled.
 - Time that has already passed doesn't hold up a new link.
 - A head guide has to give a reason to close a place, or to cancel someone else's booking.
 - An instructor is emailed when someone else closes their place, or cancels or ends their booking. The

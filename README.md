@@ -18,6 +18,7 @@ These hold for every mutation, including any that's added later. The server also
 - Only a head guide adds, edits, links, removes, closes or reopens a place.
 - Nobody books in someone else's name. Only its instructor changes a booking, though a head guide can cancel it or cut it short.
 - A booking is never deleted, or changed once it's canceled or over.
+- A booking that has begun keeps its place and its start, and isn't canceled. Its end is never moved to a minute or more ago.
 
 Two searches are proved exact. A place's fall zone is that place and just those that links lead down to. The bookings that the server finds in a request's way are just those that overlap it on, above or below its place, and weren't canceled.
 

@@ -54,6 +54,15 @@ fn Booking.is_cut_from(self, earlier: Booking) -> Bool {
     and @span.ends <= earlier.span.ends
 }
 
+// Whether this still has the ground that `earlier` has held so far. An early end is rounded down to
+// a whole minute, so it may lie just before `now`.
+fn Booking.carries_on_from(self, earlier: Booking, now: Moment) -> Bool {
+  @cancellation is none
+    and @place_id == earlier.place_id
+    and @span.starts == earlier.span.starts
+    and now - 1m < @span.ends
+}
+
 pub data BookingIndexes { ends: store.Index<Moment>, place: store.Index<Text> }
 
 pub BookingIndexes is store.Indexes<Text, Booking> {
@@ -158,6 +167,18 @@ pub State is saved_state.Stored {
       is_record_kept,
     )
     proved require kept_record
+
+    are_begun_kept = bookings.all_changes(before.bookings, (_, old_row, new_row) => {
+      earlier = old_row else return true
+      tx.now < earlier.span.starts
+        or (new_row is some(later) and later.carries_on_from(earlier, tx.now))
+    })
+
+    kept_begun = tx.keeps_rule(
+      "a booking that has begun keeps its place and its start, and isn't canceled",
+      are_begun_kept,
+    )
+    proved require kept_begun
 
     only_open_places = bookings.all_changes(before.bookings, (_, old_row, new_row) => {
       later = new_row else return true

@@ -116,6 +116,30 @@ test "a booking isn't deleted, or changed once it's canceled or over" {
   )
 }
 
+test "a booking that has begun keeps its place and its start, and isn't canceled" {
+  from = each(-2, 0, 1)  // It's now hour 0, so only the last hasn't begun.
+  var before = school()
+  before.bookings.put("anns", booking_of("ann", "pillar", from, 4))
+  (who, changed) = each(
+    ("ann", booking_of("ann", "gully", from, 4)),
+    ("ann", booking_of("ann", "pillar", from + 1, 4)),
+    ("ann", booking_of("ann", "pillar", from - 1, 4)),
+    ("ann", canceled(booking_of("ann", "pillar", from, 4))),
+    ("guide", canceled(booking_of("ann", "pillar", from, 4))),
+  )
+  expect is_allowed_from(before, who, db => db.bookings.put("anns", changed)) == (from == 1)
+}
+
+test "a booking that has begun can end sooner or later, but not a minute or more ago" {
+  begun = booking_of("ann", "pillar", -2, 4)
+  var before = school()
+  before.bookings.put("anns", begun)
+  (from_now, is_fair) = each((5h, true), (1h, true), (0s - 59s, true), (0s - 1m, false))
+  span = Span { starts: begun.span.starts, ends: Moment.epoch() + from_now }
+  expect is_allowed_from(before, "ann", db => db.bookings.put("anns", Booking { ..begun, span }))
+    == is_fair
+}
+
 fn with_pillar_closed() -> State {
   var saved = school()
   closure = Closure { reason: "Cracked", by_id: "guide", at: Moment.epoch() }
