@@ -14,6 +14,7 @@
 ## Rules that always hold
 1. Two groups are never booked at overlapping times with one below the other, directly or through
    other places, whichever booked first. That holds when a booking is changed or a link is added too.
+   A booking's minutes that have passed count as well, by the links that the book has when it takes them.
 2. Two groups are never booked on the same place at overlapping times.
 3. Nobody books a closed place, or gets more time on one, however old their screen is.
 4. Only a head guide adds, edits, links, removes, closes or reopens a place.
@@ -33,7 +34,7 @@
 - An instructor's own groups stand in each other's way like any others.
 - Times are Alberta's, whatever the device's zone. A booking starts and ends on the same day.
 - A booking can start up to 15 minutes ago, and up to 366 days ahead.
-- Time that has already passed doesn't hold up a new link.
+- Time that has already passed doesn't hold up a new link, or a change to a booking that has begun.
 - A head guide has to give a reason to close a place, or to cancel someone else's booking.
 - An instructor is emailed when someone else closes their place, or cancels or ends their booking. The
   board tells them too, from 14 days before the booking until it was due to end.

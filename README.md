@@ -14,6 +14,7 @@ Start reading at src/ground.stet, which states the main rule, and src/state.stet
 These hold for every mutation, including any that's added later. The server also checks them at every write.
 
 - From the moment of any change onward, no two groups are booked at the same instant on one place, or with one below the other through any chain of links. That takes the server's clock never to run backward.
+- No change books a group on, above or below another in time that has passed either, whatever the clock does. So two groups never have one place at once. The record can only show one below another if a link was added after that time.
 - Nobody books a closed place, or gets more time on one.
 - Only a head guide adds, edits, links, removes, closes or reopens a place.
 - Nobody books in someone else's name. Only its instructor changes a booking, though a head guide can cancel it or cut it short.
@@ -24,7 +25,7 @@ Two searches are proved exact. A place's fall zone is that place and just those 
 
 ## What's only tested
 - That a request with nothing in its way is accepted, and saved as it was asked for.
-- Turning Alberta's clock times into instants, the limits on when a booking may start, and that a late start's minutes before the request are clear too.
+- Turning Alberta's clock times into instants, and the limits on when a booking may start.
 - That no place lies below itself, and that links and bookings are of places in the book. These are also checked at every write.
 - Signing in, who may see what, whose plans a closure affects, and the notices and emails.
 - Old screens, races, lost replies and crashes.

@@ -1,4 +1,4 @@
-// The rule that the app exists for, and the searches that mutations use to keep it.
+// The rules that the app exists for, and the searches that mutations use to keep them.
 import ../share/fall_lines { Link, fall_zone, ice_reaches }
 import ./school_time { Span, longest_day }
 import ./state { Booking, State }
@@ -10,10 +10,40 @@ pub spec fn nobody_is_below(db: State, now: Moment) -> Bool {
   }
 }
 
-// `State.rules` proves that each change keeps the rule. This covers the rest of a server's life.
+// This covers the past too, where a new link may show that one group was below another. If ice
+// passes between two groups after a change, both were already booked there for that instant.
+pub spec fn books_nobody_below(before: State, after: State) -> Bool {
+  every upper_id: Text, lower_id: Text, at: Moment {
+    if drops_ice_on(after, after.links, upper_id, lower_id, at) {
+      was_already_there(before, after, upper_id, at)
+        and was_already_there(before, after, lower_id, at)
+    }
+  }
+}
+
+// There's no instant, past or to come, at which two groups have one place.
+spec fn no_place_is_shared(db: State) -> Bool {
+  every one_id: Text, other_id: Text, at: Moment {
+    not (one_id != other_id
+      and db.bookings.row(one_id) is some(one)
+      and db.bookings.row(other_id) is some(other)
+      and is_out(one, at)
+      and is_out(other, at)
+      and one.place_id == other.place_id)
+  }
+}
+
+// `State.rules` proves the first two of each change. These lemmas cover a server's whole life.
 pub proof fn holds_at_first_and_as_time_passes(db: State, now: Moment, later: Moment) {
   claim nobody_is_below(State {}, now)
   claim if nobody_is_below(db, now) and now <= later { nobody_is_below(db, later) }
+}
+
+pub proof fn no_place_is_ever_shared(before: State, after: State) {
+  claim no_place_is_shared(State {})
+  claim if no_place_is_shared(before) and books_nobody_below(before, after) {
+    no_place_is_shared(after)
+  }
 }
 
 // Ice reaches the place that it starts from, so this covers two groups on one place too.
@@ -24,6 +54,13 @@ spec fn drops_ice_on(db: State, links: [Link], upper_id: Text, lower_id: Text, a
     and is_out(upper, at)
     and is_out(lower, at)
     and ice_reaches(links, upper.place_id, lower.place_id)
+}
+
+spec fn was_already_there(before: State, after: State, id: Text, at: Moment) -> Bool {
+  before.bookings.row(id) is some(earlier)
+    and after.bookings.row(id) is some(later)
+    and earlier.place_id == later.place_id
+    and is_out(earlier, at)
 }
 
 spec fn is_out(booking: Booking, at: Moment) -> Bool {
@@ -37,7 +74,7 @@ spec fn is_out_during(booking: Booking, span: Span) -> Bool {
 }
 
 // ## Searches
-// Each gives bookings by their ids.
+// These know bookings by their ids.
 
 // The bookings that hold ground during any part of `span`. This reads only those that end near it,
 // so other days and past seasons don't slow it down.
@@ -49,6 +86,14 @@ pub fn held_during(db: State, span: Span) -> List<Text> {
   nearby = db.bookings_ending_between(span.starts, span.ends + longest_day)
   nearby.filter(id => {
     db.bookings.get(id) is some(found) and found.holds_ground() and found.span.starts < span.ends
+  })
+}
+
+// Whether nobody else has the booking's place during any of its time.
+pub fn has_place_to_itself(db: State, id: Str) -> Bool {
+  own = db.bookings.get(id) else return true
+  not own.holds_ground() or held_during(db, own.span).all(other_id => {
+    other_id == id or (db.bookings.get(other_id) is some(other) and other.place_id != own.place_id)
   })
 }
 

@@ -190,10 +190,13 @@ pub State is saved_state.Stored {
     proved require kept_closures
 
     // The guard looks only at what has changed. The proof is of the whole rule, for all the rows.
-    are_bookings_clear = bookings.all_changes(before.bookings, (id, _, changed) => {
-      booking = changed else return true
-      rest = booking.held_from(tx.now) else return true
-      ground.in_the_way(after, id, booking.place_id, rest).is_empty()
+    are_bookings_clear = bookings.all_changes(before.bookings, (id, old_row, new_row) => {
+      later = new_row else return true
+
+      // Minutes that have passed have to be clear too, unless the booking already had them.
+      had_them = old_row is some(earlier) and later.carries_on_from(earlier, tx.now)
+      needed = later.held_from(if had_them { tx.now } else { later.span.starts }) else return true
+      ground.in_the_way(after, id, later.place_id, needed).is_empty()
     })
 
     are_links_clear = links == before.links or ground.above_others(after, links, tx.now).is_empty()
@@ -202,6 +205,8 @@ pub State is saved_state.Stored {
       proved require if ground.nobody_is_below(before, tx.now) {
         ground.nobody_is_below(after, tx.now)
       }
+
+      proved require ground.books_nobody_below(before, after)
     }
   }
 
@@ -209,6 +214,10 @@ pub State is saved_state.Stored {
   // with.
   fn invariants(before: State, after: State, edit checks: saved_state.Checks) {
     State { places, links, bookings, .. } = after
+
+    are_places_unshared =
+      bookings.all_changes(before.bookings, (id, _, _) => ground.has_place_to_itself(after, id))
+    checks.guard_rule("two groups never share a place", are_places_unshared)
 
     are_booked_places_listed = bookings.all_new_values(
       before.bookings,

@@ -85,6 +85,36 @@ test "a link can't put one booked group below another" {
   )
 }
 
+test "a booking can't overlap another in time that has passed" {
+  var before = school()
+  before.bookings.put("anns", booking_of("ann", "curtain", -3, -1))
+  before.bookings.put("bos", booking_of("bo", "base"))
+  (id, place_id) = (each("new", "bos"), each("pillar", "curtain", "base"))
+  from = each(-2, -1)
+  late = booking_of("bo", place_id, from, each(0, 2))
+  expect is_allowed_from(before, "bo", db => db.bookings.put(id, late)) == (from == -1)
+}
+
+test "an overlap that has passed holds up neither a link nor the group that's still out" {
+  var saved = school()
+  saved.bookings.put("anns", booking_of("ann", "pillar", -3, 0))
+  saved.bookings.put("bos", booking_of("bo", "gully", -2, 2))
+  expect is_allowed_from(saved, "guide", db => db.links.append(links_of("base>gully")))
+
+  saved.links.append(links_of("base>gully"))
+  changed = booking_of("bo", "gully", -2, each(1, 3))
+  expect is_allowed_from(saved, "bo", db => db.bookings.put("bos", changed))
+}
+
+test "two groups never share a place, even in rows that were saved before" {
+  var before = school()
+  until = each(-2, -1)
+  before.bookings.put("anns", booking_of("ann", "gully", -3, until))
+  before.bookings.put("bos", booking_of("bo", "gully", -2, 2))
+  longer = booking_of("bo", "gully", -2, 3)
+  expect is_allowed_from(before, "bo", db => db.bookings.put("bos", longer)) == (until == -2)
+}
+
 fn canceled(booking: Booking) -> Booking {
   Booking { ..booking, cancellation: Cancellation { by_id: "guide", reason: none } }
 }
