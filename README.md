@@ -23,6 +23,8 @@ These hold for every mutation, including any that's added later. The server also
 
 Two searches are proved exact. A place's fall zone is that place and just those that links lead down to. The bookings that the server finds in a request's way are just those that overlap it on, above or below its place, and weren't canceled.
 
+A head guide's new link between two places is refused just when it would make a loop, or leave one booked group below another from now on. The bookings that are listed as in its way are just those groups'. Adding or removing a link leaves the other links alone.
+
 ## What's only tested
 - That a request with nothing in its way is accepted, and saved as it was asked for.
 - Turning Alberta's clock times into instants, and the limits on when a booking may start.

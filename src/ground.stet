@@ -46,6 +46,18 @@ pub proof fn no_place_is_ever_shared(before: State, after: State) {
   }
 }
 
+pub spec fn will_drop_ice_on(
+  db: State,
+  links: [Link],
+  upper_id: Text,
+  lower_id: Text,
+  now: Moment,
+) -> Bool {
+  any at: Moment {
+    at >= now and drops_ice_on(db, links, upper_id, lower_id, at)
+  }
+}
+
 // Ice reaches the place that it starts from, so this covers two groups on one place too.
 spec fn drops_ice_on(db: State, links: [Link], upper_id: Text, lower_id: Text, at: Moment) -> Bool {
   upper_id != lower_id
@@ -105,7 +117,8 @@ pub fn in_the_way(db: State, own_id: Str, place_id: Text, span: Span) -> List<Te
       == (id != own_id
         and db.bookings.row(id) is some(other)
         and is_out_during(other, span)
-        and are_in_line(db.links, place_id, other.place_id))
+        and (ice_reaches(db.links, place_id, other.place_id)
+          or ice_reaches(db.links, other.place_id, place_id)))
   }
 
   held_during(db, span).filter(id => {
@@ -123,9 +136,12 @@ fn are_in_line(links: [Link], one: Text, other: Text) -> Bool {
 
 // The other bookings that `upper_id` would drop ice on from `now` on, if the book had these links.
 pub fn beneath(db: State, links: [Link], upper_id: Text, now: Moment) -> List<Text> {
-  claim every id: Text, at: Moment {
-    if at >= now and drops_ice_on(db, links, upper_id, id, at) { result.has(id) }
+  claim every id: Text {
+    result.has(id) == will_drop_ice_on(db, links, upper_id, id, now)
   }
+
+  // This follows, and gives `above_others` a booking to point to.
+  claim result.is_empty() or will_drop_ice_on(db, links, upper_id, result[0], now)
 
   upper = db.bookings.get(upper_id) else return []
   rest = upper.held_from(now) else return []
@@ -137,8 +153,8 @@ pub fn beneath(db: State, links: [Link], upper_id: Text, now: Moment) -> List<Te
 
 // The bookings that would drop ice on another from `now` on, if the book had these links.
 pub fn above_others(db: State, links: [Link], now: Moment) -> List<Text> {
-  claim every upper_id: Text, lower_id: Text, at: Moment {
-    if at >= now and drops_ice_on(db, links, upper_id, lower_id, at) { result.has(upper_id) }
+  claim every id: Text {
+    result.has(id) == (any lower_id: Text { will_drop_ice_on(db, links, id, lower_id, now) })
   }
 
   db.bookings_ending_after(now).filter(id => not beneath(db, links, id, now).is_empty())

@@ -1,6 +1,6 @@
 import server/scenarios
 import ./main { play }
-import ./school { open_school }
+import ./school { book, call_off, open_school }
 import ./route_book
 
 with scenarios
@@ -25,6 +25,19 @@ test "a link can't make a loop, or lead out of the book" {
     expect school.link(school.base, school.base) fails e
       and e.message == "Base can't lie below itself."
     expect school.link(school.base, "nowhere") fails e and e.kind is :not_found
+  })
+}
+
+test "a link isn't held up by groups that are back to back, side by side or canceled" {
+  play(() => {
+    school = open_school()
+    _ = book(school.ann, school.slab, "09:00-12:00")
+    _ = book(school.bo, school.base, "08:00-09:00")
+    _ = book(school.bo, school.base, "12:00-13:00")
+    call_off(school.bo, book(school.bo, school.base, "09:00-12:00"))
+    _ = book(school.bo, school.pillar, "09:00-12:00")
+    expect school.guide.send(Server.links.clashing(school.slab, school.gully)).is_empty()
+    expect school.link(school.slab, school.gully) succeeds
   })
 }
 

@@ -34,7 +34,15 @@ pub fn shown(db: State, id: Str, now: Moment) -> Booking {
 
 // Shows these bookings in the order that they start.
 pub fn listed(db: State, ids: [Text], now: Moment) -> List<Booking> {
+  claim if succeeds {
+    every id: Text { shows(result, id) == ids.has(id) }
+  }
+
   ids.map(id => shown(db, id, now)).sorted_by(it => (it.plan.slot.day, it.plan.slot.from))
+}
+
+pub spec fn shows(list: [Booking], id: Text) -> Bool {
+  any booking in list { booking.id == id }
 }
 
 // A booking, and what the user may do with it while it's live.

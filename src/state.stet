@@ -86,6 +86,10 @@ pub State is store.Tables
 
 // Their ids, in the order that they end.
 pub fn State.bookings_ending_after(self, at: Moment) -> List<Text> {
+  claim every id: Text {
+    result.has(id) == (@bookings.row(id) is some(booking) and at < booking.span.ends)
+  }
+
   @bookings.all_by(it => it.ends).after(at).keys()
 }
 
