@@ -25,11 +25,13 @@ Two searches are proved exact. A place's fall zone is that place and just those 
 
 A head guide's new link between two places is refused just when it would make a loop, or leave one booked group below another from now on. The bookings that are listed as in its way are just those groups'. Adding or removing a link leaves the other links alone.
 
+A head guide can close any open place. The plans that it affects are just the bookings on it and below it that aren't canceled or over, each with its own instructor.
+
 ## What's only tested
 - That a request with nothing in its way is accepted, and saved as it was asked for.
 - Turning Alberta's clock times into instants, and the limits on when a booking may start.
 - That no place lies below itself, and that links and bookings are of places in the book. These are also checked at every write.
-- Signing in, who may see what, whose plans a closure affects, and the notices and emails.
+- Signing in, who may see what, and the notices and emails.
 - Old screens, races, lost replies and crashes.
 - Everything on the page. Its own search for who is in the way is compared with the server's and with a plain model, on generated schools.
 

@@ -2,11 +2,12 @@
 // already be there, and that also means that reopening can't put anyone below anyone else.
 import calls { Seen }
 import server/backend { Now, Tx, User }
-import ../share/fall_lines { fall_zone }
+import ../share/fall_lines { fall_zone, ice_reaches }
 import ../share/places { Place }
 import ../share/plans { Booking, Reason }
 import ./access
 import ./notices
+import ./roles { is_head_guide }
 import ./route_book
 import ./schedule
 import ./state { Closure, State }
@@ -15,10 +16,28 @@ import ./state { Closure, State }
 pub data Affected { on_it: List<Booking>, below_it: List<Booking> }
 
 export query affected(_: User, db: State, now: Now, id: Text) -> Affected {
+  claim if succeeds { is_exact(result, db, id, now) }
+
   affected_by(db, id, now)
 }
 
+// Whether `found` has every booking that it should, each in the right list, and no others.
+spec fn is_exact(found: Affected, db: State, place_id: Text, now: Moment) -> Bool {
+  every id: Text {
+    if db.bookings.row(id) is some(saved) and saved.cancellation is none and now < saved.span.ends {
+      schedule.shows(found.on_it, id) == (saved.place_id == place_id)
+        and schedule.shows(found.below_it, id)
+          == (saved.place_id != place_id and ice_reaches(db.links, place_id, saved.place_id))
+    } else {
+      not schedule.shows(found.on_it, id) and not schedule.shows(found.below_it, id)
+    }
+  }
+}
+
 fn affected_by(db: State, id: Text, now: Moment) -> Affected {
+  claim if db.booked_places_are_listed() { succeeds }
+  claim if succeeds { is_exact(result, db, id, now) }
+
   zone = fall_zone(db.links, id)
   nearby = db.bookings_ending_after(now).filter(it => {
     db.bookings.get(it) is some(saved) and zone.has(saved.place_id)
@@ -32,6 +51,12 @@ fn affected_by(db: State, id: Text, now: Moment) -> Affected {
 }
 
 export mutation close(edit db: State, edit tx: Tx, id: Text, reason: Reason) {
+  spec is_open = (old db).places.row(id) is some(earlier) and earlier.closure is none
+  claim if (old db).booked_places_are_listed() { succeeds == (is_head_guide(tx.role) and is_open) }
+  claim if succeeds {
+    db.places.row(id)?.closure?.reason == reason and db.places.differs_only_at((old db).places, id)
+  }
+
   access.check_head_guide(tx, "close a place")
   var place = access.open_place(db, id)
   place.closure = Closure { reason, by_id: tx.user_id, at: tx.now }

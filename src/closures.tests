@@ -88,6 +88,18 @@ test "a closure affects the live bookings on the place and below it, and no othe
   })
 }
 
+test "a closure's list goes all the way down, and a second closure doesn't replace the first" {
+  play(() => {
+    school = open_school()
+    far_below = book(school.bo, school.base, "09:00-10:00", day: "2028-02-29")
+    school.close(school.pillar, "Cracked")
+    expect school.close(school.pillar, "Wet") fails e and e.message == "Pillar is closed: Cracked"
+    found = school.guide.send(Server.closures.affected(school.pillar))
+    expect found.on_it.is_empty()
+    expect found.below_it.map(it => (it.id, it.instructor)) == [(far_below, "Bo")]
+  })
+}
+
 test "a booking that races a closure is either refused or listed as affected" {
   play(() => {
     school = open_school()

@@ -9,6 +9,9 @@ import ./school_time
 import ./state { State }
 
 pub fn shown(db: State, id: Str, now: Moment) -> Booking {
+  claim succeeds == (db.bookings.row(id) is some(row) and db.places.row(row.place_id) is not none)
+  claim if succeeds { result.id == id and is_as_saved(result, db, now) }
+
   saved = access.booking(db, id)
   place = access.place(db, saved.place_id)
   Booking {
@@ -38,7 +41,22 @@ pub fn listed(db: State, ids: [Text], now: Moment) -> List<Booking> {
     every id: Text { shows(result, id) == ids.has(id) }
   }
 
+  claim if succeeds {
+    every booking in result { is_as_saved(booking, db, now) }
+  }
+
+  claim if db.booked_places_are_listed() and every id in ids { db.bookings.row(id) is not none } {
+    succeeds
+  }
+
   ids.map(id => shown(db, id, now)).sorted_by(it => (it.plan.slot.day, it.plan.slot.from))
+}
+
+spec fn is_as_saved(booking: Booking, db: State, now: Moment) -> Bool {
+  db.bookings.row(booking.id) is some(saved)
+    and booking.instructor_id == saved.instructor_id
+    and booking.plan.place_id == saved.place_id
+    and booking.phase == saved.phase(now)
 }
 
 pub spec fn shows(list: [Booking], id: Text) -> Bool {

@@ -105,6 +105,12 @@ pub fn State.was_ever_booked(self, place_id: Str) -> Bool {
   @bookings.count_by(it => it.place, place_id) > 0
 }
 
+pub spec fn State.booked_places_are_listed(self) -> Bool {
+  every id: Text {
+    if @bookings.row(id) is some(booking) { @places.row(booking.place_id) is not none }
+  }
+}
+
 pub const database = saved_state.Database<State>.new()
 
 // Users sign in with an email address that they've shown is theirs. Their session is in a cookie.
