@@ -20,6 +20,7 @@ These hold for every mutation, including any that's added later. The server also
 - Nobody books in someone else's name. Only its instructor changes a booking, though a head guide can cancel it or cut it short.
 - A booking is never deleted, or changed once it's canceled or over.
 - A booking that has begun keeps its place and its start, and isn't canceled. Its end is never moved to a minute or more ago.
+- Every booking and link is of a place that's in the book, and no place lies below itself.
 
 Two searches are proved exact. A place's fall zone is that place and just those that links lead down to. The bookings that the server finds in a request's way are just those that overlap it on, above or below its place, and weren't canceled.
 
@@ -30,7 +31,6 @@ A head guide can close any open place. The plans that it affects are just the bo
 ## What's only tested
 - That a request with nothing in its way is accepted, and saved as it was asked for.
 - Turning Alberta's clock times into instants, and the limits on when a booking may start.
-- That no place lies below itself, and that links and bookings are of places in the book. These are also checked at every write.
 - Signing in, who may see what, and the notices and emails.
 - Old screens, races, lost replies and crashes.
 - Everything on the page. Its own search for who is in the way is compared with the server's and with a plain model, on generated schools.

@@ -23,10 +23,10 @@ pub fn fall_zone(links: [Link], top: Text) -> Set<Text> {
   claim every place: Text { result.has(place) == ice_reaches(links, top, place) }
 
   zone = graph.reachable([top], place => directly_below(links, place))
-  prove every place: Text, steps: Int {
-    if falls_within(links, top, place, steps) { zone.has(place) }
+  prove every place: Text, steps: Steps {
+    if falls_within(links, top, place, steps.count) { zone.has(place) }
   } by {
-    nothing_is_missed(links, zone, top, place, steps)
+    nothing_is_missed(links, zone, top, place, steps.count)
   }
 
   prove every i in 0..zone.size { ice_reaches(links, top, zone.keys()[i]) } by {
@@ -48,6 +48,33 @@ pub fn way_down(links: [Link], top: Text, bottom: Text) -> List<Text>? {
   way
 }
 
+pub fn adding(links: [Link], added: Link) -> List<Link> {
+  claim result == links + [added]
+
+  // Only a link that leads back uphill can make a loop.
+  claim if has_no_loop(links) and not ice_reaches(links, added.lower, added.upper) {
+    has_no_loop(result)
+  }
+
+  more = links + [copy added]
+  prove every top: Text, place: Text, steps: Steps {
+    if falls_within(more, top, place, steps.count) { reaches_with(links, added, top, place) }
+  } by {
+    new_link_is_needed_once(links, added, top, place, steps.count)
+  }
+
+  prove every top: Text, middle: Text, place: Text, steps: Steps {
+    if ice_reaches(links, top, middle) and falls_within(links, middle, place, steps.count) {
+      ice_reaches(links, top, place)
+    }
+  } by {
+    ice_falls_on(links, top, middle, place, steps.count)
+  }
+
+  prove every link in links { falls_within(links, link.upper, link.lower, 1) }
+  more
+}
+
 pub fn without(links: [Link], removed: Link) -> List<Link> {
   // Removing a link never exposes anything.
   claim every top: Text, place: Text {
@@ -55,10 +82,10 @@ pub fn without(links: [Link], removed: Link) -> List<Link> {
   }
 
   kept = links.filter(link => link != removed)
-  prove every top: Text, place: Text, steps: Int {
-    if falls_within(kept, top, place, steps) { falls_within(links, top, place, steps) }
+  prove every top: Text, place: Text, steps: Steps {
+    if falls_within(kept, top, place, steps.count) { falls_within(links, top, place, steps.count) }
   } by {
-    more_links_reach_further(kept, links, top, place, steps)
+    more_links_reach_further(kept, links, top, place, steps.count)
   }
 
   kept
@@ -68,7 +95,14 @@ pub fn without(links: [Link], removed: Link) -> List<Link> {
 // The rule about bookings is stated with these, so that it doesn't depend on the search above.
 
 pub spec fn ice_reaches(links: [Link], top: Text, place: Text) -> Bool {
-  any steps: Int { falls_within(links, top, place, steps) }
+  any steps: Steps { falls_within(links, top, place, steps.count) }
+}
+
+// An `any` over Int would stop at 64 bits, but this can always grow by one more link.
+spec data Steps { count: Int }
+
+pub spec fn has_no_loop(links: [Link]) -> Bool {
+  every link in links { not ice_reaches(links, link.lower, link.upper) }
 }
 
 // Whether `place` is `top`, or a chain of up to `steps` links leads down to it from there.
@@ -133,6 +167,67 @@ proof fn more_links_reach_further(few: [Link], more: [Link], top: Text, place: T
       }
     } by {
       more_links_reach_further(few, more, top, link.upper, steps - 1)
+    }
+  }
+}
+
+proof fn ice_falls_on(links: [Link], top: Text, middle: Text, place: Text, steps: Int) {
+  claim if ice_reaches(links, top, middle) and falls_within(links, middle, place, steps) {
+    ice_reaches(links, top, place)
+  }
+
+  decreases max(steps, 0)
+
+  if steps > 0 and ice_reaches(links, top, middle) {
+    prove every link in links {
+      if falls_within(links, middle, link.upper, steps - 1) { ice_reaches(links, top, link.lower) }
+    } by {
+      ice_falls_on(links, top, middle, link.upper, steps - 1)
+      ice_follows_link(links, top, link)
+    }
+  }
+}
+
+proof fn ice_follows_link(links: [Link], top: Text, link: Link) {
+  require links.has(link)
+  claim if ice_reaches(links, top, link.upper) { ice_reaches(links, top, link.lower) }
+
+  prove every steps: Steps {
+    if falls_within(links, top, link.upper, steps.count) { ice_reaches(links, top, link.lower) }
+  } by {
+    reaches_by(links, top, link.lower, Steps { count: max(steps.count, 0) + 1 })
+  }
+}
+
+proof fn reaches_by(links: [Link], top: Text, place: Text, steps: Steps) {
+  claim if falls_within(links, top, place, steps.count) { ice_reaches(links, top, place) }
+}
+
+// Whether ice gets there by `links` alone, or by falling down `added` once.
+spec fn reaches_with(links: [Link], added: Link, top: Text, place: Text) -> Bool {
+  ice_reaches(links, top, place)
+    or (ice_reaches(links, top, added.upper) and ice_reaches(links, added.lower, place))
+}
+
+proof fn new_link_is_needed_once(links: [Link], added: Link, top: Text, place: Text, steps: Int) {
+  claim if falls_within(links + [added], top, place, steps) {
+    reaches_with(links, added, top, place)
+  }
+
+  decreases max(steps, 0)
+
+  prove falls_within(links, place, place, 0)
+
+  if steps > 0 {
+    proof new_link_is_needed_once(links, added, top, added.upper, steps - 1)
+    prove every link in links {
+      if falls_within(links + [added], top, link.upper, steps - 1) {
+        reaches_with(links, added, top, link.lower)
+      }
+    } by {
+      new_link_is_needed_once(links, added, top, link.upper, steps - 1)
+      ice_follows_link(links, top, link)
+      ice_follows_link(links, added.lower, link)
     }
   }
 }

@@ -54,7 +54,7 @@ export mutation add(edit db: State, edit tx: Tx, upper: Text, lower: Text) {
   check_is_downhill(db, upper, lower)
   link = Link { upper, lower }
   if db.links.has(link) { return }
-  db.links.push(link)
+  db.links = fall_lines.adding(db.links, link)
   if ground.above_others(db, db.links, tx.now).first() is some(above_id) {
     above = schedule.shown(db, above_id, tx.now)
     below = schedule.shown(db, ground.beneath(db, db.links, above_id, tx.now)[0], tx.now)

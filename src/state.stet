@@ -111,6 +111,15 @@ pub spec fn State.booked_places_are_listed(self) -> Bool {
   }
 }
 
+// Every booking and link is of a place that's in the book, and no place lies below itself.
+spec fn State.is_whole(self) -> Bool {
+  @booked_places_are_listed() and fall_lines.has_no_loop(@links) and every link in @links {
+    @places.row(link.upper) is not none and @places.row(link.lower) is not none
+  }
+}
+
+pub proof fn new_state_is_whole() { claim State {}.is_whole() }
+
 pub const database = saved_state.Database<State>.new()
 
 // Users sign in with an email address that they've shown is theirs. Their session is in a cookie.
@@ -217,6 +226,9 @@ pub State is saved_state.Stored {
       }
 
       proved require ground.books_nobody_below(before, after)
+
+      // `invariants` has the guards for this one.
+      proved require if before.is_whole() { after.is_whole() }
     }
   }
 
@@ -246,5 +258,8 @@ pub State is saved_state.Stored {
     has_no_loop =
       links == before.links or links.all(link => not fall_zone(links, link.lower).has(link.upper))
     checks.guard_rule("no place lies below itself", has_no_loop)
+
+    // These guards miss nothing, so rows that another release saved are whole too.
+    proved require if before.is_whole() and checks.have_passed() { after.is_whole() }
   }
 }
