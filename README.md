@@ -24,13 +24,14 @@ These hold for every mutation, including any that's added later. The server also
 
 Two searches are proved exact. A place's fall zone is that place and just those that links lead down to. The bookings that the server finds in a request's way are just those that overlap it on, above or below its place, and weren't canceled.
 
+A request is accepted just when its place is open, its time is within the limits and nobody is in its way. So is an instructor's change to their live booking, if it's made from the current plan and doesn't move a group that has begun. Each is saved as it was asked for. Making, changing, canceling or ending a booking touches no other.
+
 A head guide's new link between two places is refused just when it would make a loop, or leave one booked group below another from now on. The bookings that are listed as in its way are just those groups'. Adding or removing a link leaves the other links alone.
 
 A head guide can close any open place. The plans that it affects are just the bookings on it and below it that aren't canceled or over, each with its own instructor.
 
 ## What's only tested
-- That a request with nothing in its way is accepted, and saved as it was asked for.
-- Turning Alberta's clock times into instants, and the limits on when a booking may start.
+- Turning Alberta's clock times into instants, and back.
 - Signing in, who may see what, and the notices and emails.
 - Old screens, races, lost replies and crashes.
 - Everything on the page. Its own search for who is in the way is compared with the server's and with a plain model, on generated schools.

@@ -13,6 +13,12 @@ const max_days_ahead = 366
 
 // Returns the new booking's id.
 export mutation add(edit db: State, edit tx: Tx, plan: Plan) -> Text {
+  claim succeeds == can_add(old db, plan, tx.now)
+  claim if succeeds {
+    is_saved(db, result, plan, tx.user_id)
+      and db.bookings.differs_only_at((old db).bookings, result)
+  }
+
   Plan { place_id, slot, group, size } = plan
   (id, span) = (tx.new_id(), school_time.span_of(slot))
   check_is_bookable_time(span, tx.now)
@@ -23,6 +29,14 @@ export mutation add(edit db: State, edit tx: Tx, plan: Plan) -> Text {
 }
 
 export mutation update(edit db: State, edit tx: Tx, id: Text, change: Edit<Plan>) -> Plan {
+  spec asked = plan_asked_for(old db, id, change)
+  claim succeeds == (asked is some(plan) and can_change(old db, id, plan, tx.user_id, tx.now))
+  claim if succeeds {
+    asked is some(plan)
+      and is_saved(db, id, plan, tx.user_id)
+      and db.bookings.differs_only_at((old db).bookings, id)
+  }
+
   saved = access.booking_to(db, tx, id, :change)
   check_is_live(saved, tx.now)
   Plan { place_id, slot, group, size } = change.over(saved.plan())
@@ -36,6 +50,11 @@ export mutation update(edit db: State, edit tx: Tx, id: Text, change: Edit<Plan>
 }
 
 export mutation cancel(edit db: State, edit tx: Tx, id: Text, seen: Seen<Plan>, reason: Reason?) {
+  claim if succeeds {
+    db.bookings.row(id)?.cancellation == Cancellation { by_id: tx.user_id, reason }
+      and db.bookings.differs_only_at((old db).bookings, id)
+  }
+
   saved = access.booking_to(db, tx, id, :call_off)
   check_is_live(saved, tx.now)
   seen.check_unchanged(saved.plan())
@@ -53,6 +72,12 @@ export mutation cancel(edit db: State, edit tx: Tx, id: Text, seen: Seen<Plan>, 
 
 // Gives back the rest of the time, for a group that's off the ice early.
 export mutation end_now(edit db: State, edit tx: Tx, id: Text, seen: Seen<Plan>) {
+  claim if succeeds {
+    db.bookings.row(id) is some(ended)
+      and ended.span.ends <= max(tx.now, ended.span.starts + 1m)
+      and db.bookings.differs_only_at((old db).bookings, id)
+  }
+
   saved = access.booking_to(db, tx, id, :call_off)
   check_is_live(saved, tx.now)
   seen.check_unchanged(saved.plan())
@@ -108,4 +133,55 @@ fn check_is_clear(db: State, id: Str, place_id: Text, span: Span, now: Moment) {
   fail calls.invalid(
     "Another booking is in the way: {schedule.shown(db, other_id, now).summary()}{more}."
   )
+}
+
+// ## Which requests are accepted, and what they save
+
+spec fn span_asked_for(plan: Plan) -> Span? {
+  some(school_time.span_of(plan.slot) catch _ { return none })
+}
+
+// This is none if the booking has changed since it was shown.
+spec fn plan_asked_for(db: State, id: Text, change: Edit<Plan>) -> Plan? {
+  saved = try db.bookings.row(id)
+  some(change.over(saved.plan()) catch _ { return none })
+}
+
+spec fn can_add(db: State, plan: Plan, now: Moment) -> Bool {
+  span = span_asked_for(plan) else return false
+  may_start(span, now)
+    and db.is_open(plan.place_id)
+    and every other_id: Text { not ground.is_in_the_way(db, other_id, plan.place_id, span) }
+}
+
+spec fn can_change(db: State, id: Text, plan: Plan, user_id: Text, now: Moment) -> Bool {
+  saved = db.bookings.row(id) else return false
+  span = span_asked_for(plan) else return false
+  has_begun = saved.span.starts <= now
+  stays_put = plan.place_id == saved.place_id and span.starts == saved.span.starts
+  needed = span.rest(if has_begun { now } else { span.starts }) else return false
+  saved.instructor_id == user_id
+    and saved.cancellation is none
+    and now < saved.span.ends
+    and (if has_begun { stays_put } else { may_start(span, now) })
+    and db.is_open(plan.place_id)
+    and every other_id: Text {
+      other_id == id or not ground.is_in_the_way(db, other_id, plan.place_id, needed)
+    }
+}
+
+// The limits are written out, so that a slip in the code's constants would be noticed.
+spec fn may_start(span: Span, now: Moment) -> Bool {
+  now - 15m <= span.starts <= now + 24h * 366 and now < span.ends
+}
+
+spec fn is_saved(db: State, id: Text, plan: Plan, instructor_id: Text) -> Bool {
+  span_asked_for(plan) is some(span)
+    and db.bookings.row(id) == Booking {
+      instructor_id,
+      place_id: plan.place_id,
+      span,
+      group: plan.group,
+      size: plan.size,
+    }
 }

@@ -51,8 +51,10 @@ fn affected_by(db: State, id: Text, now: Moment) -> Affected {
 }
 
 export mutation close(edit db: State, edit tx: Tx, id: Text, reason: Reason) {
-  spec is_open = (old db).places.row(id) is some(earlier) and earlier.closure is none
-  claim if (old db).booked_places_are_listed() { succeeds == (is_head_guide(tx.role) and is_open) }
+  claim if (old db).booked_places_are_listed() {
+    succeeds == (is_head_guide(tx.role) and (old db).is_open(id))
+  }
+
   claim if succeeds {
     db.places.row(id)?.closure?.reason == reason and db.places.differs_only_at((old db).places, id)
   }

@@ -85,6 +85,13 @@ spec fn is_out_during(booking: Booking, span: Span) -> Bool {
     and span.starts < booking.span.ends
 }
 
+pub spec fn is_in_the_way(db: State, id: Text, place_id: Text, span: Span) -> Bool {
+  db.bookings.row(id) is some(other)
+    and is_out_during(other, span)
+    and (ice_reaches(db.links, place_id, other.place_id)
+      or ice_reaches(db.links, other.place_id, place_id))
+}
+
 // ## Searches
 // These know bookings by their ids.
 
@@ -113,12 +120,7 @@ pub fn has_place_to_itself(db: State, id: Str) -> Bool {
 // below it. `own_id` is that booking's id, since it can't be in its own way.
 pub fn in_the_way(db: State, own_id: Str, place_id: Text, span: Span) -> List<Text> {
   claim every id: Text {
-    result.has(id)
-      == (id != own_id
-        and db.bookings.row(id) is some(other)
-        and is_out_during(other, span)
-        and (ice_reaches(db.links, place_id, other.place_id)
-          or ice_reaches(db.links, other.place_id, place_id)))
+    result.has(id) == (id != own_id and is_in_the_way(db, id, place_id, span))
   }
 
   held_during(db, span).filter(id => {

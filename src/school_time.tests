@@ -1,4 +1,4 @@
-import ../share/slots { slot }
+import ../share/slots { at_minute, last_minute, slot }
 
 fn in_utc(span: Span) -> Text { "{time.format(span.starts)} {time.format(span.ends)}" }
 
@@ -22,4 +22,20 @@ test "a slot has to end at least a minute after it starts" {
 test "the first and last days of the calendar don't crash it" {
   whole_day = slot("00:00-23:59", each("0000-01-01", "9999-12-31"))
   expect span_of(whole_day) succeeds
+}
+
+type Minute = Int where 0 <= it <= last_minute
+
+test "a slot reads back as it was given, on days when the clocks change too" (
+  from: Minute,
+  until: Minute,
+) {
+  date = each("2025-03-09", "2025-11-02", "2027-01-08")
+  asked = Slot { ..slot("09:00-12:00", date), from: at_minute(from), until: at_minute(until) }
+  is_skipped = date == "2025-03-09" and (asked.from.hour == 2 or asked.until.hour == 2)
+  if until <= from or is_skipped {
+    expect span_of(asked) fails e and e.kind is :invalid
+  } else {
+    expect slot_of(span_of(asked)) == asked
+  }
 }

@@ -105,6 +105,10 @@ pub fn State.was_ever_booked(self, place_id: Str) -> Bool {
   @bookings.count_by(it => it.place, place_id) > 0
 }
 
+pub spec fn State.is_open(self, place_id: Text) -> Bool {
+  @places.row(place_id) is some(place) and place.closure is none
+}
+
 pub spec fn State.booked_places_are_listed(self) -> Bool {
   every id: Text {
     if @bookings.row(id) is some(booking) { @places.row(booking.place_id) is not none }
