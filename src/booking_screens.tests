@@ -63,6 +63,27 @@ test "once a booking begins, its screen offers to extend it or end it" with scen
   })
 }
 
+test "a group that has already left isn't shown as in the way of an extension"
+    with scenarios, test_tabs {
+  play(() => {
+    school = open_school()
+    id = book(school.ann, school.pillar, "03:00-05:00")
+    _ = book(school.bo, school.slab, "03:00-03:30", group: "Gone")
+    _ = book(school.bo, school.slab, "06:00-07:00", group: "Next")
+    wait(30m)
+    school.link(school.base, school.slab)
+
+    tab = school.ann.open_tab("/bookings/{id}")
+    tab.click("Change")
+    tab.type("Until", "06:01")
+    expect tab.texts(css(".verdict a")) == ["Next (Bo), 06:00–07:00"]
+    tab.type("Until", "06:00")
+    expect tab.is_visible("No other group of ours is on it, above it or below it.")
+    tab.click("Save")
+    expect booking(school.ann, id).plan == plan(school.pillar, "03:00-06:00")
+  })
+}
+
 test "an instructor moves off a closed route, to a time when the new one is free"
     with scenarios, test_tabs {
   play(() => {

@@ -18,7 +18,9 @@ pub fn judge(book: Book, day: Day, place: Place, slot: Slot, has_begun: Bool = f
     return :refused("That time has already passed.")
   }
 
-  found = obstacles.in_the_way(book.links, day.bookings, place.id, slot)
+  // As on the server, a group that has begun only needs the rest of its time to be clear.
+  needed = if has_begun { Slot { ..slot, from: max(slot.from, day.time_now) } } else { slot }
+  found = obstacles.in_the_way(book.links, day.bookings, place.id, needed)
   if not found.is_empty() { return :blocked(found) }
 
   is_late =
