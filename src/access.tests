@@ -1,10 +1,13 @@
 import server/access_test { Customer }
 import server/scenarios { anonymous }
 import server/two_worlds
-import ./account { head_guide, joined }
+import ./account { head_guide, joined, mailed_code, signed_in }
 import ./main { play }
 import ./people { invited }
 import ./school { add_place, book, call_off, change, end_early, plan }
+import ./schedule
+import ./reset
+import ./bookings
 
 // This finds each export by itself, and fails if an instructor can see or change what's another's,
 // or use what's only for a head guide. What the whole school is meant to see is listed as shared.
@@ -23,6 +26,23 @@ test "each route keeps users apart" with scenarios {
   ])
 }
 
+// The test above doesn't try a visitor on what's shared. This covers routes that are added later.
+test "a visitor can only load the page, sign in and choose a password" with scenarios {
+  play(() => {
+    unguarded = scenarios.served_routes()
+      .filter(((method, path)) => anonymous().call(method, path, "").status() != 401)
+    expect unguarded.map(((_, path)) => path).sorted() == [
+      "/*",
+      "/_calls/account/sign_in",
+      "/_calls/live",  // This only follows queries that its caller may run.
+      "/_calls/reset/send_link",
+      "/_calls/reset/set_password",
+      "/assets/*",
+      "/healthz",
+    ]
+  })
+}
+
 // This plays a scene twice, changing only an address, and fails if any route then sends an outsider
 // something different.
 test "only a head guide can tell what someone's email address is" with scenarios {
@@ -37,6 +57,39 @@ test "only a head guide can tell what someone's email address is" with scenarios
     )
     use_bookings(bo, add_place(guide, "Pillar"))
   })
+}
+
+// Signing in is left to the test above, since here Bo would repeat Ann's call, with her password.
+test "an instructor's bookings don't give away their email address, even in a refusal"
+    with scenarios {
+  set_time_limit(5m)
+  two_worlds.run(
+    play,
+    worlds => {
+      (guide, bo) = (head_guide(), joined("bo"))
+      pillar = add_place(guide, "Pillar")
+      _ = worlds.secretly_either(
+        owner: guide,
+        outsiders: [copy bo],
+        () => book_as_ann(guide, "ann", pillar),
+        () => book_as_ann(guide, "amy", pillar),
+      )
+      anns = copy bo.send(Server.schedule.upcoming())[0].id
+      expect book(bo, pillar, "17:00-18:00") fails e and e.message.contains("Intro (Ann)")
+      expect change(bo, anns, plan(pillar, "17:00-19:00")) fails e and e.kind is :forbidden
+      expect call_off(bo, anns) fails e and e.kind is :forbidden
+      use_bookings(bo, pillar)
+    },
+    except: ["POST /_calls/account/sign_in"],
+  )
+}
+
+// Ann joins with an address that begins with `mailbox`, and makes a booking.
+fn book_as_ann(guide: scenarios.TestClient, mailbox: Str, place_id: Str) -> scenarios.Reply {
+  since = scenarios.checkpoint()
+  guide.send(Server.people.invite("Ann", "{mailbox}@example.com", :instructor))
+  anonymous().send(Server.reset.set_password(mailed_code(mailbox, since), "a-password"))
+  signed_in(mailbox).post_call(Server.bookings.add(plan(place_id, "17:00-18:00")))
 }
 
 // This is called for each of two instructors, on one server.
