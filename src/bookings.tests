@@ -153,6 +153,17 @@ test "an old screen can't cancel or overwrite a booking that has been moved" {
   })
 }
 
+test "an old screen can't end a booking that has been extended" {
+  play(() => {
+    school = open_school()
+    anns = book(school.ann, school.pillar, "03:00-04:00")
+    seen = Seen.of(booking(school.guide, anns).plan)
+    change(school.ann, anns, plan(school.pillar, "03:00-05:00"))
+    expect school.guide.send(Server.bookings.end_now(anns, seen)) fails e
+      and e.code == "changed_elsewhere"
+  })
+}
+
 test "a group that's on the ice can stay longer, but can't be moved or canceled" {
   play(() => {
     school = open_school()

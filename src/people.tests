@@ -5,6 +5,7 @@ import ./main { play }
 import ./people
 import ./reset
 import ./roles { Role }
+import ./school { book, call_off, open_school }
 
 // Returns someone whom the head guide has invited, and their account's id.
 pub fn invited(name: Str, role: Role = :instructor) -> (TestClient, Text) {
@@ -49,6 +50,17 @@ test "an instructor can't invite anyone, or promote themselves" with scenarios {
     inviting = Server.people.invite("cy", "cy@example.com", :instructor)
     expect ann.send(inviting) fails e and e.kind is :forbidden
     expect ann.send(Server.people.set_role(ann_id, :head_guide)) fails e and e.kind is :forbidden
+  })
+}
+
+test "a disabled instructor's booking keeps its ground until it's canceled" with scenarios {
+  play(() => {
+    (school, (leaver, leaver_id)) = (open_school(), invited("cy"))
+    left_behind = book(leaver, school.pillar, "09:00-12:00")
+    school.guide.send(Server.people.set_disabled(leaver_id, true))
+    expect book(school.bo, school.base, "09:00-12:00") fails e and e.message.contains("Intro (cy)")
+    call_off(school.guide, left_behind, "Cy has left")
+    expect book(school.bo, school.base, "09:00-12:00") succeeds
   })
 }
 

@@ -42,6 +42,20 @@ test "a crag that's typed differently is still one crag" with scenarios {
   })
 }
 
+test "an edit can't take another place's name, or split a crag" with scenarios {
+  play(() => {
+    school = open_school()
+    seen = school.place(school.slab).details
+    renaming = Edit.of(seen, Details { ..seen, name: "pillar " })
+    expect school.guide.send(Server.route_book.update(school.slab, renaming)) fails e
+      and e.message == "Pillar is already in the book, at Raven Creek."
+
+    moving = Edit.of(seen, Details { ..seen, name: "SLAB", crag: "raven  creek" })
+    _ = school.guide.send(Server.route_book.update(school.slab, moving))
+    expect school.place(school.slab).details == Details { name: "SLAB", crag: "Raven Creek" }
+  })
+}
+
 test "only the head guide edits a place, and not over a newer edit" with scenarios {
   play(() => {
     school = open_school()
@@ -67,6 +81,16 @@ test "only the head guide removes a place, and not one that ice falls through" w
       and e.message.contains("Curtain is still linked")
     school.guide.send(Server.route_book.remove(slab))
     expect school.ann.send(Server.route_book.one(school.slab)) fails e and e.kind is :not_found
+  })
+}
+
+test "an old screen can't remove a place that has been closed since" with scenarios {
+  play(() => {
+    school = open_school()
+    seen = Seen.of(school.place(school.slab))
+    school.close(school.slab, "Cracked")
+    expect school.guide.send(Server.route_book.remove(seen)) fails e
+      and e.code == "changed_elsewhere"
   })
 }
 
