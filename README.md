@@ -28,7 +28,7 @@ A request is accepted just when its place is open, its time is within the limits
 
 A head guide's new link between two places is refused just when it would make a loop, or leave one booked group below another from now on. The bookings that are listed as in its way are just those groups'. Adding or removing a link leaves the other links alone.
 
-A head guide can close any open place. The plans that it affects are just the bookings on it and below it that aren't canceled or over, each with its own instructor.
+A head guide can close any open place. The plans that it affects are just the bookings on it and below it that aren't canceled or over, each with its own instructor. Closing or reopening a place changes no other, and a closure is only lifted by a screen that showed it.
 
 ## What's only tested
 - Turning Alberta's clock times into instants, and back.

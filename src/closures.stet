@@ -70,6 +70,14 @@ export mutation close(edit db: State, edit tx: Tx, id: Text, reason: Reason) {
 
 // `seen` has the closure that the head guide was shown, so they can't lift a newer one unread.
 export mutation reopen(edit db: State, edit tx: Tx, seen: Seen<Place>) {
+  claim if succeeds {
+    db.is_open(seen.value.id) and db.places.differs_only_at((old db).places, seen.value.id)
+  }
+
+  claim if succeeds and (old db).places.row(seen.value.id)?.closure is some(lifted) {
+    seen.value.closure is some(shown) and shown.at == lifted.at and shown.reason == lifted.reason
+  }
+
   access.check_head_guide(tx, "reopen a place")
   id = seen.value.id
   var place = access.place(db, id)

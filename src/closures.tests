@@ -53,6 +53,17 @@ test "ice still falls through a closed place" {
   })
 }
 
+test "closing or reopening a place leaves those below it as they were" {
+  play(() => {
+    school = open_school()
+    school.close(school.curtain, "Thin")
+    school.close(school.pillar, "Cracked")
+    expect book(school.bo, school.base, "09:00-12:00") succeeds
+    school.reopen(school.pillar)
+    expect school.place(school.curtain).closure?.reason == "Thin"
+  })
+}
+
 test "an old screen can't lift a newer closure, and editing a place doesn't reopen it" {
   play(() => {
     school = open_school()
