@@ -1,5 +1,5 @@
 import test_tabs { css }
-import server/scenarios { checkpoint, last_as_reply, wait }
+import server/scenarios { checkpoint, kill, last_as_reply, set_peer, start, wait }
 import ./main { play }
 import ./people { invited }
 import ./school { book, call_off, end_early, open_school }
@@ -19,6 +19,30 @@ test "a closure is emailed to those booked on the place, unless they've left the
     sent = last_as_reply(since.outgoing_calls("MAIL ann@example.com"))
     expect sent.contains("Pillar is closed: Cracked")
       and sent.contains("https://app.example/bookings/{anns}")
+  })
+}
+
+test "a closure reaches each group on the place, even after a mail outage and a crash"
+    with scenarios {
+  play(() => {
+    (school, (below, _)) = (open_school(), invited("cy"))
+    _ = book(school.ann, school.pillar, "03:00-05:00")  // Her group is already on the ice.
+    _ = book(school.bo, school.pillar, "09:00-12:00", day: "2027-12-20")
+    _ = book(below, school.base, "09:00-12:00")
+    set_peer("smtp", :down)
+    school.close(school.pillar, "Cracked")
+    wait(30s)
+    kill()
+
+    since = checkpoint()
+    set_peer("smtp", :ok)
+    start([])
+    wait(10m)
+    expect since.outgoing_calls("MAIL").size == 2
+    for name in ["ann", "bo"] {
+      sent = last_as_reply(since.outgoing_calls("MAIL {name}@example.com"))
+      expect sent.contains("Pillar is closed: Cracked")
+    }
   })
 }
 
