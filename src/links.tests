@@ -1,7 +1,9 @@
+import tasks
 import server/scenarios
 import ./main { play }
-import ./school { book, call_off, open_school }
+import ./school { book, call_off, open_school, plan }
 import ./route_book
+import ./bookings
 
 with scenarios
 
@@ -38,6 +40,24 @@ test "a link isn't held up by groups that are back to back, side by side or canc
     _ = book(school.bo, school.pillar, "09:00-12:00")
     expect school.guide.send(Server.links.clashing(school.slab, school.gully)).is_empty()
     expect school.link(school.slab, school.gully) succeeds
+  })
+}
+
+test "when a link races a booking that it would expose, exactly one is saved" {
+  play(() => {
+    school = open_school()
+    _ = book(school.ann, school.pillar, "09:00-12:00")
+    racers = [
+      school.guide.new_call(Server.links.add(school.base, school.slab)),
+      school.bo.new_call(Server.bookings.add(plan(school.slab, "09:00-12:00"))),
+    ]
+    simulate(only: [], () => {
+      statuses = tasks.map_index(2, i => racers[i].send().status())
+      expect statuses.sorted() == [200, 400]
+    })
+
+    is_linked = school.ann.send(Server.route_book.contents()).links.size == 4
+    expect school.ann.send(Server.schedule.upcoming()).size == if is_linked { 1 } else { 2 }
   })
 }
 
