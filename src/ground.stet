@@ -22,15 +22,8 @@ pub spec fn books_nobody_below(before: State, after: State) -> Bool {
 }
 
 // There's no instant, past or to come, at which two groups have one place.
-spec fn no_place_is_shared(db: State) -> Bool {
-  every one_id: Text, other_id: Text, at: Moment {
-    not (one_id != other_id
-      and db.bookings.row(one_id) is some(one)
-      and db.bookings.row(other_id) is some(other)
-      and is_out(one, at)
-      and is_out(other, at)
-      and one.place_id == other.place_id)
-  }
+pub spec fn no_place_is_shared(db: State) -> Bool {
+  every one_id: Text, other_id: Text, at: Moment { not share_a_place(db, one_id, other_id, at) }
 }
 
 // `State.rules` proves the first two of each change. These lemmas cover a server's whole life.
@@ -66,6 +59,15 @@ spec fn drops_ice_on(db: State, links: [Link], upper_id: Text, lower_id: Text, a
     and is_out(upper, at)
     and is_out(lower, at)
     and ice_reaches(links, upper.place_id, lower.place_id)
+}
+
+spec fn share_a_place(db: State, one_id: Text, other_id: Text, at: Moment) -> Bool {
+  one_id != other_id
+    and db.bookings.row(one_id) is some(one)
+    and db.bookings.row(other_id) is some(other)
+    and is_out(one, at)
+    and is_out(other, at)
+    and one.place_id == other.place_id
 }
 
 spec fn was_already_there(before: State, after: State, id: Text, at: Moment) -> Bool {
@@ -109,7 +111,9 @@ pub fn held_during(db: State, span: Span) -> List<Text> {
 }
 
 // Whether nobody else has the booking's place during any of its time.
-pub fn has_place_to_itself(db: State, id: Str) -> Bool {
+pub fn has_place_to_itself(db: State, id: Text) -> Bool {
+  claim result == (every other_id: Text, at: Moment { not share_a_place(db, id, other_id, at) })
+
   own = db.bookings.get(id) else return true
   not own.holds_ground() or held_during(db, own.span).all(other_id => {
     other_id == id or (db.bookings.get(other_id) is some(other) and other.place_id != own.place_id)
@@ -122,6 +126,9 @@ pub fn in_the_way(db: State, own_id: Str, place_id: Text, span: Span) -> List<Te
   claim every id: Text {
     result.has(id) == (id != own_id and is_in_the_way(db, id, place_id, span))
   }
+
+  // This follows, and shows the prover when the result is empty.
+  claim result.is_empty() or (result[0] != own_id and is_in_the_way(db, result[0], place_id, span))
 
   held_during(db, span).filter(id => {
     id != own_id

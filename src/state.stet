@@ -231,6 +231,11 @@ pub State is saved_state.Stored {
 
       proved require ground.books_nobody_below(before, after)
 
+      // Nor does the guard refuse a change that its mutation has accepted.
+      proved require if ground.nobody_is_below(before, tx.now) {
+        are_bookings_clear and are_links_clear
+      }
+
       // `invariants` has the guards for this one.
       proved require if before.is_whole() { after.is_whole() }
     }
@@ -265,5 +270,10 @@ pub State is saved_state.Stored {
 
     // These guards miss nothing, so rows that another release saved are whole too.
     proved require if before.is_whole() and checks.have_passed() { after.is_whole() }
+
+    // No guard here refuses rows that are sound.
+    proved require if after.is_whole() and ground.no_place_is_shared(after) {
+      are_places_unshared and are_booked_places_listed and are_linked_places_listed and has_no_loop
+    }
   }
 }
