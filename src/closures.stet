@@ -16,6 +16,7 @@ import ./state { Closure, State }
 pub data Affected { on_it: List<Booking>, below_it: List<Booking> }
 
 export query affected(_: User, db: State, now: Now, id: Text) -> Affected {
+  claim if db.booked_places_are_listed() { succeeds }
   claim if succeeds { is_exact(result, db, id, now) }
 
   affected_by(db, id, now)

@@ -11,6 +11,7 @@ import ./state { State }
 
 // Every booking that this link would put above or below another.
 export query clashing(_: User, db: State, now: Now, upper: Text, lower: Text) -> List<Booking> {
+  claim if db.booked_places_are_listed() { succeeds }
   claim if succeeds {
     every id: Text {
       schedule.shows(result, id) == would_clash(db, db.links + [Link { upper, lower }], id, now)
