@@ -8,7 +8,7 @@ An ice climbing school's route book, which reserves the ground beneath each part
 
 That account is the first head guide. Add places under Route book, and invite instructors under People. `stet run` prints the emails that it would send. Any head guide can demote or disable another. The tests and `--watch` need Node 22.15 or later. test/play.sh fails without Chromium, and test/season.py needs Python 3.9.
 
-Start reading at src/ground.stet, which states the main rule, and src/state.stet, which has the data and the other rules. src/ is the server, site/ is the page, and both use share/.
+Start reading at src/ground.stet, which states the main rules, and src/state.stet, which has the data and the other rules. src/ is the server, site/ is the page, and both use share/.
 
 ## What's proved
 These hold for every mutation, including any that's added later. The server also checks them at every write.
@@ -22,18 +22,30 @@ These hold for every mutation, including any that's added later. The server also
 - A booking that has begun keeps its place and its start, and isn't canceled. Its end is never moved to a minute or more ago.
 - Every booking and link is of a place that's in the book, and no place lies below itself.
 
-Two searches are proved exact. A place's fall zone is that place and just those that links lead down to. The bookings that the server finds in a request's way are just those that overlap it on, above or below its place, and weren't canceled.
+These are proved of today's searches, queries and mutations.
 
-A request is accepted just when its place is open, its time is within the limits and nobody is in its way. So is an instructor's change to their live booking, if it's made from the current plan and doesn't move a group that has begun. Each is saved as it was asked for. Making, changing, canceling or ending a booking touches no other.
+- A place's fall zone is that place and just those that links lead down to. The bookings that the server finds in a request's way are just those that overlap it on, above or below its place, and weren't canceled.
+- A request is accepted just when its place is open, its time is within the limits and nobody is in its way. So is an instructor's change to their live booking, unless it's from an old screen or moves a group that has begun. Each is saved as it was asked for.
+- Making, changing, canceling or ending a booking touches no other.
+- A head guide's new link between two places is refused just when it would make a loop, or leave one booked group below another from now on. The bookings that are listed as in its way are just those groups'. Adding or removing a link leaves the other links alone.
+- A head guide can close any open place. The plans that are listed as affected are just the bookings on it and below it that aren't canceled or over.
+- Closing or reopening a place changes no other, and reopening lifts only the closure that the screen showed.
+- The checks at each write don't refuse a booking, a link or a closure that its mutation has accepted, unless the clock has run backward.
 
-A head guide's new link between two places is refused just when it would make a loop, or leave one booked group below another from now on. The bookings that are listed as in its way are just those groups'. Adding or removing a link leaves the other links alone.
-
-A head guide can close any open place. The plans that it affects are just the bookings on it and below it that aren't canceled or over, each with its own instructor. Closing or reopening a place changes no other, and a closure is only lifted by a screen that showed it.
+### Where the proofs stop
+- They rely on Stet's store and libraries, which say who the caller is, what time it is, and whether an edit is from an old screen.
+- They're about calls that return or are refused. One that panics saves nothing.
+- They deal in instants and ids. Alberta's clock times, and the names, wording and order in a reply, are only tested.
+- They follow this release's changes, from an empty book. Rows that another release saved are checked at the start for a shared place, a missing place or a loop, but not for one group below another.
 
 ## What's only tested
 - Turning Alberta's clock times into instants, and back.
-- Signing in, who may see what, and the notices and emails.
-- Old screens, races, lost replies and crashes.
+- That a valid request to cancel, end, reopen, or add, edit or remove a place is accepted, and that editing a place doesn't reopen it.
+- That no two places have one name, and that canceling someone else's booking takes a reason.
+- Signing in, and who may see what. A visitor is tried on every route. Two scenes are played twice with different email addresses, to see that an instructor can't tell them apart, and package.stet limits which files may look up an account.
+- That only a head guide sets someone else's name. This is also checked at every write.
+- The notices and emails, including through a mail outage.
+- Other old screens, races, lost replies and crashes.
 - Everything on the page. Its own search for who is in the way is compared with the server's and with a plain model, on generated schools.
 
 ## Stet's parts that aren't used
