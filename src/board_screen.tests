@@ -201,3 +201,34 @@ test "a time that's offered instead is never one that has passed" with scenarios
     expect tab.texts(css(".alternatives button")) == ["10:10–11:00"]
   })
 }
+
+// ## While another day is loading
+
+test "the day that's being left can't be reserved by mistake" with scenarios, test_tabs {
+  play(() => {
+    school = open_school()
+    tab = school.ann.open_tab("/")
+    fill_in(tab, "Pillar")
+    tab.set_network(:late_reply(3s), only: "2027-03-05")
+    tab.type("Day", "2027-03-05")
+    tab.press_in("Group name", "enter")
+    wait(10s)
+    expect school.ann.send(Server.schedule.upcoming()).is_empty()
+
+    tab.click("Reserve Fri Mar 5, 09:00–12:00")
+    expect school.ann.send(Server.schedule.upcoming()).map(it => it.plan)
+      == [plan(school.pillar, "09:00-12:00", day: "2027-03-05")]
+  })
+}
+
+test "picking a place doesn't go back to the day that's being left" with scenarios, test_tabs {
+  play(() => {
+    tab = open_school().ann.open_tab("/")
+    wait(1s)
+    tab.set_network(:late_reply(3s), only: "2027-03-05")
+    tab.type("Day", "2027-03-05")
+    choose(tab, "Pillar")
+    wait(10s)
+    expect tab.is_enabled("Reserve Fri Mar 5, 09:00–12:00")
+  })
+}
