@@ -232,3 +232,50 @@ test "picking a place doesn't go back to the day that's being left" with scenari
     expect tab.is_enabled("Reserve Fri Mar 5, 09:00–12:00")
   })
 }
+
+type MarchDay = Int where 1 <= it <= 3
+
+type BoardStep =
+  | type_day(MarchDay)
+  | click_day(MarchDay)
+  | choose_pillar
+  | clear_choice
+  | lose_signal
+  | regain_signal
+
+test "whatever the signal, the board only answers for the day that was last asked for" (
+  steps: [BoardStep; 8],
+) with scenarios, test_tabs {
+  set_time_limit(120s)
+  play(() => {
+    school = open_school()
+    _ = book(school.bo, school.pillar, "09:00-12:00", day: "2027-03-02")
+    tab = school.ann.open_tab("/")
+    var asked: MarchDay = 1
+    for step in steps {
+      take_step(tab, step)
+      if step is :type_day(day) | :click_day(day) { asked = day }
+      expect tab.value("Day") == "2027-03-0{asked}"
+      expect tab.texts(css("#request .primary")).all(label => label.contains("Mar {asked},"))
+      expect not tiles(tab).has(if asked == 2 { "Pillar Free" } else { "Pillar Intro (Bo)" })
+      expect tab.count(css(if asked == 2 { ".verdict .success" } else { ".verdict .danger" })) == 0
+    }
+
+    take_step(tab, :regain_signal)
+    expect tiles(tab).has(if asked == 2 { "Pillar Intro (Bo)" } else { "Pillar Free" })
+  })
+}
+
+fn take_step(tab: BrowserTab, step: BoardStep) {
+  match step {
+    :type_day(day) => tab.type("Day", "2027-03-0{day}")
+    :click_day(day) => tab.click(css(".weekday strong", text: "{day}"))
+    :choose_pillar => choose(tab, "Pillar")
+    :clear_choice => if tab.is_visible("Clear the choice") { tab.click("Clear the choice") }
+    :lose_signal => tab.set_network(:offline, optional: true)
+    :regain_signal => {
+      tab.set_network(:ok)
+      wait(40s)
+    }
+  }
+}
