@@ -47,4 +47,7 @@ pub data Day {
   time_now: TimeOfDay,
 }
 
+// A page keeps one day until the next has loaded, and it says nothing about a slot on that one.
+pub fn Day.covers(self, slot: Slot) -> Bool { @date == slot.day }
+
 pub data Weekday { key date: Date, group_count: Int }

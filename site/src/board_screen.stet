@@ -25,8 +25,10 @@ view BoardScreen(
   live book = await Server.route_book.contents()
   live day = await Server.schedule.day(@date)
   live upsets = await Server.notices.mine()
-  live usual = usual_slot(@day)
-  live slot = Slot { day: @day.date, from: @from else @usual.from, until: @until else @usual.until }
+
+  // Until a new day has loaded, `day` is still the old one. The request is always for the new one.
+  live usual = usual_slot(@date else @day.date, @day)
+  live slot = Slot { ..@usual, from: @from else @usual.from, until: @until else @usual.until }
   live chosen = @book.place(@place)
   live wanted_crag = @chosen?.details.crag else @crag
   live shown_crag =
@@ -85,7 +87,7 @@ view BoardScreen(
               <BoardWall
                 book={@book}
                 crag={@shown_crag}
-                bookings={@day.bookings}
+                day={@day}
                 slot={@slot}
                 chosen_id={@place}
                 on.choose={choose(value, @slot)}
@@ -107,13 +109,13 @@ view BoardScreen(
                 <h2>"Pick a place on the wall"</h2>
                 <p>"You'll see what its ice can reach, and who is in the way."</p>
               </hgroup>
-              <BookingList bookings={@day.bookings} empty="The whole day is free."/>
+              <BookingList bookings={@day.bookings} empty="{day_label(@day.date)} is free all day."/>
             </div>
           }
         </div>
       </tabs.Panel>
       <section>
-        <h2>"{@shown_crag}, hour by hour"</h2>
+        <h2>"{@shown_crag} on {day_label(@day.date)}, hour by hour"</h2>
         <Timeline
           book={@book}
           crag={@shown_crag}
@@ -136,8 +138,8 @@ view Upset(notice: Notice) {
 }
 
 // Three hours from 09:00, or later in the day from the current quarter of an hour.
-fn usual_slot(day: Day) -> Slot {
-  earliest = if day.date == day.today { minute_of(day.time_now) / 15 * 15 } else { 0 }
+fn usual_slot(date: Date, loaded: Day) -> Slot {
+  earliest = if date == loaded.today { minute_of(loaded.time_now) / 15 * 15 } else { 0 }
   start = max(9 * 60, earliest)
-  Slot { day: day.date, from: at_minute(start), until: at_minute(min(start + 3 * 60, last_minute)) }
+  Slot { day: date, from: at_minute(start), until: at_minute(min(start + 3 * 60, last_minute)) }
 }

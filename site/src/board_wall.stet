@@ -2,19 +2,19 @@
 import ../../share/fall_lines { fall_zone }
 import ../../share/obstacles { Obstacle }
 import ../../share/places { Book, Place }
-import ../../share/plans { Booking }
+import ../../share/plans { Day }
 import ../../share/slots { Slot }
 import ./wall { TileText, Wall }
 
 pub view BoardWall(
   book: Book,
   crag: Str,
-  bookings: [Booking],
+  day: Day,
   slot: Slot,
   chosen_id: Text,
   on.choose: Text,
 ) {
-  live out = bookings.filter(booking => booking.plan.slot.overlaps(slot))
+  live out = day.bookings.filter(booking => booking.plan.slot.overlaps(slot))
   live exposed =
     Set.of(@out.flat_map(booking => fall_zone(book.links, booking.plan.place_id).keys()))
   live shaded = fall_zone(book.links, chosen_id)
@@ -35,7 +35,7 @@ pub view BoardWall(
         aria-pressed={place.id == chosen_id}
         on.click={on.choose(place.id)}
       >
-        <TileText place={place} note={standing_note(place, nearest)}/>
+        <TileText place={place} note={standing_note(place, nearest, day.covers(slot))}/>
       </button>
     }
   </Wall>
@@ -48,8 +48,9 @@ pub view BoardWall(
   </ul>
 }
 
-fn standing_note(place: Place, nearest: Obstacle?) -> Text {
+fn standing_note(place: Place, nearest: Obstacle?, is_loaded: Bool) -> Text {
   is_open = place.closure is none
+  if is_open and not is_loaded { return "Loading…" }
   obstacle = nearest else return if is_open { "Free" } else { "Closed" }
   if is_open { obstacle.label() } else { "Closed · {obstacle.label()}" }
 }

@@ -6,7 +6,7 @@ import ../../share/places { Book, Place }
 import ../../share/plans { Day, late_start_minutes }
 import ../../share/slots { Slot, at_minute, minute_of }
 
-pub type Verdict = clear | refused(Text) | blocked(List<Obstacle>)
+pub type Verdict = clear | loading | refused(Text) | blocked(List<Obstacle>)
 
 pub fn judge(book: Book, day: Day, place: Place, slot: Slot, has_begun: Bool = false) -> Verdict {
   if place.closure is some(closure) {
@@ -17,6 +17,8 @@ pub fn judge(book: Book, day: Day, place: Place, slot: Slot, has_begun: Bool = f
   if (slot.day, slot.until) <= (day.today, day.time_now) {
     return :refused("That time has already passed.")
   }
+
+  if not day.covers(slot) { return :loading }
 
   // As on the server, a group that has begun only needs the rest of its time to be clear.
   needed = if has_begun { Slot { ..slot, from: max(slot.from, day.time_now) } } else { slot }
@@ -38,6 +40,7 @@ pub view VerdictNotice(book: Book, place: Place, verdict: Verdict) {
       :clear => <p class="alert success">
         <Icon name={icons.circle_check}/>"No other group of ours is on it, above it or below it."
       </p>
+      :loading => <p class="alert">"Loading that day's bookings…"</p>
       :refused(reason) => <p class="alert danger"><Icon name={icons.ban}/>{reason}</p>
       :blocked(found) => {
         <p class="alert danger">
