@@ -46,6 +46,21 @@ test "a closure reaches each group on the place, even after a mail outage and a 
   })
 }
 
+test "a closure is still emailed if the mailbox was full at first" with scenarios {
+  play(() => {
+    school = open_school()
+    _ = book(school.ann, school.pillar, "09:00-12:00")
+    set_peer("smtp", :status(552))
+    school.close(school.pillar, "Cracked")
+    wait(30s)
+
+    since = checkpoint()
+    set_peer("smtp", :ok)
+    wait(15m)
+    expect since.outgoing_calls("MAIL ann@example.com").size == 1
+  })
+}
+
 test "a cancellation is emailed only if someone else made it" with scenarios {
   play(() => {
     school = open_school()
