@@ -1,5 +1,7 @@
 import test_tabs { css }
-import server/scenarios { checkpoint, kill, last_as_reply, set_peer, start, wait }
+import server/scenarios {
+  PeerResponse, checkpoint, kill, last_as_reply, move_clock, set_peer, start, wait,
+}
 import ./main { play }
 import ./people { invited }
 import ./school { book, call_off, end_early, open_school }
@@ -58,6 +60,31 @@ test "a closure is still emailed if the mailbox was full at first" with scenario
     set_peer("smtp", :ok)
     wait(15m)
     expect since.outgoing_calls("MAIL ann@example.com").size == 1
+  })
+}
+
+test "however mail fails, and for however long, a notice is sent while its booking is still to come"
+    with scenarios {
+  set_time_limit(120s)
+  fault: PeerResponse = each(:down, :drop, :stall, :status(451), :status(550), :status(554))
+  length = each(0h, 24h * 10)
+  play(() => {
+    school = open_school()
+    _ = book(school.ann, school.pillar, "09:00-12:00", day: "2027-03-20")
+    bos = book(school.bo, school.slab, "09:00-12:00", day: "2027-03-20")
+    set_peer("smtp", fault)
+    school.close(school.pillar, "Cracked")
+    call_off(school.guide, bos, "Too warm")
+    wait(2m)
+    move_clock(length)
+    wait(15m)
+
+    since = checkpoint()
+    set_peer("smtp", :ok)
+    wait(15m)
+    expect since.outgoing_calls("MAIL").size == 2
+    expect last_as_reply(since.outgoing_calls("MAIL ann@example.com")).contains("Cracked")
+    expect last_as_reply(since.outgoing_calls("MAIL bo@example.com")).contains("Too warm")
   })
 }
 
