@@ -38,6 +38,8 @@
 - A head guide has to give a reason to close a place, or to cancel someone else's booking.
 - An instructor is emailed when someone else closes their place, or cancels or ends their booking. The
   board tells them too, from 14 days before the booking until it was due to end.
+- An email that can't be sent is tried again until three days after its booking was due to end. One
+  about a closure is dropped sooner if the place reopens, or the booking moves or is over.
 - Closing a place leaves those below it open. The head guide is shown their bookings too.
 - A disabled instructor's bookings keep their ground until a head guide cancels them.
 - A place can only be removed if it has no links and has never been booked.

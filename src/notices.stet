@@ -60,17 +60,23 @@ pub fn queue_mail(edit tx: Tx, instructor_id: Str, booking_id: Text) {
   if instructor_id != tx.user_id { Mails {}.add(edit tx, instructor_id, booking_id) }
 }
 
-// Sends the queued emails until the server stops.
+// Sends the queued emails until the server stops. A full mailbox or a spent quota can look like a
+// final refusal, so the queue never gives up by itself, and `send_mail` says when it's too late.
 pub fn send_mails() {
-  Mails {}.run_calls(database, :one_peer, job => send_mail(job.value))
+  options = jobs.Options { give_up: :not_ever }
+  Mails {}.run_calls(database, :one_peer, job => send_mail(job.value), options: options)
 }
+
+// This counts from when the booking was meant to end.
+const latest_try = 72h
 
 // This reads the booking afresh at each try, so a late email doesn't report a closure that's over.
 fn send_mail(booking_id: Str) {
-  booking = schedule.shown(database.state(), booking_id, Clock.now()) catch _ {
-    panic("a booking is never deleted")
-  }
+  (db, now) = (database.state(), Clock.now())
+  saved = db.bookings.get(booking_id) else panic("a booking is never deleted")
+  if now > saved.planned_end() + latest_try { fail jobs.give_up(error.other("too late to matter")) }
 
+  booking = schedule.shown(db, booking_id, now) catch _ { panic("its place is in the book") }
   notice = notice_for(booking) else return
   instructor = database.members().get(booking.instructor_id) else return
   if instructor.disabled { return }

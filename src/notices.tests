@@ -88,6 +88,23 @@ test "however mail fails, and for however long, a notice is sent while its booki
   })
 }
 
+test "a notice isn't tried any more, three days after its booking was due to end" with scenarios {
+  days_out = each(3, 4)
+  play(() => {
+    school = open_school()
+    set_peer("smtp", :status(550))
+    call_off(school.guide, book(school.bo, school.slab, "09:00-12:00"), "Too warm")
+    wait(30s)
+    move_clock(24h * days_out)
+    wait(15m)
+
+    since = checkpoint()
+    set_peer("smtp", :ok)
+    wait(15m)
+    expect since.outgoing_calls("MAIL").size == if days_out == 3 { 1 } else { 0 }
+  })
+}
+
 test "a cancellation is emailed only if someone else made it" with scenarios {
   play(() => {
     school = open_school()
