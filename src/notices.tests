@@ -158,6 +158,21 @@ test "an instructor is told if the head guide ends their booking, until it was d
   })
 }
 
+test "an instructor whose booking is ended on a closed place isn't told that they still have it"
+    with scenarios {
+  play(() => {
+    school = open_school()
+    anns = book(school.ann, school.pillar, "03:00-05:00")
+    school.close(school.pillar, "Cracked")
+    wait(5s)
+    since = checkpoint()
+    end_early(school.guide, anns)
+    wait(5s)
+    sent = last_as_reply(since.outgoing_calls("MAIL ann@example.com"))
+    expect sent.contains("Head guide ended your booking at 03:01.")
+  })
+}
+
 test "a notice is shown from 14 days before its booking" with scenarios {
   play(() => {
     school = open_school()
