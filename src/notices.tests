@@ -173,6 +173,32 @@ test "an instructor whose booking is ended on a closed place isn't told that the
   })
 }
 
+test "once a booking is called off, that's what its instructor is told, whatever else has happened"
+    with scenarios {
+  // The booking begins in two minutes, so these are before it, in its first minute and later on.
+  (delay, closing) = (each(0s, 2m, 10m), each("never", "before", "after"))
+  play(() => {
+    school = open_school()
+    anns = book(school.ann, school.pillar, "03:02-05:00")
+    wait(delay)
+    if closing == "before" { school.close(school.pillar, "Cracked") }
+    wait(5s)
+    since = checkpoint()
+    if delay == 0s {
+      call_off(school.guide, anns, "Too warm")
+    } else {
+      end_early(school.guide, anns)
+    }
+
+    if closing == "after" { school.close(school.pillar, "Cracked") }
+    wait(5s)
+
+    told = if delay == 0s { "Head guide canceled your" } else { "Head guide ended your" }
+    expect last_as_reply(since.outgoing_calls("MAIL ann@example.com")).contains(told)
+    expect school.ann.send(Server.notices.mine()).map(it => it.headline.contains(told)) == [true]
+  })
+}
+
 test "a notice is shown from 14 days before its booking" with scenarios {
   play(() => {
     school = open_school()
