@@ -34,6 +34,7 @@
 - An instructor's own groups stand in each other's way like any others.
 - Times are Alberta's, whatever the device's zone. A booking starts and ends on the same day.
 - A booking can start up to 15 minutes ago, and up to 366 days ahead.
+- A booking that's ended in its first minute lasts out that minute, and can still be extended in it.
 - Time that has already passed doesn't hold up a new link, or a change to a booking that has begun.
 - A head guide has to give a reason to close a place, or to cancel someone else's booking.
 - An instructor is emailed when someone else closes their place, or cancels or ends their booking. The

@@ -15,17 +15,19 @@ pub data Notice { key booking_id: Text, headline: Text, detail: Text }
 
 fn notice_for(booking: Booking) -> Notice? {
   what = "{booking.plan.group} on {booking.plan.slot.label()}"
-  if booking.closure_reason is some(reason) {
-    headline = "{booking.place_name} is closed: {reason}"
-    return Notice { booking_id: booking.id, headline, detail: "You have it for {what}." }
-  }
 
+  // This comes first, since a booking that's ended in its first minute is live until that's over.
   if booking.ended_by is some(name) {
     return Notice {
       booking_id: booking.id,
       headline: "{name} ended your booking at {clock(booking.plan.slot.until)}.",
       detail: "Other groups may now be above or below {booking.place_name}.",
     }
+  }
+
+  if booking.closure_reason is some(reason) {
+    headline = "{booking.place_name} is closed: {reason}"
+    return Notice { booking_id: booking.id, headline, detail: "You have it for {what}." }
   }
 
   cancellation = try booking.cancellation
