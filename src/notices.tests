@@ -208,3 +208,12 @@ test "a notice is shown from 14 days before its booking" with scenarios {
     expect school.ann.send(Server.notices.mine()).map(it => it.booking_id) == [sooner]
   })
 }
+
+test "a notice's 14 days count back from when its booking starts" with scenarios {
+  play(() => {
+    school = open_school()
+    _ = book(school.ann, school.pillar, "02:00-17:00", day: "2027-03-15")
+    school.close(school.pillar, "Cracked")
+    expect school.ann.send(Server.notices.mine()).size == 1
+  })
+}
