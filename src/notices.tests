@@ -2,6 +2,7 @@ import test_tabs { css }
 import server/scenarios {
   PeerResponse, checkpoint, kill, last_as_reply, move_clock, set_peer, start, wait,
 }
+import ../share/slots { slot }
 import ./main { play }
 import ./people { invited }
 import ./school { book, call_off, end_early, open_school }
@@ -215,5 +216,23 @@ test "a notice's 14 days count back from when its booking starts" with scenarios
     _ = book(school.ann, school.pillar, "02:00-17:00", day: "2027-03-15")
     school.close(school.pillar, "Cracked")
     expect school.ann.send(Server.notices.mine()).size == 1
+  })
+}
+
+test "a notice is shown just from 14 days before its booking until it was due to end"
+    with scenarios {
+  hours = each("09:00-09:01", "09:00-23:59")
+  play(() => {
+    school = open_school()
+    _ = book(school.ann, school.pillar, hours, day: "2027-03-20")
+    school.close(school.pillar, "Cracked")
+    span = school_time.span_of(slot(hours, "2027-03-20"))
+    for edge in [span.starts - 24h * 14, span.starts, span.ends] {
+      for at in [edge - 30s, edge + 30s] {
+        move_clock(at - Clock.now())
+        is_due = span.starts - 24h * 14 <= at < span.ends
+        expect school.ann.send(Server.notices.mine()).size == if is_due { 1 } else { 0 }
+      }
+    }
   })
 }
