@@ -43,10 +43,12 @@ const days_shown = 14
 
 // The notices about the user's own bookings. Each lasts until its booking was meant to end.
 export query mine(user: User, db: State, now: Now) -> List<Notice> {
-  nearby = db.bookings_ending_between(now - longest_day, now + 24h * days_shown)
+  latest_start = now + 24h * days_shown
+  nearby = db.bookings_ending_between(now - longest_day, latest_start + longest_day)
   own = nearby.filter(id => {
     db.bookings.get(id) is some(saved)
       and saved.instructor_id == user.id
+      and saved.span.starts <= latest_start
       and now < saved.planned_end()
   })
 
