@@ -42,6 +42,18 @@ test "a crag that's typed differently is still one crag" with scenarios {
   })
 }
 
+test "a name that's pasted with a no-break space is the same name" with scenarios {
+  play(() => {
+    guide = head_guide()
+    _ = guide.send(Server.route_book.add(Details { name: "Blue Curtain", crag: "Raven Creek" }))
+    pasted = Details { name: "Blue\u{a0}Curtain", crag: "Raven\u{a0}Creek" }
+    expect guide.send(Server.route_book.add(pasted)) fails e
+      and e.message == "Blue Curtain is already in the book, at Raven Creek."
+    _ = guide.send(Server.route_book.add(Details { ..pasted, name: "Gully" }))
+    expect guide.send(Server.route_book.contents()).crags() == ["Raven Creek"]
+  })
+}
+
 test "an edit can't take another place's name, or split a crag" with scenarios {
   play(() => {
     school = open_school()
