@@ -44,5 +44,5 @@
 - Closing a place leaves those below it open. The head guide is shown their bookings too.
 - A disabled instructor's bookings keep their ground until a head guide cancels them.
 - A place can only be removed if it has no links and has never been booked.
-- No two places have the same name. Names of places and of crags are compared without case or extra
-  spaces.
+- No two places have the same name. Names of places and of crags are compared without case, extra
+  spaces, the kind of space, or characters that don't show.

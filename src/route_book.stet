@@ -85,10 +85,10 @@ fn with_known_crag(db: State, id: Str, details: Details) -> Details {
   details
 }
 
-// A page shows several spaces as one, so they can't tell two names apart.
+// What a reader can't see mustn't tell two names apart, and pasted text often has some of it.
 fn name_key(name: Str) -> Text {
-  key = unicode.name_key(name)
-  key.words().list().join(" ")
+  visible = unicode.split_where(name, char => unicode.is_default_ignorable(char)).join("")
+  unicode.name_key(unicode.words(visible).join(" "))
 }
 
 expect name_key(" Blue  CURTAIN ") == name_key("blue curtain")
