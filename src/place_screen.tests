@@ -91,6 +91,19 @@ test "a refused link lists the bookings in its way, and goes in once one is canc
   })
 }
 
+test "a link that's refused as a loop doesn't blame any booking" with scenarios, test_tabs {
+  play(() => {
+    school = open_school()
+    _ = book(school.ann, school.pillar, "09:00-12:00")
+    _ = book(school.bo, school.gully, "09:00-12:00", group: "Teens")
+    tab = school.guide.open_tab("/places/{school.base}")
+    tab.type("Add a place below", "Pillar")
+    tab.click("Link below")
+    expect tab.is_visible("Pillar is above Base, so it can't lie below it too.")
+    expect tab.texts(css(".neighbors-below .bookings a")).is_empty()
+  })
+}
+
 test "the head guide sees whose plans a closure affects, and only they can reopen"
     with scenarios, test_tabs {
   play(() => {
