@@ -109,7 +109,10 @@ view BoardScreen(
                 <h2>"Pick a place on the wall"</h2>
                 <p>"You'll see what its ice can reach, and who is in the way."</p>
               </hgroup>
-              <BookingList bookings={@day.bookings} empty="{day_label(@day.date)} is free all day."/>
+              <BookingList
+                bookings={@day.bookings}
+                empty="{day_label(@day.date)} is free all day."
+              />
             </div>
           }
         </div>

@@ -6,14 +6,7 @@ import ../../share/plans { Day }
 import ../../share/slots { Slot }
 import ./wall { TileText, Wall }
 
-pub view BoardWall(
-  book: Book,
-  crag: Str,
-  day: Day,
-  slot: Slot,
-  chosen_id: Text,
-  on.choose: Text,
-) {
+pub view BoardWall(book: Book, crag: Str, day: Day, slot: Slot, chosen_id: Text, on.choose: Text) {
   live out = day.bookings.filter(booking => booking.plan.slot.overlaps(slot))
   live exposed =
     Set.of(@out.flat_map(booking => fall_zone(book.links, booking.plan.place_id).keys()))
