@@ -9,12 +9,15 @@ import ./roles { is_head_guide }
 import ./schedule
 import ./state { State }
 
-// Every booking that this link would put above or below another.
+// Every booking that this link would put above or below another. If it would make a loop, none is
+// in its way, since it would be refused whatever was canceled.
 export query clashing(_: User, db: State, now: Now, upper: Text, lower: Text) -> List<Booking> {
   claim if db.booked_places_are_listed() { succeeds }
   claim if succeeds {
     every id: Text {
-      schedule.shows(result, id) == would_clash(db, db.links + [Link { upper, lower }], id, now)
+      schedule.shows(result, id)
+        == (not ice_reaches(db.links, lower, upper)
+          and would_clash(db, db.links + [Link { upper, lower }], id, now))
     }
   }
 
