@@ -27,7 +27,7 @@ These are proved of today's searches, queries and mutations.
 - A place's fall zone is that place and just those that links lead down to. The bookings that the server finds in a request's way are just those that overlap it on, above or below its place, and weren't canceled.
 - A request is accepted just when its place is open, its time is within the limits and nobody is in its way. So is an instructor's change to their live booking, unless it's from an old screen or moves a group that has begun. Each is saved as it was asked for.
 - Making, changing, canceling or ending a booking touches no other.
-- A head guide's new link between two places is refused just when it would make a loop, or leave one booked group below another from now on. The bookings that are listed as in its way are just those groups'. Adding or removing a link leaves the other links alone.
+- A head guide's new link between two places is refused just when it would make a loop, or leave one booked group below another from now on. The bookings that are listed as in its way are just those groups', and none for a loop. Adding or removing a link leaves the other links alone.
 - A head guide can close any open place. The plans that are listed as affected are just the bookings on it and below it that aren't canceled or over.
 - Closing or reopening a place changes no other, and reopening lifts only the closure that the screen showed.
 - The checks at each write don't refuse a booking, a link or a closure that its mutation has accepted, unless the clock has run backward.

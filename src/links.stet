@@ -21,6 +21,7 @@ export query clashing(_: User, db: State, now: Now, upper: Text, lower: Text) ->
     }
   }
 
+  if fall_zone(db.links, lower).has(upper) { return [] }
   proposed = db.links + [Link { upper, lower }]
   above = ground.above_others(db, proposed, now)
   below = above.flat_map(id => ground.beneath(db, proposed, id, now))
