@@ -202,6 +202,17 @@ test "a time that's offered instead is never one that has passed" with scenarios
   })
 }
 
+test "a place that's only free in the evening isn't said to be taken all day"
+    with scenarios, test_tabs {
+  play(() => {
+    school = open_school()
+    _ = book(school.bo, school.base, "07:00-18:00")
+    tab = school.ann.open_tab("/?place={school.pillar}")
+    expect tab.texts(css(".alternatives")) == ["It has no free half hour from 07:00 to 18:00."]
+    expect book(school.ann, school.pillar, "18:00-21:00") succeeds
+  })
+}
+
 // ## While another day is loading
 
 test "the day that's being left can't be reserved by mistake" with scenarios, test_tabs {
