@@ -1,6 +1,8 @@
 // The board, through the page.
 import test_tabs { BrowserTab, css, open_blank_tab }
+import time { TimeOfDay }
 import server/scenarios { wait }
+import ../share/slots { Slot, at_minute, last_minute, minute_of, slot }
 import ./account { joined, sign_in_by_form }
 import ./main { play }
 import ./schedule
@@ -210,6 +212,25 @@ test "a place that's only free in the evening isn't said to be taken all day"
     tab = school.ann.open_tab("/?place={school.pillar}")
     expect tab.texts(css(".alternatives")) == ["It has no free half hour from 07:00 to 18:00."]
     expect book(school.ann, school.pillar, "18:00-21:00") succeeds
+  })
+}
+
+test "if no other time is offered, there's no free half hour in the hours that are named"
+    with scenarios, test_tabs {
+  taken = each("07:00-18:00", "07:29-17:31", "04:00-20:00")
+  wanted = each("from=09:00&until=12:00", "from=06:45&until=08:00", "from=17:00&until=17:45")
+  play(() => {
+    school = open_school()
+    _ = book(school.bo, school.base, taken)
+    tab = school.ann.open_tab("/?place={school.pillar}&{wanted}")
+    if tab.count(css(".alternatives button")) > 0 { return }
+
+    said = tab.texts(css(".alternatives")).join("").replace(".", "")
+    named = said.words().list().filter_map(word => TimeOfDay.parse(word)).map(minute_of)
+    for start in (named.first() else 0)..=(named.last() else last_minute) - 30 {
+      half_hour = Slot { ..slot(taken), from: at_minute(start), until: at_minute(start + 30) }
+      expect half_hour.overlaps(slot(taken))
+    }
   })
 }
 
