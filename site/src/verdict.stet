@@ -4,7 +4,7 @@ import ../../share/fall_lines { way_down }
 import ../../share/obstacles { Obstacle }
 import ../../share/places { Book, Place }
 import ../../share/plans { Day, late_start_minutes }
-import ../../share/slots { Slot, at_minute, minute_of }
+import ../../share/slots { Slot, at_minute, clock, minute_of }
 
 pub type Verdict = clear | loading | refused(Text) | blocked(List<Obstacle>)
 
@@ -82,11 +82,16 @@ fn fall_line(book: Book, top: Text, bottom: Text) -> Text {
 pub view Alternatives(book: Book, day: Day, place: Place, wanted: Slot, on.pick: Slot) {
   live taken =
     obstacles.in_line_with(book.links, day.bookings, place.id).map(it => it.booking.plan.slot)
-  live offered = obstacles.alternatives(wanted, @taken, hours_to_offer(day, wanted))
+  live searched = hours_to_offer(day, wanted)
+  live offered = obstacles.alternatives(wanted, @taken, @searched)
 
   <div class="row alternatives">
     <span class="muted">
-      if @offered.is_empty() { "It has no free time that day." } else { "Free instead" }
+      if @offered.is_empty() {
+        "It has no free half hour from {clock(@searched.from)} to {clock(@searched.until)}."
+      } else {
+        "Free instead"
+      }
     </span>
     for slot in @offered key slot.from {
       <button type="button" class="small" on.click={on.pick(slot)}>{slot.hours()}</button>
