@@ -17,7 +17,8 @@
    A booking's minutes that have passed count as well, by the links that the book has when it takes them.
 2. Two groups are never booked on the same place at overlapping times.
 3. Nobody books a closed place, or gets more time on one, however old their screen is.
-4. Only a head guide adds, edits, links, removes, closes or reopens a place.
+4. Only a head guide adds, edits, links, removes, closes or reopens a place. Changing a place or a
+   booking never adds or drops a link.
 5. Nobody books in someone else's name. Only its instructor changes a booking, though a head guide
    can also cancel or end it.
 6. A booking is never deleted, or changed once it's canceled or over. Once it has begun, its place and

@@ -17,6 +17,7 @@ These hold for every mutation, including any that's added later. The server also
 - No change books a group on, above or below another in time that has passed either, whatever the clock does. So two groups never have one place at once. The record can only show one below another if a link was added after that time.
 - Nobody books a closed place, or gets more time on one.
 - Only a head guide adds, edits, links, removes, closes or reopens a place.
+- Changing a place or a booking never adds or drops a link.
 - Nobody books in someone else's name. Only its instructor changes a booking, though a head guide can cancel it or cut it short.
 - A booking is never deleted, or changed once it's canceled or over.
 - A booking that has begun keeps its place and its start, and isn't canceled. Its end is never moved to a minute or more ago.

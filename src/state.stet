@@ -153,12 +153,21 @@ pub State is saved_state.Stored {
       only_own_name or is_head_guide(tx.role),
     )
 
-    is_same_book = places.all_changes(before.places, (_, _, _) => false) and links == before.links
+    are_places_same = places.all_changes(before.places, (_, _, _) => false)
+    is_same_book = are_places_same and links == before.links
     kept_book = tx.keeps_rule(
       "only a head guide changes the route book",
       is_same_book or is_head_guide(tx.role),
     )
     proved require kept_book
+
+    // The rules about who is below whom go by the links, so they wouldn't notice one being lost.
+    are_bookings_same = bookings.all_changes(before.bookings, (_, _, _) => false)
+    kept_links = tx.keeps_rule(
+      "a change to a place or a booking leaves the links alone",
+      links == before.links or (are_places_same and are_bookings_same),
+    )
+    proved require kept_links
 
     in_own_name = bookings.all_new_values(
       before.bookings,

@@ -44,6 +44,18 @@ test "only a head guide changes the route book" {
   expect is_allowed(who, db => db.links.clear()) == (who == "guide")
 }
 
+test "a change to a place or a booking leaves the links alone" {
+  expect not is_allowed("guide", db => {
+    db.links.clear()
+    db.places.put("cave", open_place())
+  })
+
+  expect not is_allowed("guide", db => {
+    db.links.clear()
+    db.bookings.put("new", booking_of("guide", "base"))
+  })
+}
+
 test "a link's places are in the book" {
   expect not is_allowed("guide", db => db.links.append(links_of(each("base>cave", "cave>base"))))
   expect not is_allowed("guide", db => db.places.remove("curtain"))
@@ -55,10 +67,10 @@ test "no place lies below itself" {
 
 test "a booking's place is in the book" {
   expect not is_allowed("bo", db => db.bookings.put("new", booking_of("bo", "cave")))
-  expect not is_allowed("guide", db => {
-    db.links.clear()
-    db.places.remove("pillar")
-  })
+
+  var unlinked = school()
+  unlinked.links.clear()
+  expect not is_allowed_from(unlinked, "guide", db => db.places.remove("pillar"))
 }
 
 test "nobody books in someone else's name" {
