@@ -1,15 +1,27 @@
 # Notes
 
 ## Open questions
+- **How should a late group on a closed route keep its ground?** It can't now. Its booking can't be
+  extended and the route can't be booked again, so once its time is up, another group can book right
+  below it. The head guide would have to close the places below. The alternative is to let a group
+  that has begun extend on a closed place, which rule 3 forbids.
+- **What if a new link puts one booked group below another?** The link is refused, and the head guide
+  is shown the bookings, and can cancel or end one. Until then the hazard isn't in the book, so more
+  groups can book into it. The alternative is to save the link and flag the bookings, against rule 1.
 - **Should there be a gap between groups?** There's none now: a booking that ends at 12:00 doesn't
   overlap one that starts at 12:00. The ground is released when a booking ends, even if its group is
-  late, so an instructor has to extend it.
-- **May two groups share a waiting area or a path?** Not now. Every place holds one group at a time.
+  late, so an instructor has to extend it before then.
 - **Should closing a route cancel its bookings?** It doesn't. A group may already be on the route, so
-  they stay, are marked, and keep their ground until someone moves, cancels or ends them. They
-  can't be extended, even for a group that's late coming down.
-- **What if a new link puts one booked group below another?** The link is refused, and the head guide
-  is shown the bookings, and can cancel one. Until then the hazard isn't in the book.
+  they stay, are marked, and keep their ground until someone moves, cancels or ends them. Nothing else
+  about them can be changed, not even to an earlier end.
+- **Should disabling or demoting a head guide end the invitations that they sent?** It doesn't. One who
+  has invited a second address of their own as a head guide can come back by it for a week, unless
+  someone withdraws it under People.
+- **May two people have one name?** They may, and anyone can rename themselves, so Bo's bookings can
+  read as Ann's, or as "Head guide". The alternative is to refuse a name that's in use.
+- **May two groups share a waiting area or a path?** Not now. Every place holds one group at a time.
+- **Should a crag have a way to be renamed?** Each place has to be edited. If only the capitals are
+  changed, the edit saves the spelling that the crag's other places have, and doesn't say so.
 
 ## Rules that always hold
 1. Two groups are never booked at overlapping times with one below the other, directly or through
@@ -19,11 +31,11 @@
 3. Nobody books a closed place, or gets more time on one, however old their screen is.
 4. Only a head guide adds, edits, links, removes, closes or reopens a place. Changing a place or a
    booking never adds or drops a link.
-5. Nobody books in someone else's name. Only its instructor changes a booking, though a head guide
+5. Nobody books on someone else's account. Only its instructor changes a booking, though a head guide
    can also cancel or end it.
 6. A booking is never deleted, or changed once it's canceled or over. Once it has begun, its place and
-   its start are fixed, and it can't be canceled. It can be extended, shortened or ended, though its
-   end is never moved to a minute or more ago.
+   its start are fixed, and it can't be canceled. It can be ended, or on an open place extended or
+   shortened, though its end is never moved to a minute or more ago.
 7. Every booking and link is of a place that's in the book, and no place lies below itself.
 8. A visitor sees nothing. Instructors see the whole route book and all the school's bookings. Only a
    head guide sees email addresses, invites people, gives roles or disables an account.

@@ -18,7 +18,7 @@ These hold for every mutation, including any that's added later. The server also
 - Nobody books a closed place, or gets more time on one.
 - Only a head guide adds, edits, links, removes, closes or reopens a place.
 - Changing a place or a booking never adds or drops a link.
-- Nobody books in someone else's name. Only its instructor changes a booking, though a head guide can cancel it or cut it short.
+- Nobody books on someone else's account, though two accounts can show the same name. Only its instructor changes a booking, though a head guide can cancel it or cut it short.
 - A booking is never deleted, or changed once it's canceled or over.
 - A booking that has begun keeps its place and its start, and isn't canceled. Its end is never moved to a minute or more ago.
 - Every booking and link is of a place that's in the book, and no place lies below itself.
@@ -37,6 +37,7 @@ These are proved of today's searches, queries and mutations.
 - They rely on Stet's store and libraries, which say who the caller is, what time it is, and whether an edit is from an old screen.
 - They're about calls that return or are refused. One that panics saves nothing.
 - They deal in instants and ids. Alberta's clock times, and the names, wording and order in a reply, are only tested.
+- If the server's clock is set back to before an overlap that a later link exposed, those two groups are live again, one below the other. No link can then be added or removed until that time has passed.
 - They follow this release's changes, from an empty book. Rows that another release saved are checked at the start for a shared place, a missing place or a loop, but not for one group below another.
 
 ## What's only tested
@@ -45,9 +46,9 @@ These are proved of today's searches, queries and mutations.
 - That no two places have one name, and that canceling someone else's booking takes a reason.
 - Signing in, and who may see what. A visitor is tried on every route. Two scenes are played twice with different email addresses, to see that an instructor can't tell them apart, and package.stet limits which files may look up an account.
 - That only a head guide sets someone else's name. This is also checked at every write.
-- The notices and emails, including through a mail outage.
+- The notices and emails, including through a mail outage or a relay that refuses them.
 - Other old screens, races, lost replies and crashes.
-- Everything on the page. Its own search for who is in the way is compared with the server's and with a plain model, on generated schools.
+- Everything on the page. Its own search for who is in the way is compared with the server's and with a plain model, on generated schools. The board is tried on generated steps with the signal coming and going.
 
 ## Stet's parts that aren't used
 - The wall isn't an extra/tree_view, since a place can lie below several others. It scrolls sideways and isn't in an extra/zoomable, which would start by shrinking a wide crag until its names couldn't be read on a phone.
