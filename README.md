@@ -37,7 +37,7 @@ These are proved of today's searches, queries and mutations.
 - They rely on Stet's store and libraries, which say who the caller is, what time it is, and whether an edit is from an old screen.
 - They're about calls that return or are refused. One that panics saves nothing.
 - They deal in instants and ids. Alberta's clock times, and the names, wording and order in a reply, are only tested.
-- If the server's clock is set back to before an overlap that a later link exposed, those two groups are live again, one below the other. No link can then be added or removed until that time has passed.
+- If the server's clock is set back to before an overlap that a later link exposed, those two groups are live again, one below the other. Changes to other links are then refused until that time has passed.
 - They follow this release's changes, from an empty book. Rows that another release saved are checked at the start for a shared place, a missing place or a loop, but not for one group below another.
 
 ## What's only tested
