@@ -5,23 +5,11 @@
   extended and the route can't be booked again, so once its time is up, another group can book right
   below it. The head guide would have to close the places below. The alternative is to let a group
   that has begun extend on a closed place, which rule 3 forbids.
-- **What if a new link puts one booked group below another?** The link is refused, and the head guide
-  is shown the bookings, and can cancel or end one. Until then the hazard isn't in the book, so more
-  groups can book into it. The alternative is to save the link and flag the bookings, against rule 1.
-- **Should there be a gap between groups?** There's none now: a booking that ends at 12:00 doesn't
-  overlap one that starts at 12:00. The ground is released when a booking ends, even if its group is
-  late, so an instructor has to extend it before then.
-- **Should closing a route cancel its bookings?** It doesn't. A group may already be on the route, so
-  they stay, are marked, and keep their ground until someone moves, cancels or ends them. Nothing else
-  about them can be changed, not even to an earlier end.
 - **Should disabling or demoting a head guide end the invitations that they sent?** It doesn't. One who
   has invited a second address of their own as a head guide can come back by it for a week, unless
   someone withdraws it under People.
 - **May two people have one name?** They may, and anyone can rename themselves, so Bo's bookings can
   read as Ann's, or as "Head guide". The alternative is to refuse a name that's in use.
-- **May two groups share a waiting area or a path?** Not now. Every place holds one group at a time.
-- **Should a crag have a way to be renamed?** Each place has to be edited. If only the capitals are
-  changed, the edit saves the spelling that the crag's other places have, and doesn't say so.
 
 ## Rules that always hold
 1. Two groups are never booked at overlapping times with one below the other, directly or through
@@ -43,19 +31,28 @@
 ## Other rules
 - A place is a route, a waiting area or a path. All three can be booked, linked and closed.
 - Ice falls through a place whether it's empty, booked or closed, and from one crag to another.
+- Every place holds one group at a time, even a waiting area or a path.
+- There's no gap between groups: a booking that ends at 12:00 doesn't overlap one that starts at 12:00.
+  The ground is released then even if the group is late, so its instructor has to extend it in time.
 - Two groups may climb side by side above the same ground, as long as nobody is booked on it.
 - An instructor's own groups stand in each other's way like any others.
 - Times are Alberta's, whatever the device's zone. A booking starts and ends on the same day.
 - A booking can start up to 15 minutes ago, and up to 366 days ahead.
 - A booking that's ended in its first minute lasts out that minute, and can still be extended in it.
 - Time that has already passed doesn't hold up a new link, or a change to a booking that has begun.
+- A link that would put one booked group below another is refused, and those bookings are listed. The
+  list says that the link isn't saved, that groups can still book as if it weren't there, and that it
+  has to be added again once they're dealt with.
 - A head guide has to give a reason to close a place, or to cancel someone else's booking.
 - An instructor is emailed when someone else closes their place, or cancels or ends their booking. The
   board tells them too, from 14 days before the booking until it was due to end.
 - An email that can't be sent is tried again until three days after its booking was due to end. One
   about a closure is dropped sooner if the place reopens, or the booking moves or is over.
+- A closure cancels nothing. The place's bookings are marked, and keep their ground until someone
+  moves, cancels or ends them.
 - Closing a place leaves those below it open. The head guide is shown their bookings too.
 - A disabled instructor's bookings keep their ground until a head guide cancels them.
 - A place can only be removed if it has no links and has never been booked.
 - No two places have the same name. Names of places and of crags are compared without case, extra
   spaces, the kind of space, or characters that don't show.
+- A crag gets a wholly new name only by editing each of its places.
