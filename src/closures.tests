@@ -3,7 +3,7 @@ import tasks
 import server/scenarios { kill, start, wait }
 import ../share/places { Details }
 import ./main { play }
-import ./school { book, booking, call_off, change, open_school, plan }
+import ./school { book, booking, call_off, change, open_school, plan, skip_to }
 import ./bookings
 
 with scenarios
@@ -41,6 +41,44 @@ test "a booking on a closed place keeps its ground, and can move off it but not 
     expect booking(school.ann, anns).closure_reason is none
     expect change(school.ann, anns, plan(school.pillar, "09:00-12:00")) fails e
       and e.message.contains("is closed")
+  })
+}
+
+test "a group that's late on a closed route can extend, and so keeps its ground" {
+  play(() => {
+    school = open_school()
+    anns = book(school.ann, school.pillar, "09:00-12:00")
+    _ = book(school.bo, school.base, "14:00-15:00")
+    skip_to("11:00")
+    school.close(school.pillar, "Cracked")
+    skip_to("11:30")
+    expect change(school.ann, anns, plan(school.pillar, "09:00-13:00")) succeeds
+    expect book(school.bo, school.base, "12:00-13:00") fails e
+      and e.message.contains("Intro (Ann) on Pillar, Mon Mar 1, 09:00–13:00")
+    expect change(school.ann, anns, plan(school.pillar, "09:00-14:01")) fails e
+      and e.message.contains("Intro (Bo) on Base, Mon Mar 1, 14:00–15:00")
+    expect change(school.ann, anns, plan(school.pillar, "09:00-14:00")) succeeds
+    expect school.place(school.pillar).closure?.reason == "Cracked"
+    expect book(school.ann, school.pillar, "15:00-16:00") fails e
+      and e.message == "Pillar is closed: Cracked"
+  })
+}
+
+test "a booking can only be extended if it had begun at the place's present closure" {
+  play(() => {
+    school = open_school()
+    anns = book(school.ann, school.pillar, "09:00-12:00")
+    longer = plan(school.pillar, "09:00-13:00")
+    skip_to("08:59")
+    school.close(school.pillar, "Wet")
+    expect change(school.ann, anns, longer) fails e and e.message == "Pillar is closed: Wet"
+    skip_to("09:30")
+    expect change(school.ann, anns, longer) fails e and e.message == "Pillar is closed: Wet"
+    skip_to("09:40")
+    school.reopen(school.pillar)
+    skip_to("09:50")
+    school.close(school.pillar, "Cracked")
+    expect change(school.ann, anns, longer) succeeds
   })
 }
 

@@ -6,7 +6,7 @@
 //       \     /
 //        Base
 import calls { Edit, Seen }
-import server/scenarios { TestClient }
+import server/scenarios { TestClient, checkpoint, move_clock }
 import ../share/places { Details, Kind, Name, Place }
 import ../share/plans { Booking, GroupName, Plan, Reason }
 import ../share/slots { slot, today }
@@ -16,6 +16,7 @@ import ./closures
 import ./links
 import ./route_book
 import ./schedule
+import ./school_time
 
 pub data School {
   guide: TestClient,
@@ -67,6 +68,12 @@ pub fn School.close(self, id: Str, reason: Reason) {
 }
 
 pub fn School.reopen(self, id: Str) { @guide.send(Server.closures.reopen(Seen.of(@place(id)))) }
+
+// Sets the server's clock to this time today, such as "09:30".
+pub fn skip_to(time: Str) {
+  wanted = school_time.span_of(slot("{time}-23:59")).starts
+  move_clock(Duration.from_ms(wanted.ms() - checkpoint().at))
+}
 
 pub fn plan(place_id: Str, hours: Str, day: Str = today, group: GroupName = "Intro") -> Plan {
   Plan { place_id, slot: slot(hours, day), group, size: 4 }
