@@ -1,8 +1,10 @@
 // The table of bookings and a booking's own screen, through the page.
-import test_tabs { css }
+import test_tabs { BrowserTab, css }
 import server/scenarios { wait }
+import ../share/plans { Plan }
+import ../share/slots { Slot, at_minute, clock }
 import ./main { play }
-import ./school { book, booking, call_off, open_school, plan }
+import ./school { book, booking, call_off, open_school, plan, skip_to }
 
 test "the table lists bookings by when they start, with each one's status"
     with scenarios, test_tabs {
@@ -106,4 +108,72 @@ test "an instructor moves off a closed route, to a time when the new one is free
     expect booking(school.ann, id).plan == plan(school.curtain, "08:00-13:00")
     expect not tab.is_visible("Pillar is closed: Cracked")
   })
+}
+
+// ## Changing a booking that stays on a closed place
+
+// The booking starts at 09:00.
+table Timing         | closed_at: Str | now: Str | has_begun: Bool | had_begun: Bool {
+  yet_to_begin       | "08:00"        | "08:30"  | false           | false
+  begun_since        | "08:59"        | "10:00"  | true            | false
+  closed_as_it_began | "09:00"        | "10:00"  | true            | true
+}
+
+type Detail = day | start | group | size | nothing_else
+
+fn edited(saved: Plan, end_hour: Int, detail: Detail) -> Plan {
+  var wanted = Plan { ..saved, slot: Slot { ..saved.slot, until: at_minute(end_hour * 60) } }
+  match detail {
+    :day => wanted.slot.day = saved.slot.day.plus_days(1) else never
+    :start => wanted.slot.from = at_minute(9 * 60 + 30)
+    :group => wanted.group = "Others"
+    :size => wanted.size = 3
+    :nothing_else => {}
+  }
+
+  wanted
+}
+
+test "on a closed place, the preview and the server both allow just what the rules do"
+    with scenarios, test_tabs {
+  set_time_limit(120s)
+  timing = each(Timing.yet_to_begin, :begun_since, :closed_as_it_began)
+  play(() => {
+    school = open_school()
+    id = book(school.ann, school.pillar, "09:00-12:00")
+    _ = book(school.bo, school.base, "14:00-15:00")
+    skip_to(timing.closed_at)
+    school.close(school.pillar, "Cracked")
+    skip_to(timing.now)
+    tab = school.ann.open_tab("/bookings/{id}")
+    for end_hour in [12, 15, 13, 11, 10, 14] {
+      for detail in Detail.all {
+        // The form doesn't offer these once the booking has begun.
+        if timing.has_begun and detail is :day | :start { continue }
+
+        saved = booking(school.ann, id).plan
+        wanted = edited(saved, end_hour, detail)
+        is_extension = wanted.slot.until > saved.slot.until and end_hour <= 14
+        is_allowed = detail is :nothing_else and is_extension and timing.had_begun
+
+        tab.click("Change")
+        fill_in(tab, wanted)
+        expect tab.count(css(".verdict .{if is_allowed { "success" } else { "danger" }}")) == 1
+        tab.click("Save")
+        expect booking(school.ann, id).plan == if is_allowed { wanted } else { saved }
+        if tab.is_visible("Leave it") { tab.click("Leave it") }
+      }
+    }
+  })
+}
+
+fn fill_in(tab: BrowserTab, wanted: Plan) {
+  if tab.is_enabled("Day") {
+    tab.type("Day", "{wanted.slot.day}")
+    tab.type("From", clock(wanted.slot.from))
+  }
+
+  tab.type("Until", clock(wanted.slot.until))
+  tab.type("Group name", wanted.group)
+  tab.type("How many", "{wanted.size}")
 }

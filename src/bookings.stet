@@ -164,10 +164,21 @@ spec fn can_change(db: State, id: Text, plan: Plan, user_id: Text, now: Moment) 
     and saved.cancellation is none
     and now < saved.span.ends
     and (if has_begun { stays_put } else { may_start(span, now) })
-    and db.is_open(plan.place_id)
+    and (db.is_open(plan.place_id) or closure_allows(db, saved, plan, span))
     and every other_id: Text {
       other_id == id or not ground.is_in_the_way(db, other_id, plan.place_id, needed)
     }
+}
+
+// Whether the plan keeps the booking on its closed place, and changes it in a way that's allowed.
+spec fn closure_allows(db: State, saved: Booking, plan: Plan, span: Span) -> Bool {
+  closure = db.places.row(saved.place_id)?.closure else return false
+  plan.place_id == saved.place_id
+    and span.starts == saved.span.starts
+    and plan.group == saved.group
+    and plan.size == saved.size
+    and span.ends > saved.span.ends
+    and saved.span.starts <= closure.at
 }
 
 // The limits are written out, so that a slip in the code's constants would be noticed.
