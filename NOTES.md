@@ -1,10 +1,6 @@
 # Notes
 
 ## Open questions
-- **How should a late group on a closed route keep its ground?** It can't now. Its booking can't be
-  extended and the route can't be booked again, so once its time is up, another group can book right
-  below it. The head guide would have to close the places below. The alternative is to let a group
-  that has begun extend on a closed place, which rule 3 forbids.
 - **Should disabling or demoting a head guide end the invitations that they sent?** It doesn't. One who
   has invited a second address of their own as a head guide can come back by it for a week, unless
   someone withdraws it under People.
@@ -16,14 +12,15 @@
    other places, whichever booked first. That holds when a booking is changed or a link is added too.
    A booking's minutes that have passed count as well, by the links that the book has when it takes them.
 2. Two groups are never booked on the same place at overlapping times.
-3. Nobody books a closed place, or gets more time on one, however old their screen is.
+3. Nobody gets time on a closed place, however old their screen is, except to extend a booking that
+   had begun when the place's present closure was made. Rule 1 holds for that extension too.
 4. Only a head guide adds, edits, links, removes, closes or reopens a place. Changing a place or a
    booking never adds or drops a link.
 5. Nobody books on someone else's account. Only its instructor changes a booking, though a head guide
    can also cancel or end it.
 6. A booking is never deleted, or changed once it's canceled or over. Once it has begun, its place and
-   its start are fixed, and it can't be canceled. It can be ended, or on an open place extended or
-   shortened, though its end is never moved to a minute or more ago.
+   its start are fixed, and it can't be canceled. It can be ended, extended as rule 3 allows, or on an
+   open place shortened, though its end is never moved to a minute or more ago.
 7. Every booking and link is of a place that's in the book, and no place lies below itself.
 8. A visitor sees nothing. Instructors see the whole route book and all the school's bookings. Only a
    head guide sees email addresses, invites people, gives roles or disables an account.

@@ -15,7 +15,7 @@ These hold for every mutation, including any that's added later. The server also
 
 - From the moment of any change onward, no two groups are booked at the same instant on one place, or with one below the other through any chain of links. That takes the server's clock never to run backward.
 - No change books a group on, above or below another in time that has passed either, whatever the clock does. So two groups never have one place at once. The record can only show one below another if a link was added after that time.
-- Nobody books a closed place, or gets more time on one.
+- Nobody gets time on a closed place, except by a later end for a booking that had begun when it was closed.
 - Only a head guide adds, edits, links, removes, closes or reopens a place.
 - Changing a place or a booking never adds or drops a link.
 - Nobody books on someone else's account, though two accounts can show the same name. Only its instructor changes a booking, though a head guide can cancel it or cut it short.
@@ -26,10 +26,10 @@ These hold for every mutation, including any that's added later. The server also
 These are proved of today's searches, queries and mutations.
 
 - A place's fall zone is that place and just those that links lead down to. The bookings that the server finds in a request's way are just those that overlap it on, above or below its place, and weren't canceled.
-- A request is accepted just when its place is open, its time is within the limits and nobody is in its way. So is an instructor's change to their live booking, unless it's from an old screen or moves a group that has begun. Each is saved as it was asked for.
+- A request is accepted just when its place is open, its time is within the limits and nobody is in its way. So is an instructor's change to their live booking, unless it's from an old screen or moves a group that has begun. On its closed place, only its end can change, and only to a later one, if it had begun when the place was closed. Each is saved as it was asked for.
 - Making, changing, canceling or ending a booking touches no other.
 - A head guide's new link between two places is refused just when it would make a loop, or leave one booked group below another from now on. The bookings that are listed as in its way are just those groups', and none for a loop. Adding or removing a link leaves the other links alone.
-- A head guide can close any open place. The plans that are listed as affected are just the bookings on it and below it that aren't canceled or over.
+- A head guide can close any open place, and the closure is dated that instant. The plans that are listed as affected are just the bookings on it and below it that aren't canceled or over.
 - Closing or reopening a place changes no other, and reopening lifts only the closure that the screen showed.
 - The checks at each write don't refuse a booking, a link or a closure that its mutation has accepted, unless the clock has run backward.
 

@@ -42,9 +42,9 @@ export mutation update(edit db: State, edit tx: Tx, id: Text, change: Edit<Plan>
   Plan { place_id, slot, group, size } = change.over(saved.plan())
   span = school_time.span_of(slot)
   needed = time_needed(saved, place_id, span, tx.now)
-  _ = access.open_place(db, place_id)
-  check_is_clear(db, id, place_id, needed, tx.now)
   changed = Booking { ..saved, place_id, span, group, size, early_end: none }
+  if not may_stay_on_closed_place(db, saved, changed) { _ = access.open_place(db, place_id) }
+  check_is_clear(db, id, place_id, needed, tx.now)
   db.bookings.put(id, changed)
   changed.plan()
 }
@@ -105,6 +105,10 @@ fn time_needed(saved: Booking, place_id: Str, span: Span, now: Moment) -> Span {
   }
 
   span.rest(now) else fail calls.invalid("That end has already passed.")
+}
+
+fn may_stay_on_closed_place(db: State, saved: Booking, changed: Booking) -> Bool {
+  changed.is_extended_from(saved) and db.began_before_closure(saved)
 }
 
 fn check_is_live(saved: Booking, now: Moment) {

@@ -57,7 +57,8 @@ export mutation close(edit db: State, edit tx: Tx, id: Text, reason: Reason) {
   }
 
   claim if succeeds {
-    db.places.row(id)?.closure?.reason == reason and db.places.differs_only_at((old db).places, id)
+    db.places.row(id)?.closure == Closure { reason, by_id: tx.user_id, at: tx.now }
+      and db.places.differs_only_at((old db).places, id)
   }
 
   access.check_head_guide(tx, "close a place")

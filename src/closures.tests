@@ -149,6 +149,27 @@ test "a closure's list goes all the way down, and a second closure doesn't repla
   })
 }
 
+test "if an extension on a closed place races a booking below it, exactly one is accepted" {
+  play(() => {
+    school = open_school()
+    anns = book(school.ann, school.pillar, "03:00-12:00")
+    school.close(school.pillar, "Cracked")
+    longer = Edit.of(plan(school.pillar, "03:00-12:00"), plan(school.pillar, "03:00-13:00"))
+    simulate(only: [], () => {
+      replies = tasks.map_index(2, i => {
+        if i == 0 {
+          return school.ann.post_call(Server.bookings.update(anns, longer))
+        }
+
+        school.bo.post_call(Server.bookings.add(plan(school.base, "12:00-13:00")))
+      })
+
+      expect replies.count(reply => reply.status() == 200) == 1
+      expect replies.count(reply => reply.contains("Another booking is in the way")) == 1
+    })
+  })
+}
+
 test "a booking that races a closure is either refused or listed as affected" {
   play(() => {
     school = open_school()

@@ -64,7 +64,12 @@ pub spec fn shows(list: [Booking], id: Text) -> Bool {
 }
 
 // A booking, and what the user may do with it while it's live.
-pub data BookingPage { booking: Booking, may_change: Bool, may_call_off: Bool }
+pub data BookingPage {
+  booking: Booking,
+  may_change: Bool,
+  may_call_off: Bool,
+  began_before_closure: Bool,
+}
 
 export query one(user: User, db: State, now: Now, id: Text) -> BookingPage {
   saved = access.booking(db, id)
@@ -72,6 +77,7 @@ export query one(user: User, db: State, now: Now, id: Text) -> BookingPage {
     booking: shown(db, id, now),
     may_change: access.booking_refusal(user.id, user.role, saved, :change) is none,
     may_call_off: access.booking_refusal(user.id, user.role, saved, :call_off) is none,
+    began_before_closure: db.began_before_closure(saved),
   }
 }
 

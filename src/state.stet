@@ -54,6 +54,13 @@ fn Booking.is_cut_from(self, earlier: Booking) -> Bool {
     and @span.ends <= earlier.span.ends
 }
 
+// Whether this is `earlier`, apart from ending later.
+pub fn Booking.is_extended_from(self, earlier: Booking) -> Bool {
+  self == Booking { ..earlier, span: @span, early_end: @early_end }
+    and @span.starts == earlier.span.starts
+    and @span.ends > earlier.span.ends
+}
+
 // Whether this still has the ground that `earlier` has held so far. An early end is rounded down to
 // a whole minute, so it may lie just before `now`.
 fn Booking.carries_on_from(self, earlier: Booking, now: Moment) -> Bool {
@@ -103,6 +110,12 @@ pub fn State.bookings_ending_between(self, after: Moment, through: Moment) -> Li
 
 pub fn State.was_ever_booked(self, place_id: Str) -> Bool {
   @bookings.count_by(it => it.place, place_id) > 0
+}
+
+// Whether the booking's place is closed, and it had begun by then. Its group may be late getting
+// off, so it can be extended there.
+pub fn State.began_before_closure(self, booking: Booking) -> Bool {
+  @places.get(booking.place_id)?.closure is some(closure) and booking.span.starts <= closure.at
 }
 
 pub spec fn State.is_open(self, place_id: Text) -> Bool {
@@ -214,11 +227,16 @@ pub State is saved_state.Stored {
 
     only_open_places = bookings.all_changes(before.bookings, (_, old_row, new_row) => {
       later = new_row else return true
-      (places.get(later.place_id) is some(place) and place.closure is none)
-        or (old_row is some(earlier) and later.is_cut_from(earlier))
+      closure = places.get(later.place_id)?.closure else return true
+      earlier = old_row else return false
+      later.is_cut_from(earlier)
+        or (later.is_extended_from(earlier) and earlier.span.starts <= closure.at)
     })
 
-    kept_closures = tx.keeps_rule("nobody books a closed place", only_open_places)
+    kept_closures = tx.keeps_rule(
+      "nobody gets time on a closed place, except to extend a booking that had begun",
+      only_open_places,
+    )
     proved require kept_closures
 
     // The guard looks only at what has changed. The proof is of the whole rule, for all the rows.

@@ -213,3 +213,14 @@ test "nobody books a closed place" {
     db => db.bookings.put("anns", canceled(booking_of("ann", "pillar"))),
   )
 }
+
+test "a booking on a closed place gets more time only if it had begun, and only at its end" {
+  from = each(-2, 0, 1)  // It was closed at hour 0, so only the last hadn't begun.
+  var before = with_pillar_closed()
+  before.bookings.put("anns", booking_of("ann", "pillar", from, 4))
+  longer = booking_of("ann", "pillar", from, 5)
+  expect is_allowed_from(before, "ann", db => db.bookings.put("anns", longer)) == (from <= 0)
+
+  larger = Booking { ..longer, size: 9 }
+  expect not is_allowed_from(before, "ann", db => db.bookings.put("anns", larger))
+}

@@ -42,7 +42,12 @@ view BookingScreen(id: Text) at "/bookings/{id}" in Shell {
     </div>
   </main>
   if @is_changing {
-    <ChangeDialog book={@book} booking={@booking} on.close={@is_changing = false}/>
+    <ChangeDialog
+      book={@book}
+      booking={@booking}
+      began_before_closure={@page.began_before_closure}
+      on.close={@is_changing = false}
+    />
   }
 }
 

@@ -9,9 +9,13 @@ import ../../src/schedule
 import ./layout { Field }
 import ./verdict { Alternatives, VerdictNotice, judge }
 
-pub view ChangeDialog(book: Book, booking: Booking, on.close) {
+pub view ChangeDialog(book: Book, booking: Booking, began_before_closure: Bool, on.close) {
   var draft = Draft.of(booking.plan)
   live has_begun = booking.phase is :under_way
+  live stays_on_closed_place =
+    booking.closure_reason is not none and @draft.place_id.text() == booking.plan.place_id
+  live is_same_group =
+    @draft.group.value() == booking.plan.group and @draft.size.value() == booking.plan.size
 
   <dialog.Dialog aria-label="Change this booking" on.close={on.close()}>
     <form
@@ -40,12 +44,20 @@ pub view ChangeDialog(book: Book, booking: Booking, on.close) {
         />
         <Field label="Until" type="time" value={edit @draft.slot.until} required/>
       </div>
+      if @stays_on_closed_place and began_before_closure {
+        <p class="muted">"You had begun when it was closed, so you can still extend."</p>
+      }
       if book.place(@draft.place_id.text()) is some(place) and @draft.slot.value() is some(slot) {
         <Preview
           book={book}
           booking={booking}
           place={place}
           slot={slot}
+          despite_closure={
+            @stays_on_closed_place
+              and @is_same_group
+              and closure_allows(booking.plan.slot, slot, began_before_closure)
+          }
           on.pick={@draft.slot.set(value)}
         />
       }
@@ -61,6 +73,13 @@ pub view ChangeDialog(book: Book, booking: Booking, on.close) {
   </dialog.Dialog>
 }
 
+// Whether a booking that stays on its closed place can go from `saved` to `wanted`.
+fn closure_allows(saved: Slot, wanted: Slot, began_before_closure: Bool) -> Bool {
+  wanted == Slot { ..saved, until: wanted.until }
+    and wanted.until > saved.until
+    and began_before_closure
+}
+
 view PlaceOptions(book: Book) {
   for crag in book.crags() {
     <optgroup label={crag}>
@@ -71,12 +90,26 @@ view PlaceOptions(book: Book) {
   }
 }
 
-view Preview(book: Book, booking: Booking, place: Place, slot: Slot, on.pick: Slot) {
+view Preview(
+  book: Book,
+  booking: Booking,
+  place: Place,
+  slot: Slot,
+  despite_closure: Bool,
+  on.pick: Slot,
+) {
   live loaded = Server.schedule.day(slot.day)
 
   whole_day = @loaded else return
   day = Day { ..whole_day, bookings: whole_day.bookings.filter(other => other.id != booking.id) }
-  outcome = judge(book, day, place, slot, has_begun: booking.phase is :under_way)
+  outcome = judge(
+    book,
+    day,
+    place,
+    slot,
+    has_begun: booking.phase is :under_way,
+    despite_closure: despite_closure,
+  )
 
   <VerdictNotice book={book} place={place} verdict={outcome}/>
   if outcome is :blocked(_) and booking.phase is :upcoming {

@@ -8,8 +8,16 @@ import ../../share/slots { Slot, at_minute, clock, minute_of }
 
 pub type Verdict = clear | loading | refused(Text) | blocked(List<Obstacle>)
 
-pub fn judge(book: Book, day: Day, place: Place, slot: Slot, has_begun: Bool = false) -> Verdict {
-  if place.closure is some(closure) {
+// `despite_closure` is for a change that's allowed even on a closed place.
+pub fn judge(
+  book: Book,
+  day: Day,
+  place: Place,
+  slot: Slot,
+  has_begun: Bool = false,
+  despite_closure: Bool = false,
+) -> Verdict {
+  if not despite_closure and place.closure is some(closure) {
     return :refused("{place.details.name} is closed: {closure.reason}")
   }
 
