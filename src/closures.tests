@@ -2,6 +2,7 @@ import calls { Edit }
 import tasks
 import server/scenarios { kill, start, wait }
 import ../share/places { Details }
+import ../share/plans { Plan }
 import ./main { play }
 import ./school { book, booking, call_off, change, open_school, plan, skip_to }
 import ./bookings
@@ -79,6 +80,39 @@ test "a booking can only be extended if it had begun at the place's present clos
     skip_to("09:50")
     school.close(school.pillar, "Cracked")
     expect change(school.ann, anns, longer) succeeds
+  })
+}
+
+test "a booking on a closed place can be shortened, but keeps its day, start and group" {
+  play(() => {
+    (school, tomorrow) = (open_school(), "2027-03-02")
+    anns = book(school.ann, school.pillar, "09:00-12:00", day: tomorrow)
+    school.close(school.pillar, "Cracked")
+    shorter = plan(school.pillar, "09:00-10:00", day: tomorrow)
+    expect change(school.ann, anns, shorter) succeeds
+    expect book(school.bo, school.base, "10:00-11:00", day: tomorrow) succeeds
+    for refused in [
+      plan(school.pillar, "08:00-10:00", day: tomorrow),
+      plan(school.pillar, "09:00-09:30"),
+      Plan { ..shorter, size: 3 },
+    ] {
+      expect change(school.ann, anns, refused) fails e and e.message == "Pillar is closed: Cracked"
+    }
+  })
+}
+
+test "a booking that began after its place was closed can't take back what it gives up" {
+  play(() => {
+    school = open_school()
+    anns = book(school.ann, school.pillar, "09:00-12:00")
+    skip_to("08:00")
+    school.close(school.pillar, "Cracked")
+    skip_to("09:30")
+    expect change(school.ann, anns, plan(school.pillar, "09:00-10:00")) succeeds
+    expect change(school.ann, anns, plan(school.pillar, "09:00-12:00")) fails e
+      and e.message == "Pillar is closed: Cracked"
+    expect change(school.ann, anns, plan(school.pillar, "09:00-09:29")) fails e
+      and e.message == "That end has already passed."
   })
 }
 
