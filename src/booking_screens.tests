@@ -154,7 +154,10 @@ test "on a closed place, the preview and the server both allow just what the rul
         saved = booking(school.ann, id).plan
         wanted = edited(saved, end_hour, detail)
         is_extension = wanted.slot.until > saved.slot.until and end_hour <= 14
-        is_allowed = detail is :nothing_else and is_extension and timing.had_begun
+        is_shortening =
+          wanted.slot.until < saved.slot.until and clock(wanted.slot.until) > timing.now
+        is_allowed =
+          detail is :nothing_else and (is_shortening or (is_extension and timing.had_begun))
 
         tab.click("Change")
         fill_in(tab, wanted)

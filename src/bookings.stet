@@ -181,8 +181,8 @@ spec fn closure_allows(db: State, saved: Booking, plan: Plan, span: Span) -> Boo
     and span.starts == saved.span.starts
     and plan.group == saved.group
     and plan.size == saved.size
-    and span.ends > saved.span.ends
-    and saved.span.starts <= closure.at
+    and (span.ends < saved.span.ends
+      or (span.ends > saved.span.ends and saved.span.starts <= closure.at))
 }
 
 // The limits are written out, so that a slip in the code's constants would be noticed.
