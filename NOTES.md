@@ -19,8 +19,8 @@
 5. Nobody books on someone else's account. Only its instructor changes a booking, though a head guide
    can also cancel or end it.
 6. A booking is never deleted, or changed once it's canceled or over. Once it has begun, its place and
-   its start are fixed, and it can't be canceled. It can be ended, extended as rule 3 allows, or on an
-   open place shortened, though its end is never moved to a minute or more ago.
+   its start are fixed, and it can't be canceled. It can be ended, shortened, or extended as rule 3
+   allows, though its end is never moved to a minute or more ago.
 7. Every booking and link is of a place that's in the book, and no place lies below itself.
 8. A visitor sees nothing. Instructors see the whole route book and all the school's bookings. Only a
    head guide sees email addresses, invites people, gives roles or disables an account.
@@ -47,6 +47,8 @@
   about a closure is dropped sooner if the place reopens, or the booking moves or is over.
 - A closure cancels nothing. The place's bookings are marked, and keep their ground until someone
   moves, cancels or ends them.
+- While a booking stays on a closed place, only its end can change. Its instructor can always make that
+  earlier, begun or not. A save that changes nothing is refused as closed.
 - Closing a place leaves those below it open. The head guide is shown their bookings too.
 - A disabled instructor's bookings keep their ground until a head guide cancels them.
 - A place can only be removed if it has no links and has never been booked.

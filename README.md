@@ -26,7 +26,7 @@ These hold for every mutation, including any that's added later. The server also
 These are proved of today's searches, queries and mutations.
 
 - A place's fall zone is that place and just those that links lead down to. The bookings that the server finds in a request's way are just those that overlap it on, above or below its place, and weren't canceled.
-- A request is accepted just when its place is open, its time is within the limits and nobody is in its way. So is an instructor's change to their live booking, unless it's from an old screen or moves a group that has begun. On its closed place, only its end can change, and only to a later one, if it had begun when the place was closed. Each is saved as it was asked for.
+- A request is accepted just when its place is open, its time is within the limits and nobody is in its way. So is an instructor's change to their live booking, unless it's from an old screen or moves a group that has begun. On its closed place, only its end can change: to an earlier one, or to a later one if it had begun when the place was closed. Each is saved as it was asked for.
 - Making, changing, canceling or ending a booking touches no other.
 - A head guide's new link between two places is refused just when it would make a loop, or leave one booked group below another from now on. The bookings that are listed as in its way are just those groups', and none for a loop. Adding or removing a link leaves the other links alone.
 - A head guide can close any open place, and the closure is dated that instant. The plans that are listed as affected are just the bookings on it and below it that aren't canceled or over.

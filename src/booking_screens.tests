@@ -96,8 +96,10 @@ test "an instructor moves off a closed route, to a time when the new one is free
     tab = school.ann.open_tab("/bookings/{id}")
     expect tab.is_visible("Pillar is closed: Cracked")
 
-    // The booking isn't in its own way.
     tab.click("Change")
+    expect tab.is_visible("While it's on a closed place, you can only give it an earlier end.")
+
+    // The booking isn't in its own way.
     tab.type("Where", "Curtain")
     expect tab.is_visible("No other group of ours is on it, above it or below it.")
 
@@ -111,6 +113,18 @@ test "an instructor moves off a closed route, to a time when the new one is free
 }
 
 // ## Changing a booking that stays on a closed place
+
+test "the form tells a group that had begun that it can still extend" with scenarios, test_tabs {
+  play(() => {
+    school = open_school()
+    id = book(school.ann, school.pillar, "03:00-05:00")
+    tab = school.ann.open_tab("/bookings/{id}")
+    tab.click("Change")
+    school.close(school.pillar, "Cracked")
+    wait(3s)
+    expect tab.is_visible("While it's on a closed place, you can only extend or shorten it.")
+  })
+}
 
 // The booking starts at 09:00.
 table Timing         | closed_at: Str | now: Str | has_begun: Bool | had_begun: Bool {

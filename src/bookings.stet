@@ -43,7 +43,7 @@ export mutation update(edit db: State, edit tx: Tx, id: Text, change: Edit<Plan>
   span = school_time.span_of(slot)
   needed = time_needed(saved, place_id, span, tx.now)
   changed = Booking { ..saved, place_id, span, group, size, early_end: none }
-  if not may_stay_on_closed_place(db, saved, changed) { _ = access.open_place(db, place_id) }
+  check_place_allows(db, saved, changed)
   check_is_clear(db, id, place_id, needed, tx.now)
   db.bookings.put(id, changed)
   changed.plan()
@@ -107,8 +107,12 @@ fn time_needed(saved: Booking, place_id: Str, span: Span, now: Moment) -> Span {
   span.rest(now) else fail calls.invalid("That end has already passed.")
 }
 
-fn may_stay_on_closed_place(db: State, saved: Booking, changed: Booking) -> Bool {
-  changed.is_extended_from(saved) and db.began_before_closure(saved)
+// Even on a closed place, a group can give ground back, and one that was already out can keep it.
+fn check_place_allows(db: State, saved: Booking, changed: Booking) {
+  if access.place(db, changed.place_id).closure is none { return }
+  is_allowed = changed.differs_only_in_end(saved)
+    and (changed.span.ends < saved.span.ends or db.began_before_closure(saved))
+  if not is_allowed { _ = access.open_place(db, changed.place_id) }
 }
 
 fn check_is_live(saved: Booking, now: Moment) {
@@ -168,21 +172,23 @@ spec fn can_change(db: State, id: Text, plan: Plan, user_id: Text, now: Moment) 
     and saved.cancellation is none
     and now < saved.span.ends
     and (if has_begun { stays_put } else { may_start(span, now) })
-    and (db.is_open(plan.place_id) or closure_allows(db, saved, plan, span))
+    and place_allows(db, saved, plan, span)
     and every other_id: Text {
       other_id == id or not ground.is_in_the_way(db, other_id, plan.place_id, needed)
     }
 }
 
-// Whether the plan keeps the booking on its closed place, and changes it in a way that's allowed.
-spec fn closure_allows(db: State, saved: Booking, plan: Plan, span: Span) -> Bool {
-  closure = db.places.row(saved.place_id)?.closure else return false
-  plan.place_id == saved.place_id
-    and span.starts == saved.span.starts
-    and plan.group == saved.group
-    and plan.size == saved.size
-    and (span.ends < saved.span.ends
-      or (span.ends > saved.span.ends and saved.span.starts <= closure.at))
+// Whether the plan's place is open, or else the booking is already on it and only gets a new end.
+spec fn place_allows(db: State, saved: Booking, plan: Plan, span: Span) -> Bool {
+  stays_put = plan.place_id == saved.place_id and span.starts == saved.span.starts
+  is_same_group = plan.group == saved.group and plan.size == saved.size
+  db.places.row(plan.place_id) is some(place)
+    and if place.closure is some(closure) {
+      stays_put
+        and is_same_group
+        and (span.ends < saved.span.ends
+          or (span.ends > saved.span.ends and saved.span.starts <= closure.at))
+    }
 }
 
 // The limits are written out, so that a slip in the code's constants would be noticed.

@@ -54,11 +54,11 @@ fn Booking.is_cut_from(self, earlier: Booking) -> Bool {
     and @span.ends <= earlier.span.ends
 }
 
-// Whether this is `earlier`, apart from ending later.
-pub fn Booking.is_extended_from(self, earlier: Booking) -> Bool {
+// Whether this is `earlier`, apart from ending sooner or later.
+pub fn Booking.differs_only_in_end(self, earlier: Booking) -> Bool {
   self == Booking { ..earlier, span: @span, early_end: @early_end }
     and @span.starts == earlier.span.starts
-    and @span.ends > earlier.span.ends
+    and @span.ends != earlier.span.ends
 }
 
 // Whether this still has the ground that `earlier` has held so far. An early end is rounded down to
@@ -230,7 +230,7 @@ pub State is saved_state.Stored {
       closure = places.get(later.place_id)?.closure else return true
       earlier = old_row else return false
       later.is_cut_from(earlier)
-        or (later.is_extended_from(earlier) and earlier.span.starts <= closure.at)
+        or (later.differs_only_in_end(earlier) and earlier.span.starts <= closure.at)
     })
 
     kept_closures = tx.keeps_rule(

@@ -44,8 +44,11 @@ pub view ChangeDialog(book: Book, booking: Booking, began_before_closure: Bool, 
         />
         <Field label="Until" type="time" value={edit @draft.slot.until} required/>
       </div>
-      if @stays_on_closed_place and began_before_closure {
-        <p class="muted">"You had begun when it was closed, so you can still extend."</p>
+      if @stays_on_closed_place {
+        <p class="muted">
+          "While it's on a closed place, you can only "
+          if began_before_closure { "extend or shorten it." } else { "give it an earlier end." }
+        </p>
       }
       if book.place(@draft.place_id.text()) is some(place) and @draft.slot.value() is some(slot) {
         <Preview
@@ -76,8 +79,7 @@ pub view ChangeDialog(book: Book, booking: Booking, began_before_closure: Bool, 
 // Whether a booking that stays on its closed place can go from `saved` to `wanted`.
 fn closure_allows(saved: Slot, wanted: Slot, began_before_closure: Bool) -> Bool {
   wanted == Slot { ..saved, until: wanted.until }
-    and wanted.until > saved.until
-    and began_before_closure
+    and (wanted.until < saved.until or (wanted.until > saved.until and began_before_closure))
 }
 
 view PlaceOptions(book: Book) {
