@@ -15,7 +15,7 @@ pub fn invited(name: Str, role: Role = :instructor) -> (TestClient, Text) {
   (signed_in(name), id_of(guide, name))
 }
 
-fn email_of(name: Str) -> Text { "{name.lower_ascii()}@example.com" }
+pub fn email_of(name: Str) -> Text { "{name.lower_ascii()}@example.com" }
 
 fn id_of(guide: TestClient, name: Str) -> Text {
   everyone = guide.send(Server.people.list())
