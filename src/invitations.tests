@@ -56,3 +56,54 @@ test "a head guide's unused invitations go with them, and don't come back" with 
     expect can_join(flos)
   })
 }
+
+// ## Against a plain model
+
+type Deputy = cy | di
+type Guest = dee | eve
+
+// With no deputy, it's the first head guide who invites.
+type Step = invite(Deputy?, Guest, Role) | join(Guest) | remove(Deputy, Removal) | restore(Deputy)
+
+data Unused { sender: Deputy?, code: Text }
+
+test "a link works just while it's the latest, and its sender has been a head guide throughout" (
+  steps: [Step; 12],
+) with scenarios {
+  set_time_limit(120s)
+  play(() => {
+    first = head_guide()
+    ids = [invited("cy", :head_guide).1, invited("di", :head_guide).1]
+    var unused = Map<Guest, Unused>(), joined = Set<Guest>(), removed = Set<Deputy>()
+    var sent = List<(Guest, Text)>()
+    for step in steps {
+      match step {
+        :invite(sender, guest, role) => {
+          if joined.has(guest) or (sender is some(deputy) and removed.has(deputy)) { continue }
+          code = invite(signed_in(sender?.name else "guide"), guest.name, role)
+          unused[guest] = Unused { sender, code }
+          sent.push((guest, code))
+        }
+        :join(guest) => if unused.swap_remove(guest) is some(invitation) {
+          expect can_join(invitation.code)
+          joined.add(guest)
+        }
+        :remove(deputy, removal) => {
+          removal.apply(first, ids[Int(deputy)])
+          removed.add(deputy)
+          unused.retain((_, invitation) => invitation.sender != deputy)
+        }
+        :restore(deputy) => {
+          restore(first, ids[Int(deputy)])
+          removed.swap_remove(deputy)
+        }
+      }
+
+      for guest in Guest.all {
+        expect names_listed().has(guest.name) == (joined.has(guest) or unused.has(guest))
+      }
+    }
+
+    for (guest, code) in sent { expect can_join(code) == (unused.get(guest)?.code == code) }
+  })
+}
