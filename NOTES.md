@@ -1,9 +1,6 @@
 # Notes
 
 ## Open questions
-- **Should disabling or demoting a head guide end the invitations that they sent?** It doesn't. One who
-  has invited a second address of their own as a head guide can come back by it for a week, unless
-  someone withdraws it under People.
 - **May two people have one name?** They may, and anyone can rename themselves, so Bo's bookings can
   read as Ann's, or as "Head guide". The alternative is to refuse a name that's in use.
 
@@ -24,6 +21,8 @@
 7. Every booking and link is of a place that's in the book, and no place lies below itself.
 8. A visitor sees nothing. Instructors see the whole route book and all the school's bookings. Only a
    head guide sees email addresses, invites people, gives roles or disables an account.
+9. Nobody joins by an invitation that was withdrawn with its sender. Disabling or demoting a head guide
+   withdraws every unused invitation whose latest link they sent, and restoring them doesn't revive it.
 
 ## Other rules
 - A place is a route, a waiting area or a path. All three can be booked, linked and closed.
@@ -51,6 +50,8 @@
   earlier, begun or not. A save that changes nothing is refused as closed.
 - Closing a place leaves those below it open. The head guide is shown their bookings too.
 - A disabled instructor's bookings keep their ground until a head guide cancels them.
+- An invitation that's been accepted outlasts its sender, and so does one from before senders were
+  recorded. A link that an invitee asks for by "Forgot your password?" counts as their inviter's.
 - A place can only be removed if it has no links and has never been booked.
 - No two places have the same name. Names of places and of crags are compared without case, extra
   spaces, the kind of space, or characters that don't show.

@@ -46,6 +46,7 @@ These are proved of today's searches, queries and mutations.
 - That no two places have one name, and that canceling someone else's booking takes a reason.
 - Signing in, and who may see what. A visitor is tried on every route. Two scenes are played twice with different email addresses, to see that an instructor can't tell them apart, and package.stet limits which files may look up an account.
 - That only a head guide sets someone else's name. This is also checked at every write.
+- That a head guide's unused invitations are withdrawn when they're disabled or demoted. This is compared with a plain model on generated steps, and raced against inviting and accepting.
 - The notices and emails, including through a mail outage or a relay that refuses them.
 - Other old screens, races, lost replies and crashes.
 - Everything on the page. Its own search for who is in the way is compared with the server's and with a plain model, on generated schools. The board is tried on generated steps with the signal coming and going.

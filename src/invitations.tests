@@ -1,8 +1,11 @@
 // What becomes of an invitation when the head guide who sent it is disabled or demoted.
-import server/scenarios { TestClient, anonymous, checkpoint, kill, start }
+import tasks
+import server/scenarios {
+  TestClient, anonymous, checkpoint, consistently, kill, set_peer, start, wait,
+}
 import ./account { head_guide, mailed_code, signed_in }
 import ./main { play }
-import ./people { email_of, invited }
+import ./people { email_of, id_of, invited }
 import ./reset
 import ./roles { Role }
 
@@ -54,6 +57,70 @@ test "a head guide's unused invitations go with them, and don't come back" with 
     expect names_listed() == ["Cy", "Eve", "Flo", "Head guide"]
     expect signed_in("eve").send(Server.account.me()).name == "Eve"
     expect can_join(flos)
+  })
+}
+
+test "an invitation goes with its sender even if it's been disabled, or asked for again"
+    with scenarios {
+  play(() => {
+    (first, (cy, cy_id)) = (head_guide(), invited("Cy", :head_guide))
+    _ = (invite(cy, "Dee", :head_guide), invite(cy, "Eve", :head_guide))
+    first.send(Server.people.set_disabled(id_of(first, "Dee"), true))
+    wait(11m)
+    since = checkpoint()
+    anonymous().send(Server.reset.send_link(email_of("Eve")))
+    resent = mailed_code("Eve", since)
+
+    first.send(Server.people.set_disabled(cy_id, true))
+    expect not can_join(resent) and names_listed() == ["Cy", "Head guide"]
+  })
+}
+
+test "an invitation that's still waiting to be mailed is never sent" with scenarios {
+  play(() => {
+    (cy, cy_id) = invited("Cy", :head_guide)
+    set_peer("smtp", :down)
+    cy.send(Server.people.invite("Dee", email_of("Dee"), :head_guide))
+    wait(5s)
+    head_guide().send(Server.people.set_disabled(cy_id, true))
+    since = checkpoint()
+    set_peer("smtp", :ok)
+    expect consistently(5m, () => since.outgoing_calls("MAIL dee@example.com").is_empty())
+  })
+}
+
+test "an invitation that races its sender's removal doesn't outlast it" with scenarios {
+  removal = each(Removal.disable, :demote)
+  play(() => {
+    (first, (cy, cy_id)) = (head_guide(), invited("Cy", :head_guide))
+    simulate(only: [], () => {
+      _ = tasks.map_index(2, i => {
+        if i == 0 {
+          _ = cy.post_call(Server.people.invite("Dee", email_of("Dee"), :head_guide))
+        } else {
+          removal.apply(first, cy_id)
+        }
+      })
+
+      expect names_listed() == ["Cy", "Head guide"]
+    })
+  })
+}
+
+test "someone who accepts as their sender is removed either has an account or is refused"
+    with scenarios {
+  play(() => {
+    (first, (cy, cy_id)) = (head_guide(), invited("Cy", :head_guide))
+    accepting = Server.reset.set_password(invite(cy, "Dee"), "a-password")
+    simulate(only: [], () => {
+      replies = tasks.map_index(2, i => {
+        if i == 0 { return anonymous().post_call(accepting) }
+        first.post_call(Server.people.set_disabled(cy_id, true))
+      })
+
+      expect replies[1].status() < 300
+      expect names_listed().has("Dee") == (replies[0].status() < 300)
+    })
   })
 }
 

@@ -17,7 +17,7 @@ pub fn invited(name: Str, role: Role = :instructor) -> (TestClient, Text) {
 
 pub fn email_of(name: Str) -> Text { "{name.lower_ascii()}@example.com" }
 
-fn id_of(guide: TestClient, name: Str) -> Text {
+pub fn id_of(guide: TestClient, name: Str) -> Text {
   everyone = guide.send(Server.people.list())
   copy (everyone.first_where(it => it.email == email_of(name)) else panic("not listed")).id
 }
@@ -71,4 +71,9 @@ test "a head guide can disable another, even the first, but not themselves" with
     expect first.send(Server.people.list()) fails e and e.kind is :signed_out
     expect ann.send(Server.people.set_disabled(ann_id, true)) fails e and e.kind is :forbidden
   })
+}
+
+test "an invitation from before senders were recorded is nobody's to withdraw" {
+  invitee = members.Member { id: "dee", name: "dee@example.com", role: 0, invited: true }
+  expect pending_inviter(State {}, invitee) is none
 }

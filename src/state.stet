@@ -83,6 +83,9 @@ pub BookingIndexes is store.Indexes<Text, Booking> {
 pub type State {
   // By user id. Show these to others, and not email addresses.
   pub names: store.Table<Text, UserName> = store.Table(),
+  // By user id, the id of whoever sent their latest invitation. The row stays once they've accepted,
+  // and there's none for an invitation from before senders were recorded.
+  pub inviters: store.Table<Text, Text> = store.Table(),
   pub places: store.Table<Text, Place> = store.Table(),
   // A school has few links, and every search reads them all, so they aren't in a table.
   pub links: List<Link> = [],
@@ -158,7 +161,7 @@ pub State is saved_state.Stored {
   // followed by `proved require`, `stet prove` also shows that no mutation can break it.
   fn rules(before: State, after: State, edit tx: Tx) {
     // A new table won't compile until it's listed here.
-    State { names, places, links, bookings } = after
+    State { names, inviters: _, places, links, bookings } = after
 
     only_own_name = names.all_changes(before.names, (member_id, _, _) => member_id == tx.user_id)
     tx.guard_rule(
