@@ -50,6 +50,8 @@
   earlier, begun or not. A save that changes nothing is refused as closed.
 - Closing a place leaves those below it open. The head guide is shown their bookings too.
 - A disabled instructor's bookings keep their ground until a head guide cancels them.
+- Before a head guide is disabled or demoted, People lists the invitations that will be withdrawn, if
+  there are any, and asks. One that they send while it's asking is withdrawn too.
 - An invitation that's been accepted outlasts its sender, and so does one from before senders were
   recorded. A link that an invitee asks for by "Forgot your password?" counts as their inviter's.
 - A place can only be removed if it has no links and has never been booked.

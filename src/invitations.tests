@@ -1,5 +1,7 @@
 // What becomes of an invitation when the head guide who sent it is disabled or demoted.
+import calls
 import tasks
+import test_tabs { css }
 import server/scenarios {
   TestClient, anonymous, checkpoint, consistently, kill, set_peer, start, wait,
 }
@@ -121,6 +123,34 @@ test "someone who accepts as their sender is removed either has an account or is
       expect replies[1].status() < 300
       expect names_listed().has("Dee") == (replies[0].status() < 300)
     })
+  })
+}
+
+test "People says which invitations will be withdrawn, before anything is"
+    with scenarios, test_tabs {
+  (choice, refusal) =
+    each(("Disable", calls.CallErrorKind.signed_out), ("Make an instructor", :forbidden))
+  play(() => {
+    (first, (cy, _)) = (head_guide(), invited("Cy", :head_guide))
+    _ = (invite(cy, "Gus"), invite(cy, "Flo"), invite(first, "Flo"))
+    expect can_join(invite(cy, "Eve"))
+    tab = first.open_tab("/people")
+    _ = invite(cy, "Dee", :head_guide)
+    wait(3s)
+
+    tab.click("Change cy@example.com")
+    tab.click(choice)
+    expect tab.is_visible(
+      "This also withdraws 2 unused invitations that they sent: Dee (dee@example.com), Gus (gus@example.com)."
+    )
+    tab.click("Cancel")
+    expect cy.send(Server.people.list()).size == 6
+
+    tab.click("Change cy@example.com")
+    tab.click(choice)
+    tab.click("Go ahead")
+    expect tab.texts(css("tbody tr > :first-child")) == ["Cy", "Eve", "Flo", "Head guide"]
+    expect cy.send(Server.people.list()) fails e and e.kind == refusal
   })
 }
 

@@ -31,6 +31,7 @@ pub data Person {
   email: Text,
   role: Role,
   is_invited: Bool,
+  inviter_id: Text?,  // if disabling or demoting that head guide would withdraw their invitation
   is_disabled: Bool,
   may_change: Bool,
 }
@@ -42,6 +43,7 @@ export query list(staff: Staff) -> List<Person> {
     email: member.name,
     role: roles.with_rank(member.role),
     is_invited: member.invited,
+    inviter_id: pending_inviter(database.state(), member),
     is_disabled: member.disabled,
     may_change: member.id != staff.id,
   })

@@ -3,6 +3,7 @@
 import fields
 import icons { Icon }
 import extra/data_table
+import widgets/dialog
 import widgets/menus
 import ../../src/people { Person }
 import ../../src/roles { Role }
@@ -36,7 +37,7 @@ view PeopleScreen() at "/people" in Shell {
         if field != "actions" {
           {@table.cell_text(row, field)}
         } else if row.person.may_change {
-          <PersonMenu person={row.person}/>
+          <PersonMenu person={row.person} everyone={@everyone}/>
         }
       }
     </data_table.Table>
@@ -61,7 +62,33 @@ table role_label(role: Role) -> Str {
   :head_guide => "Head guide"
 }
 
-view PersonMenu(person: Person) {
+view PersonMenu(person: Person, everyone: List<Person>) {
+  // Asks first if that would withdraw any invitations.
+  fn is_agreed(question: Str) -> Bool {
+    invitees = everyone.filter(other => other.inviter_id == person.id)
+    if invitees.is_empty() { return true }
+    count = invitees.size.with_noun("unused invitation", "unused invitations")
+    names = invitees.map(it => Text("{it.name} ({it.email})")).sorted().join(", ")
+    await dialog.confirm(
+      question,
+      detail: "This also withdraws {count} that they sent: {names}.",
+      accept: "Go ahead",
+      is_destructive: true,
+    )
+  }
+
+  fn demote() {
+    if await is_agreed("Make {person.name} an instructor?") {
+      await Server.people.set_role(person.id, :instructor)
+    }
+  }
+
+  fn disable() {
+    if await is_agreed("Disable {person.name}?") {
+      await Server.people.set_disabled(person.id, true)
+    }
+  }
+
   <menus.Menu class="ghost icon" aria-label="Change {person.email}">
     view label() { <Icon name={icons.ellipsis}/> }
     if person.role is :instructor {
@@ -69,13 +96,15 @@ view PersonMenu(person: Person) {
         "Make a head guide"
       </menus.MenuItem>
     } else {
-      <menus.MenuItem on.click={await Server.people.set_role(person.id, :instructor)}>
-        "Make an instructor"
-      </menus.MenuItem>
+      <menus.MenuItem on.click={await demote()}>"Make an instructor"</menus.MenuItem>
     }
-    <menus.MenuItem on.click={await Server.people.set_disabled(person.id, not person.is_disabled)}>
-      if person.is_disabled { "Enable" } else { "Disable" }
-    </menus.MenuItem>
+    if person.is_disabled {
+      <menus.MenuItem on.click={await Server.people.set_disabled(person.id, false)}>
+        "Enable"
+      </menus.MenuItem>
+    } else {
+      <menus.MenuItem on.click={await disable()}>"Disable"</menus.MenuItem>
+    }
     if person.is_invited {
       <menus.MenuItem on.click={await Server.people.withdraw(person.id)}>
         "Withdraw the invitation"
