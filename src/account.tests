@@ -2,7 +2,7 @@
 import test_tabs { BrowserTab, open_tab }
 import server/scenarios { Checkpoint, TestClient, anonymous, as_user, becomes_true, last_as_reply }
 import ./main { play }
-import ./people { invited }
+import ./people { email_of, invited }
 
 // The settings in `play` add this account.
 pub fn head_guide() -> TestClient { signed_in("guide") }
@@ -51,5 +51,33 @@ test "the first head guide gives their own name" with scenarios, test_tabs {
     tab.type("Your name", "Marit")
     tab.click("Save name")
     expect guide.send(Server.account.me()).name == "Marit"
+  })
+}
+
+// ## Names
+
+const name_taken = "Someone else already has that name."
+
+fn call_self(user: TestClient, name: UserName) {
+  _ = user.send(Server.account.rename(Edit.of(user.send(Server.account.me()).name, name)))
+}
+
+test "nobody can take someone else's name, or be invited under it" with scenarios {
+  play(() => {
+    (guide, ann, bo) = (head_guide(), joined("Ann"), joined("Bo"))
+    for name in ["Ann", " ANN ", "head  guide"] {
+      expect call_self(bo, name) fails e and e.message == name_taken
+    }
+
+    expect guide.send(Server.people.invite("ann", "amy@example.com", :instructor)) fails e
+      and e.message == name_taken
+    call_self(ann, "ANN")
+    call_self(bo, "Ann B")
+    for _ in 0..2 {
+      guide.send(Server.people.invite("Dee", email_of("Dee"), :instructor))
+    }
+
+    expect guide.send(Server.people.list()).map(it => it.name).sorted()
+      == ["ANN", "Ann B", "Dee", "Head guide"]
   })
 }
