@@ -1,10 +1,10 @@
 // The school's routes, waiting areas and paths.
 import calls { Edit, Seen }
-import unicode
 import server/backend { Tx, User }
 import ../share/places { Book, Closure, Details, Place }
 import ./access
 import ./account
+import ./naming { name_key }
 import ./school_time
 import ./state { State }
 
@@ -84,11 +84,3 @@ fn with_known_crag(db: State, id: Str, details: Details) -> Details {
 
   details
 }
-
-// What a reader can't see mustn't tell two names apart, and pasted text often has some of it.
-fn name_key(name: Str) -> Text {
-  visible = unicode.split_where(name, char => unicode.is_default_ignorable(char)).join("")
-  unicode.name_key(unicode.words(visible).join(" "))
-}
-
-expect name_key(" Blue  CURTAIN ") == name_key("blue curtain")
