@@ -7,6 +7,7 @@ import ../share/fall_lines { Link, fall_zone }
 import ../share/places { Details }
 import ../share/plans { GroupName, GroupSize, Phase, Plan, Reason }
 import ./ground
+import ./naming { name_key }
 import ./roles { Role, is_head_guide }
 import ./school_time { Span }
 
@@ -83,8 +84,8 @@ pub BookingIndexes is store.Indexes<Text, Booking> {
 pub type State {
   // By user id. Show these to others, and not email addresses.
   pub names: store.Table<Text, UserName> = store.Table(),
-  // By user id, the id of whoever sent their latest invitation. The row stays once they've accepted,
-  // and there's none for an invitation from before senders were recorded.
+  // By user id, the id of whoever sent their latest invitation. The row stays once they've
+  // accepted, and there's none for an invitation from before senders were recorded.
   pub inviters: store.Table<Text, Text> = store.Table(),
   pub places: store.Table<Text, Place> = store.Table(),
   // A school has few links, and every search reads them all, so they aren't in a table.
@@ -109,6 +110,18 @@ pub fn State.bookings_ending_between(self, after: Moment, through: Moment) -> Li
   }
 
   @bookings.all_by(it => it.ends).after(after).through(through).keys()
+}
+
+// Whether an account other than `own_id` has this name, or one that reads the same.
+pub fn State.is_name_of_another(self, own_id: Text, name: Text) -> Bool {
+  claim result == (any id: Text {
+    id != own_id and @names.row(id) is some(other) and name_key(other) == name_key(name)
+  })
+
+  wanted = name_key(name)
+  @names.all().keys().any(id => {
+    id != own_id and @names.get(id) is some(other) and name_key(other) == wanted
+  })
 }
 
 pub fn State.was_ever_booked(self, place_id: Str) -> Bool {
@@ -168,6 +181,18 @@ pub State is saved_state.Stored {
       "only a head guide sets someone else's name",
       only_own_name or is_head_guide(tx.role),
     )
+
+    no_name_is_borrowed = names.all_changes(before.names, (id, old_name, new_name) => {
+      name = new_name else return true
+
+      // Only a head guide who is added at start-up gives their own account its first name.
+      (old_name is none and id == tx.user_id and is_head_guide(tx.role))
+        or (old_name is some(earlier) and name_key(earlier) == name_key(name))
+        or not after.is_name_of_another(id, name)
+    })
+
+    kept_names = tx.keeps_rule("nobody is given another account's name", no_name_is_borrowed)
+    proved require kept_names
 
     are_places_same = places.all_changes(before.places, (_, _, _) => false)
     is_same_book = are_places_same and links == before.links

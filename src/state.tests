@@ -37,6 +37,20 @@ test "only a head guide sets someone else's name" {
   expect not is_allowed("bo", db => db.names.put("ann", "Ann"))
 }
 
+test "nobody is given another account's name" {
+  var before = school()
+  for (id, name) in [("ann", "Ann"), ("twin", "Ann"), ("bo", "Bo")] { before.names.put(id, name) }
+  (who, whose, is_fair) = each(
+    ("bo", "bo", false),
+    ("guide", "bo", false),
+    ("guide", "new", false),
+    ("new", "new", false),
+    ("twin", "twin", true),
+    ("guide", "guide", true),  // as at start-up
+  )
+  expect is_allowed_from(before, who, db => db.names.put(whose, " ANN")) == is_fair
+}
+
 test "only a head guide changes the route book" {
   who = each("ann", "guide")
   expect is_allowed(who, db => db.places.put("cave", open_place())) == (who == "guide")
