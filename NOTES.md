@@ -1,8 +1,9 @@
 # Notes
 
 ## Open questions
-- **May two people have one name?** They may, and anyone can rename themselves, so Bo's bookings can
-  read as Ann's, or as "Head guide". The alternative is to refuse a name that's in use.
+- **Should "Head guide" be kept for head guides?** It's only protected while an account has that name.
+  Once the first head guide has given their own, an instructor can take it. The alternative is to
+  refuse it to everyone who isn't a head guide.
 
 ## Rules that always hold
 1. Two groups are never booked at overlapping times with one below the other, directly or through
@@ -23,6 +24,9 @@
    head guide sees email addresses, invites people, gives roles or disables an account.
 9. Nobody joins by an invitation that was withdrawn with its sender. Disabling or demoting a head guide
    withdraws every unused invitation whose latest link they sent, and restoring them doesn't revive it.
+10. No rename or invitation gives someone another account's name, whether that account is active,
+    invited or disabled. People who already share a name keep it, and may respell it. A head guide who
+    is added at start-up is "Head guide", even if someone else is.
 
 ## Other rules
 - A place is a route, a waiting area or a path. All three can be booked, linked and closed.
@@ -55,6 +59,6 @@
 - An invitation that's been accepted outlasts its sender, and so does one from before senders were
   recorded. A link that an invitee asks for by "Forgot your password?" counts as their inviter's.
 - A place can only be removed if it has no links and has never been booked.
-- No two places have the same name. Names of places and of crags are compared without case, extra
-  spaces, the kind of space, or characters that don't show.
+- No two places have the same name. Names of places, crags and people are compared without case,
+  extra spaces, the kind of space, or characters that don't show.
 - A crag gets a wholly new name only by editing each of its places.

@@ -18,7 +18,8 @@ These hold for every mutation, including any that's added later. The server also
 - Nobody gets time on a closed place, except by a later end for a booking that had begun when it was closed.
 - Only a head guide adds, edits, links, removes, closes or reopens a place.
 - Changing a place or a booking never adds or drops a link.
-- Nobody books on someone else's account, though two accounts can show the same name. Only its instructor changes a booking, though a head guide can cancel it or cut it short.
+- Nobody is given a name that another account has, except that an account with no name yet can call itself "Head guide", as one that's added at start-up does. People who already share a name can keep it. Which spellings count as one name is only tested.
+- Nobody books on someone else's account. Only its instructor changes a booking, though a head guide can cancel it or cut it short.
 - A booking is never deleted, or changed once it's canceled or over.
 - A booking that has begun keeps its place and its start, and isn't canceled. Its end is never moved to a minute or more ago.
 - Every booking and link is of a place that's in the book, and no place lies below itself.
@@ -31,6 +32,7 @@ These are proved of today's searches, queries and mutations.
 - A head guide's new link between two places is refused just when it would make a loop, or leave one booked group below another from now on. The bookings that are listed as in its way are just those groups', and none for a loop. Adding or removing a link leaves the other links alone.
 - A head guide can close any open place, and the closure is dated that instant. The plans that are listed as affected are just the bookings on it and below it that aren't canceled or over.
 - Closing or reopening a place changes no other, and reopening lifts only the closure that the screen showed.
+- A rename or an invitation is only refused over its name if another account has that name, and its own doesn't.
 - The checks at each write don't refuse a booking, a link or a closure that its mutation has accepted, unless the clock has run backward.
 
 ### Where the proofs stop

@@ -2,6 +2,7 @@
 // themselves. A head guide invites them, in people.stet.
 import calls { Edit }
 import server/backend { Password, Session, Tx, User }
+import ./naming { name_key }
 import ./roles
 import ./state { database, State }
 
@@ -17,8 +18,31 @@ export query me(user: User, db: State) -> Me {
 
 export mutation rename(edit db: State, edit tx: Tx, name: Edit<UserName>) -> UserName {
   new_name = name.over(name_of(db, tx.user_id))
-  db.names.put(tx.user_id, new_name)
+  set_name(edit db, tx.user_id, new_name)
   new_name
+}
+
+// The board says whose booking is in the way by name, so nobody may take someone else's. Those who
+// already share one can keep it.
+pub fn set_name(edit db: State, user_id: Text, name: UserName) {
+  claim succeeds == may_have_name(old db, user_id, name)
+  claim if succeeds { db.names.row(user_id) == name }
+
+  is_kept = db.names.get(user_id) is some(earlier) and name_key(earlier) == name_key(name)
+  if not is_kept and db.is_name_of_another(user_id, name) {
+    fail calls.invalid("Someone else already has that name.", field: "name")
+  }
+
+  db.names.put(user_id, name)
+}
+
+// Whether they're among those who have the name, if anyone is.
+spec fn may_have_name(db: State, user_id: Text, name: Text) -> Bool {
+  has_name(db, user_id, name) or every id: Text { not has_name(db, id, name) }
+}
+
+spec fn has_name(db: State, user_id: Text, name: Text) -> Bool {
+  db.names.row(user_id) is some(saved) and name_key(saved) == name_key(name)
 }
 
 export mutation sign_in(edit session: Session, email: Text, password: Password) by anyone {

@@ -1,8 +1,13 @@
 // Scenes get their users from `head_guide` and `joined`.
+import tasks
 import test_tabs { BrowserTab, open_tab }
-import server/scenarios { Checkpoint, TestClient, anonymous, as_user, becomes_true, last_as_reply }
+import server/scenarios {
+  Checkpoint, TestClient, anonymous, as_user, becomes_true, checkpoint, consistently, kill,
+  last_as_reply, start,
+}
 import ./main { play }
-import ./people { email_of, invited }
+import ./people { email_of, id_of, invited }
+import ./reset
 
 // The settings in `play` add this account.
 pub fn head_guide() -> TestClient { signed_in("guide") }
@@ -79,5 +84,79 @@ test "nobody can take someone else's name, or be invited under it" with scenario
 
     expect guide.send(Server.people.list()).map(it => it.name).sorted()
       == ["ANN", "Ann B", "Dee", "Head guide"]
+  })
+}
+
+test "an invited or disabled account holds its name, and a withdrawn one doesn't" with scenarios {
+  play(() => {
+    (guide, bo, (_, ann_id)) = (head_guide(), joined("Bo"), invited("Ann"))
+    guide.send(Server.people.set_disabled(ann_id, true))
+    guide.send(Server.people.invite("Dee", email_of("Dee"), :instructor))
+    for name in ["A\u{200b}nn", "Dee\u{a0}"] {
+      expect call_self(bo, name) fails e and e.message == name_taken
+    }
+
+    guide.send(Server.people.withdraw(id_of(guide, "Dee")))
+    expect call_self(bo, "Dee") succeeds
+  })
+}
+
+test "an invitation that's refused over its name sends nothing, and ends no link" with scenarios {
+  play(() => {
+    (guide, at_first) = (head_guide(), checkpoint())
+    guide.send(Server.people.invite("Dee", email_of("Dee"), :instructor))
+    (code, since) = (mailed_code("Dee", at_first), checkpoint())
+    for mailbox in ["dee", "eve"] {
+      expect guide.send(Server.people.invite("Head guide", email_of(mailbox), :instructor)) fails e
+        and e.message == name_taken
+    }
+
+    expect consistently(30s, () => since.outgoing_calls("MAIL").is_empty())
+    expect anonymous().send(Server.reset.set_password(code, "a-password")) succeeds
+  })
+}
+
+test "start-up can add a second \"Head guide\", and both can keep that name" with scenarios {
+  play(() => {
+    kill()
+    start(["ADMIN_EMAIL=spare@example.com"])
+    (first, spare) = (head_guide(), signed_in("spare"))
+    expect spare.send(Server.people.list()).map(it => it.name) == ["Head guide", "Head guide"]
+    expect call_self(first, "Head guide") succeeds
+    expect call_self(spare, "Head Guide") succeeds
+    call_self(spare, "Marit")
+    expect call_self(spare, "Head guide") fails e and e.message == name_taken
+  })
+}
+
+test "when two renames and an invitation race for a name, exactly one gets it" with scenarios {
+  play(() => {
+    (guide, ann, bo) = (head_guide(), joined("Ann"), joined("Bo"))
+    racers = [
+      ann.new_call(Server.account.rename(Edit.of("Ann", "Dee"))),
+      bo.new_call(Server.account.rename(Edit.of("Bo", "Dee"))),
+      guide.new_call(Server.people.invite("Dee", email_of("Dee"), :instructor)),
+    ]
+    simulate(only: [], () => {
+      replies = tasks.map_index(racers.size, i => racers[i].send())
+      expect replies.count(reply => reply.contains(name_taken)) == 2
+    })
+
+    expect guide.send(Server.people.list()).count(it => it.name == "Dee") == 1
+  })
+}
+
+test "both forms say that a name is taken" with scenarios, test_tabs {
+  play(() => {
+    (_, tab) = (joined("Ann"), head_guide().open_tab("/account"))
+    tab.type("Your name", "Ann")
+    tab.click("Save name")
+    expect tab.is_visible(name_taken) and not tab.is_visible("Your name has been saved.")
+
+    tab.visit("/people")
+    tab.type("Their name", "Ann")
+    tab.type("Their email", "amy@example.com")
+    tab.click("Invite")
+    expect tab.is_visible(name_taken) and tab.value("Their email") == "amy@example.com"
   })
 }

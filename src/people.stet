@@ -21,7 +21,7 @@ pub fn add_first_head_guide() {
     "ADMIN_PASSWORD",
     database,
     Role.head_guide.rank(),
-    (draft, guide) => { draft.state.names.insert(guide.id, "Head guide") },
+    (draft, _) => { draft.state.names.insert(draft.tx.user_id, state.start_up_name) },
   )
 }
 
@@ -63,7 +63,7 @@ Invitation is backend.Change {
   fn save(self, staff: Staff, edit db: State, edit tx: Tx) {
     member = password_reset.invite(edit tx, @email, members.as_staff(staff), database)
     members.set_role(edit tx, member.id, @role.rank(), members.as_staff(staff), database)
-    db.names.put(member.id, @name)
+    account.set_name(edit db, member.id, @name)
     db.inviters.put(member.id, tx.user_id)
   }
 }

@@ -14,6 +14,9 @@ import ./school_time { Span }
 pub type UserName = Text
   where not it.is_blank() and it.char_count() <= 100, "Enter a name of up to 100 characters."
 
+// A head guide who is added at start-up gets this name, even if someone else has it.
+pub const start_up_name = "Head guide"
+
 pub data Place { details: Details, closure: Closure? = none }
 pub data Closure { reason: Reason, by_id: Text, at: Moment }
 
@@ -186,7 +189,7 @@ pub State is saved_state.Stored {
       name = new_name else return true
 
       // Only a head guide who is added at start-up gives their own account its first name.
-      (old_name is none and id == tx.user_id and is_head_guide(tx.role))
+      (old_name is none and id == tx.user_id and name == start_up_name)
         or (old_name is some(earlier) and name_key(earlier) == name_key(name))
         or not after.is_name_of_another(id, name)
     })

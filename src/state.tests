@@ -46,9 +46,17 @@ test "nobody is given another account's name" {
     ("guide", "new", false),
     ("new", "new", false),
     ("twin", "twin", true),
-    ("guide", "guide", true),  // as at start-up
+    ("guide", "guide", false),
   )
   expect is_allowed_from(before, who, db => db.names.put(whose, " ANN")) == is_fair
+}
+
+test "only start-up can add a second \"Head guide\"" {
+  var before = school()
+  before.names.put("first", "Head guide")
+  whose = each("guide", "invitee")
+  expect is_allowed_from(before, "guide", db => db.names.put(whose, "Head guide"))
+    == (whose == "guide")
 }
 
 test "only a head guide changes the route book" {
