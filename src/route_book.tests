@@ -2,7 +2,7 @@ import test_tabs { css }
 import server/scenarios { anonymous }
 import ./account { head_guide, joined }
 import ./main { play }
-import ./school { book, open_school }
+import ./school { add_place, book, open_school }
 
 const pillar = Details { name: "Pillar", crag: "Raven Creek", grade: "WI4" }
 
@@ -130,5 +130,26 @@ test "the head guide adds a place by the form, which an instructor isn't offered
     ann = joined("Ann").open_tab("/places")
     expect ann.has_text(css("tbody"), "Base") and ann.has_text(css("tbody"), "Waiting area")
     expect not ann.is_visible("Add a place")
+  })
+}
+
+test "correcting a crag's capitals corrects them for all of its places" with scenarios, test_tabs {
+  play(() => {
+    guide = head_guide()
+    pillar_id = add_place(guide, "Pillar", crag: "raven creek")
+    _ = add_place(guide, "Base", crag: "raven creek")
+    tab = guide.open_tab("/places/{pillar_id}")
+    tab.click("More")
+    tab.click("Edit details")
+    tab.type("At crag", "Raven Creek")
+    tab.click("Save")
+    expect tab.is_visible("Route · Raven Creek")
+
+    _ = add_place(guide, "Gully", crag: "RAVEN CREEK")
+    listed = guide.send(Server.route_book.contents()).places
+    expect listed.map(place => place.details.crag) == ["Raven Creek", "Raven Creek", "Raven Creek"]
+    tab.visit("/")
+    expect tab.texts(css("[role=tab]")) == ["Raven Creek"]
+    expect tab.texts(css("button.tile strong")) == ["Pillar", "Base", "Gully"]
   })
 }
