@@ -115,6 +115,59 @@ test "a place that has been booked can't be removed" with scenarios {
   })
 }
 
+// ## Crags, against a plain model
+
+type Crag = raven | goat
+type Spelling = lower | title | spaced
+
+table spelled(crag: Crag, spelling: Spelling) -> Str {
+  :raven | :lower  => "raven creek"
+  :raven | :title  => "Raven Creek"
+  :raven | :spaced => "RAVEN\u{a0} CREEK"
+  :goat  | :lower  => "goat canyon"
+  :goat  | :title  => "Goat Canyon"
+  :goat  | :spaced => " Goat  Canyon"
+}
+
+type PlaceNumber = Int where 0 <= it < 4
+
+// This adds the place if it isn't in the book yet, and otherwise edits it.
+data Entry { place: PlaceNumber, crag: Crag, spelling: Spelling, is_regraded: Bool }
+data Modeled { id: Text, crag: Crag, grade: Text }
+
+test "a crag has one spelling, which only an edit from within it changes" (entries: [Entry; 10])
+    with scenarios {
+  set_time_limit(120s)
+  play(() => {
+    guide = head_guide()
+    var model = Map<PlaceNumber, Modeled>(), spellings = [Spelling.lower; 2]
+    for step, entry in entries {
+      Entry { place, crag, spelling, is_regraded } = entry
+      earlier = copy model.get(place)
+      if earlier?.crag == crag or not model.any((_, other) => other.crag == crag) {
+        spellings[Int(crag)] = spelling
+      }
+
+      grade: Text = if is_regraded { "WI{step}" } else { earlier?.grade else "" }
+      typed = Details { name: "Place {place}", crag: spelled(crag, spelling), grade }
+      if earlier is some(known) {
+        seen = guide.send(Server.route_book.one(known.id)).details
+        saved = guide.send(Server.route_book.update(known.id, Edit.of(seen, typed)))
+        expect saved.crag == spelled(crag, spellings[Int(crag)])
+      }
+
+      id = earlier?.id else guide.send(Server.route_book.add(typed))
+      model[place] = Modeled { id, crag, grade }
+      listed = guide.send(Server.route_book.contents()).places.map(it => it.details)
+      expect listed == model.map((number, it) => Details {
+        name: "Place {number}",
+        crag: spelled(it.crag, spellings[Int(it.crag)]),
+        grade: it.grade,
+      })
+    }
+  })
+}
+
 // ## Through the page
 
 test "the head guide adds a place by the form, which an instructor isn't offered"
