@@ -61,4 +61,7 @@
 - A place can only be removed if it has no links and has never been booked.
 - No two places have the same name. Names of places, crags and people are compared without case,
   extra spaces, the kind of space, or characters that don't show.
+- An edit that respells a place's own crag, so that it still compares as the same, respells it for all
+  of that crag's places, whatever else the edit changes. A place that's added to a crag, or moved to
+  it, takes the spelling that's there.
 - A crag gets a wholly new name only by editing each of its places.

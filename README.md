@@ -31,7 +31,7 @@ These are proved of today's searches, queries and mutations.
 - Making, changing, canceling or ending a booking touches no other.
 - A head guide's new link between two places is refused just when it would make a loop, or leave one booked group below another from now on. The bookings that are listed as in its way are just those groups', and none for a loop. Adding or removing a link leaves the other links alone.
 - A head guide can close any open place, and the closure is dated that instant. The plans that are listed as affected are just the bookings on it and below it that aren't canceled or over.
-- Closing or reopening a place changes no other, and reopening lifts only the closure that the screen showed.
+- Closing or reopening a place changes no other, and reopening lifts only the closure that the screen showed. Editing a place leaves every closure as it was.
 - A rename or an invitation is only refused over its name if another account has that name, and its own doesn't.
 - The checks at each write don't refuse a booking, a link or a closure that its mutation has accepted, unless the clock has run backward.
 
@@ -44,8 +44,8 @@ These are proved of today's searches, queries and mutations.
 
 ## What's only tested
 - Turning Alberta's clock times into instants, and back.
-- That a valid request to cancel, end, reopen, or add, edit or remove a place is accepted, and that editing a place doesn't reopen it.
-- That no two places have one name, and that canceling someone else's booking takes a reason.
+- That a valid request to cancel, end, reopen, or add, edit or remove a place is accepted.
+- That no two places have one name, that a crag's places all spell it alike, and that canceling someone else's booking takes a reason.
 - Signing in, and who may see what. A visitor is tried on every route. Two scenes are played twice with different email addresses, to see that an instructor can't tell them apart, and package.stet limits which files may look up an account.
 - That only a head guide sets someone else's name. This is also checked at every write.
 - That a head guide's unused invitations are withdrawn when they're disabled or demoted. This is compared with a plain model on generated steps, and raced against inviting and accepting.

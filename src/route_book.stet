@@ -1,7 +1,7 @@
 // The school's routes, waiting areas and paths.
 import calls { Edit, Seen }
 import server/backend { Tx, User }
-import ../share/places { Book, Closure, Details, Place }
+import ../share/places { Book, Closure, Details, Name, Place }
 import ./access
 import ./account
 import ./naming { name_key }
@@ -36,9 +36,18 @@ export mutation add(edit db: State, edit tx: Tx, details: Details) -> Text {
 }
 
 export mutation update(edit db: State, edit tx: Tx, id: Text, change: Edit<Details>) -> Details {
+  claim every other_id: Text {
+    db.places.row(other_id)?.closure == (old db).places.row(other_id)?.closure
+  }
+
   access.check_head_guide(tx, "edit a place")
   var place = access.place(db, id)
-  place.details = with_known_crag(db, id, change.over(place.details))
+  typed = change.over(place.details)
+  if typed.crag != place.details.crag and name_key(typed.crag) == name_key(place.details.crag) {
+    respell_crag(edit db, typed.crag)
+  }
+
+  place.details = with_known_crag(db, id, typed)
   check_name_is_free(db, id, place.details.name)
   db.places.put(id, place)
   place.details
@@ -83,4 +92,19 @@ fn with_known_crag(db: State, id: Str, details: Details) -> Details {
   }
 
   details
+}
+
+// Gives this spelling to every place at the crag.
+fn respell_crag(edit db: State, crag: Name) {
+  wanted = name_key(crag)
+  for id in db.places.all().keys() {
+    invariant every other_id: Text {
+      (db.places.row(other_id) is none) == ((old db).places.row(other_id) is none)
+    }
+
+    var place = access.place(db, id)
+    if name_key(place.details.crag) != wanted { continue }
+    place.details.crag = crag
+    db.places.put(id, place)
+  }
 }

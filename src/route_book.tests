@@ -68,6 +68,22 @@ test "an edit can't take another place's name, or split a crag" with scenarios {
   })
 }
 
+test "respelling a crag reopens nothing, and an old screen can't undo it" with scenarios {
+  play(() => {
+    school = open_school()
+    school.close(school.base, "Cracked")
+    (top, base) = (school.place(school.pillar).details, school.place(school.base).details)
+    respelling = Edit.of(top, Details { ..top, crag: "RAVEN CREEK" })
+    _ = school.guide.send(Server.route_book.update(school.pillar, respelling))
+
+    regrading = Edit.of(base, Details { ..base, grade: "WI2" })
+    expect school.guide.send(Server.route_book.update(school.base, regrading)) fails e
+      and e.code == "changed_elsewhere"
+    expect school.place(school.base).details == Details { ..base, crag: "RAVEN CREEK" }
+    expect school.place(school.base).closure?.reason == "Cracked"
+  })
+}
+
 test "only the head guide edits a place, and not over a newer edit" with scenarios {
   play(() => {
     school = open_school()
