@@ -83,11 +83,15 @@ test "a refused link lists the bookings in its way, and goes in once one is canc
     tab.click("Link below")
     expect tab.has_text(css("body"), "One of them has to be moved or canceled first.")
     expect tab.texts(css(".neighbors-below .bookings a")) == ["Intro (Ann)", "Teens (Bo)"]
+    expect tab.texts(css(".neighbors-below .warning")) == [
+      "This link isn't saved. Groups can still book as if it weren't there. Add it again once these bookings have been dealt with.",
+    ]
 
     call_off(school.bo, bos)
     wait(3s)
     tab.click("Link below")
     expect tab.texts(css(".neighbors-below a")) == ["Base", "Gully"]
+    expect not tab.is_visible("This link isn't saved.")
   })
 }
 

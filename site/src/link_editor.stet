@@ -114,6 +114,14 @@ view Clashes(link: Link) {
 
   if @clashing is some(bookings) and not bookings.is_empty() {
     <h3>"In the way of this link"</h3>
+    <div class="alert warning">
+      <div>
+        <strong>"This link isn't saved."</strong>
+        <p>
+          "Groups can still book as if it weren't there. Add it again once these bookings have been dealt with."
+        </p>
+      </div>
+    </div>
     <BookingList bookings={bookings}/>
   }
 }
