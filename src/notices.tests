@@ -139,6 +139,17 @@ test "the board tells an instructor about their own upset plans, while they matt
   })
 }
 
+test "a notice's button says that it leads to the booking" with scenarios, test_tabs {
+  play(() => {
+    school = open_school()
+    id = book(school.ann, school.pillar, "09:00-12:00")
+    school.close(school.pillar, "Cracked")
+    tab = school.ann.open_tab("/")
+    tab.click("View booking")
+    expect tab.address() == "/bookings/{id}"
+  })
+}
+
 test "an instructor is told if the head guide ends their booking, until it was due to end"
     with scenarios {
   play(() => {

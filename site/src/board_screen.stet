@@ -136,7 +136,7 @@ view Upset(notice: Notice) {
   <div class="alert warning banner upset">
     <Icon name={icons.triangle_alert}/>
     <div><strong>{notice.headline}</strong><p>{notice.detail}</p></div>
-    <a class="button small" href="/bookings/{notice.booking_id}">"Open"</a>
+    <a class="button small" href="/bookings/{notice.booking_id}">"View booking"</a>
   </div>
 }
 
