@@ -35,6 +35,8 @@
 - There's no gap between groups: a booking that ends at 12:00 doesn't overlap one that starts at 12:00.
   The ground is released then even if the group is late, so its instructor has to extend it in time.
 - Two groups may climb side by side above the same ground, as long as nobody is booked on it.
+- Where a crag has links, its places that have none are drawn apart from the wall, under "No links
+  recorded". A link to another crag counts.
 - An instructor's own groups stand in each other's way like any others.
 - Times are Alberta's, whatever the device's zone. A booking starts and ends on the same day.
 - A booking can start up to 15 minutes ago, and up to 366 days ahead.

@@ -3,10 +3,11 @@ import test_tabs { BrowserTab, css, open_blank_tab }
 import time { TimeOfDay }
 import server/scenarios { wait }
 import ../share/slots { Slot, at_minute, last_minute, minute_of, slot }
-import ./account { joined, sign_in_by_form }
+import ./account { head_guide, joined, sign_in_by_form }
 import ./main { play }
 import ./schedule
-import ./school { book, call_off, open_school, plan }
+import ./school { add_place, book, call_off, open_school, plan }
+import ./links
 
 fn tiles(tab: BrowserTab) -> List<Text> { tab.texts(css("button.tile")) }
 
@@ -92,6 +93,54 @@ test "the timeline puts each booking at its hours, on every place that it holds"
     _ = book(school.bo, school.gully, "04:30-23:10")
     wait(3s)
     expect tab.attribute(css(".bar.over-group"), "style") == "left: 25%; width: 17.5%;"
+  })
+}
+
+test "places with no links stand apart under a label, even once a link to one is refused"
+    with scenarios, test_tabs {
+  width = each(1280, 390)
+  play(() => {
+    (guide, ann, bo, tomorrow) = (head_guide(), joined("Ann"), joined("Bo"), "2027-03-02")
+    (pillar, base) = (add_place(guide, "Pillar"), add_place(guide, "Base"))
+    guide.send(Server.links.add(pillar, base))
+    curtain = add_place(guide, "Curtain")
+    _ = add_place(guide, "Lunch cave", kind: :waiting_area)
+    _ = book(ann, curtain, "09:00-12:00", day: tomorrow)
+    _ = book(bo, base, "10:00-11:00", day: tomorrow, group: "Teens")
+
+    office = guide.open_tab("/places/{curtain}")
+    office.type("Add a place below", "Base")
+    office.click("Link below")
+    expect office.texts(css(".neighbors-below .bookings a")) == ["Intro (Ann)", "Teens (Bo)"]
+    expect office.is_visible("This link isn't saved.")
+    expect office.texts(css(".apart .tile strong")) == ["Curtain", "Lunch cave"]
+
+    tab = bo.open_tab("/?date={tomorrow}")
+    tab.resize(width, 800)
+    expect tab.texts(css(".wall .tile")) == ["Pillar Above Teens", "Base Teens (Bo)"]
+    expect tab.has_text(css(".apart"), "No links recorded")
+    expect tab.texts(css(".apart .tile")) == ["Curtain Intro (Ann)", "Lunch cave Free"]
+    expect tab.texts(css(".lane button")) == ["Pillar", "Base", "Curtain", "Lunch cave"]
+    choose(tab, "Curtain")
+    expect tab.is_visible("They have Curtain then.")
+    fill_in(tab, "Lunch cave")
+    tab.click("Reserve Tue Mar 2, 09:00–12:00")
+    expect tab.is_visible("Intro on Lunch cave")
+  })
+}
+
+test "a crag with no links has nothing set apart, until one leads to another crag"
+    with scenarios, test_tabs {
+  play(() => {
+    school = open_school()
+    _ = add_place(school.guide, "Cave", crag: "Goat Canyon")
+    tab = school.ann.open_tab("/?place={school.slab}")
+    expect tab.texts(css(".wall .tile strong")) == ["Slab", "Cave"]
+    expect not tab.is_visible("No links recorded")
+    school.link(school.slab, school.base)
+    wait(3s)
+    expect tab.texts(css(".wall .tile strong")) == ["Slab", "Base"]
+    expect tab.texts(css(".apart .tile strong")) == ["Cave"]
   })
 }
 

@@ -45,7 +45,7 @@ pub view Timeline(
         for hour in @scale.first_hour..@scale.end_hour { <span>"{hour.zero_pad(2)}"</span> }
       </div>
     </div>
-    for (id, _) in @wall.from_the_top() key id {
+    for id in @wall.from_the_top().map(((id, _)) => id) + @wall.apart key id {
       place = book.place(id) else continue
       <div class="lane" class.chosen={id == chosen_id}>
         <button class="plain name" on.click={on.choose(id)}>

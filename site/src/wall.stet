@@ -23,35 +23,48 @@ pub view Wall(
   live unit = 100.0 / F64(max(@wall.width, 1))
   live places_across = F64(@wall.width) / F64(place_width)
 
-  <div class="wall" role="group" aria-label="{crag}, from top to bottom">
-    <div
-      class="face"
-      style.height="{F64(@height) / 16.0}rem"
-      style.min-width="{@places_across * 6.75}rem"
-      style.max-width="{@places_across * 13.0}rem"
-    >
-      <svg viewBox="0 0 {@wall.width} {@height}" preserveAspectRatio="none" aria-hidden="true">
-        for line in @wall.lines key (line.link.upper, line.link.lower) {
-          <path
-            d={path_of(line)}
-            class.shaded={shaded.has(line.link.upper)}
-            class.exposed={exposed.has(line.link.upper)}
-          />
+  <div>
+    <div class="wall" role="group" aria-label="{crag}, from top to bottom">
+      <div
+        class="face"
+        style.height="{F64(@height) / 16.0}rem"
+        style.min-width="{@places_across * 6.75}rem"
+        style.max-width="{@places_across * 13.0}rem"
+      >
+        <svg viewBox="0 0 {@wall.width} {@height}" preserveAspectRatio="none" aria-hidden="true">
+          for line in @wall.lines key (line.link.upper, line.link.lower) {
+            <path
+              d={path_of(line)}
+              class.shaded={shaded.has(line.link.upper)}
+              class.exposed={exposed.has(line.link.upper)}
+            />
+          }
+        </svg>
+        for (id, spot) in @wall.from_the_top() key id {
+          place = book.place(id) else continue
+          <div
+            class="spot"
+            style.left="{F64(spot.x - place_width / 2) * @unit}%"
+            style.width="{F64(place_width) * @unit}%"
+            style.top="{F64(spot.row * row_height) / 16.0}rem"
+            style.height="{F64(tile_height) / 16.0}rem"
+          >
+            tile(place)
+          </div>
         }
-      </svg>
-      for (id, spot) in @wall.from_the_top() key id {
-        place = book.place(id) else continue
-        <div
-          class="spot"
-          style.left="{F64(spot.x - place_width / 2) * @unit}%"
-          style.width="{F64(place_width) * @unit}%"
-          style.top="{F64(spot.row * row_height) / 16.0}rem"
-          style.height="{F64(tile_height) / 16.0}rem"
-        >
-          tile(place)
-        </div>
-      }
+      </div>
     </div>
+    if not @wall.apart.is_empty() {
+      <div class="apart" role="group" aria-label="No links recorded">
+        <p><strong>"No links recorded"</strong>" The book lists nothing above or below these."</p>
+        <div class="places">
+          for id in @wall.apart {
+            place = book.place(id) else continue
+            <div style.height="{F64(tile_height) / 16.0}rem">tile(place)</div>
+          }
+        </div>
+      </div>
+    }
   </div>
 }
 

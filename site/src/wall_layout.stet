@@ -12,7 +12,14 @@ pub data Spot { x: Int, row: Int }
 // A link, with the spot at which it crosses each row from its upper place to its lower one.
 pub data Line { link: Link, spots: List<Spot> }
 
-pub data Arrangement { width: Int, row_count: Int, spots: Map<Text, Spot>, lines: List<Line> }
+pub data Arrangement {
+  width: Int,
+  row_count: Int,
+  spots: Map<Text, Spot>,
+  lines: List<Line>,
+  // If some places have links, those with none get no spot, where they'd seem to be under a route.
+  apart: List<Text>,
+}
 
 // The places in reading order, which is also the order that the Tab key takes.
 pub fn Arrangement.from_the_top(self) -> List<(Text, Spot)> {
@@ -30,8 +37,9 @@ pub fn drawn_with(book: Book, crag: Str) -> List<Text> {
   book.places.map(place => place.id).filter(id => lower.has(id) or higher.has(id))
 }
 
-pub fn arrange(ids: [Text], all_links: [Link]) -> Arrangement {
-  links = all_links.filter(link => ids.has(link.upper) and ids.has(link.lower))
+pub fn arrange(all_ids: [Text], all_links: [Link]) -> Arrangement {
+  links = all_links.filter(link => all_ids.has(link.upper) and all_ids.has(link.lower))
+  ids = all_ids.filter(id => links.is_empty() or links.any(it => it.upper == id or it.lower == id))
   ends = links.map(link => (ids.find(link.upper) else never, ids.find(link.lower) else never))
   heights = heights_of(ids.size, ends)
   row_count = (heights.max() else 0) + 1
@@ -50,6 +58,7 @@ pub fn arrange(ids: [Text], all_links: [Link]) -> Arrangement {
       link: links[i],
       spots: chains[i].map(at => spots[at]),
     }),
+    apart: all_ids.filter(id => not ids.has(id)),
   }
 }
 
@@ -86,10 +95,7 @@ fn settle(edit nodes: List<Node>, row_count: Int) -> Int {
   for i, node in nodes { rows[node.row].push(i) }
 
   width = rows.map(row => row.sum(i => nodes[i].width)).max() else 0
-  for edit node in nodes {
-    // A place that has no links starts at the edge, so that it doesn't seem to be under a route.
-    node.x = if node.above.is_empty() and node.below.is_empty() { width } else { width / 3 }
-  }
+  for edit node in nodes { node.x = width / 3 }
 
   for _ in 0..3 {
     for row in rows { line_up(edit nodes, row, width, node => node.above) }

@@ -38,6 +38,13 @@ test "every link runs down a row at a time, and nothing overlaps a place" (
     for lane in line.spots[1..line.spots.size - 1] { expect places_within(wall, lane, 60) == 0 }
   }
 
+  for number in 0..7 {
+    id: Text = "{number}"
+    has_link = pairs.any(((a, b)) => a < b and (a == number or b == number))
+    expect wall.apart.has(id) == (not has_link and not links.is_empty())
+    expect wall.spots.has(id) != wall.apart.has(id)
+  }
+
   for _, spot in wall.spots {
     expect 50 <= spot.x <= wall.width - 50 and places_within(wall, spot, 100) == 1
   }
