@@ -45,29 +45,31 @@
   display: grid;
   align-content: center;
   justify-content: stretch;
-  gap: 0.125rem;
+  gap: 0;
   width: 100%;
   height: 100%;
-  padding: 0.25rem 0.5rem;
+  padding: 0.25rem;
   overflow: hidden;
   border: 0;
   border-radius: 0.5rem;
   background: var(--violet), var(--amber), var(--paper);
   color: #10263b;
   text-align: center;
-  text-shadow: 0 0 3px var(--paper), 0 0 3px var(--paper), 0 0 3px var(--paper);
   text-decoration: none;
   white-space: normal;
   cursor: pointer;
 }
 .tile:hover { filter: brightness(1.04); box-shadow: 0 0 0 2px #fff8 }
 .tile:focus-visible { outline: 2px solid #fff; outline-offset: 4px }
+/* The words lie on plain paper, since hatching makes them hard to read. */
+.tile > * { justify-self: center; max-width: 100%; padding-inline: 0.25rem; border-radius: 0.1875rem; background: var(--paper) }
 .tile strong, .tile small { display: -webkit-box; -webkit-box-orient: vertical; -webkit-line-clamp: 2; overflow: hidden; line-height: 1.2 }
 .tile strong { font-size: 0.875rem; font-weight: 600 }
-.tile small { color: inherit; font-size: 0.75rem; font-weight: 400 }
+.tile small { padding-block-start: 0.125rem; color: inherit; font-size: 0.75rem; font-weight: 400 }
 .tile svg { display: inline; width: 1em; height: 1em; margin-inline-end: 0.3em; vertical-align: -0.13em }
 @media (width < 36rem) {
   .tile { padding: 0.125rem 0.25rem }
+  .tile > * { padding-inline: 0.125rem }
   .tile strong { font-size: 0.75rem }
   .tile small { font-size: 0.6875rem }
 }

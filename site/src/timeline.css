@@ -10,7 +10,7 @@
 .track { position: relative; height: 2.25rem; background-image: linear-gradient(to right, var(--border) 1px, transparent 1px) }
 .track.closed { background-color: #ef44441f }
 .bar { position: absolute; z-index: 1; top: 0.3125rem; height: 1.625rem; padding: 0; border-radius: 0.3125rem; font-size: 0.75rem; print-color-adjust: exact }
-.bar span { padding-inline: 0.375rem; text-align: start }
+.bar span { justify-self: start; max-width: calc(100% - 0.5rem); margin-inline: 0.25rem; padding-inline: 0.125rem }
 
 /* This is the slot that the wall is showing. */
 .wanted { position: absolute; inset-block: 0 -1px; border-inline: 2px solid #8b5cf6; background: #8b5cf612; pointer-events: none }
