@@ -22,8 +22,8 @@ fn can_join(code: Str) -> Bool {
   anonymous().post_call(Server.reset.set_password(code, "a-password")).status() < 300
 }
 
-fn names_listed() -> List<Text> {
-  head_guide().send(Server.people.list()).map(person => person.name).sorted()
+fn names_listed(guide: TestClient) -> List<Text> {
+  guide.send(Server.people.list()).map(person => person.name).sorted()
 }
 
 type Removal = disable | demote
@@ -53,10 +53,10 @@ test "a head guide's unused invitations go with them, and don't come back" with 
 
     removal.apply(first, cy_id)
     expect not can_join(dees) and not can_join(guss)
-    expect names_listed() == ["Cy", "Eve", "Flo", "Head guide"]
+    expect names_listed(first) == ["Cy", "Eve", "Flo", "Head guide"]
     restore(first, cy_id)
     expect not can_join(dees) and not can_join(guss)
-    expect names_listed() == ["Cy", "Eve", "Flo", "Head guide"]
+    expect names_listed(first) == ["Cy", "Eve", "Flo", "Head guide"]
     expect signed_in("eve").send(Server.account.me()).name == "Eve"
     expect can_join(flos)
   })
@@ -74,7 +74,7 @@ test "an invitation goes with its sender even if it's been disabled, or asked fo
     resent = mailed_code("Eve", since)
 
     first.send(Server.people.set_disabled(cy_id, true))
-    expect not can_join(resent) and names_listed() == ["Cy", "Head guide"]
+    expect not can_join(resent) and names_listed(first) == ["Cy", "Head guide"]
   })
 }
 
@@ -104,7 +104,7 @@ test "an invitation that races its sender's removal doesn't outlast it" with sce
         }
       })
 
-      expect names_listed() == ["Cy", "Head guide"]
+      expect names_listed(first) == ["Cy", "Head guide"]
     })
   })
 }
@@ -121,7 +121,7 @@ test "someone who accepts as their sender is removed either has an account or is
       })
 
       expect replies[1].status() < 300
-      expect names_listed().has("Dee") == (replies[0].status() < 300)
+      expect names_listed(first).has("Dee") == (replies[0].status() < 300)
     })
   })
 }
@@ -197,7 +197,7 @@ test "a link works just while it's the latest, and its sender has been a head gu
       }
 
       for guest in Guest.all {
-        expect names_listed().has(guest.name) == (joined.has(guest) or unused.has(guest))
+        expect names_listed(first).has(guest.name) == (joined.has(guest) or unused.has(guest))
       }
     }
 
