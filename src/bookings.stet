@@ -109,6 +109,8 @@ fn time_needed(saved: Booking, place_id: Str, span: Span, now: Moment) -> Span {
 
 // Even on a closed place, a group can give ground back, and one that was already out can keep it.
 fn check_place_allows(db: State, saved: Booking, changed: Booking) {
+  claim succeeds == (db.is_open(changed.place_id) or closure_allows(db, saved, changed))
+
   if access.place(db, changed.place_id).closure is none { return }
   is_allowed = changed.differs_only_in_end(saved)
     and (changed.span.ends < saved.span.ends or db.began_before_closure(saved))
@@ -168,27 +170,33 @@ spec fn can_change(db: State, id: Text, plan: Plan, user_id: Text, now: Moment) 
   has_begun = saved.span.starts <= now
   stays_put = plan.place_id == saved.place_id and span.starts == saved.span.starts
   needed = span.rest(if has_begun { now } else { span.starts }) else return false
+  changed = Booking {
+    ..saved,
+    place_id: plan.place_id,
+    span,
+    group: plan.group,
+    size: plan.size,
+    early_end: none,
+  }
+
   saved.instructor_id == user_id
     and saved.cancellation is none
     and now < saved.span.ends
     and (if has_begun { stays_put } else { may_start(span, now) })
-    and place_allows(db, saved, plan, span)
+    and (db.is_open(plan.place_id) or closure_allows(db, saved, changed))
     and every other_id: Text {
       other_id == id or not ground.is_in_the_way(db, other_id, plan.place_id, needed)
     }
 }
 
-// Whether the plan's place is open, or else the booking is already on it and only gets a new end.
-spec fn place_allows(db: State, saved: Booking, plan: Plan, span: Span) -> Bool {
-  stays_put = plan.place_id == saved.place_id and span.starts == saved.span.starts
-  is_same_group = plan.group == saved.group and plan.size == saved.size
-  db.places.row(plan.place_id) is some(place)
-    and if place.closure is some(closure) {
-      stays_put
-        and is_same_group
-        and (span.ends < saved.span.ends
-          or (span.ends > saved.span.ends and saved.span.starts <= closure.at))
-    }
+// Whether the booking is on a closed place, and only gets a new end, which it may have there.
+spec fn closure_allows(db: State, saved: Booking, changed: Booking) -> Bool {
+  db.places.row(saved.place_id) is some(place)
+    and place.closure is some(closure)
+    and changed == Booking { ..saved, span: changed.span, early_end: changed.early_end }
+    and changed.span.starts == saved.span.starts
+    and changed.span.ends != saved.span.ends
+    and (changed.span.ends < saved.span.ends or saved.span.starts <= closure.at)
 }
 
 // The limits are written out, so that a slip in the code's constants would be noticed.

@@ -21,7 +21,9 @@ pub fn add_first_head_guide() {
     "ADMIN_PASSWORD",
     database,
     Role.head_guide.rank(),
-    (draft, _) => { draft.state.names.insert(draft.tx.user_id, state.start_up_name) },
+    (draft, _) => {
+      draft.state.names.insert(draft.tx.user_id, state.start_up_name)
+    },
   )
 }
 
