@@ -76,6 +76,16 @@ def play_season():
     assert "would put" in call("links/add", 400, upper=lines[0][-1], lower=lines[1][0])["message"]
     call("links/add", upper=lines[0][0], lower=lines[1][-1])
 
+    booking = call("closures/affected", id=lines[0][0])["on_it"][-1]
+    shorter = booking["plan"] | {"slot": booking["plan"]["slot"] | {"until": "10:00"}}
+    call("closures/close", id=lines[0][0], reason="Cracked")
+    call("bookings/update", id=booking["id"], change={"was": booking["plan"], "now": shorter})
+
+    details = call("route_book/one", id=lines[0][0])["details"]
+    call("route_book/update", id=lines[0][0], change={"was": details, "now": details | {"crag": "CRAG 0"}})
+    crags = [place["details"]["crag"] for place in call("route_book/contents")["places"]]
+    assert crags.count("CRAG 0") == 4 * DEPTH
+
 
 settings = {"DATA": "data", "ADMIN_EMAIL": LOGIN["email"], "ADMIN_PASSWORD": LOGIN["password"]}
 with open("server.log", "w") as log:
