@@ -32,7 +32,7 @@ These are proved of today's searches, queries and mutations.
 - A head guide's new link between two places is refused just when it would make a loop, or leave one booked group below another from now on. The bookings that are listed as in its way are just those groups', and none for a loop. Adding or removing a link leaves the other links alone.
 - A head guide can close any open place, and the closure is dated that instant. The plans that are listed as affected are just the bookings on it and below it that aren't canceled or over.
 - Closing or reopening a place changes no other, and reopening lifts only the closure that the screen showed. Editing a place leaves every closure as it was.
-- A rename or an invitation is only refused over its name if another account has that name, and its own doesn't.
+- The step that sets a name refuses it just when another account has it, and this one doesn't already. That a rename or an invitation is otherwise accepted is only tested.
 - The checks at each write don't refuse a booking, a link or a closure that its mutation has accepted, unless the clock has run backward.
 
 ### Where the proofs stop
