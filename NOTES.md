@@ -1,9 +1,9 @@
 # Notes
 
 ## Open questions
-- **Should "Head guide" be kept for head guides?** It's only protected while an account has that name.
-  Once the first head guide has given their own, an instructor can take it. The alternative is to
-  refuse it to everyone who isn't a head guide.
+- **Can an outing's name or size change while one of its stops stays on a closed place?** It's refused,
+  as it is for a single booking, since that stop would have another group and so isn't "untouched". The
+  alternative is to allow it whenever the stop's place and times stay the same.
 
 ## Rules that always hold
 1. Two groups are never booked at overlapping times with one below the other, directly or through
@@ -27,6 +27,11 @@
 10. No rename or invitation gives someone another account's name, whether that account is active,
     invited or disabled. People who already share a name keep it, and may respell it. A head guide who
     is added at start-up is "Head guide", even if someone else is.
+11. Each stop of an outing is a booking, and every rule about a booking holds for it. It stays in its
+    outing, and is never changed, canceled or ended as a separate booking.
+12. An outing is booked, changed or called off whole or not at all, even in a race or a crash. So are
+    all the days of one request.
+13. From an outing's start to its end, its group is booked at exactly one place at every moment.
 
 ## Other rules
 - A place is a route, a waiting area or a path. All three can be booked, linked and closed.
@@ -50,8 +55,8 @@
   board tells them too, from 14 days before the booking until it was due to end.
 - An email that can't be sent is tried again until three days after its booking was due to end. One
   about a closure is dropped sooner if the place reopens, or the booking moves or is over.
-- A closure cancels nothing. The place's bookings are marked, and keep their ground until someone
-  moves, cancels or ends them.
+- A closure cancels nothing. The place's bookings are marked, and keep their ground until their end
+  time, unless someone moves, cancels or ends them first.
 - While a booking stays on a closed place, only its end can change. Its instructor can always make that
   earlier, begun or not. A save that changes nothing is refused as closed.
 - Closing a place leaves those below it open. The head guide is shown their bookings too.
@@ -63,7 +68,36 @@
 - A place can only be removed if it has no links and has never been booked.
 - No two places have the same name. Names of places, crags and people are compared without case,
   extra spaces, the kind of space, or characters that don't show.
+- "Head guide" is a name like any other, so an instructor can take it once nobody has it.
 - An edit that respells a place's own crag, so that it still compares as the same, respells it for all
   of that crag's places, whatever else the edit changes. A place that's added to a crag, or moved to
   it, takes the spelling that's there.
 - A crag gets a wholly new name only by editing each of its places.
+
+### Outings
+- An outing is one group's day: a name, a size, a start and one to eight stops. Each stop has a place
+  and an end, and starts when the one before it ends. A place may come up again.
+- One request books it on up to seven different days. Afterward, each day's outing stands alone.
+- The form shows every stop that can't be had, with its day, the reason and any booking in the way. It
+  then offers the nearest earlier and later start at which the whole request would be accepted, in
+  15-minute steps from the start asked for. The whole outing has to fit in the hours that "Free instead"
+  searches: 07:00 to 18:00, stretched to include what was asked for, and not before now.
+- Only its instructor changes an outing. One save can change times and places, and add or drop stops. Its
+  own old stops are never in its way. A dropped stop stays on record as canceled.
+- Its day, start, name and size can change only before it begins. After that, finished stops are fixed,
+  and the present one keeps its place and its start, and can't be dropped or given an end that has passed.
+- A stop on a closed place can be left untouched, dropped or moved elsewhere. Otherwise only its end can
+  change, as for a booking. It's that stop, and not the outing, that must have begun before the closure
+  for it to be extended.
+- "Running late" names the present stop, and takes 1 to 180 minutes. It extends that stop and moves all
+  later ones by that much. It's refused whole if any stop can't have its new time, if the outing would run
+  past midnight, or if the named stop isn't the present one.
+- Canceling an outing before it begins cancels every stop. Ending one that has begun ends the present
+  stop, as "End now" does, and cancels the later ones. A head guide has to give a reason to do either to
+  someone else's.
+- A closure, cancellation or ending gives the instructor one email and one notice for each outing, so two
+  closed places give two. A notice is shown from 14 days before the outing until it was due to end. One
+  about a closure, and its email, last only while the outing has a stop there that isn't over.
+- Stops are listed one by one wherever it matters who is where, and lead to their outing's page. Every
+  count takes an outing as one booking, with its people once.
+- An outing is one row under Bookings, which moves to "Last 90 days" when its last stop is over.
