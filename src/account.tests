@@ -116,6 +116,16 @@ test "an invitation that's refused over its name sends nothing, and ends no link
   })
 }
 
+test "an instructor can be \"Head guide\" once nobody else is" with scenarios {
+  play(() => {
+    (guide, bo) = (head_guide(), joined("Bo"))
+    call_self(guide, "Marit")
+    call_self(bo, "Head guide")
+    expect not bo.send(Server.account.me()).is_head_guide
+    expect call_self(guide, "Head guide") fails e and e.message == name_taken
+  })
+}
+
 test "start-up can add a second \"Head guide\", and both can keep that name" with scenarios {
   play(() => {
     kill()

@@ -95,6 +95,9 @@ test "an instructor moves off a closed route, to a time when the new one is free
     school.close(school.pillar, "Cracked")
     tab = school.ann.open_tab("/bookings/{id}")
     expect tab.is_visible("Pillar is closed: Cracked")
+    expect tab.is_visible(
+      "This booking keeps its ground only until its end time, 12:00, unless it's moved or called off first."
+    )
 
     tab.click("Change")
     expect tab.is_visible("While it's on a closed place, you can only give it an earlier end.")

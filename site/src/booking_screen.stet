@@ -3,6 +3,7 @@ import calls
 import widgets/dialog
 import ../../share/places { Book }
 import ../../share/plans { Booking }
+import ../../share/slots { clock }
 import ../../src/bookings
 import ../../src/route_book
 import ../../src/schedule
@@ -56,7 +57,9 @@ view BadNews(booking: Booking) {
     <div class="alert danger">
       <div>
         <strong>"{booking.place_name} is closed: {reason}"</strong>
-        <p>"This booking keeps its ground until it's moved or called off."</p>
+        <p>
+          "This booking keeps its ground only until its end time, {clock(booking.plan.slot.until)}, unless it's moved or called off first."
+        </p>
       </div>
     </div>
   }
