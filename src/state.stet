@@ -4,8 +4,10 @@ import server/members
 import server/saved_state { Tx }
 import server/store
 import ../share/fall_lines { Link, fall_zone }
+import ../share/itineraries { max_stops }
 import ../share/places { Details }
 import ../share/plans { GroupName, GroupSize, Phase, Plan, Reason }
+import ./continuity
 import ./ground
 import ./naming { name_key }
 import ./roles { Role, is_head_guide }
@@ -28,7 +30,12 @@ pub data Booking {
   size: GroupSize,
   cancellation: Cancellation? = none,
   early_end: EarlyEnd? = none,
+  outing_id: Text? = none,  // if it's one of an outing's stops
 }
+
+// Its stops are bookings, so every rule about a booking holds for them. They're listed in order.
+// One that was dropped isn't listed, but one that was canceled by calling the outing off is.
+pub data Outing { instructor_id: Text, stop_ids: List<Text> } where 1 <= stop_ids.size <= max_stops
 
 pub data Cancellation { by_id: Text, reason: Reason? }
 pub data EarlyEnd { by_id: Text, planned_end: Moment }
@@ -74,12 +81,17 @@ fn Booking.carries_on_from(self, earlier: Booking, now: Moment) -> Bool {
     and now - 1m < @span.ends
 }
 
-pub data BookingIndexes { ends: store.Index<Moment>, place: store.Index<Text> }
+pub data BookingIndexes {
+  ends: store.Index<Moment>,
+  place: store.Index<Text>,
+  outing: store.Index<Text>,
+}
 
 pub BookingIndexes is store.Indexes<Text, Booking> {
   fn add_keys(edit self, _id: Text, booking: Booking) {
     @ends.add(booking.span.ends)
     @place.add(booking.place_id)
+    if booking.outing_id is some(outing_id) { @outing.add(outing_id) }
   }
 }
 
@@ -94,6 +106,7 @@ pub type State {
   // A school has few links, and every search reads them all, so they aren't in a table.
   pub links: List<Link> = [],
   pub bookings: store.Table<Text, Booking, store.InMemory, BookingIndexes> = store.Table(),
+  pub outings: store.Table<Text, Outing> = store.Table(),
 }
 
 pub State is store.Tables
@@ -177,7 +190,7 @@ pub State is saved_state.Stored {
   // followed by `proved require`, `stet prove` also shows that no mutation can break it.
   fn rules(before: State, after: State, edit tx: Tx) {
     // A new table won't compile until it's listed here.
-    State { names, inviters: _, places, links, bookings } = after
+    State { names, inviters: _, places, links, bookings, outings } = after
 
     only_own_name = names.all_changes(before.names, (member_id, _, _) => member_id == tx.user_id)
     tx.guard_rule(
@@ -232,6 +245,25 @@ pub State is saved_state.Stored {
       only_own_bookings,
     )
     proved require kept_own_bookings
+
+    only_own_outings = outings.all_changes(before.outings, (_, old_row, new_row) => {
+      new_row?.instructor_id == tx.user_id
+        and (old_row is none or old_row?.instructor_id == tx.user_id)
+    })
+
+    kept_own_outings = tx.keeps_rule(
+      "only its instructor gives an outing its stops, and it isn't deleted",
+      only_own_outings,
+    )
+    proved require kept_own_outings
+
+    are_stops_kept = bookings.all_changes(before.bookings, (_, old_row, new_row) => {
+      earlier = old_row else return true
+      new_row is some(later) and later.outing_id == earlier.outing_id
+    })
+
+    kept_stops = tx.keeps_rule("a booking never joins or leaves an outing", are_stops_kept)
+    proved require kept_stops
 
     is_record_kept = bookings.all_changes(before.bookings, (_, old_row, new_row) => {
       earlier = old_row else return true
@@ -302,7 +334,7 @@ pub State is saved_state.Stored {
   // These also run after every change, and a new release tests them on the rows that it starts
   // with.
   fn invariants(before: State, after: State, edit checks: saved_state.Checks) {
-    State { places, links, bookings, .. } = after
+    State { places, links, bookings, outings, .. } = after
 
     are_places_unshared =
       bookings.all_changes(before.bookings, (id, _, _) => ground.has_place_to_itself(after, id))
@@ -325,6 +357,18 @@ pub State is saved_state.Stored {
     has_no_loop =
       links == before.links or links.all(link => not fall_zone(links, link.lower).has(link.upper))
     checks.guard_rule("no place lies below itself", has_no_loop)
+
+    are_stops_in_line = bookings.all_changes(before.bookings, (id, old_row, _) => {
+      continuity.is_accounted_for(after, id)
+        and (old_row?.outing_id is not some(outing_id) or continuity.joins_up(after, outing_id))
+    })
+
+    are_outings_in_line = outings.all_changes(before.outings, (id, old_row, _) => {
+      continuity.joins_up(after, id)
+        and (old_row?.stop_ids else []).all(it => continuity.is_accounted_for(after, it))
+    })
+
+    checks.guard_rule("an outing's stops join up", are_stops_in_line and are_outings_in_line)
 
     // These guards miss nothing, so rows that another release saved are whole too.
     proved require if before.is_whole() and checks.have_passed() { after.is_whole() }

@@ -246,3 +246,74 @@ test "a booking on a closed place gets more time only if it had begun, and only 
   larger = Booking { ..longer, size: 9 }
   expect not is_allowed_from(before, "ann", db => db.bookings.put("anns", larger))
 }
+
+// ## Outings
+
+fn stop_at(place_id: Str, from: Int, until: Int) -> Booking {
+  Booking { ..booking_of("bo", place_id, from, until), outing_id: "day" }
+}
+
+fn outing_of(instructor_id: Str, take stop_ids: List<Text>) -> Outing {
+  Outing { instructor_id, stop_ids }
+}
+
+// Bo's group walks in, climbs and walks out.
+fn with_outing() -> State {
+  var saved = school()
+  saved.bookings.put("in", stop_at("base", 12, 13))
+  saved.bookings.put("climb", stop_at("gully", 13, 15))
+  saved.bookings.put("out", stop_at("base", 15, 16))
+  saved.outings.put("day", outing_of("bo", ["in", "climb", "out"]))
+  saved
+}
+
+test "an outing has no gap, no overlap and one group" {
+  (climb, is_fair) = each(
+    (stop_at("pillar", 13, 15), true),
+    (stop_at("gully", 13, 14), false),
+    (stop_at("gully", 13, 16), false),
+    (stop_at("gully", 14, 15), false),
+    (canceled(stop_at("gully", 13, 15)), false),
+    (Booking { ..stop_at("gully", 13, 15), size: 5 }, false),
+    (Booking { ..stop_at("gully", 13, 15), group: "Others" }, false),
+  )
+  expect is_allowed_from(with_outing(), "bo", db => db.bookings.put("climb", climb)) == is_fair
+}
+
+test "an outing lists just its own stops, and every one that holds ground" {
+  before = with_outing()
+  extra = Booking { ..stop_at("gully", 16, 17), outing_id: each("day", "nothing") }
+  expect not is_allowed_from(before, "bo", db => db.bookings.put("extra", extra))
+  expect not is_allowed_from(before, "bo", db => db.outings.put("twin", outing_of("bo", ["out"])))
+
+  shorter = outing_of("bo", ["in", "climb"])
+  expect not is_allowed_from(before, "bo", db => db.outings.put("day", shorter))
+  expect is_allowed_from(before, "bo", db => {
+    db.outings.put("day", shorter)
+    db.bookings.put("out", canceled(stop_at("base", 15, 16)))
+  })
+}
+
+test "only its instructor gives an outing its stops, and it isn't deleted" {
+  var before = with_outing()
+  for id in ["in", "climb", "out"] {
+    _ = before.bookings.update(id, (edit it) => { it = canceled(it) })
+  }
+
+  who = each("ann", "bo", "guide")
+  expect is_allowed_from(before, who, db => db.outings.put("day", outing_of("bo", ["in"])))
+    == (who == "bo")
+  expect not is_allowed_from(before, who, db => db.outings.remove("day"))
+}
+
+test "a booking never joins or leaves an outing" {
+  expect not is_allowed_from(with_outing(), "bo", db => {
+    db.outings.put("day", outing_of("bo", ["in", "climb"]))
+    db.bookings.put("out", booking_of("bo", "base", 15, 16))
+  })
+
+  expect not is_allowed("ann", db => {
+    db.outings.put("day", outing_of("ann", ["anns"]))
+    db.bookings.put("anns", Booking { ..booking_of("ann", "pillar"), outing_id: "day" })
+  })
+}
