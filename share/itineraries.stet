@@ -1,3 +1,31 @@
 // What an instructor asks for in an outing, and how one is shown.
+import time { Date, TimeOfDay }
+import ./plans { Booking, GroupName, GroupSize, Phase }
+import ./slots { Slot }
 
 pub const max_stops = 8
+pub const max_days = 7
+
+// A stop that's been saved has its booking's id. Any other id asks for a new stop.
+pub data Stop { key id: Text, place_id: Text, until: TimeOfDay }
+
+pub type Stops = List<Stop> where 1 <= it.size <= max_stops, "An outing has one to eight stops."
+
+pub data Itinerary { day: Date, from: TimeOfDay, stops: Stops, group: GroupName, size: GroupSize }
+
+pub fn Itinerary.slot(self) -> Slot {
+  Slot { day: @day, from: @from, until: @stops[@stops.size - 1].until }
+}
+
+pub fn Itinerary.slot_of_stop(self, i: Int) -> Slot {
+  Slot { day: @day, from: if i == 0 { @from } else { @stops[i - 1].until }, until: @stops[i].until }
+}
+
+pub data Outing {
+  key id: Text,
+  itinerary: Itinerary,  // If it was ended early, this stops there.
+  instructor_id: Text,
+  instructor: Text,
+  phase: Phase,
+  stops: List<Booking>,  // in order, with any that were canceled by calling it off
+}

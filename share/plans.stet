@@ -32,6 +32,7 @@ pub data Booking {
   cancellation: Cancellation?,
   ended_by: Text?,        // the name of whoever ended it early, unless that was its instructor
   closure_reason: Text?,  // if it's live, and its place is closed
+  outing_id: Text?,  // if it's one of an outing's stops
 }
 
 pub fn Booking.party(self) -> Text { "{@plan.group} ({@instructor})" }

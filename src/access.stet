@@ -3,7 +3,7 @@
 import calls
 import server/backend { Tx }
 import ./roles { Role, is_head_guide }
-import ./state { Booking, Place, State }
+import ./state { Booking, Outing, Place, State }
 
 // `action` finishes the sentence "Only the head guide can…".
 pub fn check_head_guide(tx: Tx, action: Str) {
@@ -27,6 +27,10 @@ pub fn booking(db: State, id: Str) -> Booking {
   db.bookings.get(id) else fail calls.not_found("There's no such booking.")
 }
 
+pub fn outing(db: State, id: Str) -> Outing {
+  db.outings.get(id) else fail calls.not_found("There's no such outing.")
+}
+
 // To call a booking off is to cancel it before it begins, or to end it afterward.
 pub type BookingAction = change | call_off
 
@@ -35,6 +39,10 @@ pub fn booking_to(db: State, tx: Tx, id: Str, action: BookingAction) -> Booking 
   saved = booking(db, id)
   if booking_refusal(tx.user_id, tx.role, saved, action) is some(reason) {
     fail calls.forbidden(reason)
+  }
+
+  if saved.outing_id is not none {
+    fail calls.invalid("That's one stop of an outing. Change the outing, or call it off, instead.")
   }
 
   saved

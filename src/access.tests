@@ -8,6 +8,7 @@ import ./school { add_place, book, call_off, change, end_early, plan }
 import ./schedule
 import ./reset
 import ./bookings
+import ./valley { book_outing, itinerary, new_stop, tomorrow }
 
 // This finds each export by itself, and fails if an instructor can see or change what's another's,
 // or use what's only for a head guide. What the whole school is meant to see is listed as shared.
@@ -23,6 +24,7 @@ test "each route keeps users apart" with scenarios {
     // The places are the school's, so anyone may book any of them.
     :shared_input("POST /_calls/bookings/add", "place_id"),
     :shared_input("POST /_calls/bookings/update", "place_id"),
+    :shared_input("POST /_calls/outings/add", "place_id"),
   ])
 }
 
@@ -119,4 +121,5 @@ fn use_bookings(instructor: scenarios.TestClient, place_id: Str) {
   change(instructor, book(instructor, place_id, "09:00-12:00"), plan(place_id, "09:00-13:00"))
   call_off(instructor, book(instructor, place_id, "14:00-15:00"))
   end_early(instructor, book(instructor, place_id, "03:00-05:00"))
+  _ = book_outing(instructor, itinerary(tomorrow, "09:00", [new_stop(place_id, "12:00")]))
 }

@@ -125,7 +125,7 @@ fn check_is_live(saved: Booking, now: Moment) {
   }
 }
 
-fn check_is_bookable_time(span: Span, now: Moment) {
+pub fn check_is_bookable_time(span: Span, now: Moment) {
   if span.ends <= now { fail calls.invalid("That time has already passed.") }
   if span.starts < now - 1m * late_start_minutes {
     fail calls.invalid("That start has already passed. Pick a later one.")
@@ -136,7 +136,7 @@ fn check_is_bookable_time(span: Span, now: Moment) {
   }
 }
 
-fn check_is_clear(db: State, id: Str, place_id: Text, span: Span, now: Moment) {
+pub fn check_is_clear(db: State, id: Str, place_id: Text, span: Span, now: Moment) {
   others = ground.in_the_way(db, id, place_id, span)
   other_id = others.first() else return
   more = if others.size > 1 { ", and {others.size - 1} more" } else { "" }
@@ -180,6 +180,7 @@ spec fn can_change(db: State, id: Text, plan: Plan, user_id: Text, now: Moment) 
   }
 
   saved.instructor_id == user_id
+    and saved.outing_id is none
     and saved.cancellation is none
     and now < saved.span.ends
     and (if has_begun { stays_put } else { may_start(span, now) })

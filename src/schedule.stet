@@ -1,6 +1,7 @@
 // Reading the school's bookings.
 import time { Date }
 import server/backend { Now, User }
+import ../share/itineraries { Outing }
 import ../share/plans { Booking, Cancellation, Day, Weekday }
 import ./access
 import ./account
@@ -32,6 +33,7 @@ pub fn shown(db: State, id: Str, now: Moment) -> Booking {
       by_name: account.name_of(db, it.by_id),
       reason: it.reason,
     }),
+    outing_id: saved.outing_id,
   }
 }
 
@@ -79,6 +81,24 @@ export query one(user: User, db: State, now: Now, id: Text) -> BookingPage {
     may_call_off: access.booking_refusal(user.id, user.role, saved, :call_off) is none,
     began_before_closure: db.began_before_closure(saved),
   }
+}
+
+pub fn shown_outing(db: State, id: Str, now: Moment) -> Outing {
+  saved = access.outing(db, id)
+  Outing {
+    id,
+    itinerary: db.itinerary(saved),
+    instructor_id: saved.instructor_id,
+    instructor: account.name_of(db, saved.instructor_id),
+    phase: db.as_one_booking(saved).phase(now),
+    stops: saved.stop_ids.map(stop_id => shown(db, stop_id, now)),
+  }
+}
+
+pub data OutingPage { outing: Outing }
+
+export query outing(_: User, db: State, now: Now, id: Text) -> OutingPage {
+  OutingPage { outing: shown_outing(db, id, now) }
 }
 
 // Every booking whose time isn't over, including those that were canceled.

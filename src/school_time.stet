@@ -36,8 +36,15 @@ pub fn slot_of(span: Span) -> Slot {
 }
 
 // If the clocks show a time twice, this takes the longer span, which reserves more.
-pub fn span_of(slot: Slot) -> Span {
-  starts = start_of_minute(earliest_and_latest(slot.day, slot.from).0)
+pub fn span_of(slot: Slot) -> Span { span_from(earliest_and_latest(slot.day, slot.from).0, slot) }
+
+// This starts at the instant when a slot that lasts until `slot.from` would end.
+pub fn span_following(slot: Slot) -> Span {
+  span_from(earliest_and_latest(slot.day, slot.from).1, slot)
+}
+
+fn span_from(start: Moment, slot: Slot) -> Span {
+  starts = start_of_minute(start)
   ends = start_of_minute(earliest_and_latest(slot.day, slot.until).1)
   if slot.until <= slot.from or ends <= starts {
     fail calls.invalid("The end has to be later than the start.")

@@ -39,3 +39,8 @@ test "a slot reads back as it was given, on days when the clocks change too" (
     expect slot_of(span_of(asked)) == asked
   }
 }
+
+test "one stop follows another with no overlap, even at a time that the clocks repeat" {
+  expect span_following(slot("01:30-03:00", "2025-11-02")).starts
+    == span_of(slot("00:30-01:30", "2025-11-02")).ends
+}

@@ -4,7 +4,7 @@ import server/members
 import server/saved_state { Tx }
 import server/store
 import ../share/fall_lines { Link, fall_zone }
-import ../share/itineraries { max_stops }
+import ../share/itineraries { Itinerary, Stop, max_stops }
 import ../share/places { Details }
 import ../share/plans { GroupName, GroupSize, Phase, Plan, Reason }
 import ./continuity
@@ -148,6 +148,31 @@ pub fn State.was_ever_booked(self, place_id: Str) -> Bool {
 // off, so it can be extended there.
 pub fn State.began_before_closure(self, booking: Booking) -> Bool {
   @places.get(booking.place_id)?.closure is some(closure) and booking.span.starts <= closure.at
+}
+
+pub fn State.stop(self, id: Str) -> Booking { @bookings.get(id) else panic("an outing's stops are saved") }
+
+// The stops that the outing still has, or had when it was canceled.
+fn State.planned_stop_ids(self, outing: Outing) -> List<Text> {
+  held = outing.stop_ids.filter(id => @stop(id).holds_ground())
+  if held.is_empty() { outing.stop_ids } else { held }
+}
+
+// The outing's last stop, stretched back to its start. This has the outing's times and its phase.
+pub fn State.as_one_booking(self, outing: Outing) -> Booking {
+  ids = @planned_stop_ids(outing)
+  last = @stop(ids[ids.size - 1])
+  Booking { ..last, span: Span { starts: @stop(ids[0]).span.starts, ends: last.span.ends } }
+}
+
+pub fn State.itinerary(self, outing: Outing) -> Itinerary {
+  Plan { slot, group, size, .. } = @as_one_booking(outing).plan()
+  stops = @planned_stop_ids(outing).map(id => {
+    plan = @stop(id).plan()
+    Stop { id, place_id: plan.place_id, until: plan.slot.until }
+  })
+
+  Itinerary { day: slot.day, from: slot.from, stops, group, size }
 }
 
 pub spec fn State.is_open(self, place_id: Text) -> Bool {

@@ -1,0 +1,91 @@
+// The school that scenes about outings start from. Ice falls down these lines:
+//
+//   Pillar   Gully      Cave
+//        \   /
+//        Trail
+import time { Date, TimeOfDay }
+import server/scenarios { TestClient }
+import ../share/itineraries { Itinerary, Outing, Stop }
+import ../share/plans { Reason }
+import ../share/slots { today }
+import ./account { head_guide, joined }
+import ./closures
+import ./links
+import ./outings
+import ./schedule
+import ./school { add_place }
+
+pub const tomorrow = "2027-03-02"
+
+pub data Valley {
+  guide: TestClient,
+  ann: TestClient,
+  bo: TestClient,
+  pillar: Text,
+  gully: Text,
+  trail: Text,
+  cave: Text,
+}
+
+pub fn open_valley() -> Valley {
+  guide = head_guide()
+  valley = Valley {
+    ann: joined("Ann"),
+    bo: joined("Bo"),
+    pillar: add_place(guide, "Pillar"),
+    gully: add_place(guide, "Gully"),
+    trail: add_place(guide, "Trail", kind: :path),
+    cave: add_place(guide, "Cave", kind: :waiting_area),
+    guide,
+  }
+
+  valley.link(valley.pillar, valley.trail)
+  valley.link(valley.gully, valley.trail)
+  valley
+}
+
+pub fn Valley.link(self, upper: Str, lower: Str) { @guide.send(Server.links.add(upper, lower)) }
+
+pub fn Valley.close(self, id: Str, reason: Reason) { @guide.send(Server.closures.close(id, reason)) }
+
+pub fn at(clock: Str) -> TimeOfDay { TimeOfDay.parse(clock) else panic("not a time") }
+
+pub fn date(day: Str) -> Date { Date.parse(day) else panic("not a date") }
+
+pub fn new_stop(place_id: Str, until: Str) -> Stop { Stop { id: "until {until}", place_id, until: at(until) } }
+
+pub fn itinerary(day: Str, from: Str, take stops: List<Stop>) -> Itinerary {
+  Itinerary { day: date(day), from: at(from), stops, group: "Intro", size: 4 }
+}
+
+pub fn Valley.usual(self, day: Str = today) -> Itinerary {
+  itinerary(day, "08:30", [
+    new_stop(@trail, "09:00"),
+    new_stop(@pillar, "12:00"),
+    new_stop(@cave, "13:00"),
+    new_stop(@trail, "13:30"),
+  ])
+}
+
+// Ann books her usual outing. This returns its id.
+pub fn Valley.book_usual(self, day: Str = today) -> Text { book_outing(@ann, @usual(day)) }
+
+pub fn book_outing(instructor: TestClient, wanted: Itinerary) -> Text {
+  copy instructor.send(Server.outings.add(wanted, []))[0]
+}
+
+pub fn Valley.outing(self, id: Str) -> Outing { @bo.send(Server.schedule.outing(id)).outing }
+
+// Such as "Cave 12:00–13:00", or "Cave 12:00–13:00 canceled".
+pub fn line_for(stop: plans.Booking) -> Text {
+  "{stop.place_name} {stop.plan.slot.hours()}{if stop.phase is :canceled { " canceled" } else { "" }}"
+}
+
+pub fn Valley.stops(self, id: Str) -> List<Text> { @outing(id).stops.map(line_for) }
+
+// Everything that holds ground that day.
+pub fn Valley.booked_on(self, day: Str) -> List<Text> {
+  @bo.send(Server.schedule.day(date(day))).bookings.map(line_for)
+}
+
+pub const usual_stops: List<Text> = ["Trail 08:30–09:00", "Pillar 09:00–12:00", "Cave 12:00–13:00", "Trail 13:00–13:30"]
