@@ -37,7 +37,7 @@ pub type BookingAction = change | call_off
 // Returns the booking if the caller may do `action` to it.
 pub fn booking_to(db: State, tx: Tx, id: Str, action: BookingAction) -> Booking {
   saved = booking(db, id)
-  if booking_refusal(tx.user_id, tx.role, saved, action) is some(reason) {
+  if refusal(tx.user_id, tx.role, saved.instructor_id, action) is some(reason) {
     fail calls.forbidden(reason)
   }
 
@@ -48,10 +48,20 @@ pub fn booking_to(db: State, tx: Tx, id: Str, action: BookingAction) -> Booking 
   saved
 }
 
+// Returns the outing if the caller may do `action` to it.
+pub fn outing_to(db: State, tx: Tx, id: Str, action: BookingAction) -> Outing {
+  saved = outing(db, id)
+  if refusal(tx.user_id, tx.role, saved.instructor_id, action) is some(reason) {
+    fail calls.forbidden(reason)
+  }
+
+  saved
+}
+
 // Returns why the user may not do `action`, or none if they may. The page is told this too, so it
 // offers only what the server would allow.
-pub fn booking_refusal(user_id: Str, rank: Int, saved: Booking, action: BookingAction) -> Str? {
-  booking_rules(action, is_theirs: saved.instructor_id == user_id, role: roles.with_rank(rank))
+pub fn refusal(user_id: Str, rank: Int, instructor_id: Str, action: BookingAction) -> Str? {
+  booking_rules(action, is_theirs: instructor_id == user_id, role: roles.with_rank(rank))
 }
 
 // A head guide can't move someone else's booking, since its group might still go to the old place.

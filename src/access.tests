@@ -1,6 +1,9 @@
+import calls { Edit }
 import server/access_test { Customer }
 import server/scenarios { anonymous }
 import server/two_worlds
+import ../share/itineraries { Itinerary }
+import ./outings
 import ./account { head_guide, joined, mailed_code, signed_in }
 import ./main { play }
 import ./people { invited }
@@ -8,7 +11,7 @@ import ./school { add_place, book, call_off, change, end_early, plan }
 import ./schedule
 import ./reset
 import ./bookings
-import ./valley { book_outing, itinerary, new_stop, tomorrow }
+import ./valley { date, itinerary, new_stop, tomorrow }
 
 // This finds each export by itself, and fails if an instructor can see or change what's another's,
 // or use what's only for a head guide. What the whole school is meant to see is listed as shared.
@@ -25,6 +28,7 @@ test "each route keeps users apart" with scenarios {
     :shared_input("POST /_calls/bookings/add", "place_id"),
     :shared_input("POST /_calls/bookings/update", "place_id"),
     :shared_input("POST /_calls/outings/add", "place_id"),
+    :shared_input("POST /_calls/outings/update", "place_id"),
   ])
 }
 
@@ -121,5 +125,12 @@ fn use_bookings(instructor: scenarios.TestClient, place_id: Str) {
   change(instructor, book(instructor, place_id, "09:00-12:00"), plan(place_id, "09:00-13:00"))
   call_off(instructor, book(instructor, place_id, "14:00-15:00"))
   end_early(instructor, book(instructor, place_id, "03:00-05:00"))
-  _ = book_outing(instructor, itinerary(tomorrow, "09:00", [new_stop(place_id, "12:00")]))
+  use_outings(instructor, place_id)
+}
+
+fn use_outings(instructor: scenarios.TestClient, place_id: Str) {
+  wanted = itinerary(tomorrow, "09:00", [new_stop(place_id, "11:00"), new_stop(place_id, "12:00")])
+  ids = instructor.send(Server.outings.add(wanted, [date("2027-03-03"), date("2027-03-04")]))
+  saved = instructor.send(Server.schedule.outing(ids[0])).outing.itinerary
+  _ = instructor.send(Server.outings.update(ids[0], Edit.of(saved, Itinerary { ..saved, size: 5 })))
 }

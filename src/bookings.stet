@@ -94,7 +94,7 @@ export mutation end_now(edit db: State, edit tx: Tx, id: Text, seen: Seen<Plan>)
 }
 
 // The part of `span` that has to be clear for `saved` to be changed to it.
-fn time_needed(saved: Booking, place_id: Str, span: Span, now: Moment) -> Span {
+pub fn time_needed(saved: Booking, place_id: Str, span: Span, now: Moment) -> Span {
   if saved.phase(now) is :upcoming {
     check_is_bookable_time(span, now)
     return span
@@ -108,7 +108,7 @@ fn time_needed(saved: Booking, place_id: Str, span: Span, now: Moment) -> Span {
 }
 
 // Even on a closed place, a group can give ground back, and one that was already out can keep it.
-fn check_place_allows(db: State, saved: Booking, changed: Booking) {
+pub fn check_place_allows(db: State, saved: Booking, changed: Booking) {
   claim succeeds == (db.is_open(changed.place_id) or closure_allows(db, saved, changed))
 
   if access.place(db, changed.place_id).closure is none { return }
@@ -117,7 +117,7 @@ fn check_place_allows(db: State, saved: Booking, changed: Booking) {
   if not is_allowed { _ = access.open_place(db, changed.place_id) }
 }
 
-fn check_is_live(saved: Booking, now: Moment) {
+pub fn check_is_live(saved: Booking, now: Moment) {
   match saved.phase(now) {
     :canceled => fail calls.invalid("That booking has been canceled.")
     :over => fail calls.invalid("That booking is already over.")

@@ -77,8 +77,8 @@ export query one(user: User, db: State, now: Now, id: Text) -> BookingPage {
   saved = access.booking(db, id)
   BookingPage {
     booking: shown(db, id, now),
-    may_change: access.booking_refusal(user.id, user.role, saved, :change) is none,
-    may_call_off: access.booking_refusal(user.id, user.role, saved, :call_off) is none,
+    may_change: access.refusal(user.id, user.role, saved.instructor_id, :change) is none,
+    may_call_off: access.refusal(user.id, user.role, saved.instructor_id, :call_off) is none,
     began_before_closure: db.began_before_closure(saved),
   }
 }
@@ -95,10 +95,15 @@ pub fn shown_outing(db: State, id: Str, now: Moment) -> Outing {
   }
 }
 
-pub data OutingPage { outing: Outing }
+pub data OutingPage { outing: Outing, dropped: List<Booking> }
 
 export query outing(_: User, db: State, now: Now, id: Text) -> OutingPage {
-  OutingPage { outing: shown_outing(db, id, now) }
+  saved = access.outing(db, id)
+  on_record = db.bookings.all_with_key(it => it.outing, id).keys()
+  OutingPage {
+    outing: shown_outing(db, id, now),
+    dropped: listed(db, on_record.filter(it => not saved.stop_ids.has(it)), now),
+  }
 }
 
 // Every booking whose time isn't over, including those that were canceled.

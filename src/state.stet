@@ -152,6 +152,11 @@ pub fn State.began_before_closure(self, booking: Booking) -> Bool {
 
 pub fn State.stop(self, id: Str) -> Booking { @bookings.get(id) else panic("an outing's stops are saved") }
 
+pub fn State.held_stop_ids(self, outing_id: Text) -> List<Text> {
+  outing = @outings.get(outing_id) else return []
+  outing.stop_ids.filter(id => @stop(id).holds_ground())
+}
+
 // The stops that the outing still has, or had when it was canceled.
 fn State.planned_stop_ids(self, outing: Outing) -> List<Text> {
   held = outing.stop_ids.filter(id => @stop(id).holds_ground())

@@ -3,6 +3,7 @@
 //   Pillar   Gully      Cave
 //        \   /
 //        Trail
+import calls { Edit }
 import time { Date, TimeOfDay }
 import server/scenarios { TestClient }
 import ../share/itineraries { Itinerary, Outing, Stop }
@@ -75,6 +76,14 @@ pub fn book_outing(instructor: TestClient, wanted: Itinerary) -> Text {
 }
 
 pub fn Valley.outing(self, id: Str) -> Outing { @bo.send(Server.schedule.outing(id)).outing }
+
+// Ann saves what `make_edit` makes of the outing.
+pub fn Valley.change(self, id: Str, make_edit: fn(edit Itinerary)) {
+  saved = @outing(id).itinerary
+  var wanted = copy saved
+  make_edit(edit wanted)
+  _ = @ann.send(Server.outings.update(id, Edit.of(saved, wanted)))
+}
 
 // Such as "Cave 12:00–13:00", or "Cave 12:00–13:00 canceled".
 pub fn line_for(stop: plans.Booking) -> Text {
