@@ -21,6 +21,8 @@ pub fn Itinerary.slot_of_stop(self, i: Int) -> Slot {
   Slot { day: @day, from: if i == 0 { @from } else { @stops[i - 1].until }, until: @stops[i].until }
 }
 
+pub type Delay = Int where 1 <= it <= 180, "Enter from 1 to 180 minutes."
+
 pub data Outing {
   key id: Text,
   itinerary: Itinerary,  // If it was ended early, this stops there.

@@ -2,8 +2,9 @@
 import calls { Edit }
 import time { Date }
 import server/backend { Tx }
-import ../share/itineraries { Itinerary, max_days }
+import ../share/itineraries { Delay, Itinerary, max_days }
 import ./access
+import ./school_time { Span }
 import ./state { Booking, Outing, State }
 import ./stops
 
@@ -43,6 +44,35 @@ export mutation update(
   check_keeps_what_has_begun(db, saved, wanted, tx.now)
   save(edit db, edit tx, id, wanted)
   db.itinerary(access.outing(db, id))
+}
+
+// Extends the present stop, and moves the later ones by as much. The caller names that stop, so that
+// a request which arrives late can't extend the next one.
+export mutation run_late(edit db: State, edit tx: Tx, id: Text, stop_id: Text, minutes: Delay) {
+  saved = access.outing_to(db, tx, id, :change)
+  check_is_live(db, saved, tx.now)
+  if not saved.stop_ids.has(stop_id) { fail calls.not_found("This outing has no such stop.") }
+  match db.stop(stop_id).phase(tx.now) {
+    :over => fail calls.invalid("That stop is already over.")
+    :upcoming | :canceled => fail calls.invalid("That isn't the present stop.")
+    :under_way => {}
+  }
+
+  whole = db.as_one_booking(saved).span
+  if school_time.local(whole.ends + 1m * minutes).date != school_time.local(whole.starts).date {
+    fail calls.invalid("That would take the outing past midnight.")
+  }
+
+  delayed = Map.of(db.held_stop_ids(id), it => (it, delayed_by(db.stop(it), 1m * minutes, tx.now)))
+  stops.save(edit db, tx, id, delayed)
+}
+
+// Every start and end that's still to come is later by `delay`.
+fn delayed_by(stop: Booking, delay: Duration, now: Moment) -> Booking {
+  Span { starts, ends } = stop.span
+  if ends <= now { return stop }
+  span = Span { starts: if starts <= now { starts } else { starts + delay }, ends: ends + delay }
+  Booking { ..stop, span, early_end: none }
 }
 
 pub fn check_is_live(db: State, saved: Outing, now: Moment) {

@@ -1,11 +1,15 @@
 // Changing an outing.
 import calls { Edit }
+import tasks
 import server/scenarios
+import ./bookings
 import ./main { play }
 import ./outings
 import ./schedule
-import ./school { book, skip_to }
-import ./valley { at, date, line_for, new_stop, open_valley, tomorrow, usual_stops }
+import ./school { book, plan, skip_to }
+import ./valley {
+  at, book_outing, date, itinerary, line_for, new_stop, open_valley, tomorrow, usual_stops,
+}
 
 with scenarios
 
@@ -164,5 +168,132 @@ test "a stop on a closed place can be left, shortened, moved or dropped, and not
     valley.change(id, (edit it) => { it.stops[0].place_id = valley.cave })
     valley.change(id, (edit it) => { _ = it.stops.remove(3) })
     expect valley.stops(id) == ["Cave 08:30–09:00", "Pillar 09:00–12:15", "Cave 12:15–13:00"]
+  })
+}
+
+// ## Running late
+
+test "running late extends the present stop and moves the later ones, or changes nothing" {
+  play(() => {
+    valley = open_valley()
+    id = valley.book_usual()
+    _ = book(valley.bo, valley.gully, "14:00-16:00", group: "Teens")
+    skip_to("11:50")
+    valley.run_late(id, 1, 30)
+    late: List<Text> = [
+      "Trail 08:30–09:00", "Pillar 09:00–12:30", "Cave 12:30–13:30", "Trail 13:30–14:00",
+    ]
+    expect valley.stops(id) == late
+    expect valley.run_late(id, 1, 1) fails e
+      and e.message.contains("Teens (Bo) on Gully, Mon Mar 1, 14:00–16:00")
+    expect valley.stops(id) == late
+
+    valley.change(id, (edit it) => { it.stops[1].until = at("13:00") })
+    changed: List<Text> = [
+      "Trail 08:30–09:00", "Pillar 09:00–13:00", "Cave 13:00–13:30", "Trail 13:30–14:00",
+    ]
+    expect valley.stops(id) == changed
+    skip_to("13:00")
+    expect valley.run_late(id, 1, 10) fails e and e.message == "That stop is already over."
+    expect valley.stops(id) == changed
+  })
+}
+
+test "only its instructor runs late, on its present stop, and by 1 to 180 minutes" {
+  play(() => {
+    valley = open_valley()
+    (id, other) = (valley.book_usual(), book(valley.ann, valley.gully, "09:00-12:00"))
+    expect valley.run_late(id, 0, 10) fails e and e.message == "That isn't the present stop."
+    skip_to("10:00")
+    expect valley.run_late(id, 2, 10) fails e and e.message == "That isn't the present stop."
+    expect valley.ann.send(Server.outings.run_late(id, other, 10)) fails e and e.kind is :not_found
+    pillar = copy valley.outing(id).stops[1].id
+    for user in [copy valley.bo, copy valley.guide] {
+      expect user.send(Server.outings.run_late(id, pillar, 10)) fails e and e.kind is :forbidden
+    }
+
+    for (minutes, status) in [(0, 400), (181, 400), (1, 200), (180, 200)] {
+      body = "\{\"id\": \"{id}\", \"stop_id\": \"{pillar}\", \"minutes\": {minutes}}"
+      caller = valley.ann.with_header("idempotency-key", "{minutes}-minutes")
+      expect caller.post("/_calls/outings/run_late", body).status() == status
+    }
+
+    expect valley.stops(id)[3] == "Trail 16:01–16:31"
+  })
+}
+
+test "running late can't take an outing past midnight" {
+  play(() => {
+    valley = open_valley()
+    wanted = itinerary("2027-03-01", "03:00", [
+      new_stop(valley.cave, "22:00"),
+      new_stop(valley.trail, "23:00"),
+    ])
+    id = book_outing(valley.ann, wanted)
+    expect valley.run_late(id, 0, 60) fails e and e.message.contains("past midnight")
+    valley.run_late(id, 0, 59)
+    expect valley.stops(id) == ["Cave 03:00–22:59", "Trail 22:59–23:59"]
+  })
+}
+
+test "running late can't move a later stop on a closed place" {
+  play(() => {
+    valley = open_valley()
+    id = valley.book_usual()
+    skip_to("08:00")
+    valley.close(valley.trail, "Avalanche")
+    skip_to("11:00")
+    expect valley.run_late(id, 1, 15) fails e and e.message.contains("Trail is closed: Avalanche")
+    valley.change(id, (edit it) => { it.stops[1].until = at("12:15") })
+    expect valley.stops(id)
+      == ["Trail 08:30–09:00", "Pillar 09:00–12:15", "Cave 12:15–13:00", "Trail 13:00–13:30"]
+  })
+}
+
+test "a stop on a closed place is extended only if that stop had begun when it was closed" {
+  (closed_at, had_begun) = each(("08:59", false), ("10:00", true))
+  play(() => {
+    valley = open_valley()
+    id = valley.book_usual()
+    skip_to(closed_at)
+    valley.close(valley.pillar, "Cracked")
+    skip_to("11:00")
+    if had_begun {
+      valley.run_late(id, 1, 15)
+      expect valley.stops(id)[1..]
+        == ["Pillar 09:00–12:15", "Cave 12:15–13:15", "Trail 13:15–13:45"]
+    } else {
+      expect valley.run_late(id, 1, 15) fails e and e.message.contains("Pillar is closed")
+    }
+  })
+}
+
+test "if running late races a booking above the way out, exactly one is saved" {
+  play(() => {
+    valley = open_valley()
+    id = valley.book_usual()
+    skip_to("11:00")
+    racers = [
+      valley.ann.new_call(Server.outings.run_late(id, valley.outing(id).stops[1].id, 30)),
+      valley.bo.new_call(Server.bookings.add(plan(valley.gully, "13:30-15:00"))),
+    ]
+    simulate(only: [], () => {
+      statuses = tasks.map_index(2, i => racers[i].send().status())
+      expect statuses.sorted() == [200, 400]
+      expect (valley.stops(id) == usual_stops) == (statuses[0] == 400)
+    })
+  })
+}
+
+test "running late is saved whole, and once, even if the server crashes" {
+  play(() => {
+    valley = open_valley()
+    id = valley.book_usual()
+    skip_to("11:00")
+    same_call = valley.ann.with_header("idempotency-key", "running-late")
+    late = Server.outings.run_late(id, valley.outing(id).stops[1].id, 30)
+    _ = simulate(() => same_call.post_call(late))
+    same_call.send(late)
+    expect valley.stops(id)[1..] == ["Pillar 09:00–12:30", "Cave 12:30–13:30", "Trail 13:30–14:00"]
   })
 }

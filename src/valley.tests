@@ -6,7 +6,7 @@
 import calls { Edit }
 import time { Date, TimeOfDay }
 import server/scenarios { TestClient }
-import ../share/itineraries { Itinerary, Outing, Stop }
+import ../share/itineraries { Delay, Itinerary, Outing, Stop }
 import ../share/plans { Reason }
 import ../share/slots { today }
 import ./account { head_guide, joined }
@@ -83,6 +83,11 @@ pub fn Valley.change(self, id: Str, make_edit: fn(edit Itinerary)) {
   var wanted = copy saved
   make_edit(edit wanted)
   _ = @ann.send(Server.outings.update(id, Edit.of(saved, wanted)))
+}
+
+// Ann says that she's running late on this stop, where 0 is the first.
+pub fn Valley.run_late(self, id: Str, stop: Int, minutes: Delay) {
+  @ann.send(Server.outings.run_late(id, @outing(id).stops[stop].id, minutes))
 }
 
 // Such as "Cave 12:00–13:00", or "Cave 12:00–13:00 canceled".
