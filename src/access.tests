@@ -1,9 +1,9 @@
-import calls { Edit }
+import calls { Edit, Seen }
 import server/access_test { Customer }
 import server/scenarios { anonymous }
 import server/two_worlds
 import ../share/itineraries { Itinerary }
-import ./outings
+import ../share/slots { today }
 import ./account { head_guide, joined, mailed_code, signed_in }
 import ./main { play }
 import ./people { invited }
@@ -11,7 +11,8 @@ import ./school { add_place, book, call_off, change, end_early, plan }
 import ./schedule
 import ./reset
 import ./bookings
-import ./valley { date, itinerary, new_stop, tomorrow }
+import ./outings
+import ./valley { at, book_outing, date, itinerary, new_stop, tomorrow }
 
 // This finds each export by itself, and fails if an instructor can see or change what's another's,
 // or use what's only for a head guide. What the whole school is meant to see is listed as shared.
@@ -62,6 +63,7 @@ test "only a head guide can tell what someone's email address is" with scenarios
       () => guide.post_call(Server.people.invite("Ann", "amy@example.com", :instructor)),
     )
     use_bookings(bo, add_place(guide, "Pillar"))
+    use_outings(bo, add_place(guide, "Cave"))
   })
 }
 
@@ -85,6 +87,7 @@ test "an instructor's bookings don't give away their email address, even in a re
       expect change(bo, anns, plan(pillar, "17:00-19:00")) fails e and e.kind is :forbidden
       expect call_off(bo, anns) fails e and e.kind is :forbidden
       use_bookings(bo, pillar)
+      use_outings(bo, add_place(guide, "Cave"))
     },
     except: ["POST /_calls/account/sign_in"],
   )
@@ -105,6 +108,7 @@ fn set_up_users(name: Str) -> Customer {
   (leaver, leaver_id) = invited("left-{name}", :head_guide)
   route = add_place(guide, "Route for {name}")
   use_bookings(instructor, route)
+  use_outings(instructor, add_place(guide, "Cave for {name}"))
   call_off(guide, book(instructor, route, "16:00-17:00"), "A notice for {name}")
   Customer {
     people: [instructor],
@@ -125,12 +129,20 @@ fn use_bookings(instructor: scenarios.TestClient, place_id: Str) {
   change(instructor, book(instructor, place_id, "09:00-12:00"), plan(place_id, "09:00-13:00"))
   call_off(instructor, book(instructor, place_id, "14:00-15:00"))
   end_early(instructor, book(instructor, place_id, "03:00-05:00"))
-  use_outings(instructor, place_id)
 }
 
 fn use_outings(instructor: scenarios.TestClient, place_id: Str) {
   wanted = itinerary(tomorrow, "09:00", [new_stop(place_id, "11:00"), new_stop(place_id, "12:00")])
   ids = instructor.send(Server.outings.add(wanted, [date("2027-03-03"), date("2027-03-04")]))
-  saved = instructor.send(Server.schedule.outing(ids[0])).outing.itinerary
+  saved = saved_as(instructor, ids[0])
   _ = instructor.send(Server.outings.update(ids[0], Edit.of(saved, Itinerary { ..saved, size: 5 })))
+  instructor.send(Server.outings.cancel(ids[1], Seen.of(saved_as(instructor, ids[1])), none))
+
+  begun = book_outing(instructor, Itinerary { ..wanted, day: date(today), from: at("03:00") })
+  instructor.send(Server.outings.run_late(begun, saved_as(instructor, begun).stops[0].id, 10))
+  instructor.send(Server.outings.end_now(begun, Seen.of(saved_as(instructor, begun)), none))
+}
+
+fn saved_as(viewer: scenarios.TestClient, id: Str) -> Itinerary {
+  viewer.send(Server.schedule.outing(id)).outing.itinerary
 }

@@ -62,10 +62,7 @@ export mutation cancel(edit db: State, edit tx: Tx, id: Text, seen: Seen<Plan>, 
     fail calls.invalid("That booking has begun. Once everyone is off the ice, end it instead.")
   }
 
-  if reason is none and saved.instructor_id != tx.user_id {
-    fail calls.invalid("Tell the instructor why.", field: "reason")
-  }
-
+  check_has_reason(tx, saved.instructor_id, reason)
   db.bookings.put(id, Booking { ..saved, cancellation: Cancellation { by_id: tx.user_id, reason } })
   notices.queue_mail(edit tx, saved.instructor_id, id)
 }
@@ -85,12 +82,23 @@ export mutation end_now(edit db: State, edit tx: Tx, id: Text, seen: Seen<Plan>)
     fail calls.invalid("That booking hasn't begun. Cancel it instead.")
   }
 
-  // It ends on a whole minute, so that the next group can book from the time that's shown.
+  db.bookings.put(id, ended_now(saved, tx, none))
+  notices.queue_mail(edit tx, saved.instructor_id, id)
+}
+
+// It ends on a whole minute, so that the next group can book from the time that's shown.
+pub fn ended_now(saved: Booking, tx: Tx, reason: Reason?) -> Booking {
   this_minute = max(school_time.start_of_minute(tx.now), saved.span.starts + 1m)
   span = Span { starts: saved.span.starts, ends: min(this_minute, saved.span.ends) }
-  early_end = EarlyEnd { by_id: tx.user_id, planned_end: saved.planned_end() }
-  db.bookings.put(id, Booking { ..saved, span, early_end })
-  notices.queue_mail(edit tx, saved.instructor_id, id)
+  early_end = EarlyEnd { by_id: tx.user_id, planned_end: saved.planned_end(), reason }
+  Booking { ..saved, span, early_end }
+}
+
+// Whoever calls off someone else's plans has to say why.
+pub fn check_has_reason(tx: Tx, instructor_id: Str, reason: Reason?) {
+  if reason is none and instructor_id != tx.user_id {
+    fail calls.invalid("Tell the instructor why.", field: "reason")
+  }
 }
 
 // The part of `span` that has to be clear for `saved` to be changed to it.

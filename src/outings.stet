@@ -1,9 +1,11 @@
 // Booking, changing and calling off an outing.
-import calls { Edit }
+import calls { Edit, Seen }
 import time { Date }
 import server/backend { Tx }
 import ../share/itineraries { Delay, Itinerary, max_days }
+import ../share/plans { Reason }
 import ./access
+import ./bookings
 import ./school_time { Span }
 import ./state { Booking, Outing, State }
 import ./stops
@@ -46,8 +48,8 @@ export mutation update(
   db.itinerary(access.outing(db, id))
 }
 
-// Extends the present stop, and moves the later ones by as much. The caller names that stop, so that
-// a request which arrives late can't extend the next one.
+// Extends the present stop, and moves the later ones by as much. The caller names that stop, so
+// that a request which arrives late can't extend the next one.
 export mutation run_late(edit db: State, edit tx: Tx, id: Text, stop_id: Text, minutes: Delay) {
   saved = access.outing_to(db, tx, id, :change)
   check_is_live(db, saved, tx.now)
@@ -73,6 +75,48 @@ fn delayed_by(stop: Booking, delay: Duration, now: Moment) -> Booking {
   if ends <= now { return stop }
   span = Span { starts: if starts <= now { starts } else { starts + delay }, ends: ends + delay }
   Booking { ..stop, span, early_end: none }
+}
+
+export mutation cancel(
+  edit db: State,
+  edit tx: Tx,
+  id: Text,
+  seen: Seen<Itinerary>,
+  reason: Reason?,
+) {
+  saved = to_call_off(db, tx, id, seen)
+  if db.as_one_booking(saved).phase(tx.now) is :under_way {
+    fail calls.invalid("That outing has begun. Once everyone is off the ice, end it instead.")
+  }
+
+  call_off_stops(edit db, edit tx, id, saved, reason)
+}
+
+export mutation end_now(
+  edit db: State,
+  edit tx: Tx,
+  id: Text,
+  seen: Seen<Itinerary>,
+  reason: Reason?,
+) {
+  saved = to_call_off(db, tx, id, seen)
+  if db.as_one_booking(saved).phase(tx.now) is :upcoming {
+    fail calls.invalid("That outing hasn't begun. Cancel it instead.")
+  }
+
+  call_off_stops(edit db, edit tx, id, saved, reason)
+}
+
+fn to_call_off(db: State, tx: Tx, id: Text, seen: Seen<Itinerary>) -> Outing {
+  saved = access.outing_to(db, tx, id, :call_off)
+  check_is_live(db, saved, tx.now)
+  seen.check_unchanged(db.itinerary(saved))
+  saved
+}
+
+fn call_off_stops(edit db: State, edit tx: Tx, id: Text, saved: Outing, reason: Reason?) {
+  bookings.check_has_reason(tx, saved.instructor_id, reason)
+  stops.call_off(edit db, tx, id, reason)
 }
 
 pub fn check_is_live(db: State, saved: Outing, now: Moment) {

@@ -135,6 +135,73 @@ test "a stop isn't changed, canceled or ended as a separate booking" {
   })
 }
 
+// ## Calling off
+
+test "canceling an outing cancels every stop, and leaves the request's other days" {
+  play(() => {
+    valley = open_valley()
+    ids = valley.ann.send(
+      Server.outings.add(valley.usual(course_days[0]), course_days[1..].map(date))
+    )
+    expect valley.end(valley.ann, ids[1]) fails e and e.message.contains("hasn't begun")
+    valley.cancel(valley.ann, ids[1])
+    expect valley.stops(ids[1]) == usual_stops.map(it => "{it} canceled")
+    expect course_days.map(day => valley.booked_on(day).size) == [4, 0, 4]
+    expect valley.cancel(valley.ann, ids[1]) fails e
+      and e.message == "That outing has been canceled."
+    expect valley.change(ids[1], _ => {}) fails e and e.message == "That outing has been canceled."
+  })
+}
+
+test "a head guide cancels someone else's outing with a reason, but not from an old screen" {
+  play(() => {
+    valley = open_valley()
+    id = valley.book_usual()
+    seen = Seen.of(valley.outing(id).itinerary)
+    valley.change(id, (edit it) => { it.stops[1].place_id = valley.gully })
+    expect valley.guide.send(Server.outings.cancel(id, seen, "Too warm")) fails e
+      and e.code == "changed_elsewhere"
+    expect valley.cancel(valley.bo, id, "I want it") fails e and e.kind is :forbidden
+    expect valley.cancel(valley.guide, id) fails e and e.message == "Tell the instructor why."
+    valley.cancel(valley.guide, id, "Too warm")
+    expect valley.outing(id).stops.all(it => it.cancellation?.reason == "Too warm")
+  })
+}
+
+test "ending an outing ends its present stop, and cancels the later ones" {
+  play(() => {
+    valley = open_valley()
+    id = valley.book_usual()
+    skip_to("10:20")
+    expect valley.cancel(valley.ann, id) fails e and e.message.contains("has begun")
+    expect valley.end(valley.bo, id, "I want it") fails e and e.kind is :forbidden
+    expect valley.end(valley.guide, id) fails e and e.message == "Tell the instructor why."
+    valley.end(valley.guide, id, "Too warm")
+    expect valley.stops(id) == [
+      "Trail 08:30–09:00",
+      "Pillar 09:00–10:20",
+      "Cave 12:00–13:00 canceled",
+      "Trail 13:00–13:30 canceled",
+    ]
+    expect valley.outing(id).phase is :over
+    expect book(valley.bo, valley.trail, "10:20-14:00") succeeds
+  })
+}
+
+test "a stop that's ended in its first minute lasts that out, and can still be extended" {
+  play(() => {
+    valley = open_valley()
+    id = valley.book_usual()
+    skip_to("12:00")
+    valley.end(valley.ann, id)
+    expect valley.stops(id)[2..] == ["Cave 12:00–12:01", "Trail 13:00–13:30 canceled"]
+    valley.run_late(id, 2, 9)
+    expect valley.stops(id)[2..] == ["Cave 12:00–12:10"]
+    expect valley.bo.send(Server.schedule.outing(id)).dropped.map(line_for)
+      == ["Trail 13:00–13:30 canceled"]
+  })
+}
+
 // ## Races and crashes
 
 const course_days = ["2027-03-08", "2027-03-09", "2027-03-10"]
@@ -177,5 +244,41 @@ test "a course is saved whole or not at all in a crash, and once if it's sent ag
     start([])
     expect count_course_stops(valley) is 0 | 12
     expect same_call.send(course).size == 3 and count_course_stops(valley) == 12
+  })
+}
+
+test "if a change races a cancellation, just one of them is saved, and all of it" {
+  play(() => {
+    valley = open_valley()
+    id = valley.book_usual()
+    seen = valley.outing(id).itinerary
+    longer = Itinerary { ..seen, stops: seen.stops + [new_stop(valley.cave, "14:00")] }
+    racers = [
+      valley.ann.new_call(Server.outings.update(id, Edit.of(seen, longer))),
+      valley.guide.new_call(Server.outings.cancel(id, Seen.of(seen), "Too warm")),
+    ]
+    simulate(only: [], () => {
+      are_saved = tasks.map_index(2, i => racers[i].send().status() == 200)
+      expect are_saved[0] != are_saved[1]
+      expect valley.booked_on("2027-03-01").size == if are_saved[0] { 5 } else { 0 }
+    })
+  })
+}
+
+test "an outing is ended whole or not at all in a crash" {
+  play(() => {
+    valley = open_valley()
+    id = valley.book_usual()
+    skip_to("10:20")
+    ending = Server.outings.end_now(id, Seen.of(valley.outing(id).itinerary), "Too warm")
+    _ = simulate(() => valley.guide.post_call(ending))
+    kill()
+    start([])
+    outing = valley.outing(id)
+    if outing.stops[1].ended_by is none {
+      expect valley.stops(id) == usual_stops
+    } else {
+      expect outing.stops[2..].all(it => it.phase is :canceled)
+    }
   })
 }

@@ -27,6 +27,7 @@ pub fn shown(db: State, id: Str, now: Moment) -> Booking {
     } else {
       none
     },
+    end_reason: saved.early_end?.reason,
     closure_reason: if saved.phase(now).is_live() { place.closure?.reason } else { none },
     cancellation: saved.cancellation.map(it => Cancellation {
       by_id: it.by_id,

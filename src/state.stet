@@ -38,7 +38,7 @@ pub data Booking {
 pub data Outing { instructor_id: Text, stop_ids: List<Text> } where 1 <= stop_ids.size <= max_stops
 
 pub data Cancellation { by_id: Text, reason: Reason? }
-pub data EarlyEnd { by_id: Text, planned_end: Moment }
+pub data EarlyEnd { by_id: Text, planned_end: Moment, reason: Reason? = none }
 
 pub fn Booking.holds_ground(self) -> Bool { @cancellation is none }
 

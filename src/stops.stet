@@ -72,6 +72,17 @@ pub fn time_to_clear(saved: Booking?, wanted: Booking, now: Moment) -> Span? {
   }
 }
 
+// Ends the present stop, if there is one, and cancels those that are still to come.
+pub fn call_off(edit db: State, tx: Tx, outing_id: Text, reason: Reason?) {
+  for id in db.held_stop_ids(outing_id) {
+    match db.stop(id).phase(tx.now) {
+      :upcoming => cancel(edit db, tx, id, reason)
+      :under_way => db.bookings.put(id, bookings.ended_now(db.stop(id), tx, reason))
+      :over | :canceled => {}
+    }
+  }
+}
+
 fn cancel(edit db: State, tx: Tx, id: Text, reason: Reason?) {
   saved = db.stop(id)
   if saved.phase(tx.now) is not :upcoming {

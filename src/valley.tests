@@ -3,7 +3,7 @@
 //   Pillar   Gully      Cave
 //        \   /
 //        Trail
-import calls { Edit }
+import calls { Edit, Seen }
 import time { Date, TimeOfDay }
 import server/scenarios { TestClient }
 import ../share/itineraries { Delay, Itinerary, Outing, Stop }
@@ -88,6 +88,14 @@ pub fn Valley.change(self, id: Str, make_edit: fn(edit Itinerary)) {
 // Ann says that she's running late on this stop, where 0 is the first.
 pub fn Valley.run_late(self, id: Str, stop: Int, minutes: Delay) {
   @ann.send(Server.outings.run_late(id, @outing(id).stops[stop].id, minutes))
+}
+
+pub fn Valley.cancel(self, user: TestClient, id: Str, reason: Reason? = none) {
+  user.send(Server.outings.cancel(id, Seen.of(@outing(id).itinerary), reason))
+}
+
+pub fn Valley.end(self, user: TestClient, id: Str, reason: Reason? = none) {
+  user.send(Server.outings.end_now(id, Seen.of(@outing(id).itinerary), reason))
 }
 
 // Such as "Cave 12:00–13:00", or "Cave 12:00–13:00 canceled".
