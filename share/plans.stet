@@ -40,6 +40,17 @@ pub fn Booking.party(self) -> Text { "{@plan.group} ({@instructor})" }
 
 pub fn Booking.summary(self) -> Text { "{@party()} on {@place_name}, {@plan.slot.label()}" }
 
+// A stop leads to its outing's page.
+pub fn page_of(booking_id: Str, outing_id: Text?) -> Href {
+  if outing_id is some(id) { "/outings/{id}" } else { "/bookings/{booking_id}" }
+}
+
+// Leaves out all but the first of each outing's stops.
+pub fn one_for_each_group(bookings: [Booking]) -> List<Booking> {
+  var seen = Set<Text>()
+  bookings.filter(booking => seen.add(booking.outing_id else booking.id))
+}
+
 // One day's bookings, without those that were canceled. `today` and `time_now` are the school's.
 pub data Day {
   date: Date,

@@ -65,9 +65,7 @@ export mutation close(edit db: State, edit tx: Tx, id: Text, reason: Reason) {
   var place = access.open_place(db, id)
   place.closure = Closure { reason, by_id: tx.user_id, at: tx.now }
   db.places.put(id, place)
-  for booking in affected_by(db, id, tx.now).on_it {
-    notices.queue_mail(edit tx, booking.instructor_id, booking.id)
-  }
+  notices.queue_closure_mails(edit tx, affected_by(db, id, tx.now).on_it)
 }
 
 // `seen` has the closure that the head guide was shown, so they can't lift a newer one unread.

@@ -3,9 +3,11 @@ import server/scenarios {
   PeerResponse, checkpoint, kill, last_as_reply, move_clock, set_peer, start, wait,
 }
 import ../share/slots { slot }
+import ./closures
 import ./main { play }
 import ./people { invited }
-import ./school { book, call_off, end_early, open_school }
+import ./school { book, call_off, end_early, open_school, skip_to }
+import ./valley { Valley, line_for, open_valley, tomorrow }
 
 test "a closure is emailed to those booked on the place, unless they've left the school"
     with scenarios {
@@ -245,5 +247,142 @@ test "a notice is shown just from 14 days before its booking until it was due to
         expect school.ann.send(Server.notices.mine()).size == if is_due { 1 } else { 0 }
       }
     }
+  })
+}
+
+// ## Outings
+
+fn told(valley: Valley) -> List<Text> {
+  valley.ann.send(Server.notices.mine()).map(it => "{it.headline} | {it.detail}")
+}
+
+test "a closure gives one email and one notice for each outing, and lists all its stops"
+    with scenarios {
+  play(() => {
+    valley = open_valley()
+    id = valley.book_usual()
+    skip_to("08:00")
+    since = checkpoint()
+    valley.close(valley.trail, "Avalanche")
+    wait(30s)
+    expect since.outgoing_calls("MAIL").size == 1
+    sent = last_as_reply(since.outgoing_calls("MAIL ann@example.com"))
+    expect sent.contains("Trail is closed: Avalanche")
+      and sent.contains("https://app.example/outings/{id}")
+    expect told(valley) == [
+      "Trail is closed: Avalanche | You have it for Intro on Mon Mar 1, 08:30–09:00 and 13:00–13:30.",
+    ]
+    expect valley.guide.send(Server.closures.affected(valley.trail)).on_it.map(line_for)
+      == ["Trail 08:30–09:00", "Trail 13:00–13:30"]
+
+    skip_to("10:00")
+    valley.close(valley.cave, "Flooded")
+    wait(30s)
+    expect since.outgoing_calls("MAIL").size == 2
+    expect told(valley) == [
+      "Cave is closed: Flooded | You have it for Intro on Mon Mar 1, 12:00–13:00.",
+      "Trail is closed: Avalanche | You have it for Intro on Mon Mar 1, 13:00–13:30.",
+    ]
+  })
+}
+
+test "each day of a course is told of a closure by itself" with scenarios {
+  play(() => {
+    valley = open_valley()
+    _ = (
+      valley.book_usual(),
+      valley.book_usual(tomorrow),
+      book(valley.ann, valley.trail, "15:00-16:00"),
+    )
+    since = checkpoint()
+    valley.close(valley.trail, "Avalanche")
+    wait(30s)
+    expect since.outgoing_calls("MAIL").size == 3 and told(valley).size == 3
+  })
+}
+
+test "a late email about a closure is sent just while the outing still has a stop there"
+    with scenarios {
+  since_then = each("first stop over", "first stop moved", "both moved", "canceled")
+  play(() => {
+    valley = open_valley()
+    id = valley.book_usual()
+    set_peer("smtp", :down)
+    valley.close(valley.trail, "Avalanche")
+    wait(30s)
+    match since_then {
+      "first stop over" => skip_to("10:00")
+      "canceled" => valley.cancel(valley.guide, id, "Too warm")
+      else => valley.change(id, (edit it) => {
+        it.stops[0].place_id = valley.cave
+        if since_then == "both moved" { it.stops[3].place_id = valley.cave }
+      })
+    }
+
+    kill()
+    since = checkpoint()
+    set_peer("smtp", :ok)
+    start([])
+    wait(15m)
+    sent = since.outgoing_calls("MAIL")
+    expect sent.size == if since_then == "both moved" { 0 } else { 1 }
+    expect sent.is_empty()
+      or last_as_reply(sent)
+        .contains(if since_then == "canceled" { "Too warm" } else { "Avalanche" })
+  })
+}
+
+test "calling off someone else's outing gives one email and one notice, until it was due to end"
+    with scenarios {
+  (time, headline) = each(
+    ("08:00", "Head guide canceled your outing: Too warm"),
+    ("10:20", "Head guide ended your outing at 10:20: Too warm"),
+    ("13:10", "Head guide ended your outing at 13:10: Too warm"),
+  )
+  play(() => {
+    valley = open_valley()
+    id = valley.book_usual()
+    skip_to(time)
+    since = checkpoint()
+    if time == "08:00" {
+      valley.cancel(valley.guide, id, "Too warm")
+    } else {
+      valley.end(valley.guide, id, "Too warm")
+    }
+
+    valley.close(valley.cave, "Flooded")
+    wait(30s)
+    expect since.outgoing_calls("MAIL").size == 1
+    expect last_as_reply(since.outgoing_calls("MAIL ann@example.com")).contains(headline)
+    skip_to("13:29")
+    expect valley.ann.send(Server.notices.mine()).map(it => it.headline) == [headline]
+    skip_to("13:30")
+    expect told(valley).is_empty()
+  })
+}
+
+test "an instructor isn't told of what they did to their own outing" with scenarios {
+  play(() => {
+    valley = open_valley()
+    (id, next) = (valley.book_usual(), valley.book_usual(tomorrow))
+    since = checkpoint()
+    valley.change(id, (edit it) => { _ = it.stops.remove(0) })
+    valley.cancel(valley.ann, next)
+    skip_to("10:20")
+    valley.end(valley.ann, id)
+    wait(30s)
+    expect since.outgoing_calls("MAIL").is_empty() and told(valley).is_empty()
+  })
+}
+
+test "a notice about an outing is shown from 14 days before the outing starts" with scenarios {
+  play(() => {
+    valley = open_valley()
+    _ = valley.book_usual("2027-03-15")
+    valley.close(valley.cave, "Flooded")
+    skip_to("08:29")
+    expect told(valley).is_empty()
+    skip_to("08:30")
+    expect told(valley).size == 1
   })
 }

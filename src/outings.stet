@@ -6,6 +6,7 @@ import ../share/itineraries { Delay, Itinerary, max_days }
 import ../share/plans { Reason }
 import ./access
 import ./bookings
+import ./notices
 import ./school_time { Span }
 import ./state { Booking, Outing, State }
 import ./stops
@@ -117,6 +118,7 @@ fn to_call_off(db: State, tx: Tx, id: Text, seen: Seen<Itinerary>) -> Outing {
 fn call_off_stops(edit db: State, edit tx: Tx, id: Text, saved: Outing, reason: Reason?) {
   bookings.check_has_reason(tx, saved.instructor_id, reason)
   stops.call_off(edit db, tx, id, reason)
+  notices.queue_outing_mail(edit tx, saved.instructor_id, id, none)
 }
 
 pub fn check_is_live(db: State, saved: Outing, now: Moment) {

@@ -35,6 +35,7 @@ pub fn add(edit router: backend.Router) {
   backend.add_sign_out(edit router, database)
   router.background(() => account_mail.send_links(database))
   router.background(() => notices.send_mails())
+  router.background(() => notices.send_outing_mails())
 }
 
 // Says who sent each request.
