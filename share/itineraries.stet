@@ -31,3 +31,10 @@ pub data Outing {
   phase: Phase,
   stops: List<Booking>,  // in order, with any that were canceled by calling it off
 }
+
+// The stop whose status is the outing's: one on a closed place, or else the first that isn't over.
+pub fn Outing.telling_stop(self) -> Booking {
+  @stops.first_where(it => it.closure_reason is not none)
+    else @stops.first_where(it => it.phase.is_live())
+    else @stops[0]
+}

@@ -40,6 +40,8 @@ pub fn Booking.party(self) -> Text { "{@plan.group} ({@instructor})" }
 
 pub fn Booking.summary(self) -> Text { "{@party()} on {@place_name}, {@plan.slot.label()}" }
 
+pub fn Booking.page(self) -> Href { page_of(@id, @outing_id) }
+
 // A stop leads to its outing's page.
 pub fn page_of(booking_id: Str, outing_id: Text?) -> Href {
   if outing_id is some(id) { "/outings/{id}" } else { "/bookings/{booking_id}" }

@@ -18,6 +18,9 @@
 .banner > div { flex: 1; min-width: 0; overflow-wrap: anywhere }
 .bookings small { white-space: normal }
 .bookings time { white-space: nowrap }
+.facts { display: grid; grid-template-columns: auto minmax(0, 1fr); gap: 0.75rem 1.25rem; margin: 0 }
+.facts dt { color: var(--muted-foreground) }
+.facts dd { margin: 0; overflow-wrap: anywhere }
 .invitation { max-width: none; margin-block-start: 2rem }
 .notes { max-width: 45rem; white-space: pre-line; overflow-wrap: anywhere }
 .field-row { display: grid; grid-template-columns: repeat(auto-fit, minmax(8rem, 1fr)); gap: 0.75rem; align-items: start }

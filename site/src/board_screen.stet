@@ -136,7 +136,9 @@ view Upset(notice: Notice) {
   <div class="alert warning banner upset">
     <Icon name={icons.triangle_alert}/>
     <div><strong>{notice.headline}</strong><p>{notice.detail}</p></div>
-    <a class="button small" href="/bookings/{notice.booking_id}">"View booking"</a>
+    <a class="button small" href={plans.page_of(notice.booking_id, notice.outing_id)}>
+      if notice.outing_id is none { "View booking" } else { "View outing" }
+    </a>
   </div>
 }
 

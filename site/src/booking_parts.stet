@@ -40,7 +40,7 @@ pub view BookingList(bookings: [Booking], empty: Str = "") {
       for booking in bookings {
         <li>
           <div>
-            <a href="/bookings/{booking.id}">{booking.party()}</a>
+            <a href={booking.page()}>{booking.party()}</a>
             <small>"{booking.place_name} · " <time>{booking.plan.slot.label()}</time></small>
           </div>
           <StatusBadge booking={booking}/>

@@ -1,5 +1,6 @@
 // One booking, with the ground that it reserves.
 import calls
+import router
 import widgets/dialog
 import ../../share/places { Book }
 import ../../share/plans { Booking }
@@ -17,6 +18,9 @@ view BookingScreen(id: Text) at "/bookings/{id}" in Shell {
   live page = await Server.schedule.one(id)
   live booking = @page.booking
   var is_changing = false
+
+  // A stop has no page of its own.
+  task lead_to_outing { if @booking.outing_id is not none { router.replace(@booking.page()) } }
 
   <title>"{@booking.plan.group} on {@booking.place_name}"</title>
   <main class="flow">

@@ -81,7 +81,7 @@ view Bar(obstacle: Obstacle, scale: Scale) {
     class.over-group={obstacle.relation is :beneath}
     style.left="{scale.left(@booking.plan.slot)}%"
     style.width="{scale.width(@booking.plan.slot)}%"
-    href="/bookings/{@booking.id}"
+    href={@booking.page()}
     data-tip={@booking.summary()}
   >
     <span>{obstacle.label()}</span>

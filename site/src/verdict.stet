@@ -60,7 +60,7 @@ pub view VerdictNotice(book: Book, place: Place, verdict: Verdict) {
             booking = obstacle.booking
             <li>
               <div>
-                <a href="/bookings/{booking.id}">
+                <a href={booking.page()}>
                   "{booking.party()}, {booking.plan.slot.hours()}"
                 </a>
                 <small>{explain(book, place, obstacle)}</small>
