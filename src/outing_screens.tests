@@ -57,3 +57,68 @@ test "a stop leads to its outing from the board, a place, a notice and its own a
     expect tab.address() == "/outings/{id}"
   })
 }
+
+test "the board and a closure count an outing's group and its people once"
+    with scenarios, test_tabs {
+  play(() => {
+    valley = open_valley()
+    _ = valley.book_usual(tomorrow)
+    tab = valley.guide.open_tab("/?date={tomorrow}")
+    expect tab.is_visible("1 booking, for 4 people.")
+      and tab.texts(css(".weekday"))[1] == "Tue 2 1 out"
+    _ = book(valley.ann, valley.trail, "15:00-16:00", day: tomorrow)
+    wait(3s)
+    expect tab.is_visible("2 bookings, for 8 people.")
+      and tab.texts(css(".weekday"))[1] == "Tue 2 2 out"
+
+    tab.visit("/places/{valley.trail}")
+    tab.click("Close to bookings")
+    expect tab.is_visible("This affects 2 bookings, for 8 people.")
+  })
+}
+
+fn rows(tab: BrowserTab) -> List<Text> { tab.texts(css("tbody tr")) }
+
+test "an outing is one row under Bookings, and is past once its last stop is"
+    with scenarios, test_tabs {
+  play(() => {
+    valley = open_valley()
+    (id, next) = (valley.book_usual(), valley.book_usual(tomorrow))
+    _ = book(valley.bo, valley.gully, "09:00-13:00", group: "Teens")
+    valley.change(next, (edit it) => { _ = it.stops.remove(2) })
+    valley.cancel(valley.ann, next)
+    skip_to("10:20")
+    tab = valley.ann.open_tab("/bookings?show=everyone")
+    expect rows(tab) == [
+      "Intro Mon Mar 1, 08:30–13:30 Trail → Pillar → Cave → Trail Ann 4 On the ice",
+      "Teens Mon Mar 1, 09:00–13:00 Gully Bo 4 On the ice",
+      "Intro Tue Mar 2, 08:30–13:30 Trail → Pillar → Trail Ann 4 Canceled",
+    ]
+    tab.click("Last 90 days")
+    expect tab.count(css("tbody a")) == 0
+
+    valley.end(valley.ann, id)
+    wait(3s)
+    expect rows(tab) == ["Intro Mon Mar 1, 08:30–10:20 Trail → Pillar Ann 4 Over"]
+    tab.click("Mine")
+    expect tab.texts(css("tbody time")) == ["Tue Mar 2, 08:30–13:30"]
+    tab.click(css("tbody a"))
+    expect tab.address() == "/outings/{next}"
+  })
+}
+
+test "filtering Bookings by a place finds the outings that stop there" with scenarios, test_tabs {
+  play(() => {
+    valley = open_valley()
+    _ = valley.book_usual()
+    _ = book(valley.ann, valley.cave, "14:00-15:00", group: "Snack")
+    _ = book(valley.ann, valley.gully, "15:00-16:00", group: "Teens")
+    tab = valley.ann.open_tab("/bookings")
+    tab.click("Filter by Place")
+    tab.click("Cave")
+    expect tab.texts(css("tbody a")) == ["Intro", "Snack"]
+    tab.click("Gully")
+    tab.click("Cave")
+    expect tab.texts(css("tbody a")) == ["Teens"]
+  })
+}

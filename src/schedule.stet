@@ -107,14 +107,39 @@ export query outing(_: User, db: State, now: Now, id: Text) -> OutingPage {
   }
 }
 
-// Every booking whose time isn't over, including those that were canceled.
+// Every single booking whose time isn't over, including those that were canceled.
 export query upcoming(_: User, db: State, now: Now) -> List<Booking> {
-  listed(db, db.bookings_ending_after(now), now)
+  listed(db, singles(db, db.bookings_ending_after(now)), now)
 }
 
-// The bookings that ended in the last 90 days, latest first.
+export query upcoming_outings(_: User, db: State, now: Now) -> List<Outing> {
+  outings_ended_by(db, db.bookings_ending_after(now), now)
+}
+
+// The single bookings that ended in the last 90 days, latest first.
 export query recent(_: User, db: State, now: Now) -> List<Booking> {
-  listed(db, db.bookings_ending_between(now - 24h * 90, now), now).reversed()
+  listed(db, singles(db, ended_lately(db, now)), now).reversed()
+}
+
+export query recent_outings(_: User, db: State, now: Now) -> List<Outing> {
+  outings_ended_by(db, ended_lately(db, now), now)
+}
+
+fn ended_lately(db: State, now: Moment) -> List<Text> {
+  db.bookings_ending_between(now - 24h * 90, now)
+}
+
+fn singles(db: State, ids: [Text]) -> List<Text> {
+  ids.filter(id => db.bookings.get(id)?.outing_id is none)
+}
+
+// The outings that have one of these bookings as their last stop.
+fn outings_ended_by(db: State, ids: [Text], now: Moment) -> List<Outing> {
+  ids.filter_map(id => {
+    outing_id = try db.bookings.get(id)?.outing_id
+    if db.planned_stop_ids(access.outing(db, outing_id)).last() != id { return none }
+    shown_outing(db, outing_id, now)
+  })
 }
 
 // With no date, this gives today.
@@ -128,7 +153,7 @@ pub fn day_of(db: State, date: Date, now: Moment) -> Day {
   Day {
     date,
     bookings: listed(db, held_on(db, date), now),
-    week: week.map(it => Weekday { date: it, group_count: held_on(db, it).size }),
+    week: week.map(it => Weekday { date: it, group_count: count_groups(db, held_on(db, it)) }),
     today: clock.date,
     time_now: clock.time,
   }
@@ -136,4 +161,8 @@ pub fn day_of(db: State, date: Date, now: Moment) -> Day {
 
 fn held_on(db: State, date: Date) -> List<Text> {
   ground.held_during(db, school_time.whole_day(date))
+}
+
+fn count_groups(db: State, ids: [Text]) -> Int {
+  Set.of(ids.map(id => db.bookings.get(id)?.outing_id else id)).size
 }

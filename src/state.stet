@@ -158,7 +158,7 @@ pub fn State.held_stop_ids(self, outing_id: Text) -> List<Text> {
 }
 
 // The stops that the outing still has, or had when it was canceled.
-fn State.planned_stop_ids(self, outing: Outing) -> List<Text> {
+pub fn State.planned_stop_ids(self, outing: Outing) -> List<Text> {
   held = outing.stop_ids.filter(id => @stop(id).holds_ground())
   if held.is_empty() { outing.stop_ids } else { held }
 }

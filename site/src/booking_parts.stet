@@ -1,9 +1,11 @@
 // The ways that a booking is drawn on several screens.
 import ../../share/plans { Booking }
 
+// An outing counts as one booking, however many of its stops are here.
 pub fn headcount(bookings: [Booking]) -> Text {
-  people = bookings.sum(booking => Int(booking.plan.size))
-  "{bookings.size.with_noun("booking", "bookings")}, for {people.with_noun("person", "people")}"
+  groups = plans.one_for_each_group(bookings)
+  people = groups.sum(booking => Int(booking.plan.size))
+  "{groups.size.with_noun("booking", "bookings")}, for {people.with_noun("person", "people")}"
 }
 
 pub fn status_of(booking: Booking) -> Text {

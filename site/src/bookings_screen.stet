@@ -1,8 +1,11 @@
 // The school's bookings, as a table.
 import fields
-import extra/data_table { DataTable }
+import extra/data_table { DataTable, Query }
+import icons { Icon }
+import widgets/menus
 import widgets/tabs
-import ../../share/plans { Booking }
+import ../../share/itineraries { Outing }
+import ../../share/plans { Booking, Plan }
 import ../../src/account
 import ../../src/schedule
 import ./booking_parts { StatusBadge, status_of }
@@ -14,10 +17,11 @@ table Showing | label: Str     | empty: Str {
   past        | "Last 90 days" | "No booking has ended in the last 90 days."
 }
 
-// `starts` is only for sorting by.
+// A single booking or a whole outing. `starts` is only for sorting by, and `places` for filtering.
 data Row {
   starts: Text,
   place: Text,
+  places: List<Text>,
   group: Text,
   size: Int,
   instructor: Text,
@@ -29,7 +33,9 @@ Row is fields.Fields
 
 view BookingsScreen(edit show: Showing = :mine) at "/bookings" in Shell {
   live me = await Server.account.me()
-  live upcoming = await Server.schedule.upcoming()
+  live singles = await Server.schedule.upcoming()
+  live outings = await Server.schedule.upcoming_outings()
+  live upcoming = rows_for(@singles, @outings)
 
   <title>"Bookings"</title>
   <main class="flow">
@@ -46,10 +52,10 @@ view BookingsScreen(edit show: Showing = :mine) at "/bookings" in Shell {
     <tabs.Panel id="bookings">
       match @show {
         :mine => <BookingTable
-          bookings={@upcoming.filter(it => it.instructor_id == @me.id)}
+          rows={@upcoming.filter(it => it.booking.instructor_id == @me.id)}
           empty={@show.empty}
         />
-        :everyone => <BookingTable bookings={@upcoming} empty={@show.empty}/>
+        :everyone => <BookingTable rows={@upcoming} empty={@show.empty}/>
         :past => <PastBookings/>
       }
     </tabs.Panel>
@@ -57,27 +63,44 @@ view BookingsScreen(edit show: Showing = :mine) at "/bookings" in Shell {
 }
 
 view PastBookings() {
-  live recent = Server.schedule.recent()
+  live singles = Server.schedule.recent()
+  live outings = Server.schedule.recent_outings()
+  live recent = if @singles is some(singles) and @outings is some(outings) {
+    rows_for(singles.reversed(), outings).reversed()
+  } else {
+    none
+  }
 
-  <BookingTable bookings={@recent} empty={Showing.past.empty}/>
+  <BookingTable rows={@recent} empty={Showing.past.empty}/>
 }
 
-view BookingTable(bookings: List<Booking>?, empty: Str) {
+view BookingTable(rows: List<Row>?, empty: Str) {
+  var query = Query {}
   live columns = [
     data_table.column("group", "Group"),
     data_table.column("starts", "When"),
-    data_table.column("place", "Place", filter: true),
+    data_table.column("place", "Place", cell_class: "wrap"),
     data_table.column("instructor", "Instructor", filter: true),
     data_table.column("size", "People", numeric: true),
     data_table.column("status", "Status", filter: true),
   ]
-  live table =
-    data_table.table(bookings.map(all => all.map(row_for)), row => row.booking.id, @columns)
+
+  // The table's own filter would miss an outing, which is at several places.
+  live wanted = @query.filter_values("place")
+  live table = data_table.table(
+    rows.map(all => all.filter(row => @wanted.is_empty() or row.places.any(it => @wanted.has(it)))),
+    row => row.booking.id,
+    @columns,
+    @query,
+    own_filters: ["place"],
+    on.query: @query = value,
+  )
 
   <DataTable table={@table} label="Bookings" empty={empty}>
+    view filters() { <PlaceFilter rows={rows else []} query={@query} on.change={@table.show(value)}/> }
     view cell(row, field) {
       match field {
-        "group" => <a class="row-link" href="/bookings/{row.booking.id}">{row.group}</a>
+        "group" => <a class="row-link" href={row.booking.page()}>{row.group}</a>
         "starts" => <time>{row.booking.plan.slot.label()}</time>
         "status" => <StatusBadge booking={row.booking}/>
         else => "{@table.cell_text(row, field)}"
@@ -86,10 +109,43 @@ view BookingTable(bookings: List<Booking>?, empty: Str) {
   </DataTable>
 }
 
-fn row_for(booking: Booking) -> Row {
+view PlaceFilter(rows: List<Row>, query: Query, on.change: Query) {
+  live wanted = query.filter_values("place")
+  live names = Set.of(rows.flat_map(row => row.places) + @wanted).keys().sorted()
+
+  <menus.Popover popup_label="Places" aria-label="Filter by Place">
+    view label() {
+      <Icon name={icons.list_filter}/>"Place"
+      if not @wanted.is_empty() { <span class="badge">"{@wanted.size}"</span> }
+    }
+    <div class="stack">
+      for name in @names {
+        <label>
+          <input type="checkbox" checked={@wanted.has(name)} on.change={on.change(query.with_filter("place", name, checked))}/>
+          {name}
+        </label>
+      }
+    </div>
+  </menus.Popover>
+}
+
+// In the order that they start.
+fn rows_for(singles: [Booking], outings: [Outing]) -> List<Row> {
+  rows = singles.map(booking => row_for(booking, [booking.place_name])) + outings.map(outing_row)
+  rows.sorted_by(row => (row.booking.plan.slot.day, row.booking.plan.slot.from))
+}
+
+fn outing_row(outing: Outing) -> Row {
+  stop = outing.telling_stop()
+  whole = Booking { ..stop, plan: Plan { ..stop.plan, slot: outing.itinerary.slot() } }
+  row_for(whole, outing.stops[..outing.itinerary.stops.size].map(it => it.place_name))
+}
+
+fn row_for(booking: Booking, take places: List<Text>) -> Row {
   Row {
     starts: "{booking.plan.slot.day} {booking.plan.slot.from}",
-    place: booking.place_name,
+    place: places.join(" → "),
+    places,
     group: booking.plan.group,
     size: booking.plan.size,
     instructor: booking.instructor,
