@@ -1,7 +1,7 @@
 // What an instructor asks for in an outing, and how one is shown.
 import time { Date, TimeOfDay }
 import ./plans { Booking, GroupName, GroupSize, Phase }
-import ./slots { Slot }
+import ./slots { Slot, at_minute, minute_of }
 
 pub const max_stops = 8
 pub const max_days = 7
@@ -19,6 +19,13 @@ pub fn Itinerary.slot(self) -> Slot {
 
 pub fn Itinerary.slot_of_stop(self, i: Int) -> Slot {
   Slot { day: @day, from: if i == 0 { @from } else { @stops[i - 1].until }, until: @stops[i].until }
+}
+
+// Each stop keeps its length, so they have to fit in the rest of the day.
+pub fn Itinerary.starting_at(self, from: TimeOfDay) -> Itinerary {
+  shift = minute_of(from) - minute_of(@from)
+  stops = @stops.map(stop => Stop { ..stop, until: at_minute(minute_of(stop.until) + shift) })
+  Itinerary { ..self, from, stops }
 }
 
 pub type Delay = Int where 1 <= it <= 180, "Enter from 1 to 180 minutes."

@@ -1,5 +1,6 @@
 // How the page works out who stands in the way of a request, as it's typed. This only advises. The
 // server decides, in src/ground.stet, and src/ground.tests checks that the two agree.
+import time { Date, TimeOfDay }
 import ./fall_lines { Link, fall_zone }
 import ./plans { Booking }
 import ./slots { Slot, at_minute, minute_of }
@@ -38,6 +39,13 @@ pub fn relation_of(links: [Link], other: Text, own: Text) -> Relation? {
   if other == own { return :same_place }
   if fall_zone(links, other).has(own) { return :overhead }
   if fall_zone(links, own).has(other) { :beneath } else { none }
+}
+
+// What's left of the working day, stretched to include the slot that was wanted.
+pub fn hours_to_offer(wanted: Slot, today: Date, time_now: TimeOfDay) -> Slot {
+  opens = min(at_minute(7 * 60), wanted.from)
+  from = if wanted.day == today { max(opens, time_now) } else { opens }
+  Slot { day: wanted.day, from, until: max(at_minute(18 * 60), wanted.until) }
 }
 
 const shortest_useful_minutes = 30

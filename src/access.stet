@@ -1,7 +1,7 @@
 // Who may do what. Everyone who is signed in may read the whole book, so this is about changing it.
 // Mutations ask here, and don't test the caller themselves.
 import calls
-import server/backend { Tx }
+import server/backend { Tx, User }
 import ./roles { Role, is_head_guide }
 import ./state { Booking, Outing, Place, State }
 
@@ -56,6 +56,12 @@ pub fn outing_to(db: State, tx: Tx, id: Str, action: BookingAction) -> Outing {
   }
 
   saved
+}
+
+pub fn check_may_change_outing(db: State, user: User, id: Str) {
+  if refusal(user.id, user.role, outing(db, id).instructor_id, :change) is some(reason) {
+    fail calls.forbidden(reason)
+  }
 }
 
 // Returns why the user may not do `action`, or none if they may. The page is told this too, so it

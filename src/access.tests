@@ -11,6 +11,7 @@ import ./school { add_place, book, call_off, change, end_early, plan }
 import ./schedule
 import ./reset
 import ./bookings
+import ./outing_preview
 import ./outings
 import ./valley { at, book_outing, date, itinerary, new_stop, tomorrow }
 
@@ -21,6 +22,7 @@ test "each route keeps users apart" with scenarios {
   access_test.run(play, set_up_users, [
     :shared("/_calls/closures/affected"),
     :shared("/_calls/links/clashing"),
+    :shared("/_calls/outing_preview/check"),
     :shared("/_calls/reset/*"),
     :shared("/_calls/route_book/contents"),
     :shared("/_calls/route_book/one"),
@@ -84,6 +86,8 @@ test "an instructor's bookings don't give away their email address, even in a re
       )
       anns = copy bo.send(Server.schedule.upcoming())[0].id
       expect book(bo, pillar, "17:00-18:00") fails e and e.message.contains("Intro (Ann)")
+      overlapping = itinerary(today, "17:00", [new_stop(pillar, "18:00")])
+      expect bo.post_call(Server.outing_preview.check(none, overlapping, [])).contains("Ann")
       expect change(bo, anns, plan(pillar, "17:00-19:00")) fails e and e.kind is :forbidden
       expect call_off(bo, anns) fails e and e.kind is :forbidden
       use_bookings(bo, pillar)
@@ -135,6 +139,7 @@ fn use_outings(instructor: scenarios.TestClient, place_id: Str) {
   wanted = itinerary(tomorrow, "09:00", [new_stop(place_id, "11:00"), new_stop(place_id, "12:00")])
   ids = instructor.send(Server.outings.add(wanted, [date("2027-03-03"), date("2027-03-04")]))
   saved = saved_as(instructor, ids[0])
+  _ = instructor.send(Server.outing_preview.check(none, wanted, []))
   _ = instructor.send(Server.outings.update(ids[0], Edit.of(saved, Itinerary { ..saved, size: 5 })))
   instructor.send(Server.outings.cancel(ids[1], Seen.of(saved_as(instructor, ids[1])), none))
 

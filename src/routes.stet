@@ -8,6 +8,7 @@ import ./bookings
 import ./schedule
 import ./closures
 import ./notices
+import ./outing_preview
 import ./outings
 import ./people
 import ./reset
@@ -27,6 +28,7 @@ pub fn add(edit router: backend.Router) {
   closures.add_routes(edit router)
   links.add_routes(edit router)
   notices.add_routes(edit router)
+  outing_preview.add_routes(edit router)
   outings.add_routes(edit router)
   people.add_routes(edit router)
   reset.add_routes(edit router)

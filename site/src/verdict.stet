@@ -4,7 +4,7 @@ import ../../share/fall_lines { way_down }
 import ../../share/obstacles { Obstacle }
 import ../../share/places { Book, Place }
 import ../../share/plans { Day, late_start_minutes }
-import ../../share/slots { Slot, at_minute, clock, minute_of }
+import ../../share/slots { Slot, clock, minute_of }
 
 pub type Verdict = clear | loading | refused(Text) | blocked(List<Obstacle>)
 
@@ -90,7 +90,7 @@ fn fall_line(book: Book, top: Text, bottom: Text) -> Text {
 pub view Alternatives(book: Book, day: Day, place: Place, wanted: Slot, on.pick: Slot) {
   live taken =
     obstacles.in_line_with(book.links, day.bookings, place.id).map(it => it.booking.plan.slot)
-  live searched = hours_to_offer(day, wanted)
+  live searched = obstacles.hours_to_offer(Slot { ..wanted, day: day.date }, day.today, day.time_now)
   live offered = obstacles.alternatives(wanted, @taken, @searched)
 
   <div class="row alternatives">
@@ -105,11 +105,4 @@ pub view Alternatives(book: Book, day: Day, place: Place, wanted: Slot, on.pick:
       <button type="button" class="small" on.click={on.pick(slot)}>{slot.hours()}</button>
     }
   </div>
-}
-
-// What's left of the working day, stretched to include the slot that was wanted.
-fn hours_to_offer(day: Day, wanted: Slot) -> Slot {
-  opens = min(at_minute(7 * 60), wanted.from)
-  from = if day.date == day.today { max(opens, day.time_now) } else { opens }
-  Slot { day: day.date, from, until: max(at_minute(18 * 60), wanted.until) }
 }
