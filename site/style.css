@@ -21,6 +21,11 @@
 .facts { display: grid; grid-template-columns: auto minmax(0, 1fr); gap: 0.75rem 1.25rem; margin: 0 }
 .facts dt { color: var(--muted-foreground) }
 .facts dd { margin: 0; overflow-wrap: anywhere }
+.verdict { display: grid; gap: 0.25rem }
+.verdict .alert, .verdict .list { margin-block: 0 }
+.verdict small { white-space: normal }
+.alternatives { --gap: 0.375rem }
+.alternatives > span { flex-basis: 100% }
 .invitation { max-width: none; margin-block-start: 2rem }
 .notes { max-width: 45rem; white-space: pre-line; overflow-wrap: anywhere }
 .field-row { display: grid; grid-template-columns: repeat(auto-fit, minmax(8rem, 1fr)); gap: 0.75rem; align-items: start }

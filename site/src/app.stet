@@ -6,6 +6,7 @@ import ./account_screen
 import ./board_screen
 import ./booking_screen
 import ./bookings_screen
+import ./new_outing_screen
 import ./outing_screen
 import ./people_screen
 import ./place_screen

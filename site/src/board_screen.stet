@@ -51,6 +51,9 @@ view BoardScreen(
           if @day.bookings.is_empty() { "Nobody is booked." } else { "{headcount(@day.bookings)}." }
         </p>
       </hgroup>
+      if not @book.places.is_empty() {
+        <a class="button" href="/outings/new?date={@slot.day}"><Icon name={icons.route}/>"Book an outing"</a>
+      }
       <WeekStrip day={@day} on.pick={@date = value}/>
     </div>
     if @book.places.is_empty() {

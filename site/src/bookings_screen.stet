@@ -39,7 +39,10 @@ view BookingsScreen(edit show: Showing = :mine) at "/bookings" in Shell {
 
   <title>"Bookings"</title>
   <main class="flow">
-    <h1>"Bookings"</h1>
+    <header>
+      <h1>"Bookings"</h1>
+      <a class="button" href="/outings/new"><Icon name={icons.route}/>"Book an outing"</a>
+    </header>
     <tabs.Tabs
       id="bookings"
       aria-label="Which bookings"

@@ -82,7 +82,7 @@ fn closure_allows(saved: Slot, wanted: Slot, began_before_closure: Bool) -> Bool
     and (wanted.until < saved.until or (wanted.until > saved.until and began_before_closure))
 }
 
-view PlaceOptions(book: Book) {
+pub view PlaceOptions(book: Book) {
   for crag in book.crags() {
     <optgroup label={crag}>
       for place in book.places if place.details.crag == crag {

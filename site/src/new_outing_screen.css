@@ -1,0 +1,2 @@
+.other-day { display: grid; grid-template-columns: minmax(0, 1fr) auto; gap: 0.5rem; align-items: end }
+form > .primary { width: 100% }

@@ -1,0 +1,111 @@
+// Booking, changing and calling off an outing, through the page.
+import test_tabs { BrowserTab, css }
+import server/scenarios { wait }
+import ./main { play }
+import ./school { book, skip_to }
+import ./valley { open_valley, tomorrow, usual_stops }
+
+fn problems(tab: BrowserTab) -> List<Text> { tab.texts(css(".problems li")) }
+
+fn set_stop(tab: BrowserTab, number: Int, place: Str, until: Str) {
+  tab.type("Where is stop {number}", place)
+  tab.type("Until, for stop {number}", until)
+}
+
+fn fill_in_usual(tab: BrowserTab) {
+  tab.type("Start", "08:30")
+  for i, (place, until) in [
+    ("Trail", "09:00"), ("Pillar", "12:00"), ("Cave", "13:00"), ("Trail", "13:30"),
+  ] {
+    if i > 0 { tab.click("Add a stop") }
+    set_stop(tab, i + 1, place, until)
+  }
+
+  tab.type("Group name", "Intro")
+  tab.type("How many", "4")
+}
+
+test "an instructor books an outing for the day that the board shows" with scenarios, test_tabs {
+  play(() => {
+    valley = open_valley()
+    tab = valley.ann.open_tab("/?date={tomorrow}")
+    tab.click("Book an outing")
+    expect tab.is_visible("Choose a place for every stop.") and tab.is_disabled("Drop stop 1")
+    fill_in_usual(tab)
+    expect tab.is_visible("Every stop can be had.")
+    tab.click("Reserve every stop")
+    expect tab.is_visible("Outing for Intro") and valley.booked_on(tomorrow) == usual_stops
+
+    tab.visit("/outings/new?date={tomorrow}")
+    expect tab.count(css(".stop-fields li")) == 1 and tab.value("Group name") == ""
+  })
+}
+
+test "a course that's blocked on its last day is offered other starts, and takes one"
+    with scenarios, test_tabs {
+  width = each(1280, 390)
+  play(() => {
+    valley = open_valley()
+    _ = book(valley.bo, valley.gully, "12:00-15:00", day: "2027-03-10", group: "Teens")
+    tab = valley.ann.open_tab("/outings/new")
+    tab.resize(width, 800)
+    tab.type("Day", "2027-03-08")
+    for _ in 0..2 { tab.click("Repeat on another day") }
+    fill_in_usual(tab)
+    expect problems(tab)
+      == ["Stop 4, Trail · Wed Mar 10, 13:00–13:30 In the way: Teens (Bo) on Gully, 12:00–15:00"]
+    expect tab.texts(css(".alternatives button")) == ["07:00", "10:30"]
+
+    tab.click("Reserve every stop")
+    expect tab.screen().contains("The stop on Wed Mar 10, 13:00–13:30 can't be had.")
+    expect valley.booked_on("2027-03-08").is_empty()
+
+    tab.click("10:30")
+    expect tab.is_visible("Every stop can be had.")
+    tab.click("Reserve every stop")
+    expect tab.texts(css("tbody time"))
+      == ["Mon Mar 8, 10:30–15:30", "Tue Mar 9, 10:30–15:30", "Wed Mar 10, 10:30–15:30"]
+  })
+}
+
+test "the form marks stops before it's finished, and follows other people's changes"
+    with scenarios, test_tabs {
+  play(() => {
+    valley = open_valley()
+    tab = valley.ann.open_tab("/outings/new?date={tomorrow}")
+    set_stop(tab, 1, "Cave", "10:00")
+    tab.click("Add a stop")
+    valley.close(valley.cave, "Flooded")
+    wait(3s)
+    expect problems(tab) == ["Stop 1, Cave · Tue Mar 2, 09:00–10:00 Cave is closed: Flooded"]
+    set_stop(tab, 2, "Trail", "10:00")
+    expect problems(tab)[1]
+      == "Stop 2, Trail · Tue Mar 2, 10:00–10:00 The end has to be later than the start."
+    expect tab.is_visible("No other start would do.")
+    tab.type("Start", "")
+    expect tab.is_visible("Fill in the day and every time to see what's free.")
+  })
+}
+
+test "the form takes up to eight stops and seven days, and any of them can be removed"
+    with scenarios, test_tabs {
+  play(() => {
+    valley = open_valley()
+    tab = valley.ann.open_tab("/outings/new?date={tomorrow}")
+    tab.click("Add a stop before stop 1")
+    expect (tab.value("Until, for stop 1"), tab.value("Until, for stop 2")) == ("09:30", "10:00")
+    for _ in 0..6 {
+      tab.click("Add a stop")
+      tab.click("Repeat on another day")
+    }
+
+    expect ["Add a stop", "Add a stop before stop 3", "Repeat on another day"].all(
+      it => tab.is_disabled(it)
+    )
+    tab.click("Drop stop 2")
+    tab.click("Remove day 2")
+    expect (tab.value("Until, for stop 2"), tab.value("Day 2")) == ("11:00", "2027-03-04")
+    tab.type("Day 2", tomorrow)
+    expect tab.is_visible("Each day can only be listed once.")
+  })
+}
