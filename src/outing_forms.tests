@@ -3,7 +3,7 @@ import test_tabs { BrowserTab, css }
 import server/scenarios { wait }
 import ./main { play }
 import ./school { book, skip_to }
-import ./valley { open_valley, tomorrow, usual_stops }
+import ./valley { at, open_valley, tomorrow, usual_stops }
 
 fn problems(tab: BrowserTab) -> List<Text> { tab.texts(css(".problems li")) }
 
@@ -107,5 +107,83 @@ test "the form takes up to eight stops and seven days, and any of them can be re
     expect (tab.value("Until, for stop 2"), tab.value("Day 2")) == ("11:00", "2027-03-04")
     tab.type("Day 2", tomorrow)
     expect tab.is_visible("Each day can only be listed once.")
+  })
+}
+
+// ## Changing
+
+test "the form moves an outing over its own stops, and drops and adds some"
+    with scenarios, test_tabs {
+  play(() => {
+    valley = open_valley()
+    id = valley.book_usual(tomorrow)
+    for other in [copy valley.bo, copy valley.guide] {
+      expect not other.open_tab("/outings/{id}").is_visible("Change")
+    }
+
+    tab = valley.ann.open_tab("/outings/{id}")
+    tab.click("Change")
+    tab.type("Start", "09:00")
+    for i, until in ["09:30", "12:30", "13:30", "14:00"] {
+      tab.type("Until, for stop {i + 1}", until)
+    }
+
+    expect tab.is_visible("Every stop can be had.")
+    tab.click("Save")
+    expect tab.is_visible("Tue Mar 2, 09:00–14:00")
+
+    tab.click("Change")
+    tab.click("Drop stop 3")
+    tab.click("Add a stop before stop 2")
+    set_stop(tab, 2, "Gully", "10:30")
+    tab.type("Until, for stop 4", "13:00")
+    tab.click("Save")
+    expect valley.stops(id)
+      == ["Trail 09:00–09:30", "Gully 09:30–10:30", "Pillar 10:30–12:30", "Trail 12:30–13:00"]
+    expect tab.texts(css(".dropped li")) == ["Cave Tue Mar 2, 12:30–13:30 Canceled"]
+  })
+}
+
+test "a form that was opened before another change doesn't save over it" with scenarios, test_tabs {
+  play(() => {
+    valley = open_valley()
+    id = valley.book_usual(tomorrow)
+    tab = valley.ann.open_tab("/outings/{id}")
+    tab.click("Change")
+    tab.type("Until, for stop 4", "15:00")
+    valley.change(id, (edit it) => { _ = it.stops.remove(2) })
+    changed = valley.stops(id)
+    tab.click("Save")
+    expect valley.stops(id) == changed and tab.is_visible("Leave it")
+  })
+}
+
+test "once it has begun, the form locks what's fixed, and lets a closed stop be left"
+    with scenarios, test_tabs {
+  play(() => {
+    valley = open_valley()
+    id = valley.book_usual()
+    valley.close(valley.trail, "Avalanche")
+    skip_to("11:00")
+    tab = valley.ann.open_tab("/outings/{id}")
+    tab.click("Change")
+    expect [
+      "Group name",
+      "How many",
+      "Day",
+      "Start",
+      "Where is stop 1",
+      "Until, for stop 1",
+      "Where is stop 2",
+      "Drop stop 2",
+      "Add a stop before stop 2",
+    ].all(it => tab.is_disabled(it))
+    tab.type("Until, for stop 3", "13:15")
+    expect problems(tab) == ["Stop 4, Trail · Mon Mar 1, 13:15–13:30 Trail is closed: Avalanche"]
+    tab.type("Until, for stop 3", "13:00")
+    tab.type("Until, for stop 2", "12:15")
+    expect tab.is_visible("Every stop can be had.")
+    tab.click("Save")
+    expect valley.stops(id)[1..] == ["Pillar 09:00–12:15", "Cave 12:15–13:00", "Trail 13:00–13:30"]
   })
 }

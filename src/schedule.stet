@@ -96,14 +96,15 @@ pub fn shown_outing(db: State, id: Str, now: Moment) -> Outing {
   }
 }
 
-pub data OutingPage { outing: Outing, dropped: List<Booking> }
+pub data OutingPage { outing: Outing, dropped: List<Booking>, may_change: Bool }
 
-export query outing(_: User, db: State, now: Now, id: Text) -> OutingPage {
+export query outing(user: User, db: State, now: Now, id: Text) -> OutingPage {
   saved = access.outing(db, id)
   on_record = db.bookings.all_with_key(it => it.outing, id).keys()
   OutingPage {
     outing: shown_outing(db, id, now),
     dropped: listed(db, on_record.filter(it => not saved.stop_ids.has(it)), now),
+    may_change: access.refusal(user.id, user.role, saved.instructor_id, :change) is none,
   }
 }
 

@@ -2,7 +2,7 @@
 import editing { Draft }
 import icons { Icon }
 import time { Date, TimeOfDay }
-import ../../share/itineraries { Itinerary, Stop, max_stops }
+import ../../share/itineraries { Itinerary, Outing, Stop, max_stops }
 import ../../share/places { Book }
 import ../../share/plans { GroupName, GroupSize }
 import ../../share/slots { at_minute, clock, last_minute, minute_of }
@@ -10,13 +10,15 @@ import ../../src/outing_preview { Problem }
 import ./change_dialog { PlaceOptions }
 import ./layout { Field }
 
-// The stops, and then whether they can all be had. `group` and `size` are what to check them with.
+// The stops, and then whether they can all be had. `group` and `size` are what to check them with,
+// and `saved` is the outing that's being changed.
 pub view StopFields(
   book: Book,
   edit draft: Draft<Itinerary>,
   group: GroupName,
   size: GroupSize,
   other_days: List<Date> = [],
+  saved: Outing? = none,
 ) {
   live typed = typed_so_far(@draft, group, size)
 
@@ -35,6 +37,8 @@ pub view StopFields(
   <ol class="stop-fields">
     for i, stop in @draft.stops {
       name = "stop {i + 1}"
+      phase = (saved?.stops else []).first_where(it => it.id == stop.id.text())?.phase
+      has_begun = phase == :under_way or phase == :over
       <li>
         <div class="row">
           <strong>"Stop {i + 1}"</strong>
@@ -44,7 +48,7 @@ pub view StopFields(
             class="ghost icon end"
             aria-label="Add a stop before {name}"
             data-tip="Add a stop before this one"
-            disabled={@draft.stops.size >= max_stops}
+            disabled={has_begun or @draft.stops.size >= max_stops}
             on.click={add_stop(i)}
           >
             <Icon name={icons.between_horizontal_start}/>
@@ -54,7 +58,7 @@ pub view StopFields(
             class="ghost icon"
             aria-label="Drop {name}"
             data-tip="Drop this stop"
-            disabled={@draft.stops.size == 1}
+            disabled={has_begun or @draft.stops.size == 1}
             on.click={_ = @draft.stops.remove(i)}
           >
             <Icon name={icons.x}/>
@@ -64,13 +68,14 @@ pub view StopFields(
           <div>
             <label>
               "Where"
-              <select aria-label="Where is {name}" value={edit @draft.stops[i].place_id} required>
+              <select aria-label="Where is {name}" value={edit @draft.stops[i].place_id} disabled={has_begun} required>
                 <option value="">"Choose a place…"</option>
                 <PlaceOptions book={book}/>
               </select>
             </label>
           </div>
-          <Field label="Until" aria-label="Until, for {name}" type="time" value={edit @draft.stops[i].until} required/>
+          <Field label="Until" aria-label="Until, for {name}" type="time" value={edit @draft.stops[i].until}
+            disabled={phase == :over} required/>
         </div>
       </li>
     }
@@ -84,6 +89,7 @@ pub view StopFields(
     if @typed is some(itinerary) {
       <Verdict
         book={book}
+        saved={saved}
         itinerary={itinerary}
         other_days={other_days}
         on.pick={
@@ -107,8 +113,8 @@ fn typed_so_far(draft: Draft<Itinerary>, group: GroupName, size: GroupSize) -> I
   Itinerary { day: try draft.day.value(), from: try draft.from.value(), stops: try itineraries.Stops.of(stops), group, size }
 }
 
-view Verdict(book: Book, itinerary: Itinerary, other_days: List<Date>, on.pick: TimeOfDay) {
-  live preview = Server.outing_preview.check(none, itinerary, other_days)
+view Verdict(book: Book, saved: Outing?, itinerary: Itinerary, other_days: List<Date>, on.pick: TimeOfDay) {
+  live preview = Server.outing_preview.check(saved?.id, itinerary, other_days)
 
   match @preview {
     none => <p class="alert">"Checking every stop…"</p>
@@ -128,7 +134,7 @@ view Verdict(book: Book, itinerary: Itinerary, other_days: List<Date>, on.pick: 
       }
       if problems.size < found.size {
         <p class="alert">"Choose a place for every stop."</p>
-      } else {
+      } else if saved?.phase != :under_way {
         <div class="row alternatives">
           <span class="muted">
             if starts.is_empty() { "No other start would do." } else { "Start instead at" }

@@ -7,11 +7,13 @@ import ../../src/route_book
 import ../../src/schedule
 import ./booking_parts { StatusBadge }
 import ./layout { Shell }
+import ./outing_dialogs { ChangeOutingDialog }
 
 view OutingScreen(id: Text) at "/outings/{id}" in Shell {
   live book = await Server.route_book.contents()
   live page = await Server.schedule.outing(id)
   live outing = @page.outing
+  var is_changing = false
 
   <title>"Outing for {@outing.itinerary.group}"</title>
   <main class="flow">
@@ -20,6 +22,9 @@ view OutingScreen(id: Text) at "/outings/{id}" in Shell {
         <h1>"Outing for {@outing.itinerary.group}"</h1>
         <p>{@outing.itinerary.slot().label()}</p>
       </hgroup>
+      if @page.may_change and @outing.phase.is_live() {
+        <button on.click={@is_changing = true}>"Change"</button>
+      }
     </header>
     <CalledOff outing={@outing}/>
     <div class="with-panel">
@@ -46,6 +51,9 @@ view OutingScreen(id: Text) at "/outings/{id}" in Shell {
       </section>
     }
   </main>
+  if @is_changing {
+    <ChangeOutingDialog book={@book} outing={@outing} on.close={@is_changing = false}/>
+  }
 }
 
 view CalledOff(outing: Outing) {
