@@ -39,6 +39,8 @@ pub data Outing {
   stops: List<Booking>,  // in order, with any that were canceled by calling it off
 }
 
+pub fn Outing.present_stop(self) -> Booking? { @stops.first_where(it => it.phase is :under_way) }
+
 // The stop whose status is the outing's: one on a closed place, or else the first that isn't over.
 pub fn Outing.telling_stop(self) -> Booking {
   @stops.first_where(it => it.closure_reason is not none)

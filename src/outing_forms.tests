@@ -187,3 +187,81 @@ test "once it has begun, the form locks what's fixed, and lets a closed stop be 
     expect valley.stops(id)[1..] == ["Pillar 09:00–12:15", "Cave 12:15–13:00", "Trail 13:00–13:30"]
   })
 }
+
+test "running late shows the new times, or names who is in the way" with scenarios, test_tabs {
+  play(() => {
+    valley = open_valley()
+    id = valley.book_usual()
+    _ = book(valley.bo, valley.gully, "14:00-16:00", group: "Teens")
+    skip_to("11:50")
+    tab = valley.ann.open_tab("/outings/{id}")
+    tab.click("Running late")
+    tab.type("Minutes late", "31")
+    tab.click("Extend it")
+    expect tab.screen().contains("Teens (Bo) on Gully")
+    tab.type("Minutes late", "30")
+    tab.click("Extend it")
+    expect tab.texts(css(".stops time"))
+      == ["08:30–09:00", "09:00–12:30", "12:30–13:30", "13:30–14:00"]
+  })
+}
+
+test "running late that's sent after its stop is over doesn't extend the next"
+    with scenarios, test_tabs {
+  play(() => {
+    valley = open_valley()
+    id = valley.book_usual()
+    skip_to("11:59")
+    tab = valley.ann.open_tab("/outings/{id}")
+    tab.click("Running late")
+    tab.type("Minutes late", "15")
+    wait(3m)
+    expect tab.texts(css(".stops [aria-current] a")) == ["Cave"]
+    tab.click("Extend it")
+    expect tab.is_visible("That stop is already over.") and valley.stops(id) == usual_stops
+  })
+}
+
+// ## Calling off
+
+test "an instructor cancels their own outing with no reason" with scenarios, test_tabs {
+  play(() => {
+    valley = open_valley()
+    address = "/outings/{valley.book_usual()}"
+    expect not valley.bo.open_tab(address).is_visible("Cancel outing")
+    tab = valley.ann.open_tab(address)
+    expect not tab.is_visible("End now") and not tab.is_visible("Running late")
+    tab.click("Cancel outing")
+    tab.click("Cancel it")
+    expect tab.is_visible("Canceled by Ann") and not tab.is_visible("Change")
+    expect tab.texts(css(".stops .badge")) == ["Canceled", "Canceled", "Canceled", "Canceled"]
+  })
+}
+
+test "the head guide ends an outing with a reason, which its instructor sees"
+    with scenarios, test_tabs {
+  play(() => {
+    valley = open_valley()
+    id = valley.book_usual()
+    skip_to("10:20")
+    office = valley.guide.open_tab("/outings/{id}")
+    expect not office.is_visible("Cancel outing") and not office.is_visible("Running late")
+    office.click("End now")
+    expect office.is_visible("Is everyone off Pillar?")
+    office.click("Everyone is off")
+    expect valley.stops(id) == usual_stops
+    office.type("Reason", "Too warm")
+    office.click("Everyone is off")
+
+    tab = valley.ann.open_tab("/")
+    expect tab.texts(css(".upset strong")) == ["Head guide ended your outing at 10:20: Too warm"]
+    tab.click("View outing")
+    expect tab.is_visible("Ended early by Head guide: Too warm")
+    expect tab.texts(css(".stops li")) == [
+      "08:30–09:00 Trail Over",
+      "09:00–10:20 Pillar Over",
+      "12:00–13:00 Cave Canceled",
+      "13:00–13:30 Trail Canceled",
+    ]
+  })
+}

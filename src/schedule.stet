@@ -96,7 +96,7 @@ pub fn shown_outing(db: State, id: Str, now: Moment) -> Outing {
   }
 }
 
-pub data OutingPage { outing: Outing, dropped: List<Booking>, may_change: Bool }
+pub data OutingPage { outing: Outing, dropped: List<Booking>, may_change: Bool, may_call_off: Bool }
 
 export query outing(user: User, db: State, now: Now, id: Text) -> OutingPage {
   saved = access.outing(db, id)
@@ -105,6 +105,7 @@ export query outing(user: User, db: State, now: Now, id: Text) -> OutingPage {
     outing: shown_outing(db, id, now),
     dropped: listed(db, on_record.filter(it => not saved.stop_ids.has(it)), now),
     may_change: access.refusal(user.id, user.role, saved.instructor_id, :change) is none,
+    may_call_off: access.refusal(user.id, user.role, saved.instructor_id, :call_off) is none,
   }
 }
 

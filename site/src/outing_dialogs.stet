@@ -1,8 +1,10 @@
 // What an outing's screen offers to do with it.
+import calls
 import editing { Draft }
 import widgets/dialog
 import ../../share/itineraries { Outing }
 import ../../share/places { Book }
+import ../../share/plans { Booking }
 import ../../src/outings
 import ./layout { Field }
 import ./outing_form { StopFields }
@@ -47,4 +49,80 @@ pub view ChangeOutingDialog(book: Book, outing: Outing, on.close) {
       </footer>
     </form>
   </dialog.Dialog>
+}
+
+// The question stays about the stop that was present when it was opened, even once that's over.
+pub view RunningLateButton(outing: Outing) {
+  var late_on: Booking? = none
+
+  if outing.present_stop() is some(present) {
+    <button class="primary" on.click={@late_on = present}>"Running late"</button>
+  }
+  if @late_on is some(stop) {
+    <dialog.Dialog aria-label="Running late" on.close={@late_on = none}>
+      <form
+        on.submit={
+          await Server.outings.run_late(outing.id, stop.id, form)
+          @late_on = none
+        }
+      >
+        <h2>"Running late on {stop.place_name}"</h2>
+        <p>"This extends that stop, and moves all the later ones by as much."</p>
+        <Field label="Minutes late" name="minutes" type="number" min="1" max="180" required autofocus/>
+        <footer>
+          <button type="button" on.click={@late_on = none}>"Leave it"</button>
+          <button class="primary">"Extend it"</button>
+        </footer>
+      </form>
+    </dialog.Dialog>
+  }
+}
+
+pub view CancelOutingButton(outing: Outing, is_own: Bool) {
+  live decision = calls.deciding_on(outing.itinerary)
+  var is_asking = false
+
+  <button on.click={@is_asking = true}>"Cancel outing"</button>
+  if @is_asking {
+    <dialog.Dialog aria-label="Cancel this outing?" on.close={@is_asking = false}>
+      <form on.submit={await Server.outings.cancel(outing.id, @decision.seen, form)}>
+        <h2>"Cancel this outing?"</h2>
+        <p>"This cancels every stop on {outing.itinerary.slot().label()}. Other groups can then book above and below them."</p>
+        <ReasonField is_own={is_own}/>
+        <footer>
+          <button type="button" on.click={@is_asking = false}>"Keep it"</button>
+          <button class="danger">"Cancel it"</button>
+        </footer>
+      </form>
+    </dialog.Dialog>
+  }
+}
+
+pub view EndOutingButton(outing: Outing, present: Booking, is_own: Bool) {
+  live decision = calls.deciding_on(outing.itinerary)
+  var is_asking = false
+
+  <button on.click={@is_asking = true}>"End now"</button>
+  if @is_asking {
+    <dialog.Dialog aria-label="End this outing?" on.close={@is_asking = false}>
+      <form
+        on.submit={
+          await Server.outings.end_now(outing.id, @decision.seen, form)
+          @is_asking = false
+        }
+      >
+        <h2>"Is everyone off {present.place_name}?"</h2>
+        <p>"This ends that stop and cancels any later ones, even the way out. Other groups can book above and below them straight away."</p>
+        <ReasonField is_own={is_own}/>
+        <footer>
+          <button type="button" on.click={@is_asking = false}>"Keep it"</button>
+          <button class="danger">"Everyone is off"</button>
+        </footer>
+      </form>
+    </dialog.Dialog>
+  }
+}
+
+view ReasonField(is_own: Bool) {
+  <Field label={if is_own { "Reason, if any" } else { "Reason" }} name="reason" required={not is_own} autocomplete="off"/>
 }

@@ -7,7 +7,7 @@ import ../../src/route_book
 import ../../src/schedule
 import ./booking_parts { StatusBadge }
 import ./layout { Shell }
-import ./outing_dialogs { ChangeOutingDialog }
+import ./outing_dialogs { CancelOutingButton, ChangeOutingDialog, EndOutingButton, RunningLateButton }
 
 view OutingScreen(id: Text) at "/outings/{id}" in Shell {
   live book = await Server.route_book.contents()
@@ -22,8 +22,16 @@ view OutingScreen(id: Text) at "/outings/{id}" in Shell {
         <h1>"Outing for {@outing.itinerary.group}"</h1>
         <p>{@outing.itinerary.slot().label()}</p>
       </hgroup>
+      if @page.may_change { <RunningLateButton outing={@outing}/> }
       if @page.may_change and @outing.phase.is_live() {
         <button on.click={@is_changing = true}>"Change"</button>
+      }
+      if @page.may_call_off {
+        if @outing.phase is :upcoming {
+          <CancelOutingButton outing={@outing} is_own={@page.may_change}/>
+        } else if @outing.present_stop() is some(present) {
+          <EndOutingButton outing={@outing} present={present} is_own={@page.may_change}/>
+        }
       }
     </header>
     <CalledOff outing={@outing}/>
@@ -58,8 +66,8 @@ view OutingScreen(id: Text) at "/outings/{id}" in Shell {
 
 view CalledOff(outing: Outing) {
   for stop in outing.stops {
-    name = stop.ended_by else continue
-    <p class="alert warning">"Ended early by {name}: {stop.end_reason else ""}"</p>
+    reason = stop.end_reason else continue
+    <p class="alert warning">"Ended early by {stop.ended_by else outing.instructor}: {reason}"</p>
   }
   if outing.stops[0].cancellation is some(cancellation) {
     <p class="alert warning">
