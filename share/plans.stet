@@ -31,9 +31,9 @@ pub data Booking {
   phase: Phase,
   cancellation: Cancellation?,
   ended_by: Text?,        // the name of whoever ended it early, unless that was its instructor
-  end_reason: Text?,  // which is only asked for when an outing is ended
+  end_reason: Text?,      // which is only asked for when an outing is ended
   closure_reason: Text?,  // if it's live, and its place is closed
-  outing_id: Text?,  // if it's one of an outing's stops
+  outing_id: Text?,       // if it's one of an outing's stops
 }
 
 pub fn Booking.party(self) -> Text { "{@plan.group} ({@instructor})" }

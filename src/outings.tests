@@ -1,4 +1,3 @@
-import json
 import tasks
 import server/scenarios { kill, start }
 import ./bookings

@@ -47,13 +47,17 @@ pub fn open_valley() -> Valley {
 
 pub fn Valley.link(self, upper: Str, lower: Str) { @guide.send(Server.links.add(upper, lower)) }
 
-pub fn Valley.close(self, id: Str, reason: Reason) { @guide.send(Server.closures.close(id, reason)) }
+pub fn Valley.close(self, id: Str, reason: Reason) {
+  @guide.send(Server.closures.close(id, reason))
+}
 
 pub fn at(clock: Str) -> TimeOfDay { TimeOfDay.parse(clock) else panic("not a time") }
 
 pub fn date(day: Str) -> Date { Date.parse(day) else panic("not a date") }
 
-pub fn new_stop(place_id: Str, until: Str) -> Stop { Stop { id: "until {until}", place_id, until: at(until) } }
+pub fn new_stop(place_id: Str, until: Str) -> Stop {
+  Stop { id: "until {until}", place_id, until: at(until) }
+}
 
 pub fn itinerary(day: Str, from: Str, take stops: List<Stop>) -> Itinerary {
   Itinerary { day: date(day), from: at(from), stops, group: "Intro", size: 4 }
@@ -110,4 +114,6 @@ pub fn Valley.booked_on(self, day: Str) -> List<Text> {
   @bo.send(Server.schedule.day(date(day))).bookings.map(line_for)
 }
 
-pub const usual_stops: List<Text> = ["Trail 08:30–09:00", "Pillar 09:00–12:00", "Cave 12:00–13:00", "Trail 13:00–13:30"]
+pub const usual_stops: List<Text> = [
+  "Trail 08:30–09:00", "Pillar 09:00–12:00", "Cave 12:00–13:00", "Trail 13:00–13:30",
+]

@@ -52,7 +52,9 @@ view BoardScreen(
         </p>
       </hgroup>
       if not @book.places.is_empty() {
-        <a class="button" href="/outings/new?date={@slot.day}"><Icon name={icons.route}/>"Book an outing"</a>
+        <a class="button" href="/outings/new?date={@slot.day}">
+          <Icon name={icons.route}/>"Book an outing"
+        </a>
       }
       <WeekStrip day={@day} on.pick={@date = value}/>
     </div>

@@ -20,7 +20,9 @@ view BookingScreen(id: Text) at "/bookings/{id}" in Shell {
   var is_changing = false
 
   // A stop has no page of its own.
-  task lead_to_outing { if @booking.outing_id is not none { router.replace(@booking.page()) } }
+  task lead_to_outing {
+    if @booking.outing_id is not none { router.replace(@booking.page()) }
+  }
 
   <title>"{@booking.plan.group} on {@booking.place_name}"</title>
   <main class="flow">

@@ -1,7 +1,7 @@
 // The school's bookings, as a table.
 import fields
-import extra/data_table { DataTable, Query }
 import icons { Icon }
+import extra/data_table { DataTable, Query }
 import widgets/menus
 import widgets/tabs
 import ../../share/itineraries { Outing }
@@ -100,7 +100,9 @@ view BookingTable(rows: List<Row>?, empty: Str) {
   )
 
   <DataTable table={@table} label="Bookings" empty={empty}>
-    view filters() { <PlaceFilter rows={rows else []} query={@query} on.change={@table.show(value)}/> }
+    view filters() {
+      <PlaceFilter rows={rows else []} query={@query} on.change={@table.show(value)}/>
+    }
     view cell(row, field) {
       match field {
         "group" => <a class="row-link" href={row.booking.page()}>{row.group}</a>
@@ -124,7 +126,11 @@ view PlaceFilter(rows: List<Row>, query: Query, on.change: Query) {
     <div class="stack">
       for name in @names {
         <label>
-          <input type="checkbox" checked={@wanted.has(name)} on.change={on.change(query.with_filter("place", name, checked))}/>
+          <input
+            type="checkbox"
+            checked={@wanted.has(name)}
+            on.change={on.change(query.with_filter("place", name, checked))}
+          />
           {name}
         </label>
       }

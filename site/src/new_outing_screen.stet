@@ -23,11 +23,15 @@ view NewOutingScreen(date: Date? = none) at "/outings/new" in Shell {
     new.itinerary.from.set(at_minute(9 * 60))
     new.itinerary.stops.push(Draft.of(Stop { id: "new", place_id: "", until: at_minute(10 * 60) }))
   })
+
   live other_days = @draft.other_days.filter_map(it => it.date.value())
 
   fn add_day() {
     latest = @other_days.last() else @draft.itinerary.day.value() else @day.date
-    @draft.other_days.push(Draft.of(OtherDay { id: Random.below(1 << 50), date: latest.plus_days(1) else latest }))
+    @draft.other_days.push(Draft.of(OtherDay {
+      id: Random.below(1 << 50),
+      date: latest.plus_days(1) else latest,
+    }))
   }
 
   fn reserve(request: Request) {
@@ -54,19 +58,34 @@ view NewOutingScreen(date: Date? = none) at "/outings/new" in Shell {
       for i, other in @draft.other_days {
         <div class="other-day">
           <Field label="Day {i + 2}" type="date" value={edit @draft.other_days[i].date} required/>
-          <button type="button" class="ghost icon" aria-label="Remove day {i + 2}" on.click={_ = @draft.other_days.remove(i)}>
+          <button
+            type="button"
+            class="ghost icon"
+            aria-label="Remove day {i + 2}"
+            on.click={_ = @draft.other_days.remove(i)}
+          >
             <Icon name={icons.x}/>
           </button>
         </div>
       }
       <div>
-        <button type="button" disabled={@draft.other_days.size + 1 >= max_days} on.click={add_day()}>
+        <button
+          type="button"
+          disabled={@draft.other_days.size + 1 >= max_days}
+          on.click={add_day()}
+        >
           <Icon name={icons.calendar_plus}/>"Repeat on another day"
         </button>
       </div>
 
       // Any group can have a place that's free, so this doesn't wait for a name or a size.
-      <StopFields book={@book} draft={edit @draft.itinerary} group="Any" size={1} other_days={@other_days}/>
+      <StopFields
+        book={@book}
+        draft={edit @draft.itinerary}
+        group="Any"
+        size={1}
+        other_days={@other_days}
+      />
       <button class="primary">"Reserve every stop"</button>
     </form>
   </main>

@@ -25,7 +25,14 @@ pub view ChangeOutingDialog(book: Book, outing: Outing, on.close) {
       <h2>"Change this outing"</h2>
       <div class="group-fields">
         <Field label="Group name" value={edit @draft.group} disabled={@has_begun} required/>
-        <Field label="How many" type="number" min="1" value={edit @draft.size} disabled={@has_begun} required/>
+        <Field
+          label="How many"
+          type="number"
+          min="1"
+          value={edit @draft.size}
+          disabled={@has_begun}
+          required
+        />
       </div>
       <div class="field-row">
         <Field label="Day" type="date" value={edit @draft.day} disabled={@has_begun} required/>
@@ -41,7 +48,7 @@ pub view ChangeOutingDialog(book: Book, outing: Outing, on.close) {
         draft={edit @draft}
         group={@draft.group.value() else outing.itinerary.group}
         size={@draft.size.value() else outing.itinerary.size}
-        saved={outing}
+        saved={copy outing}
       />
       <footer>
         <button type="button" on.click={on.close()}>"Leave it"</button>
@@ -63,12 +70,20 @@ pub view RunningLateButton(outing: Outing) {
       <form
         on.submit={
           await Server.outings.run_late(outing.id, stop.id, form)
-          @late_on = none
+          if @late_on?.id == stop.id { @late_on = none }
         }
       >
         <h2>"Running late on {stop.place_name}"</h2>
         <p>"This extends that stop, and moves all the later ones by as much."</p>
-        <Field label="Minutes late" name="minutes" type="number" min="1" max="180" required autofocus/>
+        <Field
+          label="Minutes late"
+          name="minutes"
+          type="number"
+          min="1"
+          max="180"
+          required
+          autofocus
+        />
         <footer>
           <button type="button" on.click={@late_on = none}>"Leave it"</button>
           <button class="primary">"Extend it"</button>
@@ -87,7 +102,9 @@ pub view CancelOutingButton(outing: Outing, is_own: Bool) {
     <dialog.Dialog aria-label="Cancel this outing?" on.close={@is_asking = false}>
       <form on.submit={await Server.outings.cancel(outing.id, @decision.seen, form)}>
         <h2>"Cancel this outing?"</h2>
-        <p>"This cancels every stop on {outing.itinerary.slot().label()}. Other groups can then book above and below them."</p>
+        <p>
+          "This cancels every stop on {outing.itinerary.slot().label()}. Other groups can then book above and below them."
+        </p>
         <ReasonField is_own={is_own}/>
         <footer>
           <button type="button" on.click={@is_asking = false}>"Keep it"</button>
@@ -112,7 +129,9 @@ pub view EndOutingButton(outing: Outing, present: Booking, is_own: Bool) {
         }
       >
         <h2>"Is everyone off {present.place_name}?"</h2>
-        <p>"This ends that stop and cancels any later ones, even the way out. Other groups can book above and below them straight away."</p>
+        <p>
+          "This ends that stop and cancels any later ones, even the way out. Other groups can book above and below them straight away."
+        </p>
         <ReasonField is_own={is_own}/>
         <footer>
           <button type="button" on.click={@is_asking = false}>"Keep it"</button>
@@ -124,5 +143,10 @@ pub view EndOutingButton(outing: Outing, present: Booking, is_own: Bool) {
 }
 
 view ReasonField(is_own: Bool) {
-  <Field label={if is_own { "Reason, if any" } else { "Reason" }} name="reason" required={not is_own} autocomplete="off"/>
+  <Field
+    label={if is_own { "Reason, if any" } else { "Reason" }}
+    name="reason"
+    required={not is_own}
+    autocomplete="off"
+  />
 }

@@ -30,8 +30,17 @@ pub view StopFields(
   fn add_stop(i: Int) {
     start = minute_of(start_of(i) else at_minute(9 * 60))
     next_end = if i < @draft.stops.size { @draft.stops[i].until.value() } else { none }
-    end = if next_end is some(it) { (start + minute_of(it)) / 2 } else { min(start + 60, last_minute) }
-    @draft.stops.insert(i, Draft.of(Stop { id: "new-{Random.below(1 << 50)}", place_id: "", until: at_minute(end) }))
+    end = if next_end is some(it) {
+      (start + minute_of(it)) / 2
+    } else {
+      min(start + 60, last_minute)
+    }
+
+    @draft.stops.insert(i, Draft.of(Stop {
+      id: "new-{Random.below(1 << 50)}",
+      place_id: "",
+      until: at_minute(end),
+    }))
   }
 
   <ol class="stop-fields">
@@ -68,20 +77,35 @@ pub view StopFields(
           <div>
             <label>
               "Where"
-              <select aria-label="Where is {name}" value={edit @draft.stops[i].place_id} disabled={has_begun} required>
+              <select
+                aria-label="Where is {name}"
+                value={edit @draft.stops[i].place_id}
+                disabled={has_begun}
+                required
+              >
                 <option value="">"Choose a place…"</option>
                 <PlaceOptions book={book}/>
               </select>
             </label>
           </div>
-          <Field label="Until" aria-label="Until, for {name}" type="time" value={edit @draft.stops[i].until}
-            disabled={phase == :over} required/>
+          <Field
+            label="Until"
+            aria-label="Until, for {name}"
+            type="time"
+            value={edit @draft.stops[i].until}
+            disabled={phase == :over}
+            required
+          />
         </div>
       </li>
     }
   </ol>
   <div>
-    <button type="button" disabled={@draft.stops.size >= max_stops} on.click={add_stop(@draft.stops.size)}>
+    <button
+      type="button"
+      disabled={@draft.stops.size >= max_stops}
+      on.click={add_stop(@draft.stops.size)}
+    >
       <Icon name={icons.plus}/>"Add a stop"
     </button>
   </div>
@@ -94,7 +118,9 @@ pub view StopFields(
         other_days={other_days}
         on.pick={
           @draft.from.set(value)
-          for i, stop in itinerary.starting_at(value).stops { @draft.stops[i].until.set(stop.until) }
+          for i, stop in itinerary.starting_at(value).stops {
+            @draft.stops[i].until.set(stop.until)
+          }
         }
       />
     } else {
@@ -107,13 +133,29 @@ pub view StopFields(
 fn typed_so_far(draft: Draft<Itinerary>, group: GroupName, size: GroupSize) -> Itinerary? {
   var stops = List<Stop>()
   for stop in draft.stops {
-    stops.push(Stop { id: stop.id.text(), place_id: stop.place_id.text(), until: try stop.until.value() })
+    stops.push(Stop {
+      id: stop.id.text(),
+      place_id: stop.place_id.text(),
+      until: try stop.until.value(),
+    })
   }
 
-  Itinerary { day: try draft.day.value(), from: try draft.from.value(), stops: try itineraries.Stops.of(stops), group, size }
+  Itinerary {
+    day: try draft.day.value(),
+    from: try draft.from.value(),
+    stops: try itineraries.Stops.of(stops),
+    group,
+    size,
+  }
 }
 
-view Verdict(book: Book, saved: Outing?, itinerary: Itinerary, other_days: List<Date>, on.pick: TimeOfDay) {
+view Verdict(
+  book: Book,
+  saved: Outing?,
+  itinerary: Itinerary,
+  other_days: List<Date>,
+  on.pick: TimeOfDay,
+) {
   live preview = Server.outing_preview.check(saved?.id, itinerary, other_days)
 
   match @preview {
@@ -126,10 +168,13 @@ view Verdict(book: Book, saved: Outing?, itinerary: Itinerary, other_days: List<
       problems = found.filter(it => not it.place_id.is_empty())
       if not problems.is_empty() {
         <p class="alert danger">
-          <Icon name={icons.triangle_alert}/>"{problems.size.with_noun("stop", "stops")} can't be had."
+          <Icon name={icons.triangle_alert}/>
+          "{problems.size.with_noun("stop", "stops")} can't be had."
         </p>
         <ul class="list problems">
-          for problem in problems key (problem.slot.day, problem.stop) { <ProblemRow book={book} problem={problem}/> }
+          for problem in problems key (problem.slot.day, problem.stop) {
+            <ProblemRow book={book} problem={problem}/>
+          }
         </ul>
       }
       if problems.size < found.size {
@@ -151,13 +196,17 @@ view Verdict(book: Book, saved: Outing?, itinerary: Itinerary, other_days: List<
 view ProblemRow(book: Book, problem: Problem) {
   <li>
     <div>
-      <strong>"Stop {problem.stop + 1}, {book.place(problem.place_id)?.details.name else "removed"}"</strong>
+      <strong>
+        "Stop {problem.stop + 1}, {book.place(problem.place_id)?.details.name else "removed"}"
+      </strong>
       " · {problem.slot.label()}"
       if problem.reason is some(reason) { <small>{reason}</small> }
       for booking in problem.in_the_way {
         <small>
           "In the way: "
-          <a href={booking.page()}>"{booking.party()} on {booking.place_name}, {booking.plan.slot.hours()}"</a>
+          <a href={booking.page()}>
+            "{booking.party()} on {booking.place_name}, {booking.plan.slot.hours()}"
+          </a>
         </small>
       }
     </div>

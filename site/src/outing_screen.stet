@@ -7,7 +7,9 @@ import ../../src/route_book
 import ../../src/schedule
 import ./booking_parts { StatusBadge }
 import ./layout { Shell }
-import ./outing_dialogs { CancelOutingButton, ChangeOutingDialog, EndOutingButton, RunningLateButton }
+import ./outing_dialogs {
+  CancelOutingButton, ChangeOutingDialog, EndOutingButton, RunningLateButton,
+}
 
 view OutingScreen(id: Text) at "/outings/{id}" in Shell {
   live book = await Server.route_book.contents()

@@ -60,9 +60,7 @@ pub view VerdictNotice(book: Book, place: Place, verdict: Verdict) {
             booking = obstacle.booking
             <li>
               <div>
-                <a href={booking.page()}>
-                  "{booking.party()}, {booking.plan.slot.hours()}"
-                </a>
+                <a href={booking.page()}>"{booking.party()}, {booking.plan.slot.hours()}"</a>
                 <small>{explain(book, place, obstacle)}</small>
               </div>
             </li>
@@ -90,7 +88,8 @@ fn fall_line(book: Book, top: Text, bottom: Text) -> Text {
 pub view Alternatives(book: Book, day: Day, place: Place, wanted: Slot, on.pick: Slot) {
   live taken =
     obstacles.in_line_with(book.links, day.bookings, place.id).map(it => it.booking.plan.slot)
-  live searched = obstacles.hours_to_offer(Slot { ..wanted, day: day.date }, day.today, day.time_now)
+  live searched =
+    obstacles.hours_to_offer(Slot { ..wanted, day: day.date }, day.today, day.time_now)
   live offered = obstacles.alternatives(wanted, @taken, @searched)
 
   <div class="row alternatives">
