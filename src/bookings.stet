@@ -199,7 +199,7 @@ spec fn can_change(db: State, id: Text, plan: Plan, user_id: Text, now: Moment) 
 }
 
 // Whether the booking is on a closed place, and only gets a new end, which it may have there.
-spec fn closure_allows(db: State, saved: Booking, changed: Booking) -> Bool {
+pub spec fn closure_allows(db: State, saved: Booking, changed: Booking) -> Bool {
   db.places.row(saved.place_id) is some(place)
     and place.closure is some(closure)
     and changed == Booking { ..saved, span: changed.span, early_end: changed.early_end }
@@ -209,7 +209,7 @@ spec fn closure_allows(db: State, saved: Booking, changed: Booking) -> Bool {
 }
 
 // The limits are written out, so that a slip in the code's constants would be noticed.
-spec fn may_start(span: Span, now: Moment) -> Bool {
+pub spec fn may_start(span: Span, now: Moment) -> Bool {
   now - 15m <= span.starts <= now + 24h * 366 and now < span.ends
 }
 

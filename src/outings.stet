@@ -6,6 +6,7 @@ import ../share/itineraries { Delay, Itinerary, max_days }
 import ../share/plans { Reason }
 import ./access
 import ./bookings
+import ./ground
 import ./notices
 import ./school_time { Span }
 import ./state { Booking, Outing, State }
@@ -18,14 +19,46 @@ export mutation add(
   itinerary: Itinerary,
   other_days: List<Date>,
 ) -> List<Text> {
+  claim if succeeds { only_adds(old db, db, tx.user_id, tx.now) }
+  claim if succeeds {
+    result.size == 1 + other_days.size and every i in 0..result.size {
+      stops.are_saved(
+        db,
+        result[i],
+        Itinerary { ..itinerary, day: if i == 0 { itinerary.day } else { other_days[i - 1] } },
+        tx.user_id,
+      )
+    }
+  }
+
+  days = days_asked_for(itinerary, other_days)
   var ids = List<Text>()
-  for day in days_asked_for(itinerary, other_days) {
-    id = tx.new_id()
-    save(edit db, edit tx, id, Itinerary { ..itinerary, day })
-    ids.push(id)
+  for done, day in days {
+    invariant only_adds(old db, db, tx.user_id, tx.now)
+    invariant ids.size == done and every i in 0..done {
+      stops.are_saved(db, ids[i], Itinerary { ..itinerary, day: days[i] }, tx.user_id)
+    }
+
+    ids.push(add_one(edit db, edit tx, Itinerary { ..itinerary, day }))
   }
 
   ids
+}
+
+fn add_one(edit db: State, edit tx: Tx, itinerary: Itinerary) -> Text {
+  claim if succeeds { only_adds(old db, db, tx.user_id, tx.now) }
+  claim if succeeds { stops.are_saved(db, result, itinerary, tx.user_id) }
+  claim tx.user_id == old tx.user_id and tx.now == old tx.now and tx.role == old tx.role
+
+  id = tx.new_id()
+  if db.outings.has(id) { panic("a new id isn't in use") }
+  wanted = stops.all_asked_for(db, edit tx, id, itinerary)
+  if wanted.any((stop_id, _) => db.bookings.has(stop_id)) {
+    fail calls.invalid("A new outing can only have new stops.")
+  }
+
+  stops.save(edit db, tx, id, wanted)
+  id
 }
 
 pub fn days_asked_for(itinerary: Itinerary, other_days: [Date]) -> List<Date> {
@@ -41,17 +74,39 @@ export mutation update(
   id: Text,
   change: Edit<Itinerary>,
 ) -> Itinerary {
+  claim if succeeds {
+    itinerary_asked_for(old db, id, change) is some(itinerary)
+      and stops.are_saved(db, id, itinerary, tx.user_id)
+  }
+
   saved = access.outing_to(db, tx, id, :change)
   check_is_live(db, saved, tx.now)
   wanted = change.over(db.itinerary(saved))
   check_keeps_what_has_begun(db, saved, wanted, tx.now)
-  save(edit db, edit tx, id, wanted)
+  asked = stops.all_asked_for(db, edit tx, id, wanted)
+  stops.save(edit db, tx, id, asked)
   db.itinerary(access.outing(db, id))
 }
 
 // Extends the present stop, and moves the later ones by as much. The caller names that stop, so
 // that a request which arrives late can't extend the next one.
 export mutation run_late(edit db: State, edit tx: Tx, id: Text, stop_id: Text, minutes: Delay) {
+  claim if succeeds {
+    (old db).is_held_stop(id, stop_id)
+      and (old db).bookings.row(stop_id) is some(named)
+      and named.span.starts <= tx.now < named.span.ends
+  }
+
+  claim if succeeds {
+    every other_id: Text {
+      if (old db).is_held_stop(id, other_id) {
+        is_delayed((old db).bookings.row(other_id), db.bookings.row(other_id), minutes, tx.now)
+      } else {
+        db.bookings.row(other_id) == (old db).bookings.row(other_id)
+      }
+    }
+  }
+
   saved = access.outing_to(db, tx, id, :change)
   check_is_live(db, saved, tx.now)
   if not saved.stop_ids.has(stop_id) { fail calls.not_found("This outing has no such stop.") }
@@ -66,8 +121,17 @@ export mutation run_late(edit db: State, edit tx: Tx, id: Text, stop_id: Text, m
     fail calls.invalid("That would take the outing past midnight.")
   }
 
-  delayed = Map.of(db.held_stop_ids(id), it => (it, delayed_by(db.stop(it), 1m * minutes, tx.now)))
-  stops.save(edit db, tx, id, delayed)
+  stops.save(edit db, tx, id, delayed_stops(db, id, minutes, tx.now))
+}
+
+fn delayed_stops(db: State, id: Text, minutes: Delay, now: Moment) -> Map<Text, Booking> {
+  claim every stop_id: Text { result.has(stop_id) == db.is_held_stop(id, stop_id) }
+  claim every stop_id, stop in result {
+    is_delayed(db.bookings.row(stop_id), stop, minutes, now)
+      and stop.instructor_id == db.outings.row(id)?.instructor_id
+  }
+
+  Map.of(db.held_stop_ids(id), it => (it, delayed_by(db.stop(it), 1m * minutes, now)))
 }
 
 // Every start and end that's still to come is later by `delay`.
@@ -85,6 +149,8 @@ export mutation cancel(
   seen: Seen<Itinerary>,
   reason: Reason?,
 ) {
+  claim if succeeds { is_called_off(old db, db, id, tx.user_id, reason, tx.now) }
+
   saved = to_call_off(db, tx, id, seen)
   if db.as_one_booking(saved).phase(tx.now) is :under_way {
     fail calls.invalid("That outing has begun. Once everyone is off the ice, end it instead.")
@@ -100,6 +166,8 @@ export mutation end_now(
   seen: Seen<Itinerary>,
   reason: Reason?,
 ) {
+  claim if succeeds { is_called_off(old db, db, id, tx.user_id, reason, tx.now) }
+
   saved = to_call_off(db, tx, id, seen)
   if db.as_one_booking(saved).phase(tx.now) is :upcoming {
     fail calls.invalid("That outing hasn't begun. Cancel it instead.")
@@ -142,13 +210,70 @@ pub fn check_keeps_what_has_begun(db: State, saved: Outing, wanted: Itinerary, n
   }
 }
 
-fn save(edit db: State, edit tx: Tx, id: Text, itinerary: Itinerary) {
-  var wanted = Map<Text, Booking>()
-  for i, stop in itinerary.stops {
-    stop_id = if db.bookings.has(stop.id) { stop.id } else { tx.new_id() }
-    if wanted.has(stop_id) { fail calls.invalid("Each stop can only be listed once.") }
-    wanted[stop_id] = stops.asked_for(itinerary, i, id, tx.user_id)
-  }
+// ## What's saved
 
-  stops.save(edit db, tx, id, wanted)
+// Whether all that's changed is new outings of this user's, whose stops each could be booked.
+spec fn only_adds(before: State, after: State, user_id: Text, now: Moment) -> Bool {
+  after.differs_only_in_plans(before)
+    and (every id: Text {
+      if before.outings.row(id) is none and after.outings.row(id) is some(added) {
+        added.instructor_id == user_id
+      } else {
+        after.outings.row(id) == before.outings.row(id)
+      }
+    })
+    and every id: Text {
+      if before.bookings.row(id) is none and after.bookings.row(id) is some(stop) {
+        stop.instructor_id == user_id
+          and stop.cancellation is none
+          and bookings.may_start(stop.span, now)
+          and before.is_open(stop.place_id)
+          and every other_id: Text {
+            other_id == id or not ground.is_in_the_way(after, other_id, stop.place_id, stop.span)
+          }
+      } else {
+        after.bookings.row(id) == before.bookings.row(id)
+      }
+    }
+}
+
+// This is none if the outing has changed since it was shown.
+spec fn itinerary_asked_for(db: State, id: Text, change: Edit<Itinerary>) -> Itinerary? {
+  saved = try db.outings.row(id)
+  some(change.over(db.itinerary(saved)) catch _ { return none })
+}
+
+spec fn is_delayed(before: Booking?, after: Booking?, minutes: Int, now: Moment) -> Bool {
+  before is some(earlier)
+    and after is some(later)
+    and later == Booking { ..earlier, span: later.span, early_end: later.early_end }
+    and later.span.starts
+      == earlier.span.starts + (if now < earlier.span.starts { 1m * minutes } else { 0m })
+    and later.span.ends
+      == earlier.span.ends + (if now < earlier.span.ends { 1m * minutes } else { 0m })
+}
+
+// Whether every later stop is canceled, the present one is ended, and no other booking has changed.
+spec fn is_called_off(
+  before: State,
+  after: State,
+  id: Text,
+  by_id: Text,
+  reason: Reason?,
+  now: Moment,
+) -> Bool {
+  (reason is not none or before.outings.row(id)?.instructor_id == by_id) and every stop_id: Text {
+    if before.is_held_stop(id, stop_id)
+        and before.bookings.row(stop_id) is some(earlier)
+        and now < earlier.span.ends {
+      after.bookings.row(stop_id) is some(later)
+        and if now < earlier.span.starts {
+          later.cancellation is some(it) and it.by_id == by_id and it.reason == reason
+        } else {
+          later.span.ends <= max(now, later.span.starts + 1m) and later.early_end?.reason == reason
+        }
+    } else {
+      after.bookings.row(stop_id) == before.bookings.row(stop_id)
+    }
+  }
 }

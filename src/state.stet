@@ -150,11 +150,29 @@ pub fn State.began_before_closure(self, booking: Booking) -> Bool {
   @places.get(booking.place_id)?.closure is some(closure) and booking.span.starts <= closure.at
 }
 
-pub fn State.stop(self, id: Str) -> Booking { @bookings.get(id) else panic("an outing's stops are saved") }
+pub fn State.stop(self, id: Str) -> Booking {
+  @bookings.get(id) else panic("an outing's stops are saved")
+}
 
 pub fn State.held_stop_ids(self, outing_id: Text) -> List<Text> {
+  claim every id: Text { result.has(id) == @is_held_stop(outing_id, id) }
+  claim every id in result {
+    @bookings.row(id)?.instructor_id == @outings.row(outing_id)?.instructor_id
+  }
+
   outing = @outings.get(outing_id) else return []
+  if outing.stop_ids.any(id => @stop(id).instructor_id != outing.instructor_id) {
+    panic("an outing's stops are its instructor's")
+  }
+
   outing.stop_ids.filter(id => @stop(id).holds_ground())
+}
+
+pub spec fn State.is_held_stop(self, outing_id: Text, id: Text) -> Bool {
+  @outings.row(outing_id) is some(outing)
+    and outing.stop_ids.has(id)
+    and @bookings.row(id) is some(stop)
+    and stop.cancellation is none
 }
 
 // The stops that the outing still has, or had when it was canceled.
@@ -182,6 +200,13 @@ pub fn State.itinerary(self, outing: Outing) -> Itinerary {
 
 pub spec fn State.is_open(self, place_id: Text) -> Bool {
   @places.row(place_id) is some(place) and place.closure is none
+}
+
+// Whether this is `earlier`, after edits to nothing but its bookings and its outings.
+pub spec fn State.differs_only_in_plans(self, earlier: State) -> Bool {
+  identical(self, State { ..earlier, bookings: @bookings, outings: @outings })
+    and @bookings.has_same_origin(earlier.bookings)
+    and @outings.has_same_origin(earlier.outings)
 }
 
 pub spec fn State.booked_places_are_listed(self) -> Bool {
@@ -364,7 +389,7 @@ pub State is saved_state.Stored {
   // These also run after every change, and a new release tests them on the rows that it starts
   // with.
   fn invariants(before: State, after: State, edit checks: saved_state.Checks) {
-    State { places, links, bookings, outings, .. } = after
+    State { places, links, bookings, .. } = after
 
     are_places_unshared =
       bookings.all_changes(before.bookings, (id, _, _) => ground.has_place_to_itself(after, id))
@@ -388,20 +413,16 @@ pub State is saved_state.Stored {
       links == before.links or links.all(link => not fall_zone(links, link.lower).has(link.upper))
     checks.guard_rule("no place lies below itself", has_no_loop)
 
-    are_stops_in_line = bookings.all_changes(before.bookings, (id, old_row, _) => {
-      continuity.is_accounted_for(after, id)
-        and (old_row?.outing_id is not some(outing_id) or continuity.joins_up(after, outing_id))
-    })
-
-    are_outings_in_line = outings.all_changes(before.outings, (id, old_row, _) => {
-      continuity.joins_up(after, id)
-        and (old_row?.stop_ids else []).all(it => continuity.is_accounted_for(after, it))
-    })
-
-    checks.guard_rule("an outing's stops join up", are_stops_in_line and are_outings_in_line)
+    do_stops_join_up = continuity.changes_join_up(before, after)
+    checks.guard_rule("an outing's stops join up", do_stops_join_up)
 
     // These guards miss nothing, so rows that another release saved are whole too.
     proved require if before.is_whole() and checks.have_passed() { after.is_whole() }
+    proved require if continuity.outings_join_up(before)
+        and do_stops_join_up
+        and checks.have_passed() {
+      continuity.outings_join_up(after)
+    }
 
     // No guard here refuses rows that are sound.
     proved require if after.is_whole() and ground.no_place_is_shared(after) {
