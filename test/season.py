@@ -85,6 +85,40 @@ def play_season():
     call("route_book/update", id=lines[0][0], change={"was": details, "now": details | {"crag": "CRAG 0"}})
     crags = [place["details"]["crag"] for place in call("route_book/contents")["places"]]
     assert crags.count("CRAG 0") == 4 * DEPTH
+    return lines, days
+
+
+def play_outings(lines, days):
+    """Books the largest course on every line, in the evenings, and then changes one of its days."""
+    def itinerary(line, hour):
+        stops = [
+            {"id": f"new-{n}", "place_id": line[n % DEPTH], "until": f"{hour + (n + 1) // 4:02}:{(n + 1) % 4 * 15:02}"}
+            for n in range(8)
+        ]
+        return {"day": week[0], "from": f"{hour:02}:00", "stops": stops, "group": "Course", "size": 4}
+
+    week = [day.isoformat() for day in days[:7]]
+    ids = [call("outings/add", itinerary=itinerary(line, 16), other_days=week[1:]) for line in lines[2:]]
+    assert len(call("schedule/upcoming_outings")) == 7 * len(ids)
+    assert call("schedule/recent_outings") == []
+    assert max(it["group_count"] for it in call("schedule/day", date=week[0])["week"]) == LINES + len(ids)
+
+    # Only its last stop is taken, and only on the last day, so each start is checked to the very end.
+    cave = call("route_book/add", details={"name": "Cave", "crag": "Crag 9"})
+    late = itinerary([call("route_book/add", details={"name": "Ledge", "crag": "Crag 9"})] * DEPTH, 21)
+    late["stops"][-1]["place_id"] = cave
+    all_day = {"day": week[-1], "from": "00:00", "until": "23:59"}
+    call("bookings/add", plan=plan(cave, days[6]) | {"slot": all_day})
+    preview = json.dumps(call("outing_preview/check", id=None, itinerary=late, other_days=week[1:]))
+    assert preview.count('"place_name": "Cave"') == 1
+    assert "in the way" in call("outings/add", 400, itinerary=late, other_days=week[1:])["message"]
+
+    saved = call("schedule/outing", id=ids[0][0])["outing"]["itinerary"]
+    saved = call("outings/update", id=ids[0][0], change={"was": saved, "now": itinerary(lines[2], 17)})
+    assert len(call("schedule/outing", id=ids[0][0])["dropped"]) == 8
+    call("closures/close", id=lines[2][1], reason="Cracked")
+    assert len(call("notices/mine")) >= 7
+    call("outings/cancel", id=ids[0][0], seen=saved, reason=None)
 
 
 settings = {"DATA": "data", "ADMIN_EMAIL": LOGIN["email"], "ADMIN_PASSWORD": LOGIN["password"]}
@@ -92,7 +126,7 @@ with open("server.log", "w") as log:
     server = subprocess.Popen([os.environ["PROGRAM"]], env=os.environ | settings, stderr=log)
 try:
     wait_for_server()
-    play_season()
+    play_outings(*play_season())
 finally:
     server.terminate()
     server.wait()
