@@ -94,10 +94,11 @@
   past midnight, or if the named stop isn't the present one.
 - Canceling an outing before it begins cancels every stop. Ending one that has begun ends the present
   stop, as "End now" does, and cancels the later ones. A head guide has to give a reason to do either to
-  someone else's.
+  someone else's. One that's ended in a stop's first minute can still be changed in that minute.
 - A closure, cancellation or ending gives the instructor one email and one notice for each outing, so two
   closed places give two. A notice is shown from 14 days before the outing until it was due to end. One
   about a closure, and its email, last only while the outing has a stop there that isn't over.
-- Stops are listed one by one wherever it matters who is where, and lead to their outing's page. Every
-  count takes an outing as one booking, with its people once.
+- Stops are listed one by one wherever it matters who is where, and lead to their outing's page. The board,
+  its week and a closure's summary count an outing as one booking, with its people once.
 - An outing is one row under Bookings, which moves to "Last 90 days" when its last stop is over.
+  Filtering by a place finds the outings that stop there.

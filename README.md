@@ -1,6 +1,6 @@
 # Nobody Climbing Below
 
-An ice climbing school's route book, which reserves the ground beneath each party too. The head guide lists routes, waiting areas and paths, and records which lies directly below which. An instructor picks a time and a place on the board, sees everything that its ice can reach and whose booking is in the way, and reserves it. The head guide can close a place and see whose plans that affects. It knows only the school's own bookings, and only the links that were entered. NOTES.md has the rules and the open questions.
+An ice climbing school's route book, which reserves the ground beneath each party too. The head guide lists routes, waiting areas and paths, and records which lies directly below which. An instructor picks a time and a place on the board, sees everything that its ice can reach and whose booking is in the way, and reserves it. They can also book an outing, which is a group's whole day of up to eight stops, on up to seven days at once. The head guide can close a place and see whose plans that affects. It knows only the school's own bookings, and only the links that were entered. NOTES.md has the rules and the open questions.
 
     ADMIN_EMAIL=you@example.com ADMIN_PASSWORD=… stet run --watch    # then open http://127.0.0.1:8081
     stet prove
@@ -8,10 +8,10 @@ An ice climbing school's route book, which reserves the ground beneath each part
 
 That account is the first head guide. Add places under Route book, and invite instructors under People. `stet run` prints the emails that it would send. Any head guide can demote or disable another. The tests and `--watch` need Node 22.15 or later. test/play.sh fails without Chromium, and test/season.py needs Python 3.9.
 
-Start reading at src/ground.stet, which states the main rules, and src/state.stet, which has the data and the other rules. src/ is the server, site/ is the page, and both use share/.
+Start reading at src/ground.stet, which states the main rules, and src/state.stet, which has the data and the other rules. An outing's stops are saved as bookings, by src/stops.stet, and src/continuity.stet has the rule that they join up. src/ is the server, site/ is the page, and both use share/.
 
 ## What's proved
-These hold for every mutation, including any that's added later. The server also checks them at every write.
+These hold for every mutation, including any that's added later. The server also checks them at every write. Each stop of an outing counts as a booking here.
 
 - From the moment of any change onward, no two groups are booked at the same instant on one place, or with one below the other through any chain of links. That takes the server's clock never to run backward.
 - No change books a group on, above or below another in time that has passed either, whatever the clock does. So two groups never have one place at once. The record can only show one below another if a link was added after that time.
@@ -23,39 +23,53 @@ These hold for every mutation, including any that's added later. The server also
 - A booking is never deleted, or changed once it's canceled or over.
 - A booking that has begun keeps its place and its start, and isn't canceled. Its end is never moved to a minute or more ago.
 - Every booking and link is of a place that's in the book, and no place lies below itself.
+- A booking never joins or leaves an outing. Only its instructor gives an outing its stops, and it's never deleted.
+
+This one is checked at every write, and it's proved that the check misses nothing. That today's mutations never trip the check is only tested.
+
+- From an outing's start to its end, its group is booked at exactly one place at every instant.
 
 These are proved of today's searches, queries and mutations.
 
 - A place's fall zone is that place and just those that links lead down to. The bookings that the server finds in a request's way are just those that overlap it on, above or below its place, and weren't canceled.
-- A request is accepted just when its place is open, its time is within the limits and nobody is in its way. So is an instructor's change to their live booking, unless it's from an old screen or moves a group that has begun. On its closed place, only its end can change: to an earlier one, or to a later one if it had begun when the place was closed. Each is saved as it was asked for.
-- Making, changing, canceling or ending a booking touches no other.
+- A request for a single booking is accepted just when its place is open, its time is within the limits and nobody is in its way. So is an instructor's change to their live booking, unless it's an outing's stop, is from an old screen or moves a group that has begun. On its closed place, only its end can change: to an earlier one, or to a later one if it had begun when the place was closed. Each is saved as it was asked for.
+- Making, changing, canceling or ending a single booking touches no other.
+- A request for an outing that's accepted has saved every stop on every day as it was asked for, each on an open place, within the limits and with nobody in its way, and has changed no other booking.
+- A change to an outing that's accepted isn't from an old screen, and has saved every stop as it was asked for. Each stop is untouched or follows the rules for a booking, on a closed place too. The stops that it left out hadn't begun, and are canceled.
+- "Running late" is only accepted for the present stop. It moves each of that outing's starts and ends that's still to come by just those minutes, and touches no other booking.
+- Canceling or ending an outing cancels each of its stops that's still to come, ends any that's under way, and touches no other booking. If it's someone else's outing, that takes a reason.
 - A head guide's new link between two places is refused just when it would make a loop, or leave one booked group below another from now on. The bookings that are listed as in its way are just those groups', and none for a loop. Adding or removing a link leaves the other links alone.
 - A head guide can close any open place, and the closure is dated that instant. The plans that are listed as affected are just the bookings on it and below it that aren't canceled or over.
 - Closing or reopening a place changes no other, and reopening lifts only the closure that the screen showed. Editing a place leaves every closure as it was.
 - The step that sets a name refuses it just when another account has it, and this one doesn't already. That a rename or an invitation is otherwise accepted is only tested.
-- The checks at each write don't refuse a booking, a link or a closure that its mutation has accepted, unless the clock has run backward.
+- The checks at each write don't refuse a single booking, a link or a closure that its mutation has accepted, unless the clock has run backward.
 
 ### Where the proofs stop
-- They rely on Stet's store and libraries, which say who the caller is, what time it is, and whether an edit is from an old screen.
+- They rely on Stet's store and libraries, which say who the caller is, what time it is, and whether an edit is from an old screen. It's the store that saves a change whole or not at all, in a race or a crash.
 - They're about calls that return or are refused. One that panics saves nothing.
 - They deal in instants and ids. Alberta's clock times, and the names, wording and order in a reply, are only tested.
 - If the server's clock is set back to before an overlap that a later link exposed, those two groups are live again, one below the other. Changes to other links are then refused until that time has passed.
-- They follow this release's changes, from an empty book. Rows that another release saved are checked at the start for a shared place, a missing place or a loop, but not for one group below another.
+- They follow this release's changes, from an empty book. Rows that another release saved are checked at the start for a shared place, a missing place, a loop or an outing whose stops don't join up, but not for one group below another.
 
 ## What's only tested
 - Turning Alberta's clock times into instants, and back.
 - That a valid request to cancel, end, reopen, or add, edit or remove a place is accepted.
+- That a valid request to book, change or call off an outing is accepted. Changes and running late are compared with a plain model, on generated steps.
+- An outing's limits: seven different days, not running past midnight, a day, start, name and size that are fixed once it has begun, and being canceled only before that and ended only after. Also that a stop isn't canceled or ended as a separate booking.
+- Which stops the outing form marks, and which starts it offers. For one day, the model checks its verdict and its starts too.
 - That no two places have one name, that a crag's places all spell it alike, and that canceling someone else's booking takes a reason.
 - Signing in, and who may see what. A visitor is tried on every route. Two scenes are played twice with different email addresses, to see that an instructor can't tell them apart, and package.stet limits which files may look up an account.
 - That only a head guide sets someone else's name. This is also checked at every write.
 - That a head guide's unused invitations are withdrawn when they're disabled or demoted. This is compared with a plain model on generated steps, and raced against inviting and accepting.
-- The notices and emails, including through a mail outage or a relay that refuses them.
+- The notices and emails, with one for each outing, including through a mail outage or a relay that refuses them.
 - Other old screens, races, lost replies and crashes.
 - Everything on the page. Its own search for who is in the way is compared with the server's and with a plain model, on generated schools. The board is tried on generated steps with the signal coming and going.
 
 ## Stet's parts that aren't used
 - The wall isn't an extra/tree_view, since a place can lie below several others. It scrolls sideways and isn't in an extra/zoomable, which would start by shrinking a wide crag until its names couldn't be read on a phone.
 - The timeline is a drawing to scale, and not a table of cells, so it isn't an extra/data_table.
+- The Place filter under Bookings isn't the data table's own, which matches a row by one value, and so would miss an outing that's at several places.
+- An outing's stops aren't in an extra/sortable list. Their order comes from their times, which a drag would have to rewrite.
 - Links are picked with the combobox's SearchableSelect and not its MultiSelect, where Backspace removes a chip. Each link can be refused by itself, and removing one has to be confirmed.
 
 ## Putting it online

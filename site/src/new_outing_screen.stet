@@ -45,12 +45,16 @@ view NewOutingScreen(date: Date? = none) at "/outings/new" in Shell {
       <h1>"Book an outing"</h1>
       <p>"One group's day, from walk in to walk out. Every stop is reserved, or none is."</p>
     </hgroup>
-    <form edits={edit @draft} key="new" on.submit={
-      ids = await reserve(form)
-      form.reset()
-      toasts.show("Reserved {ids.size.with_noun("outing", "outings")}.", kind: :success)
-      router.push(if ids.size == 1 { "/outings/{ids[0]}" } else { "/bookings" })
-    }>
+    <form
+      edits={edit @draft}
+      key="new"
+      on.submit={
+        ids = await reserve(form)
+        form.reset()
+        toasts.show("Reserved {ids.size.with_noun("outing", "outings")}.", kind: :success)
+        router.push(if ids.size == 1 { "/outings/{ids[0]}" } else { "/bookings" })
+      }
+    >
       <div class="group-fields">
         <Field label="Group name" value={edit @draft.itinerary.group} required/>
         <Field label="How many" type="number" min="1" value={edit @draft.itinerary.size} required/>
@@ -90,7 +94,8 @@ view NewOutingScreen(date: Date? = none) at "/outings/new" in Shell {
         size={1}
         other_days={@other_days}
       />
-      // Someone who goes to look at a booking that's in the way comes back to all that they'd entered.
+      // Someone who goes to look at a booking that's in the way comes back to all that they'd
+      // entered.
       <drafts.Autosave name="new outing"/>
       <button class="primary">"Reserve every stop"</button>
     </form>
