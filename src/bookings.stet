@@ -102,7 +102,10 @@ pub fn check_has_reason(tx: Tx, instructor_id: Str, reason: Reason?) {
 }
 
 // The part of `span` that has to be clear for `saved` to be changed to it.
-pub fn time_needed(saved: Booking, place_id: Str, span: Span, now: Moment) -> Span {
+pub fn time_needed(saved: Booking, place_id: Text, span: Span, now: Moment) -> Span {
+  claim if saved.cancellation is none { succeeds == may_have_time(saved, place_id, span, now) }
+  claim if succeeds and saved.cancellation is none { result == part_to_clear(saved, span, now) }
+
   if saved.phase(now) is :upcoming {
     check_is_bookable_time(span, now)
     return span
@@ -144,7 +147,9 @@ pub fn check_is_bookable_time(span: Span, now: Moment) {
   }
 }
 
-pub fn check_is_clear(db: State, id: Str, place_id: Text, span: Span, now: Moment) {
+pub fn check_is_clear(db: State, id: Text, place_id: Text, span: Span, now: Moment) {
+  claim succeeds == is_clear(db, id, place_id, span)
+
   others = ground.in_the_way(db, id, place_id, span)
   other_id = others.first() else return
   more = if others.size > 1 { ", and {others.size - 1} more" } else { "" }
@@ -175,9 +180,6 @@ spec fn can_add(db: State, plan: Plan, now: Moment) -> Bool {
 spec fn can_change(db: State, id: Text, plan: Plan, user_id: Text, now: Moment) -> Bool {
   saved = db.bookings.row(id) else return false
   span = span_asked_for(plan) else return false
-  has_begun = saved.span.starts <= now
-  stays_put = plan.place_id == saved.place_id and span.starts == saved.span.starts
-  needed = span.rest(if has_begun { now } else { span.starts }) else return false
   changed = Booking {
     ..saved,
     place_id: plan.place_id,
@@ -191,11 +193,28 @@ spec fn can_change(db: State, id: Text, plan: Plan, user_id: Text, now: Moment) 
     and saved.outing_id is none
     and saved.cancellation is none
     and now < saved.span.ends
-    and (if has_begun { stays_put } else { may_start(span, now) })
+    and may_have_time(saved, plan.place_id, span, now)
     and (db.is_open(plan.place_id) or closure_allows(db, saved, changed))
-    and every other_id: Text {
-      other_id == id or not ground.is_in_the_way(db, other_id, plan.place_id, needed)
-    }
+    and is_clear(db, id, plan.place_id, part_to_clear(saved, span, now))
+}
+
+spec fn may_have_time(saved: Booking, place_id: Text, span: Span, now: Moment) -> Bool {
+  if saved.span.starts <= now {
+    place_id == saved.place_id and span.starts == saved.span.starts and now < span.ends
+  } else {
+    may_start(span, now)
+  }
+}
+
+// A booking that has begun only needs the rest of its time to be clear.
+spec fn part_to_clear(saved: Booking, span: Span, now: Moment) -> Span {
+  if saved.span.starts <= now { span.rest(now) else span } else { span }
+}
+
+spec fn is_clear(db: State, id: Text, place_id: Text, span: Span) -> Bool {
+  every other_id: Text {
+    other_id == id or not ground.is_in_the_way(db, other_id, place_id, span)
+  }
 }
 
 // Whether the booking is on a closed place, and only gets a new end, which it may have there.
