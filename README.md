@@ -70,6 +70,7 @@ These are proved of today's searches, queries and mutations.
 - The timeline is a drawing to scale, and not a table of cells, so it isn't an extra/data_table.
 - The Place filter under Bookings isn't the data table's own, which matches a row by one value, and so would miss an outing that's at several places.
 - An outing's stops aren't in an extra/sortable list. Their order comes from their times, which a drag would have to rewrite.
+- The outing form has no `drafts.Autosave`, which would keep plans on the device through a sign-out. Its links open in a new tab instead, but a reload starts it afresh.
 - Links are picked with the combobox's SearchableSelect and not its MultiSelect, where Backspace removes a chip. Each link can be refused by itself, and removing one has to be confirmed.
 
 ## Putting it online

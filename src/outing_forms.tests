@@ -114,13 +114,13 @@ test "the form is still filled in after a look at the booking that's in the way"
     with scenarios, test_tabs {
   play(() => {
     valley = open_valley()
-    _ = book(valley.bo, valley.gully, "12:00-15:00", day: "2027-03-03", group: "Teens")
+    bos = book(valley.bo, valley.gully, "12:00-15:00", day: "2027-03-03", group: "Teens")
     tab = valley.ann.open_tab("/outings/new?date={tomorrow}")
     tab.click("Repeat on another day")
     fill_in_usual(tab)
     tab.click("Teens (Bo) on Gully, 12:00–15:00")
-    expect tab.is_visible("Teens on Gully")
-    tab.back()
+    expect tab.address() == "/outings/new?date={tomorrow}"
+    expect tab.attribute(css(".problems a"), "href") == "/bookings/{bos}"
     tab.click("07:00")
     tab.click("Reserve every stop")
     expect tab.texts(css("tbody time")) == ["Tue Mar 2, 07:00–12:00", "Wed Mar 3, 07:00–12:00"]

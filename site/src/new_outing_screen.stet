@@ -1,5 +1,4 @@
 // The form that books an outing, on one day or several.
-import drafts
 import editing { Draft }
 import icons { Icon }
 import router
@@ -35,8 +34,10 @@ view NewOutingScreen(date: Date? = none) at "/outings/new" in Shell {
     }))
   }
 
-  fn reserve(request: Request) -> List<Text> {
-    await Server.outings.add(request.itinerary, request.other_days.map(it => it.date))
+  fn reserve(request: Request) {
+    ids = await Server.outings.add(request.itinerary, request.other_days.map(it => it.date))
+    toasts.show("Reserved {ids.size.with_noun("outing", "outings")}.", kind: :success)
+    router.push(if ids.size == 1 { "/outings/{ids[0]}" } else { "/bookings" })
   }
 
   <title>"Book an outing"</title>
@@ -45,16 +46,7 @@ view NewOutingScreen(date: Date? = none) at "/outings/new" in Shell {
       <h1>"Book an outing"</h1>
       <p>"One group's day, from walk in to walk out. Every stop is reserved, or none is."</p>
     </hgroup>
-    <form
-      edits={edit @draft}
-      key="new"
-      on.submit={
-        ids = await reserve(form)
-        form.reset()
-        toasts.show("Reserved {ids.size.with_noun("outing", "outings")}.", kind: :success)
-        router.push(if ids.size == 1 { "/outings/{ids[0]}" } else { "/bookings" })
-      }
-    >
+    <form edits={edit @draft} key="new" on.submit={await reserve(form)}>
       <div class="group-fields">
         <Field label="Group name" value={edit @draft.itinerary.group} required/>
         <Field label="How many" type="number" min="1" value={edit @draft.itinerary.size} required/>
@@ -94,9 +86,6 @@ view NewOutingScreen(date: Date? = none) at "/outings/new" in Shell {
         size={1}
         other_days={@other_days}
       />
-      // Someone who goes to look at a booking that's in the way comes back to all that they'd
-      // entered.
-      <drafts.Autosave name="new outing"/>
       <button class="primary">"Reserve every stop"</button>
     </form>
   </main>

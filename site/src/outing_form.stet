@@ -204,7 +204,8 @@ view ProblemRow(book: Book, problem: Problem) {
       for booking in problem.in_the_way {
         <small>
           "In the way: "
-          <a href={booking.page()}>
+          // In this tab, it would take the place of all that's been entered.
+          <a target="_blank" href={booking.page()}>
             "{booking.party()} on {booking.place_name}, {booking.plan.slot.hours()}"
           </a>
         </small>
