@@ -1,9 +1,9 @@
 # Notes
 
 ## Open questions
-- **Can an outing's name or size change while one of its stops stays on a closed place?** It's refused,
-  as it is for a single booking, since that stop would have another group and so isn't "untouched". The
-  alternative is to allow it whenever the stop's place and times stay the same.
+- **Should "Move on" be refused if the next stop has been changed since the screen was drawn?** The
+  request names only the stop that's being left, so it's accepted, and goes to the stop that's next by
+  then. That takes an instructor who changed it on one screen while another had no signal.
 
 ## Rules that always hold
 1. Two groups are never booked at overlapping times with one below the other, directly or through
@@ -32,6 +32,7 @@
 12. An outing is booked, changed or called off whole or not at all, even in a race or a crash. So are
     all the days of one request.
 13. From an outing's start to its end, its group is booked at exactly one place at every moment.
+14. Moving on never changes an outing's start, its end or the order of its places.
 
 ## Other rules
 - A place is a route, a waiting area or a path. All three can be booked, linked and closed.
@@ -88,10 +89,18 @@
   and the present one keeps its place and its start, and can't be dropped or given an end that has passed.
 - A stop on a closed place can be left untouched, dropped or moved elsewhere. Otherwise only its end can
   change, as for a booking. It's that stop, and not the outing, that must have begun before the closure
-  for it to be extended.
+  for it to be extended. The outing's name and size can't change while a stop stays on a closed place.
 - "Running late" names the present stop, and takes 1 to 180 minutes. It extends that stop and moves all
   later ones by that much. It's refused whole if any stop can't have its new time, if the outing would run
   past midnight, or if the named stop isn't the present one.
+- "Move on" is for the outing's instructor, while a stop is under way and another follows that isn't
+  canceled. It names the present stop, and is refused if that's no longer the one. That stop ends at the
+  present minute, or in its first minute at the end of that, and the next starts then and keeps its end.
+  The outing isn't shown as ended, and nobody is told.
+- Moving on is refused whole if the next place is closed, or anyone is in the way of its extra time, as
+  rules 1 to 3 require. A group can always move off a closed place to one that it can have.
+- Moving on from a stop that lasts just one minute is accepted, and changes nothing. So is a second press
+  in a stop's first minute.
 - Canceling an outing before it begins cancels every stop. Ending one that has begun ends the present
   stop, as "End now" does, and cancels the later ones. A head guide has to give a reason to do either to
   someone else's. One that's ended in a stop's first minute can still be changed in that minute.
