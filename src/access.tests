@@ -145,6 +145,7 @@ fn use_outings(instructor: scenarios.TestClient, place_id: Str) {
 
   begun = book_outing(instructor, Itinerary { ..wanted, day: date(today), from: at("03:00") })
   instructor.send(Server.outings.run_late(begun, saved_as(instructor, begun).stops[0].id, 10))
+  instructor.send(Server.outings.move_on(begun, saved_as(instructor, begun).stops[0].id))
   instructor.send(Server.outings.end_now(begun, Seen.of(saved_as(instructor, begun)), none))
 }
 

@@ -86,12 +86,15 @@ export mutation end_now(edit db: State, edit tx: Tx, id: Text, seen: Seen<Plan>)
   notices.queue_mail(edit tx, saved.instructor_id, id)
 }
 
-// It ends on a whole minute, so that the next group can book from the time that's shown.
 pub fn ended_now(saved: Booking, tx: Tx, reason: Reason?) -> Booking {
-  this_minute = max(school_time.start_of_minute(tx.now), saved.span.starts + 1m)
-  span = Span { starts: saved.span.starts, ends: min(this_minute, saved.span.ends) }
   early_end = EarlyEnd { by_id: tx.user_id, planned_end: saved.planned_end(), reason }
-  Booking { ..saved, span, early_end }
+  Booking { ..saved, span: cut_short(saved.span, tx.now), early_end }
+}
+
+// It ends on a whole minute, so that the next group can book from the time that's shown.
+pub fn cut_short(span: Span, now: Moment) -> Span {
+  this_minute = max(school_time.start_of_minute(now), span.starts + 1m)
+  Span { starts: span.starts, ends: min(this_minute, span.ends) }
 }
 
 // Whoever calls off someone else's plans has to say why.

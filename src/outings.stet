@@ -109,13 +109,7 @@ export mutation run_late(edit db: State, edit tx: Tx, id: Text, stop_id: Text, m
 
   saved = access.outing_to(db, tx, id, :change)
   check_is_live(db, saved, tx.now)
-  if not saved.stop_ids.has(stop_id) { fail calls.not_found("This outing has no such stop.") }
-  match db.stop(stop_id).phase(tx.now) {
-    :over => fail calls.invalid("That stop is already over.")
-    :upcoming | :canceled => fail calls.invalid("That isn't the present stop.")
-    :under_way => {}
-  }
-
+  check_is_present_stop(db, saved, stop_id, tx.now)
   whole = db.as_one_booking(saved).span
   if school_time.local(whole.ends + 1m * minutes).date != school_time.local(whole.starts).date {
     fail calls.invalid("That would take the outing past midnight.")
@@ -140,6 +134,34 @@ fn delayed_by(stop: Booking, delay: Duration, now: Moment) -> Booking {
   if ends <= now { return stop }
   span = Span { starts: if starts <= now { starts } else { starts + delay }, ends: ends + delay }
   Booking { ..stop, span, early_end: none }
+}
+
+// Leaves the present stop early for the next. The caller names the one that's being left, so that a
+// second press or an old screen can't skip a stop.
+export mutation move_on(edit db: State, edit tx: Tx, id: Text, stop_id: Text) {
+  saved = access.outing_to(db, tx, id, :change)
+  check_is_present_stop(db, saved, stop_id, tx.now)
+  next_id = stop_after(db, id, stop_id) else fail calls.invalid(
+    "That's the last stop. Once everyone is off the ice, end the outing instead."
+  )
+
+  stops.move_on(edit db, stop_id, next_id, tx.now)
+}
+
+// The stop that follows this one, unless that was canceled.
+fn stop_after(db: State, id: Text, stop_id: Text) -> Text? {
+  ids = (try db.outings.get(id)).stop_ids
+  next_id = try ids.get((try ids.find(stop_id)) + 1)
+  if db.held_stop_ids(id).has(next_id) { next_id } else { none }
+}
+
+fn check_is_present_stop(db: State, saved: Outing, stop_id: Text, now: Moment) {
+  if not saved.stop_ids.has(stop_id) { fail calls.not_found("This outing has no such stop.") }
+  match db.stop(stop_id).phase(now) {
+    :over => fail calls.invalid("That stop is already over.")
+    :upcoming | :canceled => fail calls.invalid("That isn't the present stop.")
+    :under_way => {}
+  }
 }
 
 export mutation cancel(

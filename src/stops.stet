@@ -152,6 +152,23 @@ pub fn time_to_clear(saved: Booking?, wanted: Booking, now: Moment) -> Span? {
   }
 }
 
+// Ends the present stop now, and gives the rest of its time to the next. It gets no `early_end`,
+// which is for an outing that's been called off.
+pub fn move_on(edit db: State, present_id: Text, next_id: Text, now: Moment) {
+  (present, next) = (db.stop(present_id), db.stop(next_id))
+  left = Booking { ..present, span: bookings.cut_short(present.span, now) }
+  longer = Booking { ..next, span: Span { starts: left.span.ends, ends: next.span.ends } }
+  check_is_allowed(db, next, longer, now) catch refusal { fail about(longer, refusal) }
+
+  // The present stop is cut short first, so that it can't be in the next one's way.
+  db.bookings.put(present_id, left)
+  check_is_clear(db, next_id, longer.place_id, longer.span, now) catch refusal {
+    fail about(longer, refusal)
+  }
+
+  db.bookings.put(next_id, longer)
+}
+
 // Ends the present stop, if there is one, and cancels those that are still to come.
 pub fn call_off(edit db: State, tx: Tx, outing_id: Text, reason: Reason?) {
   claim db.differs_only_in_plans(old db) and identical(db.outings, (old db).outings)

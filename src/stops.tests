@@ -1,12 +1,13 @@
 // Changing an outing.
 import calls { Edit }
 import tasks
-import server/scenarios
+import server/scenarios { checkpoint, kill, move_clock, start, wait }
 import ./bookings
 import ./main { play }
+import ./notices
 import ./outings
 import ./schedule
-import ./school { book, plan, skip_to }
+import ./school { add_place, book, plan, skip_to }
 import ./valley {
   at, book_outing, date, itinerary, line_for, new_stop, open_valley, tomorrow, usual_stops,
 }
@@ -295,5 +296,208 @@ test "running late is saved whole, and once, even if the server crashes" {
     _ = simulate(() => same_call.post_call(late))
     same_call.send(late)
     expect valley.stops(id)[1..] == ["Pillar 09:00–12:30", "Cave 12:30–13:30", "Trail 13:30–14:00"]
+  })
+}
+
+// ## Moving on
+
+const moved_on: List<Text> = [
+  "Trail 08:30–09:00", "Pillar 09:00–11:20", "Cave 11:20–13:00", "Trail 13:00–13:30",
+]
+
+test "moving on starts the next stop at the present minute, and frees the ground that was left" {
+  play(() => {
+    valley = open_valley()
+    id = valley.book_usual()
+    skip_to("11:20")
+    move_clock(40s)
+    expect book(valley.bo, valley.trail, "11:20-12:30") fails e
+      and e.message.contains("Intro (Ann) on Pillar")
+    valley.move_on(id, 1)
+    expect valley.stops(id) == moved_on and valley.outing(id).present_stop()?.place_name == "Cave"
+    expect book(valley.bo, valley.trail, "11:19-12:30") fails e
+      and e.message.contains("Intro (Ann) on Pillar")
+    expect book(valley.bo, valley.trail, "11:20-12:30") succeeds
+  })
+}
+
+test "a group that has moved on can move on again, and run late" {
+  play(() => {
+    valley = open_valley()
+    id = valley.book_usual()
+    skip_to("08:45")
+    valley.move_on(id, 0)
+    expect valley.stops(id) == ["Trail 08:30–08:45", "Pillar 08:45–12:00"] + usual_stops[2..]
+    skip_to("11:00")
+    valley.move_on(id, 1)
+    expect valley.stops(id)[1..] == ["Pillar 08:45–11:00", "Cave 11:00–13:00", "Trail 13:00–13:30"]
+    skip_to("12:50")
+    valley.run_late(id, 2, 15)
+    expect valley.stops(id)
+      == ["Trail 08:30–08:45", "Pillar 08:45–11:00", "Cave 11:00–13:15", "Trail 13:15–13:45"]
+  })
+}
+
+test "a stop that's left in its first minute lasts that out, and a second press changes nothing" {
+  play(() => {
+    valley = open_valley()
+    id = valley.book_usual()
+    skip_to("12:00")
+    move_clock(20s)
+    for _ in 0..2 {
+      valley.move_on(id, 2)
+      expect valley.stops(id) == usual_stops[..2] + ["Cave 12:00–12:01", "Trail 12:01–13:30"]
+    }
+
+    expect valley.move_on(id, 3) fails e and e.message == "That isn't the present stop."
+  })
+}
+
+test "a second request to leave a stop doesn't skip the next" {
+  again_at = each("11:20", "11:25")
+  play(() => {
+    valley = open_valley()
+    id = valley.book_usual()
+    skip_to("11:20")
+    valley.move_on(id, 1)
+    if again_at != "11:20" { skip_to(again_at) }
+    expect valley.move_on(id, 1) fails e and e.message == "That stop is already over."
+    expect valley.stops(id) == moved_on
+  })
+}
+
+test "only its instructor moves on, from its present stop, and not from the last" {
+  play(() => {
+    valley = open_valley()
+    (id, other) = (valley.book_usual(), book(valley.ann, valley.gully, "09:00-12:00"))
+    skip_to("08:00")
+    expect valley.move_on(id, 0) fails e and e.message == "That isn't the present stop."
+    skip_to("11:20")
+    expect valley.move_on(id, 2) fails e and e.message == "That isn't the present stop."
+    expect valley.ann.send(Server.outings.move_on(id, other)) fails e and e.kind is :not_found
+    pillar = copy valley.outing(id).stops[1].id
+    for user in [copy valley.bo, copy valley.guide] {
+      expect user.send(Server.outings.move_on(id, pillar)) fails e and e.kind is :forbidden
+    }
+
+    skip_to("13:10")
+    expect valley.move_on(id, 3) fails e and e.message.starts_with("That's the last stop.")
+    expect valley.stops(id) == usual_stops
+  })
+}
+
+test "moving on doesn't revive a stop that was canceled by ending the outing" {
+  play(() => {
+    valley = open_valley()
+    id = valley.book_usual()
+    skip_to("12:00")
+    valley.end(valley.guide, id, "Too warm")
+    expect valley.move_on(id, 2) fails e and e.message.starts_with("That's the last stop.")
+    expect valley.stops(id)[2..] == ["Cave 12:00–12:01", "Trail 13:00–13:30 canceled"]
+  })
+}
+
+test "moving on outlasts a restart, tells nobody, and leaves the outing free to change" {
+  play(() => {
+    valley = open_valley()
+    id = valley.book_usual()
+    skip_to("11:20")
+    since = checkpoint()
+    valley.move_on(id, 1)
+    kill()
+    start([])
+    wait(1m)
+    expect valley.stops(id) == moved_on and valley.outing(id).phase is :under_way
+    expect valley.outing(id).stops.all(it => it.ended_by is none and it.end_reason is none)
+    expect since.outgoing_calls("MAIL").is_empty()
+    for user in [copy valley.ann, copy valley.bo, copy valley.guide] {
+      expect user.send(Server.notices.mine()).is_empty()
+    }
+
+    skip_to("11:30")
+    valley.change(id, (edit it) => { it.stops[2].until = at("12:45") })
+    expect valley.stops(id) == moved_on[..2] + ["Cave 11:20–12:45", "Trail 12:45–13:30"]
+  })
+}
+
+test "a group can't move on to a place that another is on, above or below" {
+  (from_stop, now, hours, free_at) = each(
+    (0, "08:44", "08:00-08:45", "08:45"),
+    (1, "11:20", "11:40-11:50", "11:50"),
+    (2, "12:20", "12:00-12:30", "12:30"),
+  )
+  play(() => {
+    valley = open_valley()
+    ledge = add_place(valley.guide, "Ledge")
+    valley.link(valley.pillar, ledge)
+    id = valley.book_usual()
+    _ = book(
+      valley.bo,
+      [ledge, copy valley.cave, copy valley.gully][from_stop],
+      hours,
+      group: "Teens",
+    )
+    skip_to(now)
+    expect valley.move_on(id, from_stop) fails e and e.message.contains("in the way: Teens (Bo)")
+    expect valley.stops(id) == usual_stops
+    skip_to(free_at)
+    valley.move_on(id, from_stop)
+    expect valley.outing(id).stops[from_stop + 1].plan.slot.from == at(free_at)
+  })
+}
+
+test "a group can move off a closed place, but not on to one" {
+  play(() => {
+    valley = open_valley()
+    id = valley.book_usual()
+    valley.close(valley.pillar, "Cracked")
+    skip_to("08:45")
+    expect valley.move_on(id, 0) fails e
+      and e.message == "The stop on Mon Mar 1, 08:45–12:00 can't be had. Pillar is closed: Cracked"
+    expect valley.stops(id) == usual_stops
+
+    // A later stop on a closed place stays as it was, so it's no obstacle.
+    valley.close(valley.trail, "Avalanche")
+    skip_to("11:20")
+    valley.move_on(id, 1)
+    expect valley.stops(id) == moved_on
+  })
+}
+
+test "if two screens move on while someone books the next place, just one is saved" {
+  play(() => {
+    valley = open_valley()
+    id = valley.book_usual()
+    skip_to("11:20")
+    moving = Server.outings.move_on(id, valley.outing(id).stops[1].id)
+    racers = [
+      valley.ann.new_call(moving),
+      valley.ann.new_call(moving),
+      valley.bo.new_call(Server.bookings.add(plan(valley.cave, "11:30-12:00"))),
+    ]
+    simulate(only: [], () => {
+      statuses = tasks.map_index(3, i => racers[i].send().status())
+      expect statuses.sorted() == [200, 400, 400]
+      expect valley.stops(id) == if statuses[2] == 200 { usual_stops } else { moved_on }
+    })
+  })
+}
+
+test "moving on is saved whole or not at all in a crash, and once if it's sent again" {
+  play(() => {
+    valley = open_valley()
+    id = valley.book_usual()
+    skip_to("11:20")
+    same_call = valley.ann.with_header("idempotency-key", "moving-on")
+    moving = Server.outings.move_on(id, valley.outing(id).stops[1].id)
+    _ = simulate(() => same_call.post_call(moving))
+    kill()
+    start([])
+    was_saved = valley.stops(id) == moved_on
+    expect was_saved or valley.stops(id) == usual_stops
+    skip_to("11:40")
+    same_call.send(moving)
+    left_at = if was_saved { "11:20" } else { "11:40" }
+    expect valley.stops(id)[1..3] == ["Pillar 09:00–{left_at}", "Cave {left_at}–13:00"]
   })
 }

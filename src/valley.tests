@@ -94,6 +94,11 @@ pub fn Valley.run_late(self, id: Str, stop: Int, minutes: Delay) {
   @ann.send(Server.outings.run_late(id, @outing(id).stops[stop].id, minutes))
 }
 
+// Ann moves on from this stop, where 0 is the first.
+pub fn Valley.move_on(self, id: Str, stop: Int) {
+  @ann.send(Server.outings.move_on(id, @outing(id).stops[stop].id))
+}
+
 pub fn Valley.cancel(self, user: TestClient, id: Str, reason: Reason? = none) {
   user.send(Server.outings.cancel(id, Seen.of(@outing(id).itinerary), reason))
 }
