@@ -41,6 +41,12 @@ pub data Outing {
 
 pub fn Outing.present_stop(self) -> Booking? { @stops.first_where(it => it.phase is :under_way) }
 
+// The stop that follows this one, unless that was canceled.
+pub fn Outing.stop_after(self, stop_id: Str) -> Booking? {
+  next = try @stops.get((try @stops.find_where(it => it.id == stop_id)) + 1)
+  if next.phase is :canceled { none } else { next }
+}
+
 // The stop whose status is the outing's: one on a closed place, or else the first that isn't over.
 pub fn Outing.telling_stop(self) -> Booking {
   @stops.first_where(it => it.closure_reason is not none)

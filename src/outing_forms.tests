@@ -1,6 +1,6 @@
 // Booking, changing and calling off an outing, through the page.
 import test_tabs { BrowserTab, css }
-import server/scenarios { wait }
+import server/scenarios { kill, move_clock, start, wait }
 import ./main { play }
 import ./school { book, skip_to }
 import ./valley { at, open_valley, tomorrow, usual_stops }
@@ -236,6 +236,113 @@ test "running late that's sent after its stop is over doesn't extend the next"
     expect tab.texts(css(".stops [aria-current] a")) == ["Cave"]
     tab.click("Extend it")
     expect tab.is_visible("That stop is already over.") and valley.stops(id) == usual_stops
+  })
+}
+
+// ## Moving on
+
+fn times(tab: BrowserTab) -> List<Text> { tab.texts(css(".stops time")) }
+
+fn offer(tab: BrowserTab) -> List<Text> { tab.texts(css("button.move-on")) }
+
+const times_moved_on: List<Text> = ["08:30–09:00", "09:00–11:20", "11:20–13:00", "13:00–13:30"]
+
+test "an instructor moves on from a phone, unless they back out at the question"
+    with scenarios, test_tabs {
+  play(() => {
+    valley = open_valley()
+    id = valley.book_usual()
+    skip_to("11:20")
+    move_clock(40s)
+    tab = valley.ann.open_tab("/outings/{id}")
+    tab.resize(390, 800)
+    tab.click("Move on to Cave")
+    expect tab.is_visible("Is everyone off Pillar?") and tab.count(css("dialog input")) == 0
+    expect tab.screen().contains("This gives you Cave from now until 13:00.")
+    tab.click("Not yet")
+    expect valley.stops(id) == usual_stops and not tab.is_visible("Is everyone off Pillar?")
+
+    tab.click("Move on to Cave")
+    tab.click("Everyone is off")
+    expect times(tab) == times_moved_on and tab.texts(css(".stops [aria-current] a")) == ["Cave"]
+    expect offer(tab) == ["Move on to Trail"] and not tab.is_visible("Everyone is off")
+  })
+}
+
+test "an outing that has moved on isn't shown as ended, and counts once" with scenarios, test_tabs {
+  play(() => {
+    valley = open_valley()
+    id = valley.book_usual()
+    skip_to("11:20")
+    valley.move_on(id, 1)
+    kill()
+    start([])
+    tab = valley.ann.open_tab("/outings/{id}")
+    expect times(tab) == times_moved_on and not tab.screen().contains("Ended early")
+    expect tab.texts(css(".stops .badge")) == ["Over", "Over", "On the ice", "Booked"]
+    expect ["Running late", "Change", "End now"].all(it => tab.is_visible(it))
+    tab.visit("/")
+    expect tab.is_visible("1 booking, for 4 people.") and tab.count(css(".upset")) == 0
+  })
+}
+
+test "only its instructor is offered a move, while a stop is under way and another follows"
+    with scenarios, test_tabs {
+  play(() => {
+    valley = open_valley()
+    address = "/outings/{valley.book_usual()}"
+    skip_to("08:00")
+    expect offer(valley.ann.open_tab(address)).is_empty()
+    skip_to("11:20")
+    expect offer(valley.ann.open_tab(address)) == ["Move on to Cave"]
+    expect offer(valley.bo.open_tab(address)).is_empty()
+    expect offer(valley.guide.open_tab(address)).is_empty()
+    skip_to("13:10")
+    tab = valley.ann.open_tab(address)
+    expect offer(tab).is_empty() and tab.is_visible("End now")
+  })
+}
+
+test "no move is offered to a stop that was canceled" with scenarios, test_tabs {
+  play(() => {
+    valley = open_valley()
+    id = valley.book_usual()
+    skip_to("12:00")
+    valley.end(valley.ann, id)
+    tab = valley.ann.open_tab("/outings/{id}")
+    expect tab.texts(css(".stops [aria-current] a")) == ["Cave"] and offer(tab).is_empty()
+  })
+}
+
+test "a question that's left open on a second screen can't skip a stop" with scenarios, test_tabs {
+  play(() => {
+    valley = open_valley()
+    id = valley.book_usual()
+    skip_to("11:20")
+    (one, other) = (valley.ann.open_tab("/outings/{id}"), valley.ann.open_tab("/outings/{id}"))
+    other.click("Move on to Cave")
+    one.click("Move on to Cave")
+    one.click("Everyone is off")
+    wait(5m)
+    expect other.texts(css(".stops [aria-current] a")) == ["Cave"]
+    other.click("Everyone is off")
+    expect other.is_visible("That stop is already over.") and times(other) == times_moved_on
+  })
+}
+
+test "a move that's refused stays on the screen, and names who is in the way"
+    with scenarios, test_tabs {
+  play(() => {
+    valley = open_valley()
+    id = valley.book_usual()
+    _ = book(valley.bo, valley.cave, "11:00-12:00", group: "Teens")
+    skip_to("11:20")
+    tab = valley.ann.open_tab("/outings/{id}")
+    tab.click("Move on to Cave")
+    tab.click("Everyone is off")
+    wait(1m)
+    expect tab.screen().contains("Teens (Bo) on Cave, Mon Mar 1, 11:00–12:00")
+    expect valley.stops(id) == usual_stops
   })
 }
 

@@ -5,6 +5,7 @@ import widgets/dialog
 import ../../share/itineraries { Outing }
 import ../../share/places { Book }
 import ../../share/plans { Booking }
+import ../../share/slots { clock }
 import ../../src/outings
 import ./layout { Field }
 import ./outing_form { StopFields }
@@ -87,6 +88,37 @@ pub view RunningLateButton(outing: Outing) {
         <footer>
           <button type="button" on.click={@late_on = none}>"Leave it"</button>
           <button class="primary">"Extend it"</button>
+        </footer>
+      </form>
+    </dialog.Dialog>
+  }
+}
+
+// This question stays about its stop too, so that a late answer can't skip the next one.
+pub view MoveOnButton(outing: Outing) {
+  var leaving: Booking? = none
+
+  if outing.present_stop() is some(present) and outing.stop_after(present.id) is some(next) {
+    <button class="move-on" on.click={@leaving = present}>"Move on to {next.place_name}"</button>
+  }
+  if @leaving is some(stop) {
+    <dialog.Dialog aria-label="Move on?" on.close={@leaving = none}>
+      <form
+        on.submit={
+          await Server.outings.move_on(outing.id, stop.id)
+          if @leaving?.id == stop.id { @leaving = none }
+        }
+      >
+        <h2>"Is everyone off {stop.place_name}?"</h2>
+        <p>
+          if outing.stop_after(stop.id) is some(next) {
+            "This gives you {next.place_name} from now until {clock(next.plan.slot.until)}. "
+          }
+          "Other groups can then book the ground that you've left."
+        </p>
+        <footer>
+          <button type="button" on.click={@leaving = none}>"Not yet"</button>
+          <button class="primary">"Everyone is off"</button>
         </footer>
       </form>
     </dialog.Dialog>

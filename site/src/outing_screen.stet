@@ -8,7 +8,7 @@ import ../../src/schedule
 import ./booking_parts { StatusBadge }
 import ./layout { Shell }
 import ./outing_dialogs {
-  CancelOutingButton, ChangeOutingDialog, EndOutingButton, RunningLateButton,
+  CancelOutingButton, ChangeOutingDialog, EndOutingButton, MoveOnButton, RunningLateButton,
 }
 
 view OutingScreen(id: Text) at "/outings/{id}" in Shell {
@@ -24,7 +24,10 @@ view OutingScreen(id: Text) at "/outings/{id}" in Shell {
         <h1>"Outing for {@outing.itinerary.group}"</h1>
         <p>{@outing.itinerary.slot().label()}</p>
       </hgroup>
-      if @page.may_change { <RunningLateButton outing={@outing}/> }
+      if @page.may_change {
+        <MoveOnButton outing={@outing}/>
+        <RunningLateButton outing={@outing}/>
+      }
       if @page.may_change and @outing.phase.is_live() {
         <button on.click={@is_changing = true}>"Change"</button>
       }
