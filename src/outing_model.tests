@@ -32,6 +32,7 @@ type Step =
   | bo_books(Spot, Position, Quarters)
   | change(Tweak, Tweak?)
   | run_late(Quarters)
+  | move_on(Position?)  // from the present stop, unless another is named
 
 // Times are minutes of today. The model gives a stop an id of its own until it has been saved.
 data Leg { id: Text, spot: Spot, from: Int, until: Int }
@@ -197,6 +198,26 @@ fn try_running_late(valley: Valley, id: Text, edit model: Model, minutes: Int) {
   if is_allowed { model.anns = wanted }
 }
 
+fn try_moving_on(valley: Valley, id: Text, edit model: Model, named: Position?) {
+  legs = copy model.anns.legs
+  i = (named else legs.find_where(it => it.from <= model.now < it.until) else 0) % legs.size
+  status = valley.ann.post_call(Server.outings.move_on(id, legs[i].id)).status()
+  if i == legs.size - 1 or model.now < legs[i].from or legs[i].until <= model.now {
+    expect status == 400
+    return
+  }
+
+  minute = if model.now == legs[i].from { model.now + 1 } else { model.now }
+  gained = Leg { ..legs[i + 1], from: minute, until: legs[i + 1].from }
+  is_allowed = gained.from == gained.until
+    or not (model.closed_at.has(gained.spot) or clashes(gained, model.bos))
+  expect status == if is_allowed { 200 } else { 400 }
+  if is_allowed {
+    model.anns.legs[i].until = minute
+    model.anns.legs[i + 1].from = minute
+  }
+}
+
 fn try_bos(valley: Valley, edit model: Model, leg: Leg) {
   slot = Slot { day: date(today), from: at_minute(leg.from), until: at_minute(leg.until) }
   plan = Plan { place_id: id_of(valley, leg.spot), slot, group: "Teens", size: 4 }
@@ -239,6 +260,7 @@ test "changes, previews and offered starts are just what the model allows" (
           if is_in_the_day { try_change(valley, id, edit model, wanted) }
         }
         :run_late(quarters) => try_running_late(valley, id, edit model, 15 * quarters)
+        :move_on(named) => try_moving_on(valley, id, edit model, named)
       }
 
       expect as_saved(valley, id) == model.anns

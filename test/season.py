@@ -121,12 +121,34 @@ def play_outings(lines, days):
     call("outings/cancel", id=ids[0][0], seen=saved, reason=None)
 
 
+def play_moving_on(line):
+    """Books eight stops that have just begun, by the real clock, and leaves the first."""
+    def clock(minute):
+        return f"{minute // 60:02}:{minute % 60:02}"
+
+    today = call("schedule/day", date=None)
+    now = int(today["time_now"][:2]) * 60 + int(today["time_now"][3:5])
+    if now + 12 >= 24 * 60:
+        print("Moving on wasn't timed, since eight stops don't fit before the school's midnight.")
+        return
+
+    stops = [{"id": f"new-{n}", "place_id": line[n % DEPTH], "until": clock(now + 5 + n)} for n in range(8)]
+    wanted = {"day": today["today"], "from": clock(max(now - 5, 0)), "stops": stops, "group": "Cold", "size": 4}
+    [outing_id] = call("outings/add", itinerary=wanted, other_days=[])
+    before = call("schedule/outing", id=outing_id)["outing"]["itinerary"]["stops"]
+    call("outings/move_on", id=outing_id, stop_id=before[0]["id"])
+    after = call("schedule/outing", id=outing_id)["outing"]["itinerary"]["stops"]
+    assert after[0]["until"] < before[0]["until"] and after[1:] == before[1:]
+
+
 settings = {"DATA": "data", "ADMIN_EMAIL": LOGIN["email"], "ADMIN_PASSWORD": LOGIN["password"]}
 with open("server.log", "w") as log:
     server = subprocess.Popen([os.environ["PROGRAM"]], env=os.environ | settings, stderr=log)
 try:
     wait_for_server()
-    play_outings(*play_season())
+    lines, days = play_season()
+    play_outings(lines, days)
+    play_moving_on(lines[3])
 finally:
     server.terminate()
     server.wait()
