@@ -41,6 +41,10 @@ spec fn holds_for(db: State, id: Text, outing_id: Text, at: Moment) -> Bool {
     and stop.span.starts <= at < stop.span.ends
 }
 
+pub spec fn has_a_place(db: State, outing_id: Text, at: Moment) -> Bool {
+  any id: Text { holds_for(db, id, outing_id, at) }
+}
+
 // `State.invariants` proves that each change keeps `outings_join_up`. These lemmas say what it's
 // for.
 pub proof fn holds_at_first() { claim outings_join_up(State {}) }

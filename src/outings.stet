@@ -6,6 +6,7 @@ import ../share/itineraries { Delay, Itinerary, max_days }
 import ../share/plans { Reason }
 import ./access
 import ./bookings
+import ./continuity
 import ./ground
 import ./notices
 import ./school_time { Span }
@@ -139,6 +140,12 @@ fn delayed_by(stop: Booking, delay: Duration, now: Moment) -> Booking {
 // Leaves the present stop early for the next. The caller names the one that's being left, so that a
 // second press or an old screen can't skip a stop.
 export mutation move_on(edit db: State, edit tx: Tx, id: Text, stop_id: Text) {
+  claim if succeeds { is_moved_on(old db, db, id, stop_id, tx.now) }
+
+  // The group is never left with no place or two, and its day keeps its start, end and order.
+  claim if succeeds and continuity.outings_join_up(old db) { continuity.outings_join_up(db) }
+  claim if succeeds and continuity.outings_join_up(old db) { keeps_its_outline(old db, db, id) }
+
   saved = access.outing_to(db, tx, id, :change)
   check_is_present_stop(db, saved, stop_id, tx.now)
   next_id = stop_after(db, id, stop_id) else fail calls.invalid(
@@ -273,6 +280,43 @@ spec fn is_delayed(before: Booking?, after: Booking?, minutes: Int, now: Moment)
       == earlier.span.starts + (if now < earlier.span.starts { 1m * minutes } else { 0m })
     and later.span.ends
       == earlier.span.ends + (if now < earlier.span.ends { 1m * minutes } else { 0m })
+}
+
+// Whether that stop was under way, and all that's changed is when it gives way to the next.
+spec fn is_moved_on(before: State, after: State, id: Text, stop_id: Text, now: Moment) -> Bool {
+  ids = before.outings.row(id)?.stop_ids else return false
+  position = ids.find(stop_id) else return false
+  next_id = ids.get(position + 1) else return false
+  before.bookings.row(stop_id) is some(present)
+    and before.bookings.row(next_id) is some(next)
+    and after.bookings.row(stop_id) is some(left)
+    and after.bookings.row(next_id) is some(longer)
+    and present.cancellation is none
+    and next.cancellation is none
+    and present.span.starts <= now < present.span.ends
+    and left == Booking { ..present, span: left.span }
+    and longer == Booking { ..next, span: longer.span }
+    and left.span.starts == present.span.starts
+    and now - 1m < left.span.ends <= max(now, present.span.starts + 1m)
+    and longer.span.starts == left.span.ends
+    and longer.span.ends == next.span.ends
+    and every other_id: Text {
+      other_id == stop_id
+        or other_id == next_id
+        or after.bookings.row(other_id) == before.bookings.row(other_id)
+    }
+}
+
+// Whether the outing has the same places in the same order, and is out for the same instants.
+spec fn keeps_its_outline(before: State, after: State, id: Text) -> Bool {
+  after.outings.row(id) == before.outings.row(id)
+    and (every stop_id: Text {
+      after.bookings.row(stop_id)?.place_id == before.bookings.row(stop_id)?.place_id
+        and after.is_held_stop(id, stop_id) == before.is_held_stop(id, stop_id)
+    })
+    and every at: Moment {
+      continuity.has_a_place(after, id, at) == continuity.has_a_place(before, id, at)
+    }
 }
 
 // Whether every later stop is canceled, the present one is ended, and no other booking has changed.
