@@ -99,8 +99,8 @@
   The outing isn't shown as ended, and nobody is told.
 - Moving on is refused whole if the next place is closed, or anyone is in the way of its extra time, as
   rules 1 to 3 require. A group can always move off a closed place to one that it can have.
-- Moving on from a stop that lasts just one minute is accepted, and changes nothing. So is a second press
-  in a stop's first minute.
+- Moving on from a stop that lasts just one minute is accepted and changes nothing, even if the next place
+  is closed. So is a second press in a stop's first minute.
 - Canceling an outing before it begins cancels every stop. Ending one that has begun ends the present
   stop, as "End now" does, and cancels the later ones. A head guide has to give a reason to do either to
   someone else's. One that's ended in a stop's first minute can still be changed in that minute.

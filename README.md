@@ -1,6 +1,6 @@
 # Nobody Climbing Below
 
-An ice climbing school's route book, which reserves the ground beneath each party too. The head guide lists routes, waiting areas and paths, and records which lies directly below which. An instructor picks a time and a place on the board, sees everything that its ice can reach and whose booking is in the way, and reserves it. They can also book an outing, which is a group's whole day of up to eight stops, on up to seven days at once. The head guide can close a place and see whose plans that affects. It knows only the school's own bookings, and only the links that were entered. NOTES.md has the rules and the open questions.
+An ice climbing school's route book, which reserves the ground beneath each party too. The head guide lists routes, waiting areas and paths, and records which lies directly below which. An instructor picks a time and a place on the board, sees everything that its ice can reach and whose booking is in the way, and reserves it. They can also book an outing, which is a group's whole day of up to eight stops, on up to seven days at once, and on the day say that it's running late or moving on early. The head guide can close a place and see whose plans that affects. It knows only the school's own bookings, and only the links that were entered. NOTES.md has the rules and the open questions.
 
     ADMIN_EMAIL=you@example.com ADMIN_PASSWORD=… stet run --watch    # then open http://127.0.0.1:8081
     stet prove
@@ -25,7 +25,7 @@ These hold for every mutation, including any that's added later. The server also
 - Every booking and link is of a place that's in the book, and no place lies below itself.
 - A booking never joins or leaves an outing. Only its instructor gives an outing its stops, and it's never deleted.
 
-This one is checked at every write, and it's proved that the check misses nothing. That today's mutations never trip the check is only tested.
+This one is checked at every write, and it's proved that the check misses nothing. It's proved that moving on keeps the rule. That today's mutations never trip the check is only tested.
 
 - From an outing's start to its end, its group is booked at exactly one place at every instant.
 
@@ -37,6 +37,7 @@ These are proved of today's searches, queries and mutations.
 - A request for an outing that's accepted has saved every stop on every day as it was asked for, each on an open place, within the limits and with nobody in its way, and has changed no other booking.
 - A change to an outing that's accepted isn't from an old screen, and has saved every stop as it was asked for. Each stop is untouched or follows the rules for a booking, on a closed place too. The stops that it left out hadn't begun, and are canceled.
 - "Running late" is only accepted for the present stop. It moves each of that outing's starts and ends that's still to come by just those minutes, and touches no other booking.
+- "Move on" is only accepted for the present stop, and when another follows that isn't canceled. It ends that stop less than a minute ago, or by the end of its first minute, starts the next one then, and changes nothing else in any booking. The outing keeps its start, its end and the order of its places. Rounding to a whole minute is only tested.
 - Canceling or ending an outing cancels each of its stops that's still to come, ends any that's under way, and touches no other booking. If it's someone else's outing, that takes a reason.
 - A head guide's new link between two places is refused just when it would make a loop, or leave one booked group below another from now on. The bookings that are listed as in its way are just those groups', and none for a loop. Adding or removing a link leaves the other links alone.
 - A head guide can close any open place, and the closure is dated that instant. The plans that are listed as affected are just the bookings on it and below it that aren't canceled or over.
@@ -54,14 +55,14 @@ These are proved of today's searches, queries and mutations.
 ## What's only tested
 - Turning Alberta's clock times into instants, and back.
 - That a valid request to cancel, end, reopen, or add, edit or remove a place is accepted.
-- That a valid request to book, change or call off an outing is accepted. Changes and running late are compared with a plain model, on generated steps.
+- That a valid request to book, change or call off an outing, or to move on, is accepted. Changes, running late and moving on are compared with a plain model, on generated steps.
 - An outing's limits: seven different days, not running past midnight, a day, start, name and size that are fixed once it has begun, and being canceled only before that and ended only after. Also that a stop isn't canceled or ended as a separate booking.
 - Which stops the outing form marks, and which starts it offers. For one day, the model checks its verdict and its starts too.
 - That no two places have one name, that a crag's places all spell it alike, and that canceling someone else's booking takes a reason.
 - Signing in, and who may see what. A visitor is tried on every route. Two scenes are played twice with different email addresses, to see that an instructor can't tell them apart, and package.stet limits which files may look up an account.
 - That only a head guide sets someone else's name. This is also checked at every write.
 - That a head guide's unused invitations are withdrawn when they're disabled or demoted. This is compared with a plain model on generated steps, and raced against inviting and accepting.
-- The notices and emails, with one for each outing, including through a mail outage or a relay that refuses them.
+- The notices and emails, with one for each outing, including through a mail outage or a relay that refuses them. Also that moving on gives none.
 - Other old screens, races, lost replies and crashes.
 - Everything on the page. Its own search for who is in the way is compared with the server's and with a plain model, on generated schools. The board is tried on generated steps with the signal coming and going.
 
