@@ -11,51 +11,71 @@ That account is the first head guide. Add places under Route book, and invite in
 Start reading at src/ground.stet, which states the main rules, and src/state.stet, which has the data and the other rules. An outing's stops are saved as bookings, by src/stops.stet, and src/continuity.stet has the rule that they join up. src/ is the server, site/ is the page, and both use share/.
 
 ## What's proved
-These hold for every mutation, including any that's added later. The server also checks them at every write. Each stop of an outing counts as a booking here.
+Each stop of an outing counts as a booking here, and a single booking is one that isn't a stop. NOTES.md has the limits on a booking's time.
 
-- From the moment of any change onward, no two groups are booked at the same instant on one place, or with one below the other through any chain of links. That takes the server's clock never to run backward.
-- No change books a group on, above or below another in time that has passed either, whatever the clock does. So two groups never have one place at once. The record can only show one below another if a link was added after that time.
+### Rules that no change can break
+These hold for every kind of change, including any that's added later. The server also checks them at every write.
+
+- Two groups are never booked on one place at the same time.
+- From the latest change onward, no group is booked below another at the same time, through any chain of links.
+- No change books a group above or below another in time that has passed either. The record can only show one below another if a link was added after that time.
 - Nobody gets time on a closed place, except by a later end for a booking that had begun when it was closed.
 - Only a head guide adds, edits, links, removes, closes or reopens a place.
 - Changing a place or a booking never adds or drops a link.
-- Nobody is given a name that another account has, except that an account with no name yet can call itself "Head guide", as one that's added at start-up does. People who already share a name can keep it. Which spellings count as one name is only tested.
+- Every booking and link is of a place that's in the book, and no place lies below itself.
 - Nobody books on someone else's account. Only its instructor changes a booking, though a head guide can cancel it or cut it short.
 - A booking is never deleted, or changed once it's canceled or over.
 - A booking that has begun keeps its place and its start, and isn't canceled. Its end is never moved to a minute or more ago.
-- Every booking and link is of a place that's in the book, and no place lies below itself.
-- A booking never joins or leaves an outing. Only its instructor gives an outing its stops, and it's never deleted.
+- Only its instructor gives an outing its stops, and an outing is never deleted. A stop never becomes a single booking or another outing's stop, and a single booking never becomes a stop.
+- Nobody is given a name that another account has. People who already share a name can keep it, and an account with no name yet, such as one that's added at start-up, can call itself "Head guide". Which spellings count as one name is only tested, and some that look alike don't.
 
-This one is checked at every write, and it's proved that the check misses nothing. It's proved that moving on keeps the rule. That today's mutations never trip the check is only tested.
+### A rule that's checked at every write
+From an outing's start to its end, its group is booked at exactly one place at every instant.
 
-- From an outing's start to its end, its group is booked at exactly one place at every instant.
+It's proved that the check refuses any change that would break this, and that moving on keeps the rule. That the check lets good changes through is only tested.
 
-These are proved of today's searches, queries and mutations.
+### What each action does
+These are proved of the actions as they are today. Where a line says that a request is accepted, it still has to pass the check above. The other checks at each write are proved to let a good single booking, link or closure through.
 
-- A place's fall zone is that place and just those that links lead down to. The bookings that the server finds in a request's way are just those that overlap it on, above or below its place, and weren't canceled.
-- A request for a single booking is accepted just when its place is open, its time is within the limits and nobody is in its way. So is an instructor's change to their live booking, unless it's an outing's stop, is from an old screen or moves a group that has begun. On its closed place, only its end can change: to an earlier one, or to a later one if it had begun when the place was closed. Each is saved as it was asked for.
-- Making, changing, canceling or ending a single booking touches no other.
-- A request for an outing that's accepted has saved every stop on every day as it was asked for, each on an open place, within the limits and with nobody in its way, and has changed no other booking.
-- A change to an outing that's accepted isn't from an old screen, and has saved every stop as it was asked for. Each stop is untouched or follows the rules for a booking, on a closed place too. The stops that it left out hadn't begun, and are canceled.
-- "Running late" is only accepted for the present stop. It moves each of that outing's starts and ends that's still to come by just those minutes, and touches no other booking.
-- "Move on" is only accepted for the present stop, and when another follows that isn't canceled. It ends that stop less than a minute ago, or by the end of its first minute, starts the next one then, and changes nothing else in any booking. The outing keeps its start, its end and the order of its places. Rounding to a whole minute is only tested.
-- Canceling or ending an outing cancels each of its stops that's still to come, ends any that's under way, and touches no other booking. If it's someone else's outing, that takes a reason.
-- A head guide's new link between two places is refused just when it would make a loop, or leave one booked group below another from now on. The bookings that are listed as in its way are just those groups', and none for a loop. Adding or removing a link leaves the other links alone.
-- A head guide can close any open place, and the closure is dated that instant. The plans that are listed as affected are just the bookings on it and below it that aren't canceled or over.
-- Closing or reopening a place changes no other, and reopening lifts only the closure that the screen showed. Editing a place leaves every closure as it was.
-- The step that sets a name refuses it just when another account has it, and this one doesn't already. That a rename or an invitation is otherwise accepted is only tested.
-- The checks at each write don't refuse a single booking, a link or a closure that its mutation has accepted, unless the clock has run backward.
+**Who is in the way**
+- The ground that a place reserves is that place and everything that its links lead down to, and nothing else.
+- The server finds exactly the bookings that are in a request's way: those that overlap it in time, are on, above or below its place, and weren't canceled.
+
+**Single bookings**
+- A request is accepted if its place is open, its time is within the limits and nobody is in its way. Otherwise it's refused.
+- The same goes for an instructor's change to their own booking, until that's canceled or over. But a change is refused if it's from an old screen, or moves the place or start of a booking that has begun.
+- While a booking stays on a closed place, only its end can change. That can be earlier, or later if the booking had begun when the place was closed.
+- A request or a change is saved as it was asked for. Making, changing, canceling or ending one booking touches no other.
+
+**Outings.** These say what happens when a request is accepted. That a valid one is accepted is only tested.
+- Booking an outing saves every stop on every day as it was asked for, and changes no other booking. Each stop is on an open place, within the limits, and has nobody in its way.
+- A change is never from an old screen, and saves every stop as it was asked for. A stop that's new or altered follows the rules for a booking. One that's left out hadn't begun, and is canceled.
+- "Running late" is only for the present stop. It moves each of the outing's starts and ends that's still to come by just those minutes, and touches no other booking.
+- "Move on" is only for the present stop, when another follows that isn't canceled. It ends that stop, starts the next at the same moment, and changes nothing else in any booking. The outing keeps its start, its end and the order of its places.
+- Canceling or ending an outing ends any stop that's under way, cancels those still to come, and touches no other booking. Doing so to someone else's takes a reason.
+- Moving on or ending puts the present stop's end less than a minute ago, or in its first minute, no later than the end of that. That it's a whole minute is only tested.
+
+**Links and closures**
+- A head guide's new link between two places is refused only if it would make a loop, or leave one booked group below another from now on. It then lists exactly those groups' bookings, or none for a loop.
+- Adding or removing a link leaves the other links alone.
+- A head guide can close any open place, and the closure is dated that instant. The plans listed as affected are exactly the bookings on it and below it that aren't canceled or over.
+- Closing or reopening a place changes no other place, and reopening lifts only the closure that the screen showed. Editing a place leaves every closure as it was.
+
+**Names**
+- A person's name is refused as taken only if another account has it, and theirs doesn't already. That a rename or an invitation is otherwise accepted is only tested.
 
 ### Where the proofs stop
+- They're about what's booked, and not where people are. A late group's ground is released at its end time.
 - They rely on Stet's store and libraries, which say who the caller is, what time it is, and whether an edit is from an old screen. It's the store that saves a change whole or not at all, in a race or a crash.
 - They're about calls that return or are refused. One that panics saves nothing.
 - They deal in instants and ids. Alberta's clock times, and the names, wording and order in a reply, are only tested.
-- If the server's clock is set back to before an overlap that a later link exposed, those two groups are live again, one below the other. Changes to other links are then refused until that time has passed.
+- They take the server's clock never to run backward. Say that a new link shows that one group was below another yesterday, and the clock is then set back to that time. Both groups are live again, one below the other, and changes to other links are refused until that time has passed.
 - They follow this release's changes, from an empty book. Rows that another release saved are checked at the start for a shared place, a missing place, a loop or an outing whose stops don't join up, but not for one group below another.
 
 ## What's only tested
 - Turning Alberta's clock times into instants, and back.
 - That a valid request to cancel, end, reopen, or add, edit or remove a place is accepted.
-- That a valid request to book, change or call off an outing, or to move on, is accepted. Changes, running late and moving on are compared with a plain model, on generated steps.
+- That a valid request to book, change or call off an outing, to run late or to move on is accepted. Changes, running late and moving on are compared with a plain model, on generated steps.
 - An outing's limits: seven different days, not running past midnight, a day, start, name and size that are fixed once it has begun, and being canceled only before that and ended only after. Also that a stop isn't canceled or ended as a separate booking.
 - Which stops the outing form marks, and which starts it offers. For one day, the model checks its verdict and its starts too.
 - That no two places have one name, that a crag's places all spell it alike, and that canceling someone else's booking takes a reason.
