@@ -35,7 +35,7 @@ From an outing's start to its end, its group is booked at exactly one place at e
 It's proved that the check refuses any change that would break this, and that moving on keeps the rule. That the check lets good changes through is only tested.
 
 ### What each action does
-These are proved of the actions as they are today. Where a line says that a request is accepted, it still has to pass the check above. The other checks at each write are proved to let a good single booking, link or closure through.
+These are proved of the actions as they are today. A request that's accepted still has to pass the checks at each write. They're proved to let a good single booking, link or closure through, except for two that are only tested: the one above, and the one on who may set a name.
 
 **Who is in the way**
 - The ground that a place reserves is that place and everything that its links lead down to, and nothing else.
