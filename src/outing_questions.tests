@@ -1,10 +1,11 @@
 // What "End now" and "Move on" ask, and what the answer does when the screen is out of date.
 import test_tabs { BrowserTab, css }
-import server/scenarios { checkpoint, wait }
+import server/scenarios { checkpoint, move_clock, wait }
+import ../share/itineraries { Outing }
 import ./main { play }
 import ./notices
 import ./school { book, skip_to }
-import ./valley { open_valley, usual_stops }
+import ./valley { Valley, open_valley, usual_stops }
 
 // Gives the answer with no signal, which then returns.
 fn confirm_and_reconnect(tab: BrowserTab) {
@@ -62,5 +63,77 @@ test "a head guide's open question stays about its stop, and is refused once tha
     expect office.is_visible(refusal) and valley.stops(id) == usual_stops
     expect since.outgoing_calls("MAIL").is_empty()
     expect valley.ann.send(Server.notices.mine()).is_empty()
+  })
+}
+
+// ## Any old screen
+
+// When the question is opened. Some of these are in a stop's first minute.
+table Opening  | time: Str {
+  walking_in   | "08:45"
+  on_pillar    | "11:45"
+  reached_cave | "12:00"
+  in_cave      | "12:45"
+  walking_out  | "13:15"
+}
+
+type Quarters = Int where 1 <= it <= 4
+
+// What happens between the question and its answer. Ann makes her changes on another screen.
+type Event = pass(Quarters) | run_late | move_on
+
+// An event that the server refuses changes nothing, which is as good a case as any.
+fn happen(valley: Valley, id: Str, event: Event) {
+  present = valley.outing(id).stops.find_where(it => it.phase is :under_way) else return
+  match event {
+    :pass(quarters) => move_clock(15m * quarters)
+    :run_late => valley.run_late(id, present, 15) catch _ {}
+    :move_on => valley.move_on(id, present) catch _ {}
+  }
+}
+
+// Lets the events happen, and then answers the question that's open.
+fn answer_after(
+  valley: Valley,
+  id: Str,
+  tab: BrowserTab,
+  events: [Event],
+  has_signal: Bool,
+) -> Outing {
+  if not has_signal { tab.set_network(:offline) }
+  for event in events { happen(valley, id, event) }
+  wait(3s)
+  before = valley.outing(id)
+  confirm_and_reconnect(tab)
+  before
+}
+
+test "however old the screen, \"End now\" ends the stop that it asked about, or says why not" (
+  opening: Opening,
+  events: [Event?; 2],
+  has_signal: Bool,
+  is_guide: Bool,
+) with scenarios, test_tabs {
+  set_time_limit(120s)
+  play(() => {
+    valley = open_valley()
+    id = valley.book_usual()
+    skip_to(opening.time)
+    tab = (if is_guide { copy valley.guide } else { copy valley.ann }).open_tab("/outings/{id}")
+    shown = valley.outing(id)
+    asked = shown.present_stop() else never
+    question = "Is everyone off {asked.place_name}?"
+    tab.click("End now")
+    tab.type(if is_guide { "Reason" } else { "Reason, if any" }, "Too warm")
+    expect tab.is_visible(question)
+
+    before = answer_after(valley, id, tab, events.filter_map(it => it), has_signal)
+    after = valley.outing(id)
+    if before.present_stop()?.id == asked.id and before.itinerary == shown.itinerary {
+      expect after.stops.filter(it => it.end_reason is not none).map(it => it.id) == [asked.id]
+    } else {
+      expect after.itinerary == before.itinerary and after.stops.all(it => it.end_reason is none)
+      expect tab.is_visible(question) and tab.count(css("dialog [role=alert]")) == 1
+    }
   })
 }
