@@ -33,6 +33,7 @@
     all the days of one request.
 13. From an outing's start to its end, its group is booked at exactly one place at every moment.
 14. Moving on never changes an outing's start, its end or the order of its places.
+15. "End now" only ever does what its question said, however old the screen is.
 
 ## Other rules
 - A place is a route, a waiting area or a path. All three can be booked, linked and closed.
@@ -104,6 +105,8 @@
 - Canceling an outing before it begins cancels every stop. Ending one that has begun ends the present
   stop, as "End now" does, and cancels the later ones. A head guide has to give a reason to do either to
   someone else's. One that's ended in a stop's first minute can still be changed in that minute.
+- "End now" asks about the stop that was present when it was pressed. The answer is refused if that's no
+  longer the present stop, even if the group is on the same place again, and for a head guide too.
 - A closure, cancellation or ending gives the instructor one email and one notice for each outing, so two
   closed places give two. A notice is shown from 14 days before the outing until it was due to end. One
   about a closure, and its email, last only while the outing has a stop there that isn't over.

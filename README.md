@@ -52,6 +52,7 @@ These are proved of the actions as they are today. A request that's accepted sti
 - A change is never from an old screen, and saves every stop as it was asked for. A stop that's new or altered follows the rules for a booking. One that's left out hadn't begun, and is canceled.
 - "Running late" is only for the present stop. It moves each of the outing's starts and ends that's still to come by just those minutes, and touches no other booking.
 - "Move on" is only for the present stop, when another follows that isn't canceled. It ends that stop, starts the next at the same moment, and changes nothing else in any booking. The outing keeps its start, its end and the order of its places.
+- "End now" is refused unless the stop that it names is the present one. That the page names the stop that it asked about is only tested.
 - Canceling or ending an outing ends any stop that's under way, cancels those still to come, and touches no other booking. Doing so to someone else's takes a reason.
 - Moving on or ending puts the present stop's end less than a minute ago, or in its first minute, no later than the end of that. That it's a whole minute is only tested.
 

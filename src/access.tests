@@ -7,13 +7,13 @@ import ../share/slots { today }
 import ./account { head_guide, joined, mailed_code, signed_in }
 import ./main { play }
 import ./people { invited }
-import ./school { add_place, book, call_off, change, end_early, plan }
+import ./school { add_place, book, call_off, change, end_early, plan, skip_to }
 import ./schedule
 import ./reset
 import ./bookings
 import ./outing_preview
 import ./outings
-import ./valley { at, book_outing, date, itinerary, new_stop, tomorrow }
+import ./valley { at, book_outing, date, itinerary, new_stop, open_valley, tomorrow }
 
 // This finds each export by itself, and fails if an instructor can see or change what's another's,
 // or use what's only for a head guide. What the whole school is meant to see is listed as shared.
@@ -35,7 +35,18 @@ test "each route keeps users apart" with scenarios {
   ])
 }
 
-// The test above doesn't try a visitor on what's shared. This covers routes that are added later.
+// The test above can't set up a try of this, which only works while its stop lasts.
+test "a head guide who has been disabled can't end an outing" with scenarios {
+  play(() => {
+    (valley, (leaver, leaver_id)) = (open_valley(), invited("cy", :head_guide))
+    id = valley.book_usual()
+    skip_to("10:00")
+    valley.guide.send(Server.people.set_disabled(leaver_id, true))
+    expect valley.end(leaver, id, "Too warm") fails e and e.kind is :signed_out
+  })
+}
+
+// The first test doesn't try a visitor on what's shared. This covers routes that are added later.
 test "a visitor can only load the page, sign in and choose a password" with scenarios {
   play(() => {
     unguarded = scenarios.served_routes()
@@ -146,7 +157,9 @@ fn use_outings(instructor: scenarios.TestClient, place_id: Str) {
   begun = book_outing(instructor, Itinerary { ..wanted, day: date(today), from: at("03:00") })
   instructor.send(Server.outings.run_late(begun, saved_as(instructor, begun).stops[0].id, 10))
   instructor.send(Server.outings.move_on(begun, saved_as(instructor, begun).stops[0].id))
-  instructor.send(Server.outings.end_now(begun, Seen.of(saved_as(instructor, begun)), none))
+  shown = instructor.send(Server.schedule.outing(begun)).outing
+  present = shown.present_stop() else never
+  instructor.send(Server.outings.end_now(begun, present.id, Seen.of(shown.itinerary), none))
 }
 
 fn saved_as(viewer: scenarios.TestClient, id: Str) -> Itinerary {

@@ -92,12 +92,7 @@ export mutation update(
 // Extends the present stop, and moves the later ones by as much. The caller names that stop, so
 // that a request which arrives late can't extend the next one.
 export mutation run_late(edit db: State, edit tx: Tx, id: Text, stop_id: Text, minutes: Delay) {
-  claim if succeeds {
-    (old db).is_held_stop(id, stop_id)
-      and (old db).bookings.row(stop_id) is some(named)
-      and named.span.starts <= tx.now < named.span.ends
-  }
-
+  claim if succeeds { is_present_stop(old db, id, stop_id, tx.now) }
   claim if succeeds {
     every other_id: Text {
       if (old db).is_held_stop(id, other_id) {
@@ -188,13 +183,16 @@ export mutation cancel(
   call_off_stops(edit db, edit tx, id, saved, reason)
 }
 
+// The caller names the stop that everyone is off, since `seen` stays the same as time passes.
 export mutation end_now(
   edit db: State,
   edit tx: Tx,
   id: Text,
+  stop_id: Text,
   seen: Seen<Itinerary>,
   reason: Reason?,
 ) {
+  claim if succeeds { is_present_stop(old db, id, stop_id, tx.now) }
   claim if succeeds { is_called_off(old db, db, id, tx.user_id, reason, tx.now) }
 
   saved = to_call_off(db, tx, id, seen)
@@ -202,6 +200,7 @@ export mutation end_now(
     fail calls.invalid("That outing hasn't begun. Cancel it instead.")
   }
 
+  check_is_present_stop(db, saved, stop_id, tx.now)
   call_off_stops(edit db, edit tx, id, saved, reason)
 }
 
@@ -270,6 +269,12 @@ spec fn only_adds(before: State, after: State, user_id: Text, now: Moment) -> Bo
 spec fn itinerary_asked_for(db: State, id: Text, change: Edit<Itinerary>) -> Itinerary? {
   saved = try db.outings.row(id)
   some(change.over(db.itinerary(saved)) catch _ { return none })
+}
+
+spec fn is_present_stop(db: State, id: Text, stop_id: Text, now: Moment) -> Bool {
+  db.is_held_stop(id, stop_id)
+    and db.bookings.row(stop_id) is some(named)
+    and named.span.starts <= now < named.span.ends
 }
 
 spec fn is_delayed(before: Booking?, after: Booking?, minutes: Int, now: Moment) -> Bool {

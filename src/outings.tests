@@ -187,6 +187,27 @@ test "ending an outing ends its present stop, and cancels the later ones" {
   })
 }
 
+test "a request to end an outing is only for its present stop, even if another has that place" {
+  play(() => {
+    valley = open_valley()
+    (id, other) = (valley.book_usual(), book(valley.ann, valley.cave, "13:00-14:00"))
+    shown = valley.outing(id).itinerary
+    for (now, stop_id, refusal) in [
+      ("08:45", copy shown.stops[3].id, "That isn't the present stop."),
+      ("13:10", copy shown.stops[0].id, "That stop is already over."),
+      ("13:11", other, "This outing has no such stop."),
+    ] {
+      skip_to(now)
+      for user in [copy valley.ann, copy valley.guide] {
+        expect user.send(Server.outings.end_now(id, stop_id, Seen.of(shown), "Too warm")) fails e
+          and e.message == refusal
+      }
+    }
+
+    expect valley.stops(id) == usual_stops
+  })
+}
+
 test "a stop that's ended in its first minute lasts that out, and can still be extended" {
   play(() => {
     valley = open_valley()
@@ -269,7 +290,8 @@ test "an outing is ended whole or not at all in a crash" {
     valley = open_valley()
     id = valley.book_usual()
     skip_to("10:20")
-    ending = Server.outings.end_now(id, Seen.of(valley.outing(id).itinerary), "Too warm")
+    shown = valley.outing(id).itinerary
+    ending = Server.outings.end_now(id, shown.stops[1].id, Seen.of(shown), "Too warm")
     _ = simulate(() => valley.guide.post_call(ending))
     kill()
     start([])

@@ -103,8 +103,11 @@ pub fn Valley.cancel(self, user: TestClient, id: Str, reason: Reason? = none) {
   user.send(Server.outings.cancel(id, Seen.of(@outing(id).itinerary), reason))
 }
 
+// This names the present stop, or the first if there's none.
 pub fn Valley.end(self, user: TestClient, id: Str, reason: Reason? = none) {
-  user.send(Server.outings.end_now(id, Seen.of(@outing(id).itinerary), reason))
+  shown = @outing(id)
+  stop = shown.present_stop() else shown.stops[0]
+  user.send(Server.outings.end_now(id, stop.id, Seen.of(shown.itinerary), reason))
 }
 
 // Such as "Cave 12:00–13:00", or "Cave 12:00–13:00 canceled".

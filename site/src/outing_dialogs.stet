@@ -147,26 +147,29 @@ pub view CancelOutingButton(outing: Outing, is_own: Bool) {
   }
 }
 
-pub view EndOutingButton(outing: Outing, present: Booking, is_own: Bool) {
+// This question stays about its stop as well, so that a late answer can't end the next one.
+pub view EndOutingButton(outing: Outing, is_own: Bool) {
   live decision = calls.deciding_on(outing.itinerary)
-  var is_asking = false
+  var ending: Booking? = none
 
-  <button on.click={@is_asking = true}>"End now"</button>
-  if @is_asking {
-    <dialog.Dialog aria-label="End this outing?" on.close={@is_asking = false}>
+  if outing.present_stop() is some(present) {
+    <button on.click={@ending = present}>"End now"</button>
+  }
+  if @ending is some(stop) {
+    <dialog.Dialog aria-label="End this outing?" on.close={@ending = none}>
       <form
         on.submit={
-          await Server.outings.end_now(outing.id, @decision.seen, form)
-          @is_asking = false
+          await Server.outings.end_now(outing.id, stop.id, @decision.seen, form)
+          if @ending?.id == stop.id { @ending = none }
         }
       >
-        <h2>"Is everyone off {present.place_name}?"</h2>
+        <h2>"Is everyone off {stop.place_name}?"</h2>
         <p>
           "This ends that stop and cancels any later ones, even the way out. Other groups can book above and below them straight away."
         </p>
         <ReasonField is_own={is_own}/>
         <footer>
-          <button type="button" on.click={@is_asking = false}>"Keep it"</button>
+          <button type="button" on.click={@ending = none}>"Keep it"</button>
           <button class="danger">"Everyone is off"</button>
         </footer>
       </form>

@@ -34,8 +34,8 @@ view OutingScreen(id: Text) at "/outings/{id}" in Shell {
       if @page.may_call_off {
         if @outing.phase is :upcoming {
           <CancelOutingButton outing={@outing} is_own={@page.may_change}/>
-        } else if @outing.present_stop() is some(present) {
-          <EndOutingButton outing={@outing} present={present} is_own={@page.may_change}/>
+        } else {
+          <EndOutingButton outing={@outing} is_own={@page.may_change}/>
         }
       }
     </header>
