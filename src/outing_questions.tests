@@ -5,7 +5,7 @@ import ../share/itineraries { Outing }
 import ./main { play }
 import ./notices
 import ./school { book, skip_to }
-import ./valley { Valley, open_valley, usual_stops }
+import ./valley { Valley, at, open_valley, usual_stops }
 
 // Gives the answer with no signal, which then returns.
 fn confirm_and_reconnect(tab: BrowserTab) {
@@ -66,6 +66,75 @@ test "a head guide's open question stays about its stop, and is refused once tha
   })
 }
 
+// ## Move on
+
+test "an answer from a phone that had no signal only moves on to the place that it named"
+    with scenarios, test_tabs {
+  is_place_changed = each(true, false)
+  play(() => {
+    valley = open_valley()
+    id = valley.book_usual()
+    skip_to("11:20")
+    tab = valley.ann.open_tab("/outings/{id}")
+    tab.set_network(:offline)
+    valley.change(id, (edit it) => {
+      if is_place_changed {
+        it.stops[2].place_id = valley.gully
+      } else {
+        it.stops[2].until = at("12:45")
+      }
+    })
+
+    tab.click("Move on to Cave")
+    confirm_and_reconnect(tab)
+    if is_place_changed {
+      expect valley.stops(id)[1..3] == ["Pillar 09:00–12:00", "Gully 12:00–13:00"]
+      expect tab.is_visible("Your next stop has been changed to Gully.")
+    } else {
+      expect valley.stops(id)[1..3] == ["Pillar 09:00–11:20", "Cave 11:20–12:45"]
+    }
+  })
+}
+
+fn question(tab: BrowserTab) -> Text { tab.texts(css("dialog")).join(" ") }
+
+fn offers_nothing(tab: BrowserTab) -> Bool {
+  not ["This gives you", "veryone is off", "veryone off"].any(it => question(tab).contains(it))
+}
+
+test "the question gives the booking in the way at once, and asks as usual once that's over"
+    with scenarios, test_tabs {
+  play(() => {
+    valley = open_valley()
+    id = valley.book_usual()
+    _ = book(valley.bo, valley.gully, "12:05-12:45", group: "Teens")
+    skip_to("12:30")
+    tab = valley.ann.open_tab("/outings/{id}")
+    tab.click("Move on to Trail")
+    expect question(tab).contains("Teens (Bo) on Gully, 12:05–12:45") and offers_nothing(tab)
+
+    tab.click("Not yet")
+    skip_to("12:45")
+    wait(3s)
+    tab.click("Move on to Trail")
+    expect tab.is_visible("Is everyone off Cave?")
+    tab.click("Everyone is off")
+    expect valley.stops(id)[2..] == ["Cave 12:00–12:45", "Trail 12:45–13:30"]
+  })
+}
+
+test "the question gives the next place's closure at once" with scenarios, test_tabs {
+  play(() => {
+    valley = open_valley()
+    id = valley.book_usual()
+    valley.close(valley.cave, "Icicles")
+    skip_to("11:20")
+    tab = valley.ann.open_tab("/outings/{id}")
+    tab.click("Move on to Cave")
+    expect question(tab).contains("Cave is closed: Icicles") and offers_nothing(tab)
+  })
+}
+
 // ## Any old screen
 
 // When the question is opened. Some of these are in a stop's first minute.
@@ -122,10 +191,10 @@ test "however old the screen, \"End now\" ends the stop that it asked about, or 
     tab = (if is_guide { copy valley.guide } else { copy valley.ann }).open_tab("/outings/{id}")
     shown = valley.outing(id)
     asked = shown.present_stop() else never
-    question = "Is everyone off {asked.place_name}?"
+    heading = "Is everyone off {asked.place_name}?"
     tab.click("End now")
     tab.type(if is_guide { "Reason" } else { "Reason, if any" }, "Too warm")
-    expect tab.is_visible(question)
+    expect tab.is_visible(heading)
 
     before = answer_after(valley, id, tab, events.filter_map(it => it), has_signal)
     after = valley.outing(id)
@@ -133,7 +202,7 @@ test "however old the screen, \"End now\" ends the stop that it asked about, or 
       expect after.stops.filter(it => it.end_reason is not none).map(it => it.id) == [asked.id]
     } else {
       expect after.itinerary == before.itinerary and after.stops.all(it => it.end_reason is none)
-      expect tab.is_visible(question) and tab.count(css("dialog [role=alert]")) == 1
+      expect tab.is_visible(heading) and tab.count(css("dialog [role=alert]")) == 1
     }
   })
 }
