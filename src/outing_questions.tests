@@ -2,8 +2,10 @@
 import test_tabs { BrowserTab, css }
 import server/scenarios { checkpoint, move_clock, wait }
 import ../share/itineraries { Outing }
+import ../share/slots { at_minute, clock, minute_of }
 import ./main { play }
 import ./notices
+import ./schedule
 import ./school { book, skip_to }
 import ./valley { Valley, at, open_valley, usual_stops }
 
@@ -148,34 +150,67 @@ table Opening  | time: Str {
 
 type Quarters = Int where 1 <= it <= 4
 
-// What happens between the question and its answer. Ann makes her changes on another screen.
-type Event = pass(Quarters) | run_late | move_on
+type Spot = pillar | gully | trail | cave
+
+// Ann makes her changes on another screen.
+type Event =
+  | pass(Quarters)
+  | run_late
+  | move_on
+  | change_next_place(Spot)
+  | shorten_next
+  | drop_next
+  | bo_books(Spot, Quarters)
+  | close(Spot)
 
 // An event that the server refuses changes nothing, which is as good a case as any.
-fn happen(valley: Valley, id: Str, event: Event) {
-  present = valley.outing(id).stops.find_where(it => it.phase is :under_way) else return
-  match event {
-    :pass(quarters) => move_clock(15m * quarters)
-    :run_late => valley.run_late(id, present, 15) catch _ {}
-    :move_on => valley.move_on(id, present) catch _ {}
+fn happen(valley: Valley, id: Str, events: [Event?]) {
+  for event in events.filter_map(it => it) {
+    try_event(valley, id, event) catch _ {}
   }
 }
 
-// Lets the events happen, and then answers the question that's open.
-fn answer_after(
+fn try_event(valley: Valley, id: Str, event: Event) {
+  stops = valley.outing(id).stops
+  present = stops.find_where(it => it.phase is :under_way) else return
+  next = min(present + 1, stops.size - 1)
+  places = [copy valley.pillar, copy valley.gully, copy valley.trail, copy valley.cave]
+  match event {
+    :pass(quarters) => move_clock(15m * quarters)
+    :run_late => valley.run_late(id, present, 15)
+    :move_on => valley.move_on(id, present)
+    :change_next_place(spot) =>
+      valley.change(id, (edit it) => { it.stops[next].place_id = places[Int(spot)] })
+    :shorten_next => valley.change(id, (edit it) => {
+      it.stops[next].until = at_minute(minute_of(it.stops[next].until) - 5)
+    })
+    :drop_next => if next > present {
+      valley.change(id, (edit it) => { _ = it.stops.remove(next) })
+    }
+    :bo_books(spot, quarters) => {
+      from = valley.bo.send(Server.schedule.day(none)).time_now
+      until = at_minute(minute_of(from) + 15 * quarters)
+      _ = book(valley.bo, places[Int(spot)], "{clock(from)}-{clock(until)}", group: "Teens")
+    }
+    :close(spot) => valley.close(places[Int(spot)], "Cracked")
+  }
+}
+
+// Lets the events happen while a question is open, and returns the outing as they leave it.
+fn leave_open(
   valley: Valley,
   id: Str,
   tab: BrowserTab,
-  events: [Event],
+  events: [Event?],
   has_signal: Bool,
 ) -> Outing {
-  if not has_signal { tab.set_network(:offline) }
-  for event in events { happen(valley, id, event) }
+  if not has_signal { tab.set_network(:offline, optional: true) }
+  happen(valley, id, events)
   wait(3s)
-  before = valley.outing(id)
-  confirm_and_reconnect(tab)
-  before
+  valley.outing(id)
 }
+
+fn says_why_not(tab: BrowserTab) -> Bool { tab.count(css("dialog [role=alert]")) == 1 }
 
 test "however old the screen, \"End now\" ends the stop that it asked about, or says why not" (
   opening: Opening,
@@ -196,13 +231,55 @@ test "however old the screen, \"End now\" ends the stop that it asked about, or 
     tab.type(if is_guide { "Reason" } else { "Reason, if any" }, "Too warm")
     expect tab.is_visible(heading)
 
-    before = answer_after(valley, id, tab, events.filter_map(it => it), has_signal)
+    before = leave_open(valley, id, tab, events, has_signal)
+    confirm_and_reconnect(tab)
     after = valley.outing(id)
     if before.present_stop()?.id == asked.id and before.itinerary == shown.itinerary {
       expect after.stops.filter(it => it.end_reason is not none).map(it => it.id) == [asked.id]
     } else {
       expect after.itinerary == before.itinerary and after.stops.all(it => it.end_reason is none)
-      expect tab.is_visible(heading) and tab.count(css("dialog [role=alert]")) == 1
+      expect tab.is_visible(heading) and says_why_not(tab)
+    }
+  })
+}
+
+test "however old the screen, \"Move on\" gives the place that it named, or says why not" (
+  opening: Opening,
+  earlier: [Event?; 2],
+  meanwhile: [Event?; 2],
+  has_signal: Bool,
+) with scenarios, test_tabs {
+  set_time_limit(120s)
+  play(() => {
+    valley = open_valley()
+    id = valley.book_usual()
+    skip_to(opening.time)
+    happen(valley, id, earlier)
+    shown = valley.outing(id)
+    leaving = shown.present_stop() else return
+    named = shown.stop_after(leaving.id)?.place_name else return
+    tab = valley.ann.open_tab("/outings/{id}")
+    tab.click("Move on to {named}")
+
+    before = leave_open(valley, id, tab, meanwhile, has_signal)
+    is_same_move =
+      before.present_stop()?.id == leaving.id and before.stop_after(leaving.id)?.place_name == named
+    is_promised = question(tab).contains("This gives you")
+    expect is_promised == question(tab).contains("This gives you {named}")
+    if not tab.is_visible("Everyone is off") {
+      // With a signal, it only holds back a move that couldn't have been made.
+      if has_signal and is_same_move { happen(valley, id, [:move_on]) }
+      expect offers_nothing(tab) and valley.outing(id).itinerary == before.itinerary
+      return
+    }
+
+    confirm_and_reconnect(tab)
+    if question(tab).is_empty() {
+      wait(1m)
+      expect is_same_move and is_promised and valley.outing(id).present_stop()?.place_name == named
+    } else {
+      expect valley.outing(id).itinerary == before.itinerary and says_why_not(tab)
+      expect not (has_signal and is_promised)
     }
   })
 }
