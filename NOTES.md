@@ -1,9 +1,7 @@
 # Notes
 
 ## Open questions
-- **Should "Move on" be refused if the next stop has been changed since the screen was drawn?** The
-  request names only the stop that's being left, so it's accepted, and goes to the stop that's next by
-  then. That takes an instructor who changed it on one screen while another had no signal.
+None.
 
 ## Rules that always hold
 1. Two groups are never booked at overlapping times with one below the other, directly or through
@@ -33,7 +31,7 @@
     all the days of one request.
 13. From an outing's start to its end, its group is booked at exactly one place at every moment.
 14. Moving on never changes an outing's start, its end or the order of its places.
-15. "End now" only ever does what its question said, however old the screen is.
+15. "End now" and "Move on" only ever do what their question said, however old the screen is.
 
 ## Other rules
 - A place is a route, a waiting area or a path. All three can be booked, linked and closed.
@@ -95,13 +93,15 @@
   later ones by that much. It's refused whole if any stop can't have its new time, if the outing would run
   past midnight, or if the named stop isn't the present one.
 - "Move on" is for the outing's instructor, while a stop is under way and another follows that isn't
-  canceled. It names the present stop, and is refused if that's no longer the one. That stop ends at the
-  present minute, or in its first minute at the end of that, and the next starts then and keeps its end.
-  The outing isn't shown as ended, and nobody is told.
+  canceled. It's refused if the stop that it asked about is no longer the present one, or the next place
+  is no longer the one that its button named. That stop ends at the present minute, or in its first minute
+  at the end of that. The next starts then and keeps its end, even one that was changed on another screen,
+  as the question says. The outing isn't shown as ended, and nobody is told.
 - Moving on is refused whole if the next place is closed, or anyone is in the way of its extra time, as
-  rules 1 to 3 require. A group can always move off a closed place to one that it can have.
+  rules 1 to 3 require. The question then gives the closure's reason and the bookings in the way, and
+  offers no move. A group can always move off a closed place to one that it can have.
 - Moving on from a stop that lasts just one minute is accepted and changes nothing, even if the next place
-  is closed. So is a second press in a stop's first minute.
+  is closed, though the question doesn't offer it then. So is a second press in a stop's first minute.
 - Canceling an outing before it begins cancels every stop. Ending one that has begun ends the present
   stop, as "End now" does, and cancels the later ones. A head guide has to give a reason to do either to
   someone else's. One that's ended in a stop's first minute can still be changed in that minute.

@@ -51,8 +51,8 @@ These are proved of the actions as they are today. A request that's accepted sti
 - Booking an outing saves every stop on every day as it was asked for, and changes no other booking. Each stop is on an open place, within the limits, and has nobody in its way.
 - A change is never from an old screen, and saves every stop as it was asked for. A stop that's new or altered follows the rules for a booking. One that's left out hadn't begun, and is canceled.
 - "Running late" is only for the present stop. It moves each of the outing's starts and ends that's still to come by just those minutes, and touches no other booking.
-- "Move on" is only for the present stop, when another follows that isn't canceled. It ends that stop, starts the next at the same moment, and changes nothing else in any booking. The outing keeps its start, its end and the order of its places.
-- "End now" is refused unless the stop that it names is the present one. That the page names the stop that it asked about is only tested.
+- "Move on" is only for the present stop, when another follows that isn't canceled and is on the place that the request names. It ends that stop, starts the next at the same moment, and changes nothing else in any booking. The outing keeps its start, its end and the order of its places.
+- "End now" is refused unless the stop that it names is the present one.
 - Canceling or ending an outing ends any stop that's under way, cancels those still to come, and touches no other booking. Doing so to someone else's takes a reason.
 - Moving on or ending puts the present stop's end less than a minute ago, or in its first minute, no later than the end of that. That it's a whole minute is only tested.
 
@@ -78,6 +78,7 @@ These are proved of the actions as they are today. A request that's accepted sti
 - That a valid request to cancel, end, reopen, or add, edit or remove a place is accepted.
 - That a valid request to book, change or call off an outing, to run late or to move on is accepted. Changes, running late and moving on are compared with a plain model, on generated steps.
 - An outing's limits: seven different days, not running past midnight, a day, start, name and size that are fixed once it has begun, and being canceled only before that and ended only after. Also that a stop isn't canceled or ended as a separate booking.
+- What "End now" and "Move on" ask, and that the request is for the stop and the place in the question. Both are tried on generated old screens, with a signal and without. Who is shown as in the way of moving on is compared with the plain model.
 - Which stops the outing form marks, and which starts it offers. For one day, the model checks its verdict and its starts too.
 - That no two places have one name, that a crag's places all spell it alike, and that canceling someone else's booking takes a reason.
 - Signing in, and who may see what. A visitor is tried on every route. Two scenes are played twice with different email addresses, to see that an instructor can't tell them apart, and package.stet limits which files may look up an account.

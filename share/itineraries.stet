@@ -47,6 +47,13 @@ pub fn Outing.stop_after(self, stop_id: Str) -> Booking? {
   if next.phase is :canceled { none } else { next }
 }
 
+pub data Move { from: Booking, to: Booking }
+
+pub fn Outing.next_move(self) -> Move? {
+  from = try @present_stop()
+  Move { to: try @stop_after(from.id), from }
+}
+
 // The stop whose status is the outing's: one on a closed place, or else the first that isn't over.
 pub fn Outing.telling_stop(self) -> Booking {
   @stops.first_where(it => it.closure_reason is not none)

@@ -156,7 +156,7 @@ fn use_outings(instructor: scenarios.TestClient, place_id: Str) {
 
   begun = book_outing(instructor, Itinerary { ..wanted, day: date(today), from: at("03:00") })
   instructor.send(Server.outings.run_late(begun, saved_as(instructor, begun).stops[0].id, 10))
-  instructor.send(Server.outings.move_on(begun, saved_as(instructor, begun).stops[0].id))
+  instructor.send(Server.outings.move_on(begun, saved_as(instructor, begun).stops[0].id, place_id))
   shown = instructor.send(Server.schedule.outing(begun)).outing
   present = shown.present_stop() else never
   instructor.send(Server.outings.end_now(begun, present.id, Seen.of(shown.itinerary), none))

@@ -258,7 +258,9 @@ test "an instructor moves on from a phone, unless they back out at the question"
     tab.resize(390, 800)
     tab.click("Move on to Cave")
     expect tab.is_visible("Is everyone off Pillar?") and tab.count(css("dialog input")) == 0
-    expect tab.screen().contains("This gives you Cave from now until 13:00.")
+    expect tab.screen().contains(
+      "This gives you Cave from now until 13:00, unless you've changed that end on another screen."
+    )
     tab.click("Not yet")
     expect valley.stops(id) == usual_stops and not tab.is_visible("Is everyone off Pillar?")
 
@@ -335,13 +337,15 @@ test "a move that's refused stays on the screen, and names who is in the way"
   play(() => {
     valley = open_valley()
     id = valley.book_usual()
-    _ = book(valley.bo, valley.cave, "11:00-12:00", group: "Teens")
     skip_to("11:20")
     tab = valley.ann.open_tab("/outings/{id}")
+    tab.set_network(:offline)
+    _ = book(valley.bo, valley.cave, "11:20-12:00", group: "Teens")
     tab.click("Move on to Cave")
     tab.click("Everyone is off")
+    tab.set_network(:ok)
     wait(1m)
-    expect tab.screen().contains("Teens (Bo) on Cave, Mon Mar 1, 11:00–12:00")
+    expect tab.screen().contains("Teens (Bo) on Cave, Mon Mar 1, 11:20–12:00")
     expect valley.stops(id) == usual_stops
   })
 }

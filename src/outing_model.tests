@@ -10,6 +10,7 @@ import ./outing_preview
 import ./outings
 import ./school { skip_to }
 import ./valley { Valley, date, open_valley }
+import ./schedule
 
 type Spot = pillar | gully | trail | cave
 type Quarters = Int where 1 <= it <= 4
@@ -32,7 +33,7 @@ type Step =
   | bo_books(Spot, Position, Quarters)
   | change(Tweak, Tweak?)
   | run_late(Quarters)
-  | move_on(Position?)  // from the present stop, unless another is named
+  | move_on(Position?, Spot?)  // from the present stop to the next place, unless others are named
 
 // Times are minutes of today. The model gives a stop an id of its own until it has been saved.
 data Leg { id: Text, spot: Spot, from: Int, until: Int }
@@ -198,10 +199,13 @@ fn try_running_late(valley: Valley, id: Text, edit model: Model, minutes: Int) {
   if is_allowed { model.anns = wanted }
 }
 
-fn try_moving_on(valley: Valley, id: Text, edit model: Model, named: Position?) {
+fn try_moving_on(valley: Valley, id: Text, edit model: Model, named: Position?, to: Spot?) {
   legs = copy model.anns.legs
   i = (named else legs.find_where(it => it.from <= model.now < it.until) else 0) % legs.size
-  status = valley.ann.post_call(Server.outings.move_on(id, legs[i].id)).status()
+  spot = to else legs[(i + 1) % legs.size].spot
+  warned_of = valley.ann.send(Server.schedule.outing(id)).in_way_of_moving_on
+  status =
+    valley.ann.post_call(Server.outings.move_on(id, legs[i].id, id_of(valley, spot))).status()
   if i == legs.size - 1 or model.now < legs[i].from or legs[i].until <= model.now {
     expect status == 400
     return
@@ -209,8 +213,10 @@ fn try_moving_on(valley: Valley, id: Text, edit model: Model, named: Position?) 
 
   minute = if model.now == legs[i].from { model.now + 1 } else { model.now }
   gained = Leg { ..legs[i + 1], from: minute, until: legs[i + 1].from }
-  is_allowed = gained.from == gained.until
+  expect warned_of.size == model.bos.count(it => clashes(gained, [copy it]))
+  is_free = gained.from == gained.until
     or not (model.closed_at.has(gained.spot) or clashes(gained, model.bos))
+  is_allowed = is_free and spot == gained.spot
   expect status == if is_allowed { 200 } else { 400 }
   if is_allowed {
     model.anns.legs[i].until = minute
@@ -260,7 +266,7 @@ test "changes, previews and offered starts are just what the model allows" (
           if is_in_the_day { try_change(valley, id, edit model, wanted) }
         }
         :run_late(quarters) => try_running_late(valley, id, edit model, 15 * quarters)
-        :move_on(named) => try_moving_on(valley, id, edit model, named)
+        :move_on(named, to) => try_moving_on(valley, id, edit model, named, to)
       }
 
       expect as_saved(valley, id) == model.anns

@@ -133,9 +133,9 @@ fn delayed_by(stop: Booking, delay: Duration, now: Moment) -> Booking {
 }
 
 // Leaves the present stop early for the next. The caller names the one that's being left, so that a
-// second press or an old screen can't skip a stop.
-export mutation move_on(edit db: State, edit tx: Tx, id: Text, stop_id: Text) {
-  claim if succeeds { is_moved_on(old db, db, id, stop_id, tx.now) }
+// second press or an old screen can't skip a stop, and the place that the group is going to.
+export mutation move_on(edit db: State, edit tx: Tx, id: Text, stop_id: Text, place_id: Text) {
+  claim if succeeds { is_moved_on(old db, db, id, stop_id, place_id, tx.now) }
 
   // The group is never left with no place or two, and its day keeps its start, end and order.
   claim if succeeds and continuity.outings_join_up(old db) { continuity.outings_join_up(db) }
@@ -146,6 +146,11 @@ export mutation move_on(edit db: State, edit tx: Tx, id: Text, stop_id: Text) {
   next_id = stop_after(db, id, stop_id) else fail calls.invalid(
     "That's the last stop. Once everyone is off the ice, end the outing instead."
   )
+
+  if db.stop(next_id).place_id != place_id {
+    name = access.place(db, db.stop(next_id).place_id).details.name
+    fail calls.invalid("Your next stop has been changed to {name}.")
+  }
 
   stops.move_on(edit db, stop_id, next_id, tx.now)
 }
@@ -287,8 +292,16 @@ spec fn is_delayed(before: Booking?, after: Booking?, minutes: Int, now: Moment)
       == earlier.span.ends + (if now < earlier.span.ends { 1m * minutes } else { 0m })
 }
 
-// Whether that stop was under way, and all that's changed is when it gives way to the next.
-spec fn is_moved_on(before: State, after: State, id: Text, stop_id: Text, now: Moment) -> Bool {
+// Whether that stop was under way, and all that's changed is when it gives way to the next, which
+// is on that place.
+spec fn is_moved_on(
+  before: State,
+  after: State,
+  id: Text,
+  stop_id: Text,
+  place_id: Text,
+  now: Moment,
+) -> Bool {
   ids = before.outings.row(id)?.stop_ids else return false
   position = ids.find(stop_id) else return false
   next_id = ids.get(position + 1) else return false
@@ -298,6 +311,7 @@ spec fn is_moved_on(before: State, after: State, id: Text, stop_id: Text, now: M
     and after.bookings.row(next_id) is some(longer)
     and present.cancellation is none
     and next.cancellation is none
+    and next.place_id == place_id
     and present.span.starts <= now < present.span.ends
     and left == Booking { ..present, span: left.span }
     and longer == Booking { ..next, span: longer.span }

@@ -8,6 +8,7 @@ import ./account
 import ./ground
 import ./school_time
 import ./state { State }
+import ./stops
 
 pub fn shown(db: State, id: Str, now: Moment) -> Booking {
   claim succeeds == (db.bookings.row(id) is some(row) and db.places.row(row.place_id) is not none)
@@ -96,14 +97,28 @@ pub fn shown_outing(db: State, id: Str, now: Moment) -> Outing {
   }
 }
 
-pub data OutingPage { outing: Outing, dropped: List<Booking>, may_change: Bool, may_call_off: Bool }
+pub data OutingPage {
+  outing: Outing,
+  dropped: List<Booking>,
+  in_way_of_moving_on: List<Booking>,  // It's here so that the question needs no signal.
+  may_change: Bool,
+  may_call_off: Bool,
+}
 
 export query outing(user: User, db: State, now: Now, id: Text) -> OutingPage {
   saved = access.outing(db, id)
   on_record = db.bookings.all_with_key(it => it.outing, id).keys()
+  whole = shown_outing(db, id, now)
+  in_the_way: List<Text> = if whole.next_move() is some(move) {
+    stops.in_way_of_moving_on(db, move.from.id, move.to.id, now)
+  } else {
+    []
+  }
+
   OutingPage {
-    outing: shown_outing(db, id, now),
+    outing: whole,
     dropped: listed(db, on_record.filter(it => not saved.stop_ids.has(it)), now),
+    in_way_of_moving_on: listed(db, in_the_way, now),
     may_change: access.refusal(user.id, user.role, saved.instructor_id, :change) is none,
     may_call_off: access.refusal(user.id, user.role, saved.instructor_id, :call_off) is none,
   }

@@ -169,6 +169,17 @@ pub fn move_on(edit db: State, present_id: Text, next_id: Text, now: Moment) {
   db.bookings.put(next_id, longer)
 }
 
+// The other bookings that are in the way of the time which `move_on` would give to the next stop.
+pub fn in_way_of_moving_on(db: State, present_id: Text, next_id: Text, now: Moment) -> List<Text> {
+  next = db.stop(next_id)
+  span = Span {
+    starts: bookings.cut_short(db.stop(present_id).span, now).ends,
+    ends: next.span.ends,
+  }
+
+  ground.in_the_way(db, next_id, next.place_id, span).filter(id => id != present_id)
+}
+
 // Ends the present stop, if there is one, and cancels those that are still to come.
 pub fn call_off(edit db: State, tx: Tx, outing_id: Text, reason: Reason?) {
   claim db.differs_only_in_plans(old db) and identical(db.outings, (old db).outings)

@@ -374,10 +374,12 @@ test "only its instructor moves on, from its present stop, and not from the last
     expect valley.move_on(id, 0) fails e and e.message == "That isn't the present stop."
     skip_to("11:20")
     expect valley.move_on(id, 2) fails e and e.message == "That isn't the present stop."
-    expect valley.ann.send(Server.outings.move_on(id, other)) fails e and e.kind is :not_found
+    expect valley.ann.send(Server.outings.move_on(id, other, valley.cave)) fails e
+      and e.kind is :not_found
     pillar = copy valley.outing(id).stops[1].id
     for user in [copy valley.bo, copy valley.guide] {
-      expect user.send(Server.outings.move_on(id, pillar)) fails e and e.kind is :forbidden
+      expect user.send(Server.outings.move_on(id, pillar, valley.cave)) fails e
+        and e.kind is :forbidden
     }
 
     skip_to("13:10")
@@ -469,7 +471,7 @@ test "if two screens move on while someone books the next place, just one is sav
     valley = open_valley()
     id = valley.book_usual()
     skip_to("11:20")
-    moving = Server.outings.move_on(id, valley.outing(id).stops[1].id)
+    moving = Server.outings.move_on(id, valley.outing(id).stops[1].id, valley.cave)
     racers = [
       valley.ann.new_call(moving),
       valley.ann.new_call(moving),
@@ -489,7 +491,7 @@ test "moving on is saved whole or not at all in a crash, and once if it's sent a
     id = valley.book_usual()
     skip_to("11:20")
     same_call = valley.ann.with_header("idempotency-key", "moving-on")
-    moving = Server.outings.move_on(id, valley.outing(id).stops[1].id)
+    moving = Server.outings.move_on(id, valley.outing(id).stops[1].id, valley.cave)
 
     // If the clock jumps, the server rightly takes another minute for the present one.
     _ = simulate(except: [:clock_jump], () => same_call.post_call(moving))

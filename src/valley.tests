@@ -94,9 +94,10 @@ pub fn Valley.run_late(self, id: Str, stop: Int, minutes: Delay) {
   @ann.send(Server.outings.run_late(id, @outing(id).stops[stop].id, minutes))
 }
 
-// Ann moves on from this stop, where 0 is the first.
+// Ann moves on from this stop, where 0 is the first, to the place that follows it.
 pub fn Valley.move_on(self, id: Str, stop: Int) {
-  @ann.send(Server.outings.move_on(id, @outing(id).stops[stop].id))
+  stops = @outing(id).stops
+  @ann.send(Server.outings.move_on(id, stops[stop].id, stops.get(stop + 1)?.plan.place_id else ""))
 }
 
 pub fn Valley.cancel(self, user: TestClient, id: Str, reason: Reason? = none) {

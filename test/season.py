@@ -122,7 +122,7 @@ def play_outings(lines, days):
 
 
 def play_moving_on(line):
-    """Books eight stops that have just begun, by the real clock, and leaves the first."""
+    """Books eight stops that have just begun, by the real clock, leaves the first, and ends them."""
     def clock(minute):
         return f"{minute // 60:02}:{minute % 60:02}"
 
@@ -136,9 +136,15 @@ def play_moving_on(line):
     wanted = {"day": today["today"], "from": clock(max(now - 5, 0)), "stops": stops, "group": "Cold", "size": 4}
     [outing_id] = call("outings/add", itinerary=wanted, other_days=[])
     before = call("schedule/outing", id=outing_id)["outing"]["itinerary"]["stops"]
-    call("outings/move_on", id=outing_id, stop_id=before[0]["id"])
-    after = call("schedule/outing", id=outing_id)["outing"]["itinerary"]["stops"]
+    call("outings/move_on", id=outing_id, stop_id=before[0]["id"], place_id=before[1]["place_id"])
+    outing = call("schedule/outing", id=outing_id)["outing"]
+    after = outing["itinerary"]["stops"]
     assert after[0]["until"] < before[0]["until"] and after[1:] == before[1:]
+
+    # Just after midnight, the first stop may still be lasting out its first minute.
+    if now > 0:
+        call("outings/end_now", 400, id=outing_id, stop_id=after[0]["id"], seen=outing["itinerary"], reason=None)
+        call("outings/end_now", id=outing_id, stop_id=after[1]["id"], seen=outing["itinerary"], reason=None)
 
 
 settings = {"DATA": "data", "ADMIN_EMAIL": LOGIN["email"], "ADMIN_PASSWORD": LOGIN["password"]}

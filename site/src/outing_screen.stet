@@ -25,7 +25,7 @@ view OutingScreen(id: Text) at "/outings/{id}" in Shell {
         <p>{@outing.itinerary.slot().label()}</p>
       </hgroup>
       if @page.may_change {
-        <MoveOnButton outing={@outing}/>
+        <MoveOnButton outing={@outing} in_the_way={@page.in_way_of_moving_on}/>
         <RunningLateButton outing={@outing}/>
       }
       if @page.may_change and @outing.phase.is_live() {
