@@ -1,0 +1,48 @@
+// Which groups a head guide is shown as not told of a closure.
+import test_tabs { BrowserTab, css }
+import server/scenarios { checkpoint, wait }
+import ../share/slots { today }
+import ./main { play }
+import ./people { id_of, invited }
+import ./school { book, skip_to }
+import ./valley { Valley, book_outing, itinerary, new_stop, open_valley }
+
+fn set_disabled(valley: Valley, name: Str, is_disabled: Bool) {
+  valley.guide.send(Server.people.set_disabled(id_of(valley.guide, name), is_disabled))
+}
+
+// The groups in that part of the screen that are marked, such as "Intro (Dee)".
+fn marked(tab: BrowserTab, part: Str) -> List<Text> {
+  tab.texts(css("{part} .bookings li"))
+    .filter(row => row.contains("Not told") and row.contains("Reach them another way."))
+    .map(row => "{row.cut(')').0})")
+}
+
+test "a head guide sees that a disabled instructor's group isn't told, and an instructor doesn't"
+    with scenarios, test_tabs {
+  (disabled, group, emailed) = each(("Dee", "Intro (Dee)", "bo"), ("Bo", "Intro (Bo)", "dee"))
+  play(() => {
+    (valley, (dee, _)) = (open_valley(), invited("Dee"))
+    _ = book(dee, valley.cave, "09:00-12:00")
+    bos = itinerary(today, "12:30", [
+      new_stop(valley.trail, "13:00"),
+      new_stop(valley.cave, "14:00"),
+    ])
+    _ = book_outing(valley.bo, bos)
+    skip_to("10:00")
+    set_disabled(valley, disabled, true)
+    (office, since) = (valley.guide.open_tab("/places/{valley.cave}"), checkpoint())
+    expect marked(office, "#on-it").is_empty()
+    office.click("Close to bookings")
+    expect marked(office, "dialog") == [group]
+
+    office.type("Reason", "Icicles")
+    office.click("Close it")
+    wait(30s)
+    expect since.outgoing_calls("MAIL").size == 1
+    expect since.outgoing_calls("MAIL {emailed}@example.com").size == 1
+    expect marked(office, "#on-it") == [group]
+    ann = valley.ann.open_tab("/places/{valley.cave}")
+    expect ann.count(css("#on-it li")) == 2 and not ann.screen().contains("told")
+  })
+}
