@@ -3,7 +3,7 @@ import test_tabs { BrowserTab, css }
 import server/scenarios { checkpoint, wait }
 import ../share/slots { today }
 import ./main { play }
-import ./people { id_of, invited }
+import ./people { email_of, id_of, invited }
 import ./school { book, skip_to }
 import ./valley { Valley, book_outing, itinerary, new_stop, open_valley }
 
@@ -44,5 +44,40 @@ test "a head guide sees that a disabled instructor's group isn't told, and an in
     expect marked(office, "#on-it") == [group]
     ann = valley.ann.open_tab("/places/{valley.cave}")
     expect ann.count(css("#on-it li")) == 2 and not ann.screen().contains("told")
+  })
+}
+
+// Whether an account is disabled at each of these times.
+data Standing { when_asked: Bool, when_closed: Bool, afterward: Bool }
+
+test "no group goes without its email unless the head guide is shown that it does" (
+  anns: Standing,
+  bos: Standing,
+) with scenarios, test_tabs {
+  set_time_limit(120s)
+  play(() => {
+    valley = open_valley()
+    _ = (valley.book_usual(), book(valley.bo, valley.cave, "14:00-15:00"))
+    everyone = [("Ann", anns), ("Bo", bos)]
+    for (name, it) in everyone { set_disabled(valley, name, it.when_asked) }
+    (office, since) = (valley.guide.open_tab("/places/{valley.cave}"), checkpoint())
+    office.click("Close to bookings")
+    expect marked(office, "dialog")
+      == everyone.filter(((_, it)) => it.when_asked).map(((name, _)) => "Intro ({name})")
+
+    // The screen may be out of date, so what it says has to allow for that.
+    expect office.screen().contains("told by email, unless their account is disabled.")
+    office.type("Reason", "Icicles")
+    for (name, it) in everyone { set_disabled(valley, name, it.when_closed) }
+    wait(3s)
+    office.click("Close it")
+    wait(30s)
+    for (name, it) in everyone { set_disabled(valley, name, it.afterward) }
+    wait(30s)
+    for (name, it) in everyone {
+      is_emailed = not since.outgoing_calls("MAIL {email_of(name)}").is_empty()
+      expect is_emailed == not it.when_closed
+      expect marked(office, "#on-it").has("Intro ({name})") == (not is_emailed or it.afterward)
+    }
   })
 }
