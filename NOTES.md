@@ -32,6 +32,7 @@ None.
 13. From an outing's start to its end, its group is booked at exactly one place at every moment.
 14. Moving on never changes an outing's start, its end or the order of its places.
 15. "End now" and "Move on" only ever do what their question said, however old the screen is.
+16. A head guide is never told that a group will be emailed when its instructor's account is disabled.
 
 ## Other rules
 - A place is a route, a waiting area or a path. All three can be booked, linked and closed.
@@ -53,6 +54,9 @@ None.
 - A head guide has to give a reason to close a place, or to cancel someone else's booking.
 - An instructor is emailed when someone else closes their place, or cancels or ends their booking. The
   board tells them too, from 14 days before the booking until it was due to end.
+- A disabled account gets no email, and isn't sent what it missed once it's enabled. The question about
+  closing a place, and the closed place's page, mark its groups as "Not told", for head guides only, and
+  say to reach them another way. A group is marked if its account is disabled now, or was at the closure.
 - An email that can't be sent is tried again until three days after its booking was due to end. One
   about a closure is dropped sooner if the place reopens, or the booking moves or is over.
 - A closure cancels nothing. The place's bookings are marked, and keep their ground until their end

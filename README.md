@@ -85,6 +85,7 @@ These are proved of the actions as they are today. A request that's accepted sti
 - That only a head guide sets someone else's name. This is also checked at every write.
 - That a head guide's unused invitations are withdrawn when they're disabled or demoted. This is compared with a plain model on generated steps, and raced against inviting and accepting.
 - The notices and emails, with one for each outing, including through a mail outage or a relay that refuses them. Also that moving on gives none.
+- Which groups a head guide is shown as not told of a closure, and that an instructor isn't. The marks are compared with the emails that are sent, as accounts are disabled and enabled.
 - Other old screens, races, lost replies and crashes.
 - Everything on the page. Its own search for who is in the way is compared with the server's and with a plain model, on generated schools. The board is tried on generated steps with the signal coming and going.
 

@@ -10,6 +10,8 @@ pub fn check_head_guide(tx: Tx, action: Str) {
   if not is_head_guide(tx.role) { fail calls.forbidden("Only the head guide can {action}.") }
 }
 
+pub fn may_see_who_is_disabled(user: User) -> Bool { is_head_guide(user.role) }
+
 pub fn place(db: State, id: Str) -> Place {
   db.places.get(id) else fail calls.not_found("That place isn't in the route book.")
 }

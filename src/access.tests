@@ -21,6 +21,7 @@ test "each route keeps users apart" with scenarios {
   set_time_limit(5m)
   access_test.run(play, set_up_users, [
     :shared("/_calls/closures/affected"),
+    :shared("/_calls/closures/untold"),  // An instructor's is always empty.
     :shared("/_calls/links/clashing"),
     :shared("/_calls/outing_preview/check"),
     :shared("/_calls/reset/*"),
@@ -131,7 +132,7 @@ fn set_up_users(name: Str) -> Customer {
     staff_only: [
       "/_calls/people/*",
       "/_calls/links/* except /_calls/links/clashing",
-      "/_calls/closures/* except /_calls/closures/affected",
+      "/_calls/closures/* except /_calls/closures/affected /_calls/closures/untold",
       "/_calls/route_book/* except /_calls/route_book/contents /_calls/route_book/one",
     ],
     refused: [(signed_out, "/_calls/account/me")],

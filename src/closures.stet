@@ -10,7 +10,7 @@ import ./notices
 import ./roles { is_head_guide }
 import ./route_book
 import ./schedule
-import ./state { Closure, State }
+import ./state { Closure, database, State }
 
 // The live bookings that closing a place would affect, or does.
 pub data Affected { on_it: List<Booking>, below_it: List<Booking> }
@@ -51,21 +51,33 @@ fn affected_by(db: State, id: Text, now: Moment) -> Affected {
   }
 }
 
+// The ids of the instructors on the place who aren't told of its closure, or wouldn't be. Enabling
+// an account doesn't send the email that it missed, so those stay listed.
+export query untold(user: User, now: Now, id: Text) -> List<Text> {
+  if not access.may_see_who_is_disabled(user) { return [] }
+  db = database.state()
+  missed = db.places.get(id)?.closure?.untold_ids else []
+  missed + notices.unreachable_ids(database.members(), affected_by(db, id, now).on_it)
+}
+
 export mutation close(edit db: State, edit tx: Tx, id: Text, reason: Reason) {
   claim if (old db).booked_places_are_listed() {
     succeeds == (is_head_guide(tx.role) and (old db).is_open(id))
   }
 
   claim if succeeds {
-    db.places.row(id)?.closure == Closure { reason, by_id: tx.user_id, at: tx.now }
+    db.places.row(id)?.closure is some(closure)
+      and closure == Closure { ..closure, reason, by_id: tx.user_id, at: tx.now }
       and db.places.differs_only_at((old db).places, id)
   }
 
   access.check_head_guide(tx, "close a place")
   var place = access.open_place(db, id)
-  place.closure = Closure { reason, by_id: tx.user_id, at: tx.now }
+  on_it = affected_by(db, id, tx.now).on_it
+  untold_ids = notices.unreachable_ids(tx.members, on_it)
+  place.closure = Closure { reason, by_id: tx.user_id, at: tx.now, untold_ids }
   db.places.put(id, place)
-  notices.queue_closure_mails(edit tx, affected_by(db, id, tx.now).on_it)
+  notices.queue_closure_mails(edit tx, on_it)
 }
 
 // `seen` has the closure that the head guide was shown, so they can't lift a newer one unread.

@@ -5,6 +5,7 @@ import smtp
 import server/backend { Now, Tx, User }
 import server/jobs
 import server/mail
+import server/members
 import ../share/itineraries { Outing }
 import ../share/plans { Booking }
 import ../share/slots { Slot, clock, day_label }
@@ -147,6 +148,16 @@ pub fn queue_closure_mails(edit tx: Tx, affected: [Booking]) {
   }
 }
 
+// The ids of these bookings' instructors whose accounts are disabled, and so get no email.
+pub fn unreachable_ids(accounts: members.Members, affected: [Booking]) -> List<Text> {
+  Set.of(affected.map(it => it.instructor_id)).keys().filter(id => recipient(accounts, id) is none)
+}
+
+fn recipient(accounts: members.Members, id: Str) -> members.Member? {
+  account = try accounts.get(id)
+  if account.disabled { none } else { account }
+}
+
 // A full mailbox or a spent quota can look like a final refusal, so a queue never gives up by
 // itself, and `check_in_time` says when it's too late.
 const retrying = jobs.Options { give_up: :not_ever }
@@ -196,9 +207,7 @@ fn send_outing_mail(job: OutingMail) {
 }
 
 fn send(notice: Notice, instructor_id: Str, slot: Slot) {
-  instructor = database.members().get(instructor_id) else return
-  if instructor.disabled { return }
-
+  instructor = recipient(database.members(), instructor_id) else return
   address = smtp.Address.parse_international(instructor.name)
     else fail jobs.give_up(error.other("bad address"))
   mailer = mail_settings.mailer()

@@ -20,7 +20,13 @@ pub type UserName = Text
 pub const start_up_name = "Head guide"
 
 pub data Place { details: Details, closure: Closure? = none }
-pub data Closure { reason: Reason, by_id: Text, at: Moment }
+
+pub data Closure {
+  reason: Reason,
+  by_id: Text,
+  at: Moment,
+  untold_ids: List<Text> = [],  // the instructors on it who got no email, as they were disabled
+}
 
 pub data Booking {
   instructor_id: Text,

@@ -2,6 +2,7 @@
 import test_tabs { BrowserTab, css }
 import server/scenarios { checkpoint, wait }
 import ../share/slots { today }
+import ./closures
 import ./main { play }
 import ./people { email_of, id_of, invited }
 import ./school { book, skip_to }
@@ -44,6 +45,7 @@ test "a head guide sees that a disabled instructor's group isn't told, and an in
     expect marked(office, "#on-it") == [group]
     ann = valley.ann.open_tab("/places/{valley.cave}")
     expect ann.count(css("#on-it li")) == 2 and not ann.screen().contains("told")
+    expect valley.ann.send(Server.closures.untold(valley.cave)).is_empty()
   })
 }
 

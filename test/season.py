@@ -79,6 +79,7 @@ def play_season():
     booking = call("closures/affected", id=lines[0][0])["on_it"][-1]
     shorter = booking["plan"] | {"slot": booking["plan"]["slot"] | {"until": "10:00"}}
     call("closures/close", id=lines[0][0], reason="Cracked")
+    assert call("closures/untold", id=lines[0][0]) == []
     call("bookings/update", id=booking["id"], change={"was": booking["plan"], "now": shorter})
 
     details = call("route_book/one", id=lines[0][0])["details"]

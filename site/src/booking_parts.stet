@@ -34,7 +34,8 @@ pub view StatusBadge(booking: Booking) {
   </span>
 }
 
-pub view BookingList(bookings: [Booking], empty: Str = "") {
+// `untold` has the ids of the instructors who get no email about a closure.
+pub view BookingList(bookings: [Booking], empty: Str = "", untold: List<Text> = []) {
   if bookings.is_empty() {
     <p class="muted">{empty}</p>
   } else {
@@ -44,6 +45,12 @@ pub view BookingList(bookings: [Booking], empty: Str = "") {
           <div>
             <a href={booking.page()}>{booking.party()}</a>
             <small>"{booking.place_name} · " <time>{booking.plan.slot.label()}</time></small>
+            if untold.has(booking.instructor_id) {
+              <small>
+                <strong class="danger">"Not told."</strong>
+                " A disabled account gets no email. Reach them another way."
+              </small>
+            }
           </div>
           <StatusBadge booking={booking}/>
         </li>

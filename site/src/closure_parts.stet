@@ -8,7 +8,7 @@ import ../../src/closures { Affected }
 import ./booking_parts { BookingList, headcount }
 import ./layout { Field }
 
-pub view CloseButton(place: Place, affected: Affected) {
+pub view CloseButton(place: Place, affected: Affected, untold: List<Text>) {
   var is_asking = false
 
   <button on.click={@is_asking = true}><Icon name={icons.ban}/>"Close to bookings"</button>
@@ -18,7 +18,9 @@ pub view CloseButton(place: Place, affected: Affected) {
       <form on.submit={await Server.closures.close(place.id, form)}>
         <h2>"Close {place.details.name}?"</h2>
         <p>{impact(affected)}</p>
-        if not affected.on_it.is_empty() { <BookingList bookings={affected.on_it}/> }
+        if not affected.on_it.is_empty() {
+          <BookingList bookings={affected.on_it} untold={untold}/>
+        }
         <Field
           label="Reason"
           name="reason"
@@ -28,7 +30,7 @@ pub view CloseButton(place: Place, affected: Affected) {
           autocomplete="off"
         />
         <small class="muted">
-          "Those booked on it are told by email. The places below it stay open, unless you close them too."
+          "Those booked on it are told by email, unless their account is disabled. The places below it stay open, unless you close them too."
         </small>
         <footer>
           <button type="button" on.click={@is_asking = false}>"Keep it open"</button>
@@ -67,13 +69,13 @@ pub view ClosureNotice(place: Place, closure: Closure, affected: Affected, may_r
   </div>
 }
 
-pub view AffectedPlans(place: Place, affected: Affected) {
+pub view AffectedPlans(place: Place, affected: Affected, untold: List<Text> = []) {
   <div class="columns">
     <section id="on-it">
       <h2>
         if place.closure is none { "Booked on it" } else { "Plans affected" }
       </h2>
-      <BookingList bookings={affected.on_it} empty="Nobody has plans here."/>
+      <BookingList bookings={affected.on_it} empty="Nobody has plans here." untold={untold}/>
     </section>
     <section id="below-it">
       <h2>"Booked below it"</h2>

@@ -19,6 +19,7 @@ view PlaceScreen(id: Text) at "/places/{id}" in Shell {
   live book = await Server.route_book.contents()
   live place = await Server.route_book.one(id)
   live affected = await Server.closures.affected(id)
+  live untold = await Server.closures.untold(id)
 
   <title>{@place.details.name}</title>
   <main class="flow">
@@ -26,7 +27,9 @@ view PlaceScreen(id: Text) at "/places/{id}" in Shell {
       <hgroup><h1>{@place.details.name}</h1><p>{@place.details.summary()}</p></hgroup>
       if @place.closure is none { <a class="button primary" href="/?place={id}">"Book it"</a> }
       if @me.is_head_guide {
-        if @place.closure is none { <CloseButton place={@place} affected={@affected}/> }
+        if @place.closure is none {
+          <CloseButton place={@place} affected={@affected} untold={@untold}/>
+        }
         <PlaceMenu book={@book} place={@place}/>
       }
     </header>
@@ -38,7 +41,7 @@ view PlaceScreen(id: Text) at "/places/{id}" in Shell {
         may_reopen={@me.is_head_guide}
       />
       // Once a place is closed, these matter more than the wall does.
-      <AffectedPlans place={@place} affected={@affected}/>
+      <AffectedPlans place={@place} affected={@affected} untold={@untold}/>
     }
     if not @place.details.notes.is_blank() { <p class="notes">{@place.details.notes}</p> }
     <div class="with-panel">
