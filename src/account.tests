@@ -87,6 +87,28 @@ test "nobody can take someone else's name, or be invited under it" with scenario
   })
 }
 
+test "a blank, a control character or reversed text doesn't get someone another's name"
+    with scenarios {
+  play(() => {
+    (guide, _, bo) = (head_guide(), joined("Ann"), joined("Bo"))
+    for (name, refusal) in [
+      ("Ann\u{2800}", name_taken),
+      ("Ann\u{1}", name_taken),
+      (
+        "\u{202e}nnA",
+        "That has a hidden character that changes the direction of text. Type it afresh.",
+      ),
+    ] {
+      expect call_self(bo, name) fails e and e.message == refusal
+      expect guide.send(Server.people.invite(name, "amy@example.com", :instructor)) fails e
+        and e.message == refusal
+    }
+
+    call_self(bo, "Zoë O’Neil")
+    expect bo.send(Server.account.me()).name == "Zoë O’Neil"
+  })
+}
+
 test "an invited or disabled account holds its name, and a withdrawn one doesn't" with scenarios {
   play(() => {
     (guide, bo, (_, ann_id)) = (head_guide(), joined("Bo"), invited("Ann"))

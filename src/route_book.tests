@@ -54,6 +54,19 @@ test "a name that's pasted with a no-break space is the same name" with scenario
   })
 }
 
+test "another apostrophe or a blank doesn't make a new place or a new crag" with scenarios {
+  play(() => {
+    guide = head_guide()
+    for name in ["Professor's Gully", "Pillar"] { _ = add_place(guide, name, crag: "Bear's Hump") }
+    for name in ["Professor’s Gully", "Professor‘s Gully", "Pillar\u{2800}"] {
+      expect add_place(guide, name) fails e and e.message.contains("is already in the book")
+    }
+
+    _ = add_place(guide, "Cave", crag: "Bear’s Hump")
+    expect guide.send(Server.route_book.contents()).crags() == ["Bear's Hump"]
+  })
+}
+
 test "an edit can't take another place's name, or split a crag" with scenarios {
   play(() => {
     school = open_school()
