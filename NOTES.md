@@ -71,7 +71,13 @@ None.
   recorded. A link that an invitee asks for by "Forgot your password?" counts as their inviter's.
 - A place can only be removed if it has no links and has never been booked.
 - No two places have the same name. Names of places, crags and people are compared without case,
-  extra spaces, the kind of space, or characters that don't show.
+  extra spaces or the kind of apostrophe. No other blank or control character makes a name different,
+  wherever it is. An ordinary space between letters does, so "Li Na" isn't "Lina".
+- A new name is refused if it has nothing to see, or a character that sets the direction of text: U+202A,
+  U+202B, U+202D, U+202E, or U+2066 to U+2068.
+- Names that are already saved stay, even if they'd now be refused or count as the same. Two such places
+  can be edited and respelled, though not to each other's spelling. Two such crags stay apart, and take new
+  places, until one is respelled, which joins them.
 - "Head guide" is a name like any other, so an instructor can take it once nobody has it.
 - An edit that respells a place's own crag, so that it still compares as the same, respells it for all
   of that crag's places, whatever else the edit changes. A place that's added to a crag, or moved to

@@ -2,7 +2,7 @@
 // themselves. A head guide invites them, in people.stet.
 import calls { Edit }
 import server/backend { Password, Session, Tx, User }
-import ./naming { name_key }
+import ./naming { read_the_same }
 import ./roles
 import ./state { database, State }
 
@@ -28,21 +28,26 @@ pub fn set_name(edit db: State, user_id: Text, name: UserName) {
   claim succeeds == may_have_name(old db, user_id, name)
   claim if succeeds { db.names.row(user_id) == name }
 
-  is_kept = db.names.get(user_id) is some(earlier) and name_key(earlier) == name_key(name)
-  if not is_kept and db.is_name_of_another(user_id, name) {
+  earlier = db.names.get(user_id)
+  if earlier != name { naming.check_is_legible(name, "name") }
+  if db.is_name_of_another(user_id, earlier, name) {
     fail calls.invalid("Someone else already has that name.", field: "name")
   }
 
   db.names.put(user_id, name)
 }
 
-// Whether they're among those who have the name, if anyone is.
+// Whether it's their own name or a legible one, and anyone else who has it already shares theirs.
 spec fn may_have_name(db: State, user_id: Text, name: Text) -> Bool {
-  has_name(db, user_id, name) or every id: Text { not has_name(db, id, name) }
+  (db.names.row(user_id) == name or naming.illegibility(name) is none) and every id: Text {
+    if id != user_id and has_name(db, id, name) {
+      db.names.row(user_id) is some(own) and has_name(db, id, own)
+    }
+  }
 }
 
 spec fn has_name(db: State, user_id: Text, name: Text) -> Bool {
-  db.names.row(user_id) is some(saved) and name_key(saved) == name_key(name)
+  db.names.row(user_id) is some(saved) and read_the_same(name, saved)
 }
 
 export mutation sign_in(edit session: Session, email: Text, password: Password) by anyone {

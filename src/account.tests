@@ -109,6 +109,15 @@ test "a blank, a control character or reversed text doesn't get someone another'
   })
 }
 
+test "people keep the names that an earlier release saved, and can't reach another by steps" {
+  var db = State {}
+  saved: List<UserName> = ["Ann", "Ann\u{2800}", "\u{202e}nnA", "O'Neil", "O’Neil", "Li Na", "Lina"]
+  for name in saved { db.names.put(name, name) }
+  for name in saved { expect set_name(edit db, name, name) succeeds }
+  expect set_name(edit db, "O’Neil", "O’NEIL") succeeds
+  expect set_name(edit db, "Li Na", "Li\u{200a}Na") fails e and e.message == name_taken
+}
+
 test "an invited or disabled account holds its name, and a withdrawn one doesn't" with scenarios {
   play(() => {
     (guide, bo, (_, ann_id)) = (head_guide(), joined("Bo"), invited("Ann"))

@@ -7,14 +7,12 @@ test "names are the same if they read the same, whatever spaces and hidden marks
 
   for extra in unseen {
     for name in ["{extra}Café Wall", "Café {extra}Wall", "Café{extra} Wall", "Café Wall{extra}"] {
-      expect name_key(name) == name_key("Café Wall")
+      expect read_the_same(name, "Café Wall")
     }
 
-    expect name_key("Café {extra}Wall 1") != name_key("Café {extra}Wall 2")
+    expect not read_the_same("Café {extra}Wall 1", "Café {extra}Wall 2")
   }
 }
-
-fn read_the_same(one: Str, other: Str) -> Bool { name_key(one) == name_key(other) }
 
 // Every character that Unicode gives one of these properties.
 fn all_that_are(properties: [Str]) -> List<Text> {
@@ -69,4 +67,17 @@ test "an ordinary space, an accent or another alphabet's letter makes a differen
   for (one, other) in [("Li Na", "Lina"), ("Zoë", "Zoe"), ("\u{410}nn", "Ann")] {
     expect not read_the_same(one, other)
   }
+}
+
+test "a name is refused if it sets the direction of text, or has nothing to see" {
+  // The marks and the closers can't reverse letters by themselves.
+  harmless: List<Text> = ["\u{61c}", "\u{200e}", "\u{200f}", "\u{202c}", "\u{2069}"]
+  for control in all_that_are(["Bidi_Control"]) {
+    for name in ["{control}Ann", "A{control}nn", "Ann{control}"] {
+      expect (illegibility(name) is none) == harmless.has(control)
+    }
+  }
+
+  expect illegibility("\u{2800} \u{1}") == "Enter a name that can be seen."
+  expect illegibility("\u{5d3}\u{5df}") is none
 }

@@ -4,7 +4,7 @@ import server/backend { Tx, User }
 import ../share/places { Book, Closure, Details, Name, Place }
 import ./access
 import ./account
-import ./naming { name_key }
+import ./naming { are_spelled_alike, check_is_legible, is_new_clash, read_the_same }
 import ./school_time
 import ./state { State }
 
@@ -30,8 +30,8 @@ export query one(_: User, db: State, id: Text) -> Place { shown(db, id) }
 export mutation add(edit db: State, edit tx: Tx, details: Details) -> Text {
   access.check_head_guide(tx, "add a place")
   id = tx.new_id()
-  check_name_is_free(db, id, details.name)
-  db.places.insert(id, state.Place { details: with_known_crag(db, id, details) })
+  check_names(db, id, details)
+  db.places.insert(id, state.Place { details: with_known_crag(db, details) })
   id
 }
 
@@ -43,12 +43,12 @@ export mutation update(edit db: State, edit tx: Tx, id: Text, change: Edit<Detai
   access.check_head_guide(tx, "edit a place")
   var place = access.place(db, id)
   typed = change.over(place.details)
-  if typed.crag != place.details.crag and name_key(typed.crag) == name_key(place.details.crag) {
+  check_names(db, id, typed)
+  if typed.crag != place.details.crag and read_the_same(typed.crag, place.details.crag) {
     respell_crag(edit db, typed.crag)
   }
 
-  place.details = with_known_crag(db, id, typed)
-  check_name_is_free(db, id, place.details.name)
+  place.details = with_known_crag(db, typed)
   db.places.put(id, place)
   place.details
 }
@@ -72,38 +72,46 @@ export mutation remove(edit db: State, edit tx: Tx, seen: Seen<Place>) {
   db.places.remove(id)
 }
 
-// If two places shared a name, a group could book one and go to the other.
-fn check_name_is_free(db: State, id: Str, name: Str) {
-  wanted = name_key(name)
+// If two places shared a name, a group could book one and go to the other. A name that's already
+// saved can be kept, whatever it is.
+fn check_names(db: State, id: Str, typed: Details) {
+  if not crags(db).has(typed.crag) { check_is_legible(typed.crag, "crag") }
+  earlier = db.places.get(id)?.details.name
+  if earlier == typed.name { return }
+
+  check_is_legible(typed.name, "name")
   for row in db.places.all() {
     other = row.value().details
-    if row.key() != id and name_key(other.name) == wanted {
+    is_taken =
+      is_new_clash(earlier, typed.name, other.name) or are_spelled_alike(typed.name, other.name)
+    if row.key() != id and is_taken {
       fail calls.invalid("{other.name} is already in the book, at {other.crag}.", field: "name")
     }
   }
 }
 
-// Spells the crag as the other places there do, so that a stray space or capital can't split it.
-fn with_known_crag(db: State, id: Str, details: Details) -> Details {
-  wanted = name_key(details.crag)
-  for row in db.places.all() {
-    crag = row.value().details.crag
-    if row.key() != id and name_key(crag) == wanted { return Details { ..details, crag } }
-  }
+fn crags(db: State) -> Set<Name> { Set.of(db.places.all().map(row => row.value().details.crag)) }
 
-  details
+// Spells the crag as the places there do, so that a stray space or capital can't split it. Two
+// crags that were saved apart may read the same, so the nearest spelling comes first.
+fn with_known_crag(db: State, details: Details) -> Details {
+  if crags(db).has(details.crag) { return details }
+  known = crags(db).keys().filter(it => read_the_same(it, details.crag))
+  crag = known.first_where(it => are_spelled_alike(it, details.crag))
+    else known.first()
+    else return details
+  Details { ..details, crag }
 }
 
 // Gives this spelling to every place at the crag.
 fn respell_crag(edit db: State, crag: Name) {
-  wanted = name_key(crag)
   for id in db.places.all().keys() {
     invariant every other_id: Text {
       (db.places.row(other_id) is none) == ((old db).places.row(other_id) is none)
     }
 
     var place = access.place(db, id)
-    if name_key(place.details.crag) != wanted { continue }
+    if not read_the_same(place.details.crag, crag) { continue }
     place.details.crag = crag
     db.places.put(id, place)
   }

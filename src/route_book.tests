@@ -1,7 +1,9 @@
 import test_tabs { css }
+import server/saved_state
 import server/scenarios { anonymous }
 import ./account { head_guide, joined }
 import ./main { play }
+import ./roles { Role }
 import ./school { add_place, book, open_school }
 
 const pillar = Details { name: "Pillar", crag: "Raven Creek", grade: "WI4" }
@@ -144,6 +146,71 @@ test "a place that has been booked can't be removed" with scenarios {
   })
 }
 
+test "a place or a crag can't be given a name that's reversed, or that can't be seen"
+    with scenarios {
+  (odd, refusal) = each(("\u{202e}ralliP", "direction of text"), ("\u{2800}", "can be seen"))
+  play(() => {
+    school = open_school()
+    seen = school.place(school.slab).details
+    for typed in [Details { ..seen, name: odd }, Details { ..seen, name: "Apron", crag: odd }] {
+      expect school.guide.send(Server.route_book.add(typed)) fails e and e.message.contains(refusal)
+      expect school.guide.send(Server.route_book.update(school.slab, Edit.of(seen, typed))) fails e
+        and e.message.contains(refusal)
+    }
+  })
+}
+
+// ## Names that an earlier release saved
+
+fn old_book() -> State {
+  var db = State {}
+  for (id, name, crag) in [
+    ("straight", "Professor's Gully", "Bear's Hump"),
+    ("curly", "Professor’s Gully", "Bear’s Hump"),
+    ("reversed", "\u{202e}ralliP", "\u{202e}garC"),
+  ] {
+    db.places.insert(id, state.Place { details: Details { name, crag } })
+  }
+
+  db
+}
+
+fn as_head_guide() -> Tx {
+  saved_state.fake_tx("guide", Moment.epoch(), Role.head_guide.rank())
+}
+
+fn edited(edit db: State, id: Text, make_edit: fn(edit Details)) -> Details {
+  saved = access.place(db, id).details
+  var typed = copy saved, tx = as_head_guide()
+  make_edit(edit typed)
+  update(edit db, edit tx, id, Edit.of(saved, typed))
+}
+
+test "a place keeps its saved name and crag through an edit, and others can join that crag" {
+  id = each("straight", "curly", "reversed")
+  var db = old_book(), tx = as_head_guide()
+  saved = access.place(db, id).details
+  expect edited(edit db, id, (edit it) => { it.grade = "WI2" }) == Details { ..saved, grade: "WI2" }
+  added = add(edit db, edit tx, Details { name: "Cave", crag: saved.crag })
+  expect access.place(db, added).details.crag == saved.crag
+  expect edited(edit db, id, (edit it) => { it.name = "Professor's Left" }).name
+    == "Professor's Left"
+}
+
+test "two saved names that read the same can be respelled, but not as each other" {
+  var db = old_book()
+  expect edited(edit db, "curly", (edit it) => { it.name = "PROFESSOR’S GULLY" }) succeeds
+  expect edited(edit db, "curly", (edit it) => { it.name = "professor's gully" }) fails _
+  expect edited(edit db, "reversed", (edit it) => { it.name = "Professor‘s Gully" }) fails _
+}
+
+test "a crag that was split in two is joined by respelling either half" {
+  var db = old_book()
+  expect edited(edit db, "reversed", (edit it) => { it.crag = "bear’s hump" }).crag == "Bear’s Hump"
+  _ = edited(edit db, "curly", (edit it) => { it.crag = "Bear's Hump" })
+  expect crags(db).keys() == ["Bear's Hump"]
+}
+
 // ## Crags, against a plain model
 
 type Crag = raven | goat
@@ -212,6 +279,17 @@ test "the head guide adds a place by the form, which an instructor isn't offered
     ann = joined("Ann").open_tab("/places")
     expect ann.has_text(css("tbody"), "Base") and ann.has_text(css("tbody"), "Waiting area")
     expect not ann.is_visible("Add a place")
+  })
+}
+
+test "the form says why a reversed crag is refused" with scenarios, test_tabs {
+  play(() => {
+    tab = head_guide().open_tab("/places")
+    tab.click("Add a place")
+    tab.type("Name", "Base")
+    tab.type("At crag", "\u{202e}nevaR")
+    tab.click("Add to the book")
+    expect tab.screen().contains("changes the direction of text") and tab.address() == "/places"
   })
 }
 
