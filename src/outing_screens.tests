@@ -1,9 +1,10 @@
 // An outing's own screen, and how other screens show it, through the page.
 import test_tabs { BrowserTab, css }
-import server/scenarios { wait }
+import server/scenarios { move_clock, wait }
+import ./account { signed_in }
 import ./main { play }
 import ./school { book, skip_to }
-import ./valley { at, open_valley, tomorrow }
+import ./valley { at, book_outing, itinerary, new_stop, open_valley, tomorrow }
 
 fn stops(tab: BrowserTab) -> List<Text> { tab.texts(css(".stops li")) }
 
@@ -120,5 +121,34 @@ test "filtering Bookings by a place finds the outings that stop there" with scen
     tab.click("Gully")
     tab.click("Cave")
     expect tab.texts(css("tbody a")) == ["Teens"]
+  })
+}
+
+fn found_by(tab: BrowserTab, search: Str) -> List<Text> {
+  tab.type(css("input[type=search]"), search)
+  wait(1s)
+  tab.texts(css("tbody time"))
+}
+
+test "searching Bookings finds a row by its day or its hours, and sorting stays in order of time"
+    with scenarios, test_tabs {
+  list = each("mine", "everyone", "past")
+  play(() => {
+    valley = open_valley()
+    _ = book_outing(valley.ann, itinerary("2027-04-02", "13:00", [new_stop(valley.cave, "15:00")]))
+    _ = book(valley.ann, valley.gully, "09:00-12:00", day: "2027-03-10")
+    if list == "past" { move_clock(24h * 33) }
+    tab = signed_in("Ann").open_tab("/bookings?show={list}")
+    (march, april) = ("Wed Mar 10, 09:00–12:00", "Fri Apr 2, 13:00–15:00")
+    for search in ["Mar 10", "wed", "12:00", "2027-03-10"] {
+      expect found_by(tab, search) == [march]
+    }
+
+    for search in ["Apr 2", "Fri", "15:00"] { expect found_by(tab, search) == [april] }
+    expect found_by(tab, "").size == 2
+    tab.click("When")
+    expect tab.texts(css("tbody time")) == [march, april]
+    tab.click("When")
+    expect tab.texts(css("tbody time")) == [april, march]
   })
 }
