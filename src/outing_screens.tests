@@ -152,3 +152,20 @@ test "searching Bookings finds a row by its day or its hours, and sorting stays 
     expect tab.texts(css("tbody time")) == [april, march]
   })
 }
+
+test "every word that a row under Bookings shows finds that row" with scenarios, test_tabs {
+  play(() => {
+    valley = open_valley()
+    _ = (valley.book_usual(tomorrow), book(valley.bo, valley.gully, "03:00-17:45", group: "Teens"))
+    tab = valley.ann.open_tab("/bookings?show=everyone")
+    shown = rows(tab)
+    expect shown.size == 2
+    for row in shown {
+      // A keyboard has a hyphen, and not the dash that's between the hours.
+      for search in row.split(' ').list() + row.replace("–", "-").split(' ').list() + [row[..]] {
+        _ = found_by(tab, search)
+        expect rows(tab).has(row)
+      }
+    }
+  })
+}
