@@ -83,6 +83,8 @@ None.
   of that crag's places, whatever else the edit changes. A place that's added to a crag, or moved to
   it, takes the spelling that's there.
 - A crag gets a wholly new name only by editing each of its places.
+- Searching Bookings finds the rows that have every word typed, in what they show or in their date as
+  2027-03-10. A word can be part of another, so "Mar 1" finds March 10 too.
 
 ### Outings
 - An outing is one group's day: a name, a size, a start and one to eight stops. Each stop has a place

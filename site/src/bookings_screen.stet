@@ -17,9 +17,10 @@ table Showing | label: Str     | empty: Str {
   past        | "Last 90 days" | "No booking has ended in the last 90 days."
 }
 
-// A single booking or a whole outing. `starts` is only for sorting by, and `places` for filtering.
+// A single booking or a whole outing. `starts` is for sorting by, and `places` for filtering.
 data Row {
   starts: Text,
+  when: Text,
   place: Text,
   places: List<Text>,
   group: Text,
@@ -81,7 +82,7 @@ view BookingTable(rows: List<Row>?, empty: Str) {
   var query = Query {}
   live columns = [
     data_table.column("group", "Group"),
-    data_table.column("starts", "When"),
+    data_table.column("starts", "When", also_shows: ["when"]),
     data_table.column("place", "Place", cell_class: "wrap"),
     data_table.column("instructor", "Instructor", filter: true),
     data_table.column("size", "People", numeric: true),
@@ -106,7 +107,7 @@ view BookingTable(rows: List<Row>?, empty: Str) {
     view cell(row, field) {
       match field {
         "group" => <a class="row-link" href={row.booking.page()}>{row.group}</a>
-        "starts" => <time>{row.booking.plan.slot.label()}</time>
+        "starts" => <time>{row.when}</time>
         "status" => <StatusBadge booking={row.booking}/>
         else => "{@table.cell_text(row, field)}"
       }
@@ -153,6 +154,7 @@ fn outing_row(outing: Outing) -> Row {
 fn row_for(booking: Booking, take places: List<Text>) -> Row {
   Row {
     starts: "{booking.plan.slot.day} {booking.plan.slot.from}",
+    when: booking.plan.slot.label(),
     place: places.join(" → "),
     places,
     group: booking.plan.group,
