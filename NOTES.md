@@ -63,13 +63,15 @@ None.
   time, unless someone moves, cancels or ends them first.
 - While a booking stays on a closed place, only its end can change. Its instructor can always make that
   earlier, begun or not. A save that changes nothing is refused as closed.
-- Closing a place leaves those below it open. The head guide is shown their bookings too.
+- Closing a place leaves those below it open. The head guide is shown their bookings too, but their
+  instructors get no email or notice.
 - A disabled instructor's bookings keep their ground until a head guide cancels them.
 - Before a head guide is disabled or demoted, People lists the invitations that will be withdrawn, if
   there are any, and asks. One that they send while it's asking is withdrawn too.
 - An invitation that's been accepted outlasts its sender, and so does one from before senders were
   recorded. A link that an invitee asks for by "Forgot your password?" counts as their inviter's.
-- A place can only be removed if it has no links and has never been booked.
+- A place can only be removed if it has no links and no booking is on record there, even one that's
+  canceled or over. One whose bookings have all moved away can be removed.
 - No two places have the same name. Names of places, crags and people are compared without case,
   extra spaces or the kind of apostrophe. No other blank or control character makes a name different,
   wherever it is. An ordinary space between letters does, so "Li Na" isn't "Lina".

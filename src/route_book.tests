@@ -4,7 +4,7 @@ import server/scenarios { anonymous }
 import ./account { head_guide, joined }
 import ./main { play }
 import ./roles { Role }
-import ./school { add_place, book, open_school }
+import ./school { add_place, book, change, open_school, plan }
 
 const pillar = Details { name: "Pillar", crag: "Raven Creek", grade: "WI4" }
 
@@ -143,6 +143,15 @@ test "a place that has been booked can't be removed" with scenarios {
     _ = book(school.ann, school.slab, "09:00-12:00")
     expect school.guide.send(Server.route_book.remove(Seen.of(school.place(school.slab)))) fails e
       and e.message == "Slab has bookings on record. Close it instead."
+  })
+}
+
+test "a place whose bookings have all moved away can be removed" with scenarios {
+  play(() => {
+    school = open_school()
+    id = book(school.ann, school.slab, "09:00-10:00")
+    change(school.ann, id, plan(school.pillar, "09:00-10:00"))
+    expect school.guide.send(Server.route_book.remove(Seen.of(school.place(school.slab)))) succeeds
   })
 }
 
