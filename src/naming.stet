@@ -16,9 +16,12 @@ pub fn is_new_clash(earlier: Text?, name: Text, other: Text) -> Bool {
   read_the_same(name, other) and not (earlier is some(was) and read_the_same(was, other))
 }
 
-// Whether they differ in no more than case, and so never counted as different.
-pub fn are_spelled_alike(one: Str, other: Str) -> Bool {
-  unicode.name_key(one) == unicode.name_key(other)
+// This is narrower, and tells apart saved names that differ only in an apostrophe or an odd blank.
+pub fn are_spelled_alike(one: Str, other: Str) -> Bool { spelling(one) == spelling(other) }
+
+fn spelling(name: Str) -> Text {
+  visible = unicode.split_where(name, char => unicode.is_default_ignorable(char)).join("")
+  unicode.name_key(unicode.words(visible).join(" "))
 }
 
 // This isn't a `where` on the names' types, since those that are already saved have to load.

@@ -209,7 +209,10 @@ test "a place keeps its saved name and crag through an edit, and others can join
 test "two saved names that read the same can be respelled, but not as each other" {
   var db = old_book()
   expect edited(edit db, "curly", (edit it) => { it.name = "PROFESSOR’S GULLY" }) succeeds
-  expect edited(edit db, "curly", (edit it) => { it.name = "professor's gully" }) fails _
+  for name in ["Professor's Gully", "professor's  gully\u{200b}"] {
+    expect edited(edit db, "curly", (edit it) => { it.name = name }) fails _
+  }
+
   expect edited(edit db, "reversed", (edit it) => { it.name = "Professor‘s Gully" }) fails _
 }
 
