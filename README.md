@@ -63,7 +63,7 @@ These are proved of the actions as they are today. A request that's accepted sti
 - Closing or reopening a place changes no other place, and reopening lifts only the closure that the screen showed. Editing a place leaves every closure as it was.
 
 **Names**
-- A person's name is refused only if another account has it and doesn't already share theirs, or if it's new and illegible. Which names are illegible, such as those that reverse text, is only tested. That a rename or an invitation is otherwise accepted is only tested.
+- A person's name is refused only if another account has it and doesn't already share theirs, or if it's new and fails the check for names that are all blanks or that set the direction of text. What that check finds is only tested. That a rename or an invitation is otherwise accepted is only tested.
 
 ### Where the proofs stop
 - They're about what's booked, and not where people are. A late group's ground is released at its end time.
@@ -80,7 +80,7 @@ These are proved of the actions as they are today. A request that's accepted sti
 - An outing's limits: seven different days, not running past midnight, a day, start, name and size that are fixed once it has begun, and being canceled only before that and ended only after. Also that a stop isn't canceled or ended as a separate booking.
 - What "End now" and "Move on" ask, and that the request is for the stop and the place in the question. Both are tried on generated old screens, with a signal and without. Who is shown as in the way of moving on is compared with the plain model.
 - Which stops the outing form marks, and which starts it offers. For one day, the model checks its verdict and its starts too.
-- That no place is given another's name or an illegible one, that a crag isn't split by its spelling, that names which an earlier release saved can be kept, and that canceling someone else's booking takes a reason.
+- That no place is given another's name or one that's all blanks or sets the direction of text, that a crag isn't split by its spelling, that names which an earlier release saved can be kept, and that canceling someone else's booking takes a reason.
 - Signing in, and who may see what. A visitor is tried on every route. Two scenes are played twice with different email addresses, to see that an instructor can't tell them apart, and package.stet limits which files may look up an account.
 - That only a head guide sets someone else's name. This is also checked at every write.
 - That a head guide's unused invitations are withdrawn when they're disabled or demoted. This is compared with a plain model on generated steps, and raced against inviting and accepting.
