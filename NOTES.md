@@ -1,9 +1,5 @@
 # Notes
 
-## Open questions
-- **Should an ordinary space inside a name count as a blank that makes no difference?** For now it does
-  make one, so that "Li Na" and "Lina" can both work here. So "Pil lar" is accepted beside "Pillar".
-
 ## Rules that always hold
 1. Two groups are never booked at overlapping times with one below the other, directly or through
    other places, whichever booked first. That holds when a booking is changed or a link is added too.
@@ -74,8 +70,8 @@
 - A place can only be removed if it has no links and no booking is on record there, even one that's
   canceled or over. One whose bookings have all moved away can be removed.
 - No two places have the same name. Names of places, crags and people are compared without case,
-  extra spaces or the kind of apostrophe. Apart from an ordinary space between letters, no blank or
-  control character makes a name different, wherever it is.
+  extra spaces or the kind of apostrophe. An ordinary space between letters makes a name different, as
+  in "Li Na" and "Lina". No other blank or control character does, wherever it is.
 - A new name is refused if it has nothing to see, or a character that sets the direction of text: U+202A,
   U+202B, U+202D, U+202E, or U+2066 to U+2068.
 - Names that are already saved stay, even if they'd now be refused or count as the same. Two such places
