@@ -1,11 +1,11 @@
 import test_tabs { css }
 import server/scenarios {
-  PeerResponse, checkpoint, kill, last_as_reply, move_clock, set_peer, start, wait,
+  Checkpoint, PeerResponse, checkpoint, kill, last_as_reply, move_clock, set_peer, start, wait,
 }
 import ../share/slots { slot }
 import ./closures
 import ./main { play }
-import ./people { invited }
+import ./people { email_of, invited }
 import ./school { book, call_off, end_early, open_school, skip_to }
 import ./valley { Valley, line_for, open_valley, tomorrow }
 
@@ -384,5 +384,101 @@ test "a notice about an outing is shown from 14 days before the outing starts" w
     expect told(valley).is_empty()
     skip_to("08:30")
     expect told(valley).size == 1
+  })
+}
+
+// ## Word for word
+
+fn email_to(name: Str, since: Checkpoint) -> Text {
+  copy last_as_reply(since.outgoing_calls("MAIL {email_of(name)}")).body
+}
+
+test "an ending's email says who ended what, and links to it" with scenarios {
+  play(() => {
+    valley = open_valley()
+    (anns, bos) = (valley.book_usual(), book(valley.bo, valley.cave, "09:00-11:00", group: "Teens"))
+    skip_to("10:20")
+    since = checkpoint()
+    valley.end(valley.guide, anns, "Storm")
+    end_early(valley.guide, bos)
+    wait(30s)
+    expect email_to("Ann", since).lines().filter(it => not it.is_empty()) == [
+      "Head guide ended your outing at 10:20: Storm",
+      "Other groups may now be above or below Pillar. Any later stops are canceled.",
+      "https://app.example/outings/{anns}",
+    ]
+    expect email_to("Bo", since).lines().filter(it => not it.is_empty()) == [
+      "Head guide ended your booking at 10:20.",
+      "Other groups may now be above or below Cave.",
+      "https://app.example/bookings/{bos}",
+    ]
+  })
+}
+
+test "a canceled outing's email and notice say the same, about its whole day" with scenarios {
+  play(() => {
+    valley = open_valley()
+    id = valley.book_usual()
+    skip_to("08:00")
+    since = checkpoint()
+    valley.cancel(valley.guide, id, "Too warm")
+    wait(30s)
+    headline = "Head guide canceled your outing: Too warm"
+    detail = "You no longer have any stop for Intro on Mon Mar 1, 08:30–13:30."
+    expect told(valley) == ["{headline} | {detail}"]
+    expect email_to("Ann", since).lines().filter(it => not it.is_empty())[..2] == [headline, detail]
+    expect last_as_reply(since.outgoing_calls("MAIL")).header("subject")
+      == "Your plans for Mon Mar 1, 08:30–13:30 have to change"
+  })
+}
+
+// ## Emails that are left unsent
+
+test "each kind of email that's waiting at a restart is sent once" with scenarios {
+  play(() => {
+    valley = open_valley()
+    (todays, next) = (valley.book_usual(), valley.book_usual(tomorrow))
+    bos = book(valley.bo, valley.cave, "14:00-15:00", group: "Teens")
+    skip_to("08:00")
+    set_peer("smtp", :down)
+    valley.cancel(valley.guide, next, "Too warm")
+    valley.close(valley.cave, "Icicles")
+    wait(30s)
+    kill()
+
+    since = checkpoint()
+    set_peer("smtp", :ok)
+    start([])
+    wait(30m)
+    expect since.outgoing_calls("MAIL").size == 3
+    for (name, headline, page) in [
+      ("Ann", "Head guide canceled your outing: Too warm", "/outings/{next}"),
+      ("Ann", "Cave is closed: Icicles", "/outings/{todays}"),
+      ("Bo", "Cave is closed: Icicles", "/bookings/{bos}"),
+    ] {
+      expect since.outgoing_calls("MAIL {email_of(name)}")
+          .count(it => it.body.contains(headline) and it.body.contains(page))
+        == 1
+    }
+  })
+}
+
+// README.md gives this as a limit.
+test "after an outage, a booking that was closed and then ended gets the ending's email twice"
+    with scenarios {
+  play(() => {
+    school = open_school()
+    anns = book(school.ann, school.pillar, "09:00-12:00")
+    skip_to("10:00")
+    set_peer("smtp", :down)
+    school.close(school.pillar, "Cracked")
+    end_early(school.guide, anns)
+    wait(30s)
+
+    since = checkpoint()
+    set_peer("smtp", :ok)
+    wait(15m)
+    expect since.outgoing_calls("MAIL").map(it => it.body.contains("ended your booking at 10:00."))
+      == [true, true]
   })
 }

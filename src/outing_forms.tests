@@ -205,6 +205,30 @@ test "once it has begun, the form locks what's fixed, and lets a closed stop be 
   })
 }
 
+test "on a closed place, a save that alters nothing is accepted for a stop, but not for a booking"
+    with scenarios, test_tabs {
+  play(() => {
+    valley = open_valley()
+    (anns, bos) = (valley.book_usual(), book(valley.bo, valley.cave, "14:00-15:00", group: "Teens"))
+    skip_to("08:00")
+    valley.close(valley.cave, "Icicles")
+    bo = valley.bo.open_tab("/bookings/{bos}")
+    bo.click("Change")
+    bo.click("Save")
+    expect bo.texts(css("dialog [role=alert]")) == ["Cave is closed: Icicles"]
+
+    ann = valley.ann.open_tab("/outings/{anns}")
+    ann.click("Change")
+    ann.click("Save")
+    expect ann.count(css("dialog")) == 0
+    ann.click("Change")
+    ann.type("How many", "5")
+    ann.click("Save")
+    expect ann.texts(css("dialog [role=alert]"))
+      == ["The stop on Mon Mar 1, 12:00–13:00 can't be had. Cave is closed: Icicles"]
+  })
+}
+
 test "running late shows the new times, or names who is in the way" with scenarios, test_tabs {
   play(() => {
     valley = open_valley()

@@ -110,3 +110,13 @@ test "an outing that's being changed isn't in its own way, and keeps what has be
     expect said(valley, longer, id: id) == ["Mon Mar 1, 13:30–14:15: Gully 14:00–16:00", ""]
   })
 }
+
+test "a single booking isn't taken for a stop of a new outing, and stays in its way" {
+  play(() => {
+    valley = open_valley()
+    single = book(valley.ann, valley.cave, "09:00-10:00", day: tomorrow)
+    wanted = itinerary(tomorrow, "09:00", [Stop { ..new_stop(valley.cave, "10:00"), id: single }])
+    expect said(valley, wanted)
+      == ["Tue Mar 2, 09:00–10:00: It isn't one of this outing's stops., Cave 09:00–10:00", ""]
+  })
+}

@@ -137,6 +137,42 @@ test "the question gives the next place's closure at once" with scenarios, test_
   })
 }
 
+test "the question gives both a closure and a booking in the way" with scenarios, test_tabs {
+  play(() => {
+    valley = open_valley()
+    id = valley.book_usual()
+    _ = book(valley.bo, valley.cave, "11:00-11:45", group: "Teens")
+    skip_to("11:20")
+    valley.close(valley.cave, "Icicles")
+    tab = valley.ann.open_tab("/outings/{id}")
+    tab.click("Move on to Cave")
+    expect tab.texts(css("dialog .alert"))
+      == ["Cave is closed: Icicles", "In the way: Teens (Bo) on Cave, 11:00–11:45"]
+    expect tab.texts(css("dialog button")) == ["Not yet"]
+    tab.visit("/places/{valley.cave}")
+    expect tab.is_visible(
+      "Head guide closed it on Mon Mar 1. This affects 2 bookings, for 8 people."
+    )
+  })
+}
+
+test "an open question says when its next stop has been dropped, and is then refused"
+    with scenarios, test_tabs {
+  play(() => {
+    valley = open_valley()
+    id = valley.book_usual()
+    skip_to("11:20")
+    tab = valley.ann.open_tab("/outings/{id}")
+    tab.click("Move on to Cave")
+    valley.change(id, (edit it) => { _ = it.stops.remove(2) })
+    wait(3s)
+    expect tab.is_visible("Going from there to Cave is no longer your next move.")
+    tab.click("Everyone is off")
+    expect tab.is_visible("Your next stop has been changed to Trail.")
+    expect valley.stops(id)[1..] == ["Pillar 09:00–12:00", "Trail 12:00–13:30"]
+  })
+}
+
 // ## Any old screen
 
 // When the question is opened. Some of these are in a stop's first minute.

@@ -108,6 +108,24 @@ test "an outing is one row under Bookings, and is past once its last stop is"
   })
 }
 
+test "an outing's row shows a closure until its stop there is over" with scenarios, test_tabs {
+  play(() => {
+    valley = open_valley()
+    _ = valley.book_usual()
+    skip_to("10:00")
+    valley.close(valley.cave, "Icicles")
+    tab = valley.ann.open_tab("/bookings")
+    for (time, status) in [
+      ("10:01", "Place closed"), ("12:30", "On closed ice"), ("13:00", "On the ice"),
+    ] {
+      skip_to(time)
+      wait(3s)
+      expect rows(tab)
+        == ["Intro Mon Mar 1, 08:30–13:30 Trail → Pillar → Cave → Trail Ann 4 {status}"]
+    }
+  })
+}
+
 test "filtering Bookings by a place finds the outings that stop there" with scenarios, test_tabs {
   play(() => {
     valley = open_valley()

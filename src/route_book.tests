@@ -56,6 +56,16 @@ test "a name that's pasted with a no-break space is the same name" with scenario
   })
 }
 
+test "only an ordinary space between letters makes a new name" with scenarios {
+  play(() => {
+    guide = head_guide()
+    _ = add_place(guide, "Cave")
+    expect add_place(guide, "Ca\u{a0}ve") fails e
+      and e.message == "Cave is already in the book, at Raven Creek."
+    expect add_place(guide, "Ca ve") succeeds
+  })
+}
+
 test "another apostrophe or a blank doesn't make a new place or a new crag" with scenarios {
   play(() => {
     guide = head_guide()
