@@ -1,15 +1,15 @@
 // Making, changing and calling off a booking.
 import calls { Edit, Seen }
 import server/backend { Tx }
-import ../share/plans { Plan, Reason, late_start_minutes }
+import ../share/plans { Plan, Reason }
 import ./access
+import ./booking_checks {
+  check_is_clear, check_is_live, check_may_become, closure_allows, may_start,
+}
 import ./ground
 import ./notices
-import ./schedule
 import ./school_time { Span }
 import ./state { Booking, Cancellation, EarlyEnd, State }
-
-const max_days_ahead = 366
 
 // Returns the new booking's id.
 export mutation add(edit db: State, edit tx: Tx, plan: Plan) -> Text {
@@ -21,10 +21,10 @@ export mutation add(edit db: State, edit tx: Tx, plan: Plan) -> Text {
 
   Plan { place_id, slot, group, size } = plan
   (id, span) = (tx.new_id(), school_time.span_of(slot))
-  check_is_bookable_time(span, tx.now)
-  _ = access.open_place(db, place_id)
-  check_is_clear(db, id, place_id, span, tx.now)
-  db.bookings.insert(id, Booking { instructor_id: tx.user_id, place_id, span, group, size })
+  wanted = Booking { instructor_id: tx.user_id, place_id, span, group, size }
+  check_may_become(db, none, wanted, tx.now)
+  check_is_clear(db, id, none, wanted, tx.now)
+  db.bookings.insert(id, wanted)
   id
 }
 
@@ -38,15 +38,14 @@ export mutation update(edit db: State, edit tx: Tx, id: Text, change: Edit<Plan>
   }
 
   saved = access.booking_to(db, tx, id, :change)
-  check_is_live(saved, tx.now)
+  check_is_live(saved, tx.now)  // This comes before any complaint about the change itself.
   Plan { place_id, slot, group, size } = change.over(saved.plan())
   span = school_time.span_of(slot)
-  needed = time_needed(saved, place_id, span, tx.now)
-  changed = Booking { ..saved, place_id, span, group, size, early_end: none }
-  check_place_allows(db, saved, changed)
-  check_is_clear(db, id, place_id, needed, tx.now)
-  db.bookings.put(id, changed)
-  changed.plan()
+  wanted = Booking { ..saved, place_id, span, group, size, early_end: none }
+  check_may_become(db, saved, wanted, tx.now)
+  check_is_clear(db, id, saved, wanted, tx.now)
+  db.bookings.put(id, wanted)
+  wanted.plan()
 }
 
 export mutation cancel(edit db: State, edit tx: Tx, id: Text, seen: Seen<Plan>, reason: Reason?) {
@@ -102,63 +101,6 @@ pub fn check_has_reason(tx: Tx, instructor_id: Str, reason: Reason?) {
   if reason is none and instructor_id != tx.user_id {
     fail calls.invalid("Tell the instructor why.", field: "reason")
   }
-}
-
-// The part of `span` that has to be clear for `saved` to be changed to it.
-pub fn time_needed(saved: Booking, place_id: Text, span: Span, now: Moment) -> Span {
-  claim if saved.cancellation is none { succeeds == may_have_time(saved, place_id, span, now) }
-  claim if succeeds and saved.cancellation is none { result == part_to_clear(saved, span, now) }
-
-  if saved.phase(now) is :upcoming {
-    check_is_bookable_time(span, now)
-    return span
-  }
-
-  if place_id != saved.place_id or span.starts != saved.span.starts {
-    fail calls.invalid("That booking has begun, so its place and its start can't be changed.")
-  }
-
-  span.rest(now) else fail calls.invalid("That end has already passed.")
-}
-
-// Even on a closed place, a group can give ground back, and one that was already out can keep it.
-pub fn check_place_allows(db: State, saved: Booking, changed: Booking) {
-  claim succeeds == (db.is_open(changed.place_id) or closure_allows(db, saved, changed))
-
-  if access.place(db, changed.place_id).closure is none { return }
-  is_allowed = changed.differs_only_in_end(saved)
-    and (changed.span.ends < saved.span.ends or db.began_before_closure(saved))
-  if not is_allowed { _ = access.open_place(db, changed.place_id) }
-}
-
-pub fn check_is_live(saved: Booking, now: Moment) {
-  match saved.phase(now) {
-    :canceled => fail calls.invalid("That booking has been canceled.")
-    :over => fail calls.invalid("That booking is already over.")
-    :upcoming | :under_way => {}
-  }
-}
-
-pub fn check_is_bookable_time(span: Span, now: Moment) {
-  if span.ends <= now { fail calls.invalid("That time has already passed.") }
-  if span.starts < now - 1m * late_start_minutes {
-    fail calls.invalid("That start has already passed. Pick a later one.")
-  }
-
-  if span.starts > now + 24h * max_days_ahead {
-    fail calls.invalid("That's more than a year away.")
-  }
-}
-
-pub fn check_is_clear(db: State, id: Text, place_id: Text, span: Span, now: Moment) {
-  claim succeeds == is_clear(db, id, place_id, span)
-
-  others = ground.in_the_way(db, id, place_id, span)
-  other_id = others.first() else return
-  more = if others.size > 1 { ", and {others.size - 1} more" } else { "" }
-  fail calls.invalid(
-    "Another booking is in the way: {schedule.shown(db, other_id, now).summary()}{more}."
-  )
 }
 
 // ## Which requests are accepted, and what they save
@@ -218,21 +160,6 @@ spec fn is_clear(db: State, id: Text, place_id: Text, span: Span) -> Bool {
   every other_id: Text {
     other_id == id or not ground.is_in_the_way(db, other_id, place_id, span)
   }
-}
-
-// Whether the booking is on a closed place, and only gets a new end, which it may have there.
-pub spec fn closure_allows(db: State, saved: Booking, changed: Booking) -> Bool {
-  db.places.row(saved.place_id) is some(place)
-    and place.closure is some(closure)
-    and changed == Booking { ..saved, span: changed.span, early_end: changed.early_end }
-    and changed.span.starts == saved.span.starts
-    and changed.span.ends != saved.span.ends
-    and (changed.span.ends < saved.span.ends or saved.span.starts <= closure.at)
-}
-
-// The limits are written out, so that a slip in the code's constants would be noticed.
-pub spec fn may_start(span: Span, now: Moment) -> Bool {
-  now - 15m <= span.starts <= now + 24h * 366 and now < span.ends
 }
 
 spec fn is_saved(db: State, id: Text, plan: Plan, instructor_id: Text) -> Bool {

@@ -2,6 +2,7 @@ import tasks
 import server/scenarios { anonymous, kill, start, wait }
 import ./main { play }
 import ./school { book, booking, call_off, change, end_early, open_school, plan }
+import ./schedule
 
 with scenarios
 

@@ -121,8 +121,8 @@ pub fn has_place_to_itself(db: State, id: Text) -> Bool {
 }
 
 // The bookings that stand in the way of one for this place and span, by being on it, above it or
-// below it. `own_id` is that booking's id, since it can't be in its own way.
-pub fn in_the_way(db: State, own_id: Str, place_id: Text, span: Span) -> List<Text> {
+// below it. `own_id` is that booking's id, if it has one, since it can't be in its own way.
+pub fn in_the_way(db: State, own_id: Str?, place_id: Text, span: Span) -> List<Text> {
   claim every id: Text {
     result.has(id) == (id != own_id and is_in_the_way(db, id, place_id, span))
   }

@@ -6,7 +6,7 @@ import ../share/obstacles
 import ../share/plans { Booking }
 import ../share/slots { Slot, at_minute, last_minute, minute_of }
 import ./access
-import ./ground
+import ./booking_checks
 import ./outings
 import ./schedule
 import ./school_time
@@ -31,12 +31,12 @@ export query check(
   other_days: List<Date>,
 ) -> Preview {
   if id is some(own_id) { access.check_may_change_outing(db, user, own_id) }
-  request = Request { outing_id: id else "", instructor_id: user.id, itinerary, other_days }
+  request = Request { outing_id: id, instructor_id: user.id, itinerary, other_days }
   preview(db, request, now)
 }
 
-// `outing_id` is empty for a new outing.
-data Request { outing_id: Text, instructor_id: Text, itinerary: Itinerary, other_days: List<Date> }
+// `outing_id` is none for a new outing.
+data Request { outing_id: Text?, instructor_id: Text, itinerary: Itinerary, other_days: List<Date> }
 
 fn preview(db: State, request: Request, now: Moment) -> Preview {
   days = days_if_allowed(db, request, now) catch refusal { return :refused(refusal.message) }
@@ -48,7 +48,8 @@ fn preview(db: State, request: Request, now: Moment) -> Preview {
 }
 
 fn days_if_allowed(db: State, request: Request, now: Moment) -> List<Date> {
-  if db.outings.get(request.outing_id) is some(saved) {
+  if request.outing_id is some(id) {
+    saved = access.outing(db, id)
     outings.check_is_live(db, saved, now)
     outings.check_keeps_what_has_begun(db, saved, request.itinerary, now)
   }
@@ -77,12 +78,11 @@ fn problem_with(db: State, request: Request, day: Date, i: Int, now: Moment) -> 
 
   saved = db.bookings.get(id)
   stops.check_is_allowed(db, saved, wanted, now) catch refusal { problem.reason = refusal.message }
-  if stops.time_to_clear(saved, wanted, now) is some(span) {
-    others = ground.in_the_way(db, "", place_id, span)
-      .filter(it => db.bookings.get(it)?.outing_id != request.outing_id)
-    problem.in_the_way = schedule.listed(db, others, now)
-  }
 
+  // A save would replace the outing's old stops, so none of them is in its way.
+  others = booking_checks.in_the_way(db, none, saved, wanted, now)
+    .filter(it => not access.booking(db, it).is_stop_of(request.outing_id))
+  problem.in_the_way = schedule.listed(db, others, now)
   if problem.reason is none and problem.in_the_way.is_empty() { none } else { problem }
 }
 

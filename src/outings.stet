@@ -5,6 +5,7 @@ import server/backend { Tx }
 import ../share/itineraries { Delay, Itinerary, max_days }
 import ../share/plans { Reason }
 import ./access
+import ./booking_checks
 import ./bookings
 import ./continuity
 import ./ground
@@ -259,7 +260,7 @@ spec fn only_adds(before: State, after: State, user_id: Text, now: Moment) -> Bo
       if before.bookings.row(id) is none and after.bookings.row(id) is some(stop) {
         stop.instructor_id == user_id
           and stop.cancellation is none
-          and bookings.may_start(stop.span, now)
+          and booking_checks.may_start(stop.span, now)
           and before.is_open(stop.place_id)
           and every other_id: Text {
             other_id == id or not ground.is_in_the_way(after, other_id, stop.place_id, stop.span)

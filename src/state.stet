@@ -58,6 +58,11 @@ pub fn Booking.phase(self, now: Moment) -> Phase {
   if now < @span.starts { :upcoming } else if now < @span.ends { :under_way } else { :over }
 }
 
+// A single booking is no outing's stop, and an outing with no id has none yet.
+pub fn Booking.is_stop_of(self, outing_id: Text?) -> Bool {
+  outing_id is not none and @outing_id == outing_id
+}
+
 pub fn Booking.planned_end(self) -> Moment { @early_end?.planned_end else @span.ends }
 
 pub fn Booking.plan(self) -> Plan {

@@ -4,14 +4,13 @@ import server/backend { Tx }
 import ../share/itineraries { Itinerary }
 import ../share/plans { Reason }
 import ../share/slots { Slot }
-import ./access
-import ./bookings { check_is_bookable_time, check_is_clear }
-import ./ground
+import ./booking_checks { check_is_clear, check_may_become, is_clear }
+import ./bookings
 import ./school_time { Span }
 import ./state { Booking, Cancellation, Outing, State }
 
-// The booking that the itinerary's stop `i` asks for.
-pub fn asked_for(itinerary: Itinerary, i: Int, outing_id: Text, instructor_id: Text) -> Booking {
+// The booking that the itinerary's stop `i` asks for. A new outing has no id while it's previewed.
+pub fn asked_for(itinerary: Itinerary, i: Int, outing_id: Text?, instructor_id: Text) -> Booking {
   slot = itinerary.slot_of_stop(i)
   Booking {
     instructor_id,
@@ -118,66 +117,55 @@ fn check_all_are_clear(before: State, after: State, stops: Map<Text, Booking>, n
     == (every id, stop in stops { is_clear(after, id, before.bookings.row(id), stop, now) })
 
   for id, stop in stops {
-    span = time_to_clear(before.bookings.get(id), stop, now) else continue
-    check_is_clear(after, id, stop.place_id, span, now) catch refusal { fail about(stop, refusal) }
+    check_is_clear(after, id, before.bookings.get(id), stop, now) catch refusal {
+      fail about(stop, refusal)
+    }
   }
 }
 
-// Checks everything about a stop but who is in its way. `saved` is none for a new one.
+// Checks everything about a stop but who is in its way. `saved` is none for a new one. A stop
+// differs from a single booking in just the two ways that are here.
 pub fn check_is_allowed(db: State, saved: Booking?, wanted: Booking, now: Moment) {
   claim succeeds == may_become(db, saved, wanted, now)
 
-  earlier = saved else {
-    check_is_bookable_time(wanted.span, now)
-    _ = access.open_place(db, wanted.place_id)
-    return
+  if saved is some(earlier) {
+    // A request names each stop by an id, which could be any booking's.
+    if not earlier.is_stop_of(wanted.outing_id) or earlier.instructor_id != wanted.instructor_id {
+      fail calls.invalid("It isn't one of this outing's stops.")
+    }
+
+    // Each save lists every stop, so one that's untouched passes, even if it's over or closed.
+    if wanted == earlier { return }
   }
 
-  if earlier.outing_id != wanted.outing_id or earlier.instructor_id != wanted.instructor_id {
-    fail calls.invalid("It isn't one of this outing's stops.")
-  }
-
-  if wanted == earlier { return }
-  bookings.check_is_live(earlier, now)
-  _ = bookings.time_needed(earlier, wanted.place_id, wanted.span, now)
-  bookings.check_place_allows(db, earlier, wanted)
+  check_may_become(db, saved, wanted, now)
 }
 
-// A stop that has begun only needs the rest of its time to be clear, if it has any.
-pub fn time_to_clear(saved: Booking?, wanted: Booking, now: Moment) -> Span? {
-  if saved is some(earlier) and earlier.span.starts <= now {
-    wanted.span.rest(now)
-  } else {
-    wanted.span
-  }
-}
-
-// Ends the present stop now, and gives the rest of its time to the next. It gets no `early_end`,
-// which is for an outing that's been called off.
+// Ends the present stop now, and gives the rest of its time to the next.
 pub fn move_on(edit db: State, present_id: Text, next_id: Text, now: Moment) {
-  (present, next) = (db.stop(present_id), db.stop(next_id))
-  left = Booking { ..present, span: bookings.cut_short(present.span, now) }
-  longer = Booking { ..next, span: Span { starts: left.span.ends, ends: next.span.ends } }
+  next = db.stop(next_id)
+  (left, longer) = after_moving_on(db.stop(present_id), next, now)
   check_is_allowed(db, next, longer, now) catch refusal { fail about(longer, refusal) }
 
   // The present stop is cut short first, so that it can't be in the next one's way.
   db.bookings.put(present_id, left)
-  check_is_clear(db, next_id, longer.place_id, longer.span, now) catch refusal {
-    fail about(longer, refusal)
-  }
-
+  check_is_clear(db, next_id, next, longer, now) catch refusal { fail about(longer, refusal) }
   db.bookings.put(next_id, longer)
 }
 
 // The other bookings that are in the way of the time which `move_on` would give to the next stop.
 pub fn in_way_of_moving_on(db: State, present_id: Text, next_id: Text, now: Moment) -> List<Text> {
   next = db.stop(next_id)
-  span = Span {
-    starts: bookings.cut_short(db.stop(present_id).span, now).ends,
-    ends: next.span.ends,
-  }
+  (_, longer) = after_moving_on(db.stop(present_id), next, now)
+  booking_checks.in_the_way(db, next_id, next, longer, now).filter(id => id != present_id)
+}
 
-  ground.in_the_way(db, next_id, next.place_id, span).filter(id => id != present_id)
+// The two stops as moving on leaves them. The first gets no `early_end`, which is for an outing
+// that's been called off.
+fn after_moving_on(present: Booking, next: Booking, now: Moment) -> (Booking, Booking) {
+  shorter = bookings.cut_short(present.span, now)
+  longer = Span { starts: shorter.ends, ends: next.span.ends }
+  (Booking { ..present, span: shorter }, Booking { ..next, span: longer })
 }
 
 // Ends the present stop, if there is one, and cancels those that are still to come.
@@ -219,27 +207,11 @@ fn about(stop: Booking, refusal: calls.CallError) -> calls.CallError {
 
 // Whether a stop can be saved as `wanted`, if nobody is in its way.
 spec fn may_become(db: State, saved: Booking?, wanted: Booking, now: Moment) -> Bool {
-  earlier = saved else return bookings.may_start(wanted.span, now) and db.is_open(wanted.place_id)
-  stays_put = wanted.place_id == earlier.place_id and wanted.span.starts == earlier.span.starts
-  wanted == earlier
-    or (wanted.outing_id == earlier.outing_id
-      and wanted.instructor_id == earlier.instructor_id
-      and earlier.cancellation is none
-      and now < earlier.span.ends
-      and now < wanted.span.ends
-      and (if earlier.span.starts <= now {
-        stays_put
-      } else {
-        bookings.may_start(wanted.span, now)
-      })
-      and (db.is_open(wanted.place_id) or bookings.closure_allows(db, earlier, wanted)))
-}
-
-spec fn is_clear(db: State, id: Text, saved: Booking?, stop: Booking, now: Moment) -> Bool {
-  span = time_to_clear(saved, stop, now) else return true
-  every other_id: Text {
-    other_id == id or not ground.is_in_the_way(db, other_id, stop.place_id, span)
-  }
+  earlier = saved else return booking_checks.may_become(db, none, wanted, now)
+  earlier.outing_id is not none
+    and wanted.outing_id == earlier.outing_id
+    and wanted.instructor_id == earlier.instructor_id
+    and (wanted == earlier or booking_checks.may_become(db, earlier, wanted, now))
 }
 
 // ## What's saved
