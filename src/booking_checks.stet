@@ -98,7 +98,7 @@ pub spec fn may_become(db: State, saved: Booking?, wanted: Booking, now: Moment)
 }
 
 // Whether the booking is on a closed place, and only gets a new end, which it may have there.
-pub spec fn closure_allows(db: State, saved: Booking, changed: Booking) -> Bool {
+spec fn closure_allows(db: State, saved: Booking, changed: Booking) -> Bool {
   db.places.row(saved.place_id) is some(place)
     and place.closure is some(closure)
     and changed == Booking { ..saved, span: changed.span, early_end: changed.early_end }

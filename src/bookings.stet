@@ -3,9 +3,7 @@ import calls { Edit, Seen }
 import server/backend { Tx }
 import ../share/plans { Plan, Reason }
 import ./access
-import ./booking_checks {
-  check_is_clear, check_is_live, check_may_become, closure_allows, may_start,
-}
+import ./booking_checks { check_is_clear, check_is_live, check_may_become, may_start }
 import ./ground
 import ./notices
 import ./school_time { Span }
@@ -136,30 +134,8 @@ spec fn can_change(db: State, id: Text, plan: Plan, user_id: Text, now: Moment) 
 
   saved.instructor_id == user_id
     and saved.outing_id is none
-    and saved.cancellation is none
-    and now < saved.span.ends
-    and may_have_time(saved, plan.place_id, span, now)
-    and (db.is_open(plan.place_id) or closure_allows(db, saved, changed))
-    and is_clear(db, id, plan.place_id, part_to_clear(saved, span, now))
-}
-
-spec fn may_have_time(saved: Booking, place_id: Text, span: Span, now: Moment) -> Bool {
-  if saved.span.starts <= now {
-    place_id == saved.place_id and span.starts == saved.span.starts and now < span.ends
-  } else {
-    may_start(span, now)
-  }
-}
-
-// A booking that has begun only needs the rest of its time to be clear.
-spec fn part_to_clear(saved: Booking, span: Span, now: Moment) -> Span {
-  if saved.span.starts <= now { span.rest(now) else span } else { span }
-}
-
-spec fn is_clear(db: State, id: Text, place_id: Text, span: Span) -> Bool {
-  every other_id: Text {
-    other_id == id or not ground.is_in_the_way(db, other_id, place_id, span)
-  }
+    and booking_checks.may_become(db, saved, changed, now)
+    and booking_checks.is_clear(db, id, saved, changed, now)
 }
 
 spec fn is_saved(db: State, id: Text, plan: Plan, instructor_id: Text) -> Bool {
