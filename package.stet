@@ -11,7 +11,7 @@ limits src/main.stet
   nobody may use saved_state.Tx.skip_proof
   // An account has its email address, which is only for the head guide's list and for sending mail.
   only src/people, deps/server may use members.Members.list
-  only src/notices, deps/server may use members.Members.get
+  only src/notice_mail, deps/server may use members.Members.get
   only deps/server may use members.Members.by_name, members.Members.any_by_name
 
 // The sites that the page may load from or send to. It checks each address against this as it runs (stet doc NEEDS, Pages).

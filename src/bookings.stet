@@ -5,7 +5,7 @@ import ../share/plans { Plan, Reason }
 import ./access
 import ./booking_checks { check_is_clear, check_is_live, check_may_become, may_start }
 import ./ground
-import ./notices
+import ./notice_mail
 import ./school_time { Span }
 import ./state { Booking, Cancellation, EarlyEnd, State }
 
@@ -61,7 +61,7 @@ export mutation cancel(edit db: State, edit tx: Tx, id: Text, seen: Seen<Plan>, 
 
   check_has_reason(tx, saved.instructor_id, reason)
   db.bookings.put(id, Booking { ..saved, cancellation: Cancellation { by_id: tx.user_id, reason } })
-  notices.queue_mail(edit tx, saved.instructor_id, id)
+  notice_mail.queue(edit tx, saved.instructor_id, :single_booking(id))
 }
 
 // Gives back the rest of the time, for a group that's off the ice early.
@@ -80,7 +80,7 @@ export mutation end_now(edit db: State, edit tx: Tx, id: Text, seen: Seen<Plan>)
   }
 
   db.bookings.put(id, ended_now(saved, tx, none))
-  notices.queue_mail(edit tx, saved.instructor_id, id)
+  notice_mail.queue(edit tx, saved.instructor_id, :single_booking(id))
 }
 
 pub fn ended_now(saved: Booking, tx: Tx, reason: Reason?) -> Booking {

@@ -6,7 +6,7 @@ import ../share/fall_lines { fall_zone, ice_reaches }
 import ../share/places { Place }
 import ../share/plans { Booking, Reason }
 import ./access
-import ./notices
+import ./notice_mail
 import ./roles { is_head_guide }
 import ./route_book
 import ./schedule
@@ -57,7 +57,7 @@ export query untold(user: User, now: Now, id: Text) -> List<Text> {
   if not access.may_see_who_is_disabled(user) { return [] }
   db = database.state()
   missed = db.places.get(id)?.closure?.untold_ids else []
-  missed + notices.unreachable_ids(database.members(), affected_by(db, id, now).on_it)
+  missed + notice_mail.unreachable_ids(database.members(), affected_by(db, id, now).on_it)
 }
 
 export mutation close(edit db: State, edit tx: Tx, id: Text, reason: Reason) {
@@ -74,10 +74,10 @@ export mutation close(edit db: State, edit tx: Tx, id: Text, reason: Reason) {
   access.check_head_guide(tx, "close a place")
   var place = access.open_place(db, id)
   on_it = affected_by(db, id, tx.now).on_it
-  untold_ids = notices.unreachable_ids(tx.members, on_it)
+  untold_ids = notice_mail.unreachable_ids(tx.members, on_it)
   place.closure = Closure { reason, by_id: tx.user_id, at: tx.now, untold_ids }
   db.places.put(id, place)
-  notices.queue_closure_mails(edit tx, on_it)
+  notice_mail.queue_for_closure(edit tx, on_it)
 }
 
 // `seen` has the closure that the head guide was shown, so they can't lift a newer one unread.

@@ -9,7 +9,7 @@ import ./booking_checks
 import ./bookings
 import ./continuity
 import ./ground
-import ./notices
+import ./notice_mail
 import ./school_time { Span }
 import ./state { Booking, Outing, State }
 import ./stops
@@ -220,7 +220,7 @@ fn to_call_off(db: State, tx: Tx, id: Text, seen: Seen<Itinerary>) -> Outing {
 fn call_off_stops(edit db: State, edit tx: Tx, id: Text, saved: Outing, reason: Reason?) {
   bookings.check_has_reason(tx, saved.instructor_id, reason)
   stops.call_off(edit db, tx, id, reason)
-  notices.queue_outing_mail(edit tx, saved.instructor_id, id, none)
+  notice_mail.queue(edit tx, saved.instructor_id, :outing_called_off(id))
 }
 
 pub fn check_is_live(db: State, saved: Outing, now: Moment) {

@@ -7,6 +7,7 @@ import ./links
 import ./bookings
 import ./schedule
 import ./closures
+import ./notice_mail
 import ./notices
 import ./outing_preview
 import ./outings
@@ -36,8 +37,8 @@ pub fn add(edit router: backend.Router) {
   schedule.add_routes(edit router)
   backend.add_sign_out(edit router, database)
   router.background(() => account_mail.send_links(database))
-  router.background(() => notices.send_mails())
-  router.background(() => notices.send_outing_mails())
+  router.background(() => notice_mail.run_booking_queue())
+  router.background(() => notice_mail.run_outing_queue())
 }
 
 // Says who sent each request.

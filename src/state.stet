@@ -199,6 +199,13 @@ pub fn State.as_one_booking(self, outing: Outing) -> Booking {
   Booking { ..last, span: Span { starts: @stop(ids[0]).span.starts, ends: last.span.ends } }
 }
 
+// When the booking starts and was meant to end, or for a stop, when its outing does.
+pub fn State.time_planned(self, saved: Booking) -> (Moment, Moment) {
+  outing_id = saved.outing_id else return (saved.span.starts, saved.planned_end())
+  ids = (@outings.get(outing_id) else panic("an outing is never deleted")).stop_ids
+  (@stop(ids[0]).span.starts, @stop(ids[ids.size - 1]).planned_end())
+}
+
 pub fn State.itinerary(self, outing: Outing) -> Itinerary {
   Plan { slot, group, size, .. } = @as_one_booking(outing).plan()
   stops = @planned_stop_ids(outing).map(id => {

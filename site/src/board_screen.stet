@@ -5,7 +5,8 @@ import time { Date, TimeOfDay }
 import widgets/tabs
 import ../../share/plans { Day }
 import ../../share/slots { Slot, at_minute, day_label, last_minute, minute_of }
-import ../../src/notices { Notice }
+import ../../src/notice_wording { Notice }
+import ../../src/notices
 import ../../src/route_book
 import ../../src/schedule
 import ./board_wall { BoardWall }
