@@ -4,6 +4,7 @@ import calls { Edit }
 import server/backend { Password, Session, Tx, User }
 import ./naming { read_the_same }
 import ./roles
+import ./saved_names
 import ./state { database, State }
 
 pub type UserName = state.UserName
@@ -22,15 +23,14 @@ export mutation rename(edit db: State, edit tx: Tx, name: Edit<UserName>) -> Use
   new_name
 }
 
-// The board says whose booking is in the way by name, so nobody may take someone else's. Those who
-// already share one can keep it.
+// The board says whose booking is in the way by name, so nobody may take someone else's.
 pub fn set_name(edit db: State, user_id: Text, name: UserName) {
   claim succeeds == may_have_name(old db, user_id, name)
   claim if succeeds { db.names.row(user_id) == name }
 
   earlier = db.names.get(user_id)
-  if earlier != name { naming.check_is_legible(name, "name") }
-  if db.is_name_of_another(user_id, earlier, name) {
+  saved_names.check_is_legible_or_kept(earlier, name, "name")
+  if db.is_new_name_clash(user_id, earlier, name) {
     fail calls.invalid("Someone else already has that name.", field: "name")
   }
 

@@ -1,5 +1,5 @@
-// How the names of people, places and crags are compared, and which are refused.
-import calls
+// The rule for the names of people, places and crags: a name has to be legible, and two that read
+// the same are one name. saved_names.stet has the exceptions for names that are already saved.
 import unicode
 
 // What a reader can't see mustn't tell two names apart, and pasted text often has some of it. An
@@ -10,25 +10,7 @@ pub fn read_the_same(one: Str, other: Str) -> Bool {
   plain(one, gap) == plain(other, gap)
 }
 
-// Whether a name that was `earlier` has come to read the same as `other`. Two that already did can
-// stay so, since they may have been saved when they counted as different.
-pub fn is_new_clash(earlier: Text?, name: Text, other: Text) -> Bool {
-  read_the_same(name, other) and not (earlier is some(was) and read_the_same(was, other))
-}
-
-// This is narrower, and tells apart saved names that differ only in an apostrophe or an odd blank.
-pub fn are_spelled_alike(one: Str, other: Str) -> Bool { spelling(one) == spelling(other) }
-
-fn spelling(name: Str) -> Text {
-  visible = unicode.split_where(name, char => unicode.is_default_ignorable(char)).join("")
-  unicode.name_key(unicode.words(visible).join(" "))
-}
-
-// This isn't a `where` on the names' types, since those that are already saved have to load.
-pub fn check_is_legible(name: Str, field: Str) {
-  if illegibility(name) is some(reason) { fail calls.invalid(reason, field: field) }
-}
-
+// Why the name can't be read for what it is, or none if it can.
 pub fn illegibility(name: Str) -> Str? {
   if has_any(name, sets_direction) {
     return "That has a hidden character that changes the direction of text. Type it afresh."
@@ -37,10 +19,13 @@ pub fn illegibility(name: Str) -> Str? {
   if plain(name, "").is_empty() { "Enter a name that can be seen." } else { none }
 }
 
+// The name without case, with one kind of apostrophe, and with `gap` between its words.
 fn plain(name: Str, gap: Str) -> Text {
   words = unicode.split_where(name, is_blank).filter(word => not word.is_empty())
   unicode.name_key(unicode.split_where(words.join(gap), is_apostrophe).join("'"))
 }
+
+// ## Characters
 
 fn has_odd_blank(name: Str) -> Bool { has_any(name, char => char != ' ' and is_blank(char)) }
 
@@ -56,15 +41,41 @@ fn is_blank(char: Char) -> Bool {
   char.is_space()
     or unicode.is_default_ignorable(char)
     or unicode.category(char) is :control | :format
-    // The braille blank, and other signs that are drawn as nothing.
-    or Int(char) is 0x2800 | 0x303f | 0xfffc | 0x13441 | 0x13442 | 0x16fe4 | 0x1d159
+    or is_drawn_as_nothing(char)
 }
 
-fn is_apostrophe(char: Char) -> Bool { Int(char) is 0x2018 | 0x2019 | 0x201b | 0x2bc | 0xff07 }
+// Unicode counts these as symbols, letters or marks.
+table is_drawn_as_nothing(char: Char) -> Bool {
+  '\u{2800}'  => true  // braille pattern blank
+  '\u{303f}'  => true  // ideographic half fill space
+  '\u{fffc}'  => true  // object replacement character
+  '\u{13441}' => true  // Egyptian hieroglyph full blank
+  '\u{13442}' => true  // Egyptian hieroglyph half blank
+  '\u{16fe4}' => true  // Khitan small script filler
+  '\u{1d159}' => true  // musical symbol null notehead
+  else        => false
+}
 
-// The overrides, and the embeddings and isolates, which can also be made to reverse letters.
-fn sets_direction(char: Char) -> Bool {
-  Int(char) is 0x202a | 0x202b | 0x202d | 0x202e | 0x2066..=0x2068
+// These all count as the straight one that a keyboard has.
+table is_apostrophe(char: Char) -> Bool {
+  '\u{2018}' => true  // left single quotation mark
+  '\u{2019}' => true  // right single quotation mark, which phones type
+  '\u{201b}' => true  // single high-reversed-9 quotation mark
+  '\u{2bc}'  => true  // modifier letter apostrophe
+  '\u{ff07}' => true  // fullwidth apostrophe
+  else       => false
+}
+
+// The embeddings and isolates can be made to reverse letters, as the overrides do.
+table sets_direction(char: Char) -> Bool {
+  '\u{202a}' => true  // left-to-right embedding
+  '\u{202b}' => true  // right-to-left embedding
+  '\u{202d}' => true  // left-to-right override
+  '\u{202e}' => true  // right-to-left override
+  '\u{2066}' => true  // left-to-right isolate
+  '\u{2067}' => true  // right-to-left isolate
+  '\u{2068}' => true  // first strong isolate
+  else       => false
 }
 
 expect read_the_same(" Blue  CURTAIN ", "blue curtain")

@@ -4,7 +4,8 @@ import server/backend { Tx, User }
 import ../share/places { Book, Closure, Details, Name, Place }
 import ./access
 import ./account
-import ./naming { are_spelled_alike, check_is_legible, is_new_clash, read_the_same }
+import ./naming { read_the_same }
+import ./saved_names { check_is_legible_or_kept, crag_meant, is_new_place_clash }
 import ./school_time
 import ./state { State }
 
@@ -30,8 +31,9 @@ export query one(_: User, db: State, id: Text) -> Place { shown(db, id) }
 export mutation add(edit db: State, edit tx: Tx, details: Details) -> Text {
   access.check_head_guide(tx, "add a place")
   id = tx.new_id()
-  check_names(db, id, details)
-  db.places.insert(id, state.Place { details: with_known_crag(db, details) })
+  crag = checked_crag(db, details.crag)
+  check_name(db, id, details.name)
+  db.places.insert(id, state.Place { details: Details { ..details, crag } })
   id
 }
 
@@ -43,12 +45,11 @@ export mutation update(edit db: State, edit tx: Tx, id: Text, change: Edit<Detai
   access.check_head_guide(tx, "edit a place")
   var place = access.place(db, id)
   typed = change.over(place.details)
-  check_names(db, id, typed)
-  if typed.crag != place.details.crag and read_the_same(typed.crag, place.details.crag) {
-    respell_crag(edit db, typed.crag)
-  }
-
-  place.details = with_known_crag(db, typed)
+  crag = checked_crag(db, typed.crag)
+  check_name(db, id, typed.name)
+  is_respelling = typed.crag != place.details.crag and read_the_same(typed.crag, place.details.crag)
+  if is_respelling { respell_crag(edit db, typed.crag) }
+  place.details = if is_respelling { typed } else { Details { ..typed, crag } }
   db.places.put(id, place)
   place.details
 }
@@ -72,36 +73,26 @@ export mutation remove(edit db: State, edit tx: Tx, seen: Seen<Place>) {
   db.places.remove(id)
 }
 
-// If two places shared a name, a group could book one and go to the other. A name that's already
-// saved can be kept, whatever it is.
-fn check_names(db: State, id: Str, typed: Details) {
-  if not crags(db).has(typed.crag) { check_is_legible(typed.crag, "crag") }
+// If two places shared a name, a group could book one and go to the other.
+fn check_name(db: State, id: Str, name: Name) {
   earlier = db.places.get(id)?.details.name
-  if earlier == typed.name { return }
-
-  check_is_legible(typed.name, "name")
+  check_is_legible_or_kept(earlier, name, "name")
   for row in db.places.all() {
     other = row.value().details
-    is_taken =
-      is_new_clash(earlier, typed.name, other.name) or are_spelled_alike(typed.name, other.name)
-    if row.key() != id and is_taken {
+    if row.key() != id and is_new_place_clash(earlier, name, other.name) {
       fail calls.invalid("{other.name} is already in the book, at {other.crag}.", field: "name")
     }
   }
 }
 
-fn crags(db: State) -> Set<Name> { Set.of(db.places.all().map(row => row.value().details.crag)) }
-
-// Spells the crag as the places there do, so that a stray space or capital can't split it. Two
-// crags that were saved apart may read the same, so the nearest spelling comes first.
-fn with_known_crag(db: State, details: Details) -> Details {
-  if crags(db).has(details.crag) { return details }
-  known = crags(db).keys().filter(it => read_the_same(it, details.crag))
-  crag = known.first_where(it => are_spelled_alike(it, details.crag))
-    else known.first()
-    else return details
-  Details { ..details, crag }
+// Returns the crag as the places there spell it, so that a stray space or capital can't split it.
+fn checked_crag(db: State, typed: Name) -> Name {
+  known = crag_meant(crags(db).keys(), typed)
+  check_is_legible_or_kept(known, typed, "crag")
+  known else typed
 }
+
+fn crags(db: State) -> Set<Name> { Set.of(db.places.all().map(row => row.value().details.crag)) }
 
 // Gives this spelling to every place at the crag.
 fn respell_crag(edit db: State, crag: Name) {

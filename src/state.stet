@@ -9,8 +9,8 @@ import ../share/places { Details }
 import ../share/plans { GroupName, GroupSize, Phase, Plan, Reason }
 import ./continuity
 import ./ground
-import ./naming { is_new_clash }
 import ./roles { Role, is_head_guide }
+import ./saved_names { is_new_clash }
 import ./school_time { Span }
 
 pub type UserName = Text
@@ -139,9 +139,9 @@ pub fn State.bookings_ending_between(self, after: Moment, through: Moment) -> Li
   @bookings.all_by(it => it.ends).after(after).through(through).keys()
 }
 
-// Whether an account other than `own_id` has this name, or one that reads the same, and didn't
-// already share it with the name `earlier`.
-pub fn State.is_name_of_another(self, own_id: Text, earlier: Text?, name: Text) -> Bool {
+// Whether going from `earlier` to `name` would make the account `own_id` clash with another that it
+// didn't before.
+pub fn State.is_new_name_clash(self, own_id: Text, earlier: Text?, name: Text) -> Bool {
   claim result == (any id: Text {
     id != own_id and @names.row(id) is some(other) and is_new_clash(earlier, name, other)
   })
@@ -276,7 +276,7 @@ pub State is saved_state.Stored {
 
       // Only a head guide who is added at start-up gives their own account its first name.
       (old_name is none and id == tx.user_id and name == start_up_name)
-        or not after.is_name_of_another(id, old_name, name)
+        or not after.is_new_name_clash(id, old_name, name)
     })
 
     kept_names = tx.keeps_rule("nobody is given another account's name", no_name_is_borrowed)
