@@ -2,7 +2,7 @@
 import test_tabs { BrowserTab, css }
 import server/scenarios { kill, move_clock, start, wait }
 import ./main { play }
-import ./school { book, skip_to }
+import ./school { book, change, plan, skip_to }
 import ./valley { at, open_valley, tomorrow, usual_stops }
 
 fn problems(tab: BrowserTab) -> List<Text> { tab.texts(css(".problems li")) }
@@ -387,6 +387,25 @@ test "an instructor cancels their own outing with no reason" with scenarios, tes
     tab.click("Cancel it")
     expect tab.is_visible("Canceled by Ann") and not tab.is_visible("Change")
     expect tab.texts(css(".stops .badge")) == ["Canceled", "Canceled", "Canceled", "Canceled"]
+  })
+}
+
+test "a change that comes while the head guide is canceling stops the first press"
+    with scenarios, test_tabs {
+  what = each("booking", "outing")
+  play(() => {
+    valley = open_valley()
+    (single, outing) = (book(valley.ann, valley.cave, "14:00-15:00"), valley.book_usual())
+    office = valley.guide.open_tab("/{what}s/{if what == "booking" { single } else { outing }}")
+    office.click("Cancel {what}")
+    office.type("Reason", "Too warm")
+    change(valley.ann, single, plan(valley.cave, "14:00-16:00"))
+    valley.change(outing, (edit it) => { it.size = 5 })
+    wait(3s)
+    office.click("Cancel it")
+    expect office.count(css("dialog [role=alert]")) == 1 and office.value("Reason") == "Too warm"
+    office.click("Cancel it")
+    expect office.is_visible("Canceled by Head guide: Too warm")
   })
 }
 

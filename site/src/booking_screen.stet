@@ -9,8 +9,9 @@ import ../../src/bookings
 import ../../src/route_book
 import ../../src/schedule
 import ./booking_parts { StatusBadge }
+import ./call_off_parts { CalledOff, CancelButton }
 import ./change_dialog { ChangeDialog }
-import ./layout { Field, Shell }
+import ./layout { Shell }
 import ./wall { FallZone }
 
 view BookingScreen(id: Text) at "/bookings/{id}" in Shell {
@@ -36,13 +37,14 @@ view BookingScreen(id: Text) at "/bookings/{id}" in Shell {
       }
       if @page.may_call_off {
         match @booking.phase {
-          :upcoming => <CancelButton booking={@booking} is_own={@page.may_change}/>
+          :upcoming => <CancelBookingButton booking={@booking} is_own={@page.may_change}/>
           :under_way => <EndButton booking={@booking}/>
           :over | :canceled => {}
         }
       }
     </header>
-    <BadNews booking={@booking}/>
+    <ClosedPlace booking={@booking}/>
+    <CalledOff stops={[@booking]}/>
     <div class="with-panel">
       if @book.place(@booking.plan.place_id) is some(place) { <FallZone book={@book} top={place}/> }
       <Facts book={@book} booking={@booking}/>
@@ -58,7 +60,7 @@ view BookingScreen(id: Text) at "/bookings/{id}" in Shell {
   }
 }
 
-view BadNews(booking: Booking) {
+view ClosedPlace(booking: Booking) {
   if booking.closure_reason is some(reason) {
     <div class="alert danger">
       <div>
@@ -68,13 +70,6 @@ view BadNews(booking: Booking) {
         </p>
       </div>
     </div>
-  }
-  if booking.ended_by is some(name) { <p class="alert warning">"Ended early by {name}"</p> }
-  if booking.cancellation is some(cancellation) {
-    <p class="alert warning">
-      "Canceled by {cancellation.by_name}"
-      if cancellation.reason is some(reason) { ": {reason}" }
-    </p>
   }
 }
 
@@ -92,29 +87,15 @@ view Facts(book: Book, booking: Booking) {
   </dl>
 }
 
-view CancelButton(booking: Booking, is_own: Bool) {
+view CancelBookingButton(booking: Booking, is_own: Bool) {
   live decision = calls.deciding_on(booking.plan)
-  var is_asking = false
 
-  <button on.click={@is_asking = true}>"Cancel booking"</button>
-  if @is_asking {
-    <dialog.Dialog aria-label="Cancel this booking?" on.close={@is_asking = false}>
-      <form on.submit={await Server.bookings.cancel(booking.id, @decision.seen, form)}>
-        <h2>"Cancel this booking?"</h2>
-        <p>"{booking.summary()}. Other groups can then book above and below it."</p>
-        <Field
-          label={if is_own { "Reason, if any" } else { "Reason" }}
-          name="reason"
-          required={not is_own}
-          autocomplete="off"
-        />
-        <footer>
-          <button type="button" on.click={@is_asking = false}>"Keep it"</button>
-          <button class="danger">"Cancel it"</button>
-        </footer>
-      </form>
-    </dialog.Dialog>
-  }
+  <CancelButton
+    what="booking"
+    detail="{booking.summary()}. Other groups can then book above and below it."
+    is_own={is_own}
+    on.cancel={await Server.bookings.cancel(booking.id, @decision.seen, value)}
+  />
 }
 
 view EndButton(booking: Booking) {

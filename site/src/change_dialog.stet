@@ -7,6 +7,7 @@ import ../../share/slots { Slot }
 import ../../src/bookings
 import ../../src/schedule
 import ./layout { Field }
+import ./plan_fields { GroupFields, PlaceOptions }
 import ./verdict { Alternatives, VerdictNotice, judge }
 
 pub view ChangeDialog(book: Book, booking: Booking, began_before_closure: Bool, on.close) {
@@ -64,10 +65,7 @@ pub view ChangeDialog(book: Book, booking: Booking, began_before_closure: Bool, 
           on.pick={@draft.slot.set(value)}
         />
       }
-      <div class="group-fields">
-        <Field label="Group name" value={edit @draft.group} required/>
-        <Field label="How many" type="number" min="1" value={edit @draft.size} required/>
-      </div>
+      <GroupFields group={edit @draft.group} size={edit @draft.size}/>
       <footer>
         <button type="button" on.click={on.close()}>"Leave it"</button>
         <button class="primary">"Save"</button>
@@ -80,16 +78,6 @@ pub view ChangeDialog(book: Book, booking: Booking, began_before_closure: Bool, 
 fn closure_allows(saved: Slot, wanted: Slot, began_before_closure: Bool) -> Bool {
   wanted == Slot { ..saved, until: wanted.until }
     and (wanted.until < saved.until or (wanted.until > saved.until and began_before_closure))
-}
-
-pub view PlaceOptions(book: Book) {
-  for crag in book.crags() {
-    <optgroup label={crag}>
-      for place in book.places if place.details.crag == crag {
-        <option value={place.id}>{place.details.name}</option>
-      }
-    </optgroup>
-  }
 }
 
 view Preview(

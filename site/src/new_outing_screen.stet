@@ -11,6 +11,7 @@ import ../../src/route_book
 import ../../src/schedule
 import ./layout { Field, Shell }
 import ./outing_form { StopFields }
+import ./plan_fields { GroupFields }
 
 data OtherDay { key id: Int, date: Date }
 data Request { itinerary: Itinerary, other_days: List<OtherDay> }
@@ -47,10 +48,7 @@ view NewOutingScreen(date: Date? = none) at "/outings/new" in Shell {
       <p>"One group's day, from walk in to walk out. Every stop is reserved, or none is."</p>
     </hgroup>
     <form edits={edit @draft} key="new" on.submit={await reserve(form)}>
-      <div class="group-fields">
-        <Field label="Group name" value={edit @draft.itinerary.group} required/>
-        <Field label="How many" type="number" min="1" value={edit @draft.itinerary.size} required/>
-      </div>
+      <GroupFields group={edit @draft.itinerary.group} size={edit @draft.itinerary.size}/>
       <div class="field-row">
         <Field label="Day" type="date" value={edit @draft.itinerary.day} required/>
         <Field label="Start" type="time" value={edit @draft.itinerary.from} required/>

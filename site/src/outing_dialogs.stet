@@ -7,8 +7,10 @@ import ../../share/places { Book }
 import ../../share/plans { Booking }
 import ../../share/slots { clock }
 import ../../src/outings
+import ./call_off_parts { CancelButton, ReasonField }
 import ./layout { Field }
 import ./outing_form { StopFields }
+import ./plan_fields { GroupFields }
 
 pub view ChangeOutingDialog(book: Book, outing: Outing, on.close) {
   var draft = Draft.of(outing.itinerary)
@@ -24,17 +26,7 @@ pub view ChangeOutingDialog(book: Book, outing: Outing, on.close) {
       }
     >
       <h2>"Change this outing"</h2>
-      <div class="group-fields">
-        <Field label="Group name" value={edit @draft.group} disabled={@has_begun} required/>
-        <Field
-          label="How many"
-          type="number"
-          min="1"
-          value={edit @draft.size}
-          disabled={@has_begun}
-          required
-        />
-      </div>
+      <GroupFields group={edit @draft.group} size={edit @draft.size} disabled={@has_begun}/>
       <div class="field-row">
         <Field label="Day" type="date" value={edit @draft.day} disabled={@has_begun} required/>
         <Field label="Start" type="time" value={edit @draft.from} disabled={@has_begun} required/>
@@ -149,24 +141,13 @@ fn stop_to_move_to(outing: Outing, asked: Move) -> Booking? {
 
 pub view CancelOutingButton(outing: Outing, is_own: Bool) {
   live decision = calls.deciding_on(outing.itinerary)
-  var is_asking = false
 
-  <button on.click={@is_asking = true}>"Cancel outing"</button>
-  if @is_asking {
-    <dialog.Dialog aria-label="Cancel this outing?" on.close={@is_asking = false}>
-      <form on.submit={await Server.outings.cancel(outing.id, @decision.seen, form)}>
-        <h2>"Cancel this outing?"</h2>
-        <p>
-          "This cancels every stop on {outing.itinerary.slot().label()}. Other groups can then book above and below them."
-        </p>
-        <ReasonField is_own={is_own}/>
-        <footer>
-          <button type="button" on.click={@is_asking = false}>"Keep it"</button>
-          <button class="danger">"Cancel it"</button>
-        </footer>
-      </form>
-    </dialog.Dialog>
-  }
+  <CancelButton
+    what="outing"
+    detail="This cancels every stop on {outing.itinerary.slot().label()}. Other groups can then book above and below them."
+    is_own={is_own}
+    on.cancel={await Server.outings.cancel(outing.id, @decision.seen, value)}
+  />
 }
 
 // This question stays about its stop as well, so that a late answer can't end the next one.
@@ -197,13 +178,4 @@ pub view EndOutingButton(outing: Outing, is_own: Bool) {
       </form>
     </dialog.Dialog>
   }
-}
-
-view ReasonField(is_own: Bool) {
-  <Field
-    label={if is_own { "Reason, if any" } else { "Reason" }}
-    name="reason"
-    required={not is_own}
-    autocomplete="off"
-  />
 }

@@ -7,8 +7,8 @@ import ../../share/places { Book }
 import ../../share/plans { GroupName, GroupSize }
 import ../../share/slots { at_minute, clock, last_minute, minute_of }
 import ../../src/outing_preview { Problem }
-import ./change_dialog { PlaceOptions }
 import ./layout { Field }
+import ./plan_fields { PlaceOptions }
 
 // The stops, and then whether they can all be had. `group` and `size` are what to check them with,
 // and `saved` is the outing that's being changed.

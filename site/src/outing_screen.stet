@@ -1,11 +1,11 @@
 // One outing, stop by stop.
-import ../../share/itineraries { Outing }
 import ../../share/places { Book }
 import ../../share/plans { Booking }
 import ../../share/slots { clock }
 import ../../src/route_book
 import ../../src/schedule
 import ./booking_parts { StatusBadge }
+import ./call_off_parts { CalledOff }
 import ./layout { Shell }
 import ./outing_dialogs {
   CancelOutingButton, ChangeOutingDialog, EndOutingButton, MoveOnButton, RunningLateButton,
@@ -39,7 +39,7 @@ view OutingScreen(id: Text) at "/outings/{id}" in Shell {
         }
       }
     </header>
-    <CalledOff outing={@outing}/>
+    <CalledOff stops={@outing.stops}/>
     <div class="with-panel">
       <ol class="list stops" aria-label="Stops">
         for stop in @outing.stops { <StopRow book={@book} stop={stop}/> }
@@ -66,19 +66,6 @@ view OutingScreen(id: Text) at "/outings/{id}" in Shell {
   </main>
   if @is_changing {
     <ChangeOutingDialog book={@book} outing={@outing} on.close={@is_changing = false}/>
-  }
-}
-
-view CalledOff(outing: Outing) {
-  for stop in outing.stops {
-    reason = stop.end_reason else continue
-    <p class="alert warning">"Ended early by {stop.ended_by else outing.instructor}: {reason}"</p>
-  }
-  if outing.stops[0].cancellation is some(cancellation) {
-    <p class="alert warning">
-      "Canceled by {cancellation.by_name}"
-      if cancellation.reason is some(reason) { ": {reason}" }
-    </p>
   }
 }
 

@@ -6,7 +6,7 @@ import ../../share/places { Book, Place }
 import ../../share/plans { Day, GroupName, GroupSize, Plan }
 import ../../share/slots { Slot }
 import ../../src/bookings
-import ./layout { Field }
+import ./plan_fields { NamedGroupFields }
 import ./verdict { Alternatives, VerdictNotice, judge }
 
 pub view RequestPanel(book: Book, day: Day, place: Place, slot: Slot, on.pick: Slot, on.close) {
@@ -41,10 +41,7 @@ pub view RequestPanel(book: Book, day: Day, place: Place, slot: Slot, on.pick: S
     if @outcome is :blocked(_) {
       <Alternatives book={book} day={day} place={place} wanted={slot} on.pick={on.pick(value)}/>
     }
-    <div class="group-fields">
-      <Field label="Group name" name="group" required/>
-      <Field label="How many" name="size" type="number" min="1" required/>
-    </div>
+    <NamedGroupFields/>
     <button class="primary" disabled={@outcome is not :clear}>"Reserve {slot.label()}"</button>
   </form>
 }
