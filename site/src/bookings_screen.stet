@@ -5,7 +5,8 @@ import extra/data_table { DataTable, Query }
 import widgets/menus
 import widgets/tabs
 import ../../share/itineraries { Outing }
-import ../../share/plans { Booking, Plan }
+import ../../share/plans { Booking }
+import ../../share/slots { Slot }
 import ../../src/account
 import ../../src/schedule
 import ./booking_parts { StatusBadge, status_of }
@@ -27,7 +28,8 @@ data Row {
   size: Int,
   instructor: Text,
   status: Text,
-  booking: Booking,
+  slot: Slot,
+  telling: Booking,  // the single booking, or the stop whose status is its outing's
 }
 
 Row is fields.Fields
@@ -56,7 +58,7 @@ view BookingsScreen(edit show: Showing = :mine) at "/bookings" in Shell {
     <tabs.Panel id="bookings">
       match @show {
         :mine => <BookingTable
-          rows={@upcoming.filter(it => it.booking.instructor_id == @me.id)}
+          rows={@upcoming.filter(it => it.telling.instructor_id == @me.id)}
           empty={@show.empty}
         />
         :everyone => <BookingTable rows={@upcoming} empty={@show.empty}/>
@@ -93,7 +95,7 @@ view BookingTable(rows: List<Row>?, empty: Str) {
   live wanted = @query.filter_values("place")
   live table = data_table.table(
     rows.map(all => all.filter(row => @wanted.is_empty() or row.places.any(it => @wanted.has(it)))),
-    row => row.booking.id,
+    row => row.telling.id,
     @columns,
     @query,
     own_filters: ["place"],
@@ -106,9 +108,9 @@ view BookingTable(rows: List<Row>?, empty: Str) {
     }
     view cell(row, field) {
       match field {
-        "group" => <a class="row-link" href={row.booking.page()}>{row.group}</a>
+        "group" => <a class="row-link" href={row.telling.page()}>{row.group}</a>
         "starts" => <time>{row.when}</time>
-        "status" => <StatusBadge booking={row.booking}/>
+        "status" => <StatusBadge booking={row.telling}/>
         else => "{@table.cell_text(row, field)}"
       }
     }
@@ -141,26 +143,30 @@ view PlaceFilter(rows: List<Row>, query: Query, on.change: Query) {
 
 // In the order that they start.
 fn rows_for(singles: [Booking], outings: [Outing]) -> List<Row> {
-  rows = singles.map(booking => row_for(booking, [booking.place_name])) + outings.map(outing_row)
-  rows.sorted_by(row => (row.booking.plan.slot.day, row.booking.plan.slot.from))
+  rows = singles.map(single_row) + outings.map(outing_row)
+  rows.sorted_by(row => (row.slot.day, row.slot.from))
 }
 
+fn single_row(booking: Booking) -> Row { row_for(booking, booking.plan.slot, [booking.place_name]) }
+
+// Every stop has the outing's group, instructor and page, so the one that has its status can tell
+// those too. The hours and the places are the whole outing's, up to where it was ended.
 fn outing_row(outing: Outing) -> Row {
-  stop = outing.telling_stop()
-  whole = Booking { ..stop, plan: Plan { ..stop.plan, slot: outing.itinerary.slot() } }
-  row_for(whole, outing.stops[..outing.itinerary.stops.size].map(it => it.place_name))
+  places = outing.stops[..outing.itinerary.stops.size].map(it => it.place_name)
+  row_for(outing.telling_stop(), outing.itinerary.slot(), places)
 }
 
-fn row_for(booking: Booking, take places: List<Text>) -> Row {
+fn row_for(telling: Booking, slot: Slot, take places: List<Text>) -> Row {
   Row {
-    starts: "{booking.plan.slot.day} {booking.plan.slot.from}",
-    when: booking.plan.slot.label(),
+    starts: "{slot.day} {slot.from}",
+    when: slot.label(),
     place: places.join(" → "),
     places,
-    group: booking.plan.group,
-    size: booking.plan.size,
-    instructor: booking.instructor,
-    status: status_of(booking),
-    booking,
+    group: telling.plan.group,
+    size: telling.plan.size,
+    instructor: telling.instructor,
+    status: status_of(telling),
+    slot,
+    telling,
   }
 }

@@ -52,7 +52,7 @@ pub view ChangeDialog(book: Book, booking: Booking, began_before_closure: Bool, 
         </p>
       }
       if book.place(@draft.place_id.text()) is some(place) and @draft.slot.value() is some(slot) {
-        <Preview
+        <ChangePreview
           book={book}
           booking={booking}
           place={place}
@@ -80,7 +80,7 @@ fn closure_allows(saved: Slot, wanted: Slot, began_before_closure: Bool) -> Bool
     and (wanted.until < saved.until or (wanted.until > saved.until and began_before_closure))
 }
 
-view Preview(
+view ChangePreview(
   book: Book,
   booking: Booking,
   place: Place,

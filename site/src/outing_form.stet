@@ -111,7 +111,7 @@ pub view StopFields(
   </div>
   <div class="verdict" role="status">
     if @typed is some(itinerary) {
-      <Verdict
+      <StopsPreview
         book={book}
         saved={saved}
         itinerary={itinerary}
@@ -149,7 +149,8 @@ fn typed_so_far(draft: Draft<Itinerary>, group: GroupName, size: GroupSize) -> I
   }
 }
 
-view Verdict(
+// What the server says of the stops as they've been typed.
+view StopsPreview(
   book: Book,
   saved: Outing?,
   itinerary: Itinerary,

@@ -7,8 +7,9 @@ import ../../src/schedule
 import ./booking_parts { StatusBadge }
 import ./call_off_parts { CalledOff }
 import ./layout { Shell }
+import ./move_on { MoveOnButton }
 import ./outing_dialogs {
-  CancelOutingButton, ChangeOutingDialog, EndOutingButton, MoveOnButton, RunningLateButton,
+  CancelOutingButton, ChangeOutingDialog, EndOutingButton, RunningLateButton,
 }
 
 view OutingScreen(id: Text) at "/outings/{id}" in Shell {
