@@ -4,15 +4,15 @@ import server/scenarios { anonymous }
 import server/two_worlds
 import ../share/itineraries { Itinerary }
 import ../share/slots { today }
-import ./account { head_guide, joined, mailed_code, signed_in }
-import ./main { play }
-import ./people { invited }
-import ./school { add_place, book, call_off, change, end_early, plan, skip_to }
-import ./schedule
-import ./reset
 import ./bookings
+import ./main { play }
 import ./outing_preview
 import ./outings
+import ./people
+import ./reset
+import ./schedule
+import ./school { add_place, book, call_off, change, end_early, plan, skip_to }
+import ./users { email_of, head_guide, invited, joined, mailed_code, signed_in }
 import ./valley { at, book_outing, date, itinerary, new_stop, open_valley, tomorrow }
 
 // This finds each export by itself, and fails if an instructor can see or change what's another's,
@@ -73,8 +73,8 @@ test "only a head guide can tell what someone's email address is" with scenarios
     _ = worlds.secretly_either(
       owner: guide,
       outsiders: [bo, anonymous()],
-      () => guide.post_call(Server.people.invite("Ann", "ann@example.com", :instructor)),
-      () => guide.post_call(Server.people.invite("Ann", "amy@example.com", :instructor)),
+      () => guide.post_call(Server.people.invite("Ann", email_of("ann"), :instructor)),
+      () => guide.post_call(Server.people.invite("Ann", email_of("amy"), :instructor)),
     )
     use_bookings(bo, add_place(guide, "Pillar"))
     use_outings(bo, add_place(guide, "Cave"))
@@ -112,7 +112,7 @@ test "an instructor's bookings don't give away their email address, even in a re
 // Ann joins with an address that begins with `mailbox`, and makes a booking.
 fn book_as_ann(guide: scenarios.TestClient, mailbox: Str, place_id: Str) -> scenarios.Reply {
   since = scenarios.checkpoint()
-  guide.send(Server.people.invite("Ann", "{mailbox}@example.com", :instructor))
+  guide.send(Server.people.invite("Ann", email_of(mailbox), :instructor))
   anonymous().send(Server.reset.set_password(mailed_code(mailbox, since), "a-password"))
   signed_in(mailbox).post_call(Server.bookings.add(plan(place_id, "17:00-18:00")))
 }

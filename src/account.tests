@@ -1,38 +1,11 @@
-// Scenes get their users from `head_guide` and `joined`.
 import tasks
-import test_tabs { BrowserTab, open_tab }
-import server/scenarios {
-  Checkpoint, TestClient, anonymous, as_user, becomes_true, checkpoint, consistently, kill,
-  last_as_reply, start,
-}
+import test_tabs { open_tab }
+import server/scenarios { TestClient, anonymous, checkpoint, consistently, kill, start }
 import ./main { play }
-import ./people { email_of, id_of, invited }
+import ./people
 import ./reset
-
-// The settings in `play` add this account.
-pub fn head_guide() -> TestClient { signed_in("guide") }
-
-// Returns an instructor who has accepted an invitation.
-pub fn joined(name: Str) -> TestClient { invited(name).0 }
-
-// Returns the code in the newest mail to them, which starts with that or with a link that ends in
-// it.
-pub fn mailed_code(name: Str, since: Checkpoint) -> Text {
-  to_them: Text = "MAIL {name.lower_ascii()}@example.com"
-  expect becomes_true(20s, () => not since.outgoing_calls(to_them).is_empty())
-  line = copy last_as_reply(since.outgoing_calls(to_them)).body.lines()[0]
-  Text(line.cut('#').1 else line)
-}
-
-pub fn signed_in(name: Str) -> TestClient {
-  signing_in = Server.account.sign_in("{name}@example.com", "a-password")
-  as_user(name).with_login(anonymous().post_call(signing_in))
-}
-
-pub fn sign_in_by_form(tab: BrowserTab, name: Str, password: Str) {
-  tab.type("Email", "{name}@example.com")
-  tab.type("Password", password)
-  tab.click("Sign in")
+import ./users {
+  email_of, head_guide, id_of, invited, joined, mailed_code, sign_in_by_form, signed_in,
 }
 
 test "signing in takes the right password, which its owner can change" with scenarios, test_tabs {
@@ -46,6 +19,14 @@ test "signing in takes the right password, which its owner can change" with scen
     tab.type("New password", "another-password")
     tab.click("Change password")
     expect tab.is_visible("Your password has been changed.")
+  })
+}
+
+test "an address signs in whatever its capitals" with scenarios {
+  play(() => {
+    _ = joined("Ann")
+    signing_in = Server.account.sign_in(email_of("Ann").upper_ascii(), "a-password")
+    expect anonymous().send(signing_in) succeeds
   })
 }
 
@@ -74,7 +55,7 @@ test "nobody can take someone else's name, or be invited under it" with scenario
       expect call_self(bo, name) fails e and e.message == name_taken
     }
 
-    expect guide.send(Server.people.invite("ann", "amy@example.com", :instructor)) fails e
+    expect guide.send(Server.people.invite("ann", email_of("amy"), :instructor)) fails e
       and e.message == name_taken
     call_self(ann, "ANN")
     call_self(bo, "Ann B")
@@ -100,7 +81,7 @@ test "a blank, a control character or reversed text doesn't get someone another'
       ),
     ] {
       expect call_self(bo, name) fails e and e.message == refusal
-      expect guide.send(Server.people.invite(name, "amy@example.com", :instructor)) fails e
+      expect guide.send(Server.people.invite(name, email_of("amy"), :instructor)) fails e
         and e.message == refusal
     }
 
@@ -160,7 +141,7 @@ test "an instructor can be \"Head guide\" once nobody else is" with scenarios {
 test "start-up can add a second \"Head guide\", and both can keep that name" with scenarios {
   play(() => {
     kill()
-    start(["ADMIN_EMAIL=spare@example.com"])
+    start(["ADMIN_EMAIL={email_of("spare")}"])
     (first, spare) = (head_guide(), signed_in("spare"))
     expect spare.send(Server.people.list()).map(it => it.name) == ["Head guide", "Head guide"]
     expect call_self(first, "Head guide") succeeds
@@ -196,8 +177,8 @@ test "both forms say that a name is taken" with scenarios, test_tabs {
 
     tab.visit("/people")
     tab.type("Their name", "Ann")
-    tab.type("Their email", "amy@example.com")
+    tab.type("Their email", email_of("amy"))
     tab.click("Invite")
-    expect tab.is_visible(name_taken) and tab.value("Their email") == "amy@example.com"
+    expect tab.is_visible(name_taken) and tab.value("Their email") == email_of("amy")
   })
 }

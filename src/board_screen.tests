@@ -3,11 +3,11 @@ import test_tabs { BrowserTab, css, open_blank_tab }
 import time { TimeOfDay }
 import server/scenarios { wait }
 import ../share/slots { Slot, at_minute, last_minute, minute_of, slot }
-import ./account { head_guide, joined, sign_in_by_form }
+import ./links
 import ./main { play }
 import ./schedule
 import ./school { add_place, book, call_off, open_school, plan }
-import ./links
+import ./users { head_guide, joined, sign_in_by_form }
 
 fn tiles(tab: BrowserTab) -> List<Text> { tab.texts(css("button.tile")) }
 

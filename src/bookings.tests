@@ -1,8 +1,8 @@
 import tasks
 import server/scenarios { anonymous, kill, start, wait }
 import ./main { play }
-import ./school { book, booking, call_off, change, end_early, open_school, plan }
 import ./schedule
+import ./school { book, booking, call_off, change, end_early, open_school, plan }
 
 with scenarios
 

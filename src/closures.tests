@@ -3,9 +3,9 @@ import tasks
 import server/scenarios { kill, start, wait }
 import ../share/places { Details }
 import ../share/plans { Plan }
+import ./bookings
 import ./main { play }
 import ./school { book, booking, call_off, change, open_school, plan, skip_to }
-import ./bookings
 
 with scenarios
 

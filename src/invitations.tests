@@ -5,11 +5,12 @@ import test_tabs { css }
 import server/scenarios {
   TestClient, anonymous, checkpoint, consistently, kill, set_peer, start, wait,
 }
-import ./account { head_guide, mailed_code, signed_in }
+import ./account
 import ./main { play }
-import ./people { email_of, id_of, invited }
+import ./people
 import ./reset
 import ./roles { Role }
+import ./users { email_of, head_guide, id_of, invited, mailed_code, mails_to, signed_in }
 
 // Returns the code in their link.
 fn invite(sender: TestClient, name: Str, role: Role = :instructor) -> Text {
@@ -87,7 +88,7 @@ test "an invitation that's still waiting to be mailed is never sent" with scenar
     head_guide().send(Server.people.set_disabled(cy_id, true))
     since = checkpoint()
     set_peer("smtp", :ok)
-    expect consistently(5m, () => since.outgoing_calls("MAIL dee@example.com").is_empty())
+    expect consistently(5m, () => mails_to("dee", since).is_empty())
   })
 }
 
@@ -138,7 +139,7 @@ test "People says which invitations will be withdrawn, before anything is"
     _ = invite(cy, "Dee", :head_guide)
     wait(3s)
 
-    tab.click("Change cy@example.com")
+    tab.click("Change {email_of("cy")}")
     tab.click(choice)
     expect tab.is_visible(
       "This also withdraws 2 unused invitations that they sent: Dee (dee@example.com), Gus (gus@example.com)."
@@ -146,7 +147,7 @@ test "People says which invitations will be withdrawn, before anything is"
     tab.click("Cancel")
     expect cy.send(Server.people.list()).size == 6
 
-    tab.click("Change cy@example.com")
+    tab.click("Change {email_of("cy")}")
     tab.click(choice)
     tab.click("Go ahead")
     expect tab.texts(css("tbody tr > :first-child")) == ["Cy", "Eve", "Flo", "Head guide"]

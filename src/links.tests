@@ -1,9 +1,9 @@
 import tasks
 import server/scenarios
-import ./main { play }
-import ./school { book, call_off, open_school, plan }
-import ./route_book
 import ./bookings
+import ./main { play }
+import ./route_book
+import ./school { book, call_off, open_school, plan }
 
 with scenarios
 

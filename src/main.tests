@@ -1,11 +1,11 @@
 // Scenes run the real main on a simulated network, disk and clock.
 import server/scenarios
-import ./account { head_guide, joined }  // so that stet eval has them
+import ./users { email_of, head_guide, joined }  // The last two are for stet eval.
 
 // Starts the server and runs a scene.
 pub fn play(scene: fn()) {
   settings: [Str] = [
-    "ADMIN_EMAIL=guide@example.com",
+    "ADMIN_EMAIL={email_of("guide")}",
     "ADMIN_PASSWORD=a-password",
     "SMTP={scenarios.mail_relay_address("smtp")}",
     "MAIL_FROM=app@example.com",

@@ -5,8 +5,9 @@ import server/scenarios {
 import ../share/slots { slot }
 import ./closures
 import ./main { play }
-import ./people { email_of, invited }
+import ./people
 import ./school { book, call_off, end_early, open_school, skip_to }
+import ./users { invited, mails_to }
 import ./valley { Valley, line_for, open_valley, tomorrow }
 
 test "a closure is emailed to those booked on the place, unless they've left the school"
@@ -21,7 +22,7 @@ test "a closure is emailed to those booked on the place, unless they've left the
     school.close(school.pillar, "Cracked")
     wait(30s)
     expect since.outgoing_calls("MAIL").size == 1
-    sent = last_as_reply(since.outgoing_calls("MAIL ann@example.com"))
+    sent = last_as_reply(mails_to("ann", since))
     expect sent.contains("Pillar is closed: Cracked")
       and sent.contains("https://app.example/bookings/{anns}")
   })
@@ -45,7 +46,7 @@ test "a closure reaches each group on the place, even after a mail outage and a 
     wait(10m)
     expect since.outgoing_calls("MAIL").size == 2
     for name in ["ann", "bo"] {
-      sent = last_as_reply(since.outgoing_calls("MAIL {name}@example.com"))
+      sent = last_as_reply(mails_to(name, since))
       expect sent.contains("Pillar is closed: Cracked")
     }
   })
@@ -62,7 +63,7 @@ test "a closure is still emailed if the mailbox was full at first" with scenario
     since = checkpoint()
     set_peer("smtp", :ok)
     wait(15m)
-    expect since.outgoing_calls("MAIL ann@example.com").size == 1
+    expect mails_to("ann", since).size == 1
   })
 }
 
@@ -86,8 +87,8 @@ test "however mail fails, and for however long, a notice is sent while its booki
     set_peer("smtp", :ok)
     wait(15m)
     expect since.outgoing_calls("MAIL").size == 2
-    expect last_as_reply(since.outgoing_calls("MAIL ann@example.com")).contains("Cracked")
-    expect last_as_reply(since.outgoing_calls("MAIL bo@example.com")).contains("Too warm")
+    expect last_as_reply(mails_to("ann", since)).contains("Cracked")
+    expect last_as_reply(mails_to("bo", since)).contains("Too warm")
   })
 }
 
@@ -116,7 +117,7 @@ test "a cancellation is emailed only if someone else made it" with scenarios {
     call_off(school.guide, book(school.bo, school.slab, "09:00-12:00"), "Too warm")
     wait(30s)
     expect since.outgoing_calls("MAIL").size == 1
-    expect last_as_reply(since.outgoing_calls("MAIL bo@example.com")).contains("Too warm")
+    expect last_as_reply(mails_to("bo", since)).contains("Too warm")
   })
 }
 
@@ -164,7 +165,7 @@ test "an instructor is told if the head guide ends their booking, until it was d
     wait(30m)
     told = "Head guide ended your booking at 03:01."
     expect since.outgoing_calls("MAIL").size == 1
-    expect last_as_reply(since.outgoing_calls("MAIL ann@example.com")).contains(told)
+    expect last_as_reply(mails_to("ann", since)).contains(told)
     expect school.ann.send(Server.notices.mine()).map(it => it.headline) == [told]
     expect school.bo.send(Server.notices.mine()).is_empty()
     wait(30m)
@@ -182,7 +183,7 @@ test "an instructor whose booking is ended on a closed place isn't told that the
     since = checkpoint()
     end_early(school.guide, anns)
     wait(5s)
-    sent = last_as_reply(since.outgoing_calls("MAIL ann@example.com"))
+    sent = last_as_reply(mails_to("ann", since))
     expect sent.contains("Head guide ended your booking at 03:01.")
   })
 }
@@ -208,7 +209,7 @@ test "once a booking is called off, that's what its instructor is told, whatever
     wait(5s)
 
     told = if delay == 0s { "Head guide canceled your" } else { "Head guide ended your" }
-    expect last_as_reply(since.outgoing_calls("MAIL ann@example.com")).contains(told)
+    expect last_as_reply(mails_to("ann", since)).contains(told)
     expect school.ann.send(Server.notices.mine()).map(it => it.headline.contains(told)) == [true]
   })
 }
@@ -266,7 +267,7 @@ test "a closure gives one email and one notice for each outing, and lists all it
     valley.close(valley.trail, "Avalanche")
     wait(30s)
     expect since.outgoing_calls("MAIL").size == 1
-    sent = last_as_reply(since.outgoing_calls("MAIL ann@example.com"))
+    sent = last_as_reply(mails_to("ann", since))
     expect sent.contains("Trail is closed: Avalanche")
       and sent.contains("https://app.example/outings/{id}")
     expect told(valley) == [
@@ -353,7 +354,7 @@ test "calling off someone else's outing gives one email and one notice, until it
     valley.close(valley.cave, "Flooded")
     wait(30s)
     expect since.outgoing_calls("MAIL").size == 1
-    expect last_as_reply(since.outgoing_calls("MAIL ann@example.com")).contains(headline)
+    expect last_as_reply(mails_to("ann", since)).contains(headline)
     skip_to("13:29")
     expect valley.ann.send(Server.notices.mine()).map(it => it.headline) == [headline]
     skip_to("13:30")
@@ -389,9 +390,7 @@ test "a notice about an outing is shown from 14 days before the outing starts" w
 
 // ## Word for word
 
-fn email_to(name: Str, since: Checkpoint) -> Text {
-  copy last_as_reply(since.outgoing_calls("MAIL {email_of(name)}")).body
-}
+fn email_to(name: Str, since: Checkpoint) -> Text { copy last_as_reply(mails_to(name, since)).body }
 
 test "an ending's email says who ended what, and links to it" with scenarios {
   play(() => {
@@ -456,7 +455,7 @@ test "each kind of email that's waiting at a restart is sent once" with scenario
       ("Ann", "Cave is closed: Icicles", "/outings/{todays}"),
       ("Bo", "Cave is closed: Icicles", "/bookings/{bos}"),
     ] {
-      expect since.outgoing_calls("MAIL {email_of(name)}")
+      expect mails_to(name, since)
           .count(it => it.body.contains(headline) and it.body.contains(page))
         == 1
     }

@@ -8,9 +8,9 @@ import ./bookings
 import ./main { play }
 import ./outing_preview
 import ./outings
+import ./schedule
 import ./school { skip_to }
 import ./valley { Valley, date, open_valley }
-import ./schedule
 
 type Spot = pillar | gully | trail | cave
 type Quarters = Int where 1 <= it <= 4

@@ -1,10 +1,10 @@
 // An outing's own screen, and how other screens show it, through the page.
 import test_tabs { BrowserTab, css }
 import server/scenarios { move_clock, wait }
-import ./account { signed_in }
 import ./main { play }
 import ./school { book, skip_to }
-import ./valley { at, book_outing, itinerary, new_stop, open_valley, tomorrow }
+import ./users { signed_in }
+import ./valley { book_outing, itinerary, new_stop, open_valley, tomorrow }
 
 fn stops(tab: BrowserTab) -> List<Text> { tab.texts(css(".stops li")) }
 

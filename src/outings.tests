@@ -3,11 +3,11 @@ import server/scenarios { kill, start }
 import ./bookings
 import ./links
 import ./main { play }
+import ./schedule
 import ./school { book, booking, call_off, change, end_early, plan, skip_to }
 import ./valley {
   at, book_outing, date, itinerary, line_for, new_stop, open_valley, tomorrow, usual_stops,
 }
-import ./schedule
 
 with scenarios
 

@@ -1,33 +1,17 @@
-import test_tabs { open_tab }
-import server/scenarios { TestClient, anonymous, checkpoint, wait }
-import ./account { head_guide, mailed_code, signed_in }
+import test_tabs
+import server/scenarios { anonymous, checkpoint, wait }
 import ./main { play }
 import ./people
 import ./reset
-import ./roles { Role }
 import ./school { book, call_off, open_school }
-
-// Returns someone whom the head guide has invited, and their account's id.
-pub fn invited(name: Str, role: Role = :instructor) -> (TestClient, Text) {
-  (guide, since) = (head_guide(), checkpoint())
-  guide.send(Server.people.invite(name, email_of(name), role))
-  anonymous().send(Server.reset.set_password(mailed_code(name, since), "a-password"))
-  (signed_in(name), id_of(guide, name))
-}
-
-pub fn email_of(name: Str) -> Text { "{name.lower_ascii()}@example.com" }
-
-pub fn id_of(guide: TestClient, name: Str) -> Text {
-  everyone = guide.send(Server.people.list())
-  copy (everyone.first_where(it => it.email == email_of(name)) else panic("not listed")).id
-}
+import ./users { email_of, head_guide, id_of, invited, mailed_code, signed_in }
 
 test "a head guide invites another, demotes them, and disables them" with scenarios, test_tabs {
   play(() => {
     (office, since) = (head_guide().open_tab("/account"), checkpoint())
     office.click("People")
     office.type("Their name", "ann")
-    office.type("Their email", "ann@example.com")
+    office.type("Their email", email_of("ann"))
     office.type("Their role", "Head guide")
     office.click("Invite")
     anonymous().send(Server.reset.set_password(mailed_code("ann", since), "a-password"))
@@ -35,10 +19,10 @@ test "a head guide invites another, demotes them, and disables them" with scenar
     ann = signed_in("ann")
     expect ann.send(Server.people.list()).size == 2
     wait(5s)
-    office.click("Change ann@example.com")
+    office.click("Change {email_of("ann")}")
     office.click("Make an instructor")
     expect ann.send(Server.people.list()) fails e and e.kind is :forbidden
-    office.click("Change ann@example.com")
+    office.click("Change {email_of("ann")}")
     office.click("Disable")
     expect ann.send(Server.people.list()) fails e and e.kind is :signed_out
   })
@@ -47,7 +31,7 @@ test "a head guide invites another, demotes them, and disables them" with scenar
 test "an instructor can't invite anyone, or promote themselves" with scenarios {
   play(() => {
     (ann, ann_id) = invited("ann")
-    inviting = Server.people.invite("cy", "cy@example.com", :instructor)
+    inviting = Server.people.invite("cy", email_of("cy"), :instructor)
     expect ann.send(inviting) fails e and e.kind is :forbidden
     expect ann.send(Server.people.set_role(ann_id, :head_guide)) fails e and e.kind is :forbidden
   })
@@ -74,6 +58,6 @@ test "a head guide can disable another, even the first, but not themselves" with
 }
 
 test "an invitation from before senders were recorded is nobody's to withdraw" {
-  invitee = members.Member { id: "dee", name: "dee@example.com", role: 0, invited: true }
+  invitee = members.Member { id: "dee", name: email_of("dee"), role: 0, invited: true }
   expect pending_inviter(State {}, invitee) is none
 }

@@ -1,13 +1,14 @@
 import test_tabs { open_tab }
 import server/scenarios { anonymous, checkpoint }
-import ./account { joined, mailed_code, sign_in_by_form }
+import ./account
 import ./main { play }
+import ./users { email_of, joined, mailed_code, sign_in_by_form }
 
 test "a mailed link replaces a forgotten password, and works once" with scenarios, test_tabs {
   play(() => {
     (old_session, tab, since) = (joined("ann"), open_tab("/"), checkpoint())
     tab.click("Forgot your password?")
-    tab.type("Email", "ann@example.com")
+    tab.type("Email", email_of("ann"))
     tab.click("Send a link")
     code = mailed_code("ann", since)
 

@@ -1,10 +1,10 @@
 import test_tabs { css }
 import server/saved_state
 import server/scenarios { anonymous }
-import ./account { head_guide, joined }
 import ./main { play }
 import ./roles { Role }
 import ./school { add_place, book, change, open_school, plan }
+import ./users { head_guide, joined }
 
 const pillar = Details { name: "Pillar", crag: "Raven Creek", grade: "WI4" }
 

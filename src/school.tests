@@ -10,13 +10,13 @@ import server/scenarios { TestClient, checkpoint, move_clock }
 import ../share/places { Details, Kind, Name, Place }
 import ../share/plans { Booking, GroupName, Plan, Reason }
 import ../share/slots { slot, today }
-import ./account { head_guide, joined }
 import ./bookings
 import ./closures
 import ./links
 import ./route_book
 import ./schedule
 import ./school_time
+import ./users { head_guide, joined }
 
 pub data School {
   guide: TestClient,

@@ -4,8 +4,9 @@ import server/scenarios { checkpoint, wait }
 import ../share/slots { today }
 import ./closures
 import ./main { play }
-import ./people { email_of, id_of, invited }
+import ./people
 import ./school { book, skip_to }
+import ./users { id_of, invited, mails_to }
 import ./valley { Valley, book_outing, itinerary, new_stop, open_valley }
 
 fn set_disabled(valley: Valley, name: Str, is_disabled: Bool) {
@@ -41,7 +42,7 @@ test "a head guide sees that a disabled instructor's group isn't told, and an in
     office.click("Close it")
     wait(30s)
     expect since.outgoing_calls("MAIL").size == 1
-    expect since.outgoing_calls("MAIL {emailed}@example.com").size == 1
+    expect mails_to(emailed, since).size == 1
     expect marked(office, "#on-it") == [group]
     ann = valley.ann.open_tab("/places/{valley.cave}")
     expect ann.count(css("#on-it li")) == 2 and not ann.screen().contains("told")
@@ -77,7 +78,7 @@ test "no group goes without its email unless the head guide is shown that it doe
     for (name, it) in everyone { set_disabled(valley, name, it.afterward) }
     wait(30s)
     for (name, it) in everyone {
-      is_emailed = not since.outgoing_calls("MAIL {email_of(name)}").is_empty()
+      is_emailed = not mails_to(name, since).is_empty()
       expect is_emailed == not it.when_closed
       expect marked(office, "#on-it").has("Intro ({name})") == (not is_emailed or it.afterward)
     }

@@ -9,12 +9,12 @@ import server/scenarios { TestClient }
 import ../share/itineraries { Delay, Itinerary, Outing, Stop }
 import ../share/plans { Reason }
 import ../share/slots { today }
-import ./account { head_guide, joined }
 import ./closures
 import ./links
 import ./outings
 import ./schedule
 import ./school { add_place }
+import ./users { head_guide, joined }
 
 pub const tomorrow = "2027-03-02"
 
