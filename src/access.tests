@@ -3,7 +3,7 @@ import server/access_test { Customer }
 import server/scenarios { anonymous }
 import server/two_worlds
 import ../share/itineraries { Itinerary }
-import ../share/slots { today }
+import ../share/slots { at, date, today, tomorrow }
 import ./bookings
 import ./main { play }
 import ./outing_preview
@@ -11,9 +11,11 @@ import ./outings
 import ./people
 import ./reset
 import ./schedule
-import ./school { add_place, book, call_off, change, end_early, plan, skip_to }
+import ./steps {
+  add_place, book, book_outing, call_off, change, end_early, itinerary, new_stop, plan, skip_to,
+}
 import ./users { email_of, head_guide, invited, joined, mailed_code, signed_in }
-import ./valley { at, book_outing, date, itinerary, new_stop, open_valley, tomorrow }
+import ./valley { open_valley }
 
 // This finds each export by itself, and fails if an instructor can see or change what's another's,
 // or use what's only for a head guide. What the whole school is meant to see is listed as shared.

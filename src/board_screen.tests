@@ -2,11 +2,12 @@
 import test_tabs { BrowserTab, css, open_blank_tab }
 import time { TimeOfDay }
 import server/scenarios { wait }
-import ../share/slots { Slot, at_minute, last_minute, minute_of, slot }
+import ../share/slots { Slot, at_minute, last_minute, minute_of, slot, tomorrow }
 import ./links
 import ./main { play }
 import ./schedule
-import ./school { add_place, book, call_off, open_school, plan }
+import ./school { open_school }
+import ./steps { add_place, book, call_off, close_place, link_places, plan }
 import ./users { head_guide, joined, sign_in_by_form }
 
 fn tiles(tab: BrowserTab) -> List<Text> { tab.texts(css("button.tile")) }
@@ -100,7 +101,7 @@ test "places with no links stand apart under a label, even once a link to one is
     with scenarios, test_tabs {
   width = each(1280, 390)
   play(() => {
-    (guide, ann, bo, tomorrow) = (head_guide(), joined("Ann"), joined("Bo"), "2027-03-02")
+    (guide, ann, bo) = (head_guide(), joined("Ann"), joined("Bo"))
     (pillar, base) = (add_place(guide, "Pillar"), add_place(guide, "Base"))
     guide.send(Server.links.add(pillar, base))
     curtain = add_place(guide, "Curtain")
@@ -137,7 +138,7 @@ test "a crag with no links has nothing set apart, until one leads to another cra
     tab = school.ann.open_tab("/?place={school.slab}")
     expect tab.texts(css(".wall .tile strong")) == ["Slab", "Cave"]
     expect not tab.is_visible("No links recorded")
-    school.link(school.slab, school.base)
+    link_places(school.guide, school.slab, school.base)
     wait(3s)
     expect tab.texts(css(".wall .tile strong")) == ["Slab", "Base"]
     expect tab.texts(css(".apart .tile strong")) == ["Cave"]
@@ -189,7 +190,7 @@ test "a screen from before a closure can't book the place" with scenarios, test_
     fill_in(tab, "Pillar")
     tab.set_network(:late_request(2s))
     tab.click(reserve_morning)
-    school.close(school.pillar, "Cracked")
+    close_place(school.guide, school.pillar, "Cracked")
     tab.set_network(:ok)
     wait(10s)
     expect tab.is_visible("Pillar is closed: Cracked") and tiles(tab)[0] == "Pillar Closed"

@@ -4,7 +4,8 @@ import server/scenarios { wait }
 import ../share/plans { Plan }
 import ../share/slots { Slot, at_minute, clock }
 import ./main { play }
-import ./school { book, booking, call_off, open_school, plan, skip_to }
+import ./school { open_school }
+import ./steps { book, booking, call_off, close_place, link_places, plan, skip_to }
 
 test "the table lists bookings by when they start, with each one's status"
     with scenarios, test_tabs {
@@ -14,7 +15,7 @@ test "the table lists bookings by when they start, with each one's status"
     _ = book(school.ann, school.slab, "03:00-17:00", group: "All day")
     _ = book(school.ann, school.gully, "03:00-03:10", group: "Done")
     call_off(school.bo, book(school.bo, school.gully, "10:00-11:00", group: "Dropped"))
-    school.close(school.pillar, "Cracked")
+    close_place(school.guide, school.pillar, "Cracked")
     wait(15m)
 
     tab = school.ann.open_tab("/bookings")
@@ -73,7 +74,7 @@ test "a group that has already left isn't shown as in the way of an extension"
     _ = book(school.bo, school.slab, "03:00-03:30", group: "Gone")
     _ = book(school.bo, school.slab, "06:00-07:00", group: "Next")
     wait(30m)
-    school.link(school.base, school.slab)
+    link_places(school.guide, school.base, school.slab)
 
     tab = school.ann.open_tab("/bookings/{id}")
     tab.click("Change")
@@ -92,7 +93,7 @@ test "an instructor moves off a closed route, to a time when the new one is free
     school = open_school()
     id = book(school.ann, school.pillar, "09:00-12:00")
     _ = book(school.bo, school.base, "13:00-18:00", group: "Lunch")
-    school.close(school.pillar, "Cracked")
+    close_place(school.guide, school.pillar, "Cracked")
     tab = school.ann.open_tab("/bookings/{id}")
     expect tab.is_visible("Pillar is closed: Cracked")
     expect tab.is_visible(
@@ -123,7 +124,7 @@ test "the form tells a group that had begun that it can still extend" with scena
     id = book(school.ann, school.pillar, "03:00-05:00")
     tab = school.ann.open_tab("/bookings/{id}")
     tab.click("Change")
-    school.close(school.pillar, "Cracked")
+    close_place(school.guide, school.pillar, "Cracked")
     wait(3s)
     expect tab.is_visible("While it's on a closed place, you can only extend or shorten it.")
   })
@@ -160,7 +161,7 @@ test "on a closed place, the preview and the server both allow just what the rul
     id = book(school.ann, school.pillar, "09:00-12:00")
     _ = book(school.bo, school.base, "14:00-15:00")
     skip_to(timing.closed_at)
-    school.close(school.pillar, "Cracked")
+    close_place(school.guide, school.pillar, "Cracked")
     skip_to(timing.now)
     tab = school.ann.open_tab("/bookings/{id}")
     for end_hour in [12, 15, 13, 11, 10, 14] {

@@ -2,7 +2,8 @@ import tasks
 import server/scenarios { anonymous, kill, start, wait }
 import ./main { play }
 import ./schedule
-import ./school { book, booking, call_off, change, end_early, open_school, plan }
+import ./school { open_school }
+import ./steps { book, booking, call_off, change, end_early, link_places, plan }
 
 with scenarios
 
@@ -64,12 +65,12 @@ test "a link that would put one group below another is refused until their overl
     school = open_school()
     _ = book(school.ann, school.pillar, "03:00-05:00")
     _ = book(school.bo, school.slab, "03:00-03:30", group: "Teens")
-    expect school.link(school.base, school.slab) fails e
+    expect link_places(school.guide, school.base, school.slab) fails e
       and e.message.contains(
         "Teens (Bo) on Slab, Mon Mar 1, 03:00–03:30, below Intro (Ann) on Pillar"
       )
     wait(30m)
-    school.link(school.base, school.slab)
+    link_places(school.guide, school.base, school.slab)
   })
 }
 

@@ -3,9 +3,11 @@ import tasks
 import server/scenarios { kill, start, wait }
 import ../share/places { Details }
 import ../share/plans { Plan }
+import ../share/slots { tomorrow }
 import ./bookings
 import ./main { play }
-import ./school { book, booking, call_off, change, open_school, plan, skip_to }
+import ./school { open_school }
+import ./steps { book, booking, call_off, change, close_place, plan, reopen_place, skip_to }
 
 with scenarios
 
@@ -14,7 +16,7 @@ test "a closed place can't be booked until the head guide reopens it, even after
     school = open_school()
     expect school.ann.send(Server.closures.close(school.pillar, "Mine")) fails e
       and e.kind is :forbidden
-    school.close(school.pillar, "Cracked")
+    close_place(school.guide, school.pillar, "Cracked")
     expect school.ann.send(Server.closures.reopen(Seen.of(school.place(school.pillar)))) fails e
       and e.message == "Only the head guide can reopen a place."
     kill()
@@ -24,7 +26,7 @@ test "a closed place can't be booked until the head guide reopens it, even after
         and e.message == "Pillar is closed: Cracked"
     }
 
-    school.reopen(school.pillar)
+    reopen_place(school.guide, school.pillar)
     expect book(school.ann, school.pillar, "09:00-12:00") succeeds
   })
 }
@@ -33,7 +35,7 @@ test "a booking on a closed place keeps its ground, and can move off it but not 
   play(() => {
     school = open_school()
     anns = book(school.ann, school.pillar, "09:00-12:00")
-    school.close(school.pillar, "Cracked")
+    close_place(school.guide, school.pillar, "Cracked")
     expect booking(school.ann, anns).closure_reason == "Cracked"
     expect book(school.bo, school.base, "09:00-12:00") fails e and e.message.contains("in the way")
     expect change(school.ann, anns, plan(school.pillar, "09:00-13:00")) fails e
@@ -51,7 +53,7 @@ test "a group that's late on a closed route can extend, and so keeps its ground"
     anns = book(school.ann, school.pillar, "09:00-12:00")
     _ = book(school.bo, school.base, "14:00-15:00")
     skip_to("11:00")
-    school.close(school.pillar, "Cracked")
+    close_place(school.guide, school.pillar, "Cracked")
     skip_to("11:30")
     expect change(school.ann, anns, plan(school.pillar, "09:00-13:00")) succeeds
     expect book(school.bo, school.base, "12:00-13:00") fails e
@@ -71,23 +73,23 @@ test "a booking can only be extended if it had begun at the place's present clos
     anns = book(school.ann, school.pillar, "09:00-12:00")
     longer = plan(school.pillar, "09:00-13:00")
     skip_to("08:59")
-    school.close(school.pillar, "Wet")
+    close_place(school.guide, school.pillar, "Wet")
     expect change(school.ann, anns, longer) fails e and e.message == "Pillar is closed: Wet"
     skip_to("09:30")
     expect change(school.ann, anns, longer) fails e and e.message == "Pillar is closed: Wet"
     skip_to("09:40")
-    school.reopen(school.pillar)
+    reopen_place(school.guide, school.pillar)
     skip_to("09:50")
-    school.close(school.pillar, "Cracked")
+    close_place(school.guide, school.pillar, "Cracked")
     expect change(school.ann, anns, longer) succeeds
   })
 }
 
 test "a booking on a closed place can be shortened, but keeps its day, start and group" {
   play(() => {
-    (school, tomorrow) = (open_school(), "2027-03-02")
+    school = open_school()
     anns = book(school.ann, school.pillar, "09:00-12:00", day: tomorrow)
-    school.close(school.pillar, "Cracked")
+    close_place(school.guide, school.pillar, "Cracked")
     shorter = plan(school.pillar, "09:00-10:00", day: tomorrow)
     expect change(school.ann, anns, shorter) succeeds
     expect book(school.bo, school.base, "10:00-11:00", day: tomorrow) succeeds
@@ -106,7 +108,7 @@ test "a booking that began after its place was closed can't take back what it gi
     school = open_school()
     anns = book(school.ann, school.pillar, "09:00-12:00")
     skip_to("08:00")
-    school.close(school.pillar, "Cracked")
+    close_place(school.guide, school.pillar, "Cracked")
     skip_to("09:30")
     expect change(school.ann, anns, plan(school.pillar, "09:00-10:00")) succeeds
     expect change(school.ann, anns, plan(school.pillar, "09:00-12:00")) fails e
@@ -119,7 +121,7 @@ test "a booking that began after its place was closed can't take back what it gi
 test "ice still falls through a closed place" {
   play(() => {
     school = open_school()
-    school.close(school.curtain, "Thin")
+    close_place(school.guide, school.curtain, "Thin")
     _ = book(school.ann, school.pillar, "09:00-12:00")
     expect book(school.bo, school.base, "09:00-12:00") fails e and e.message.contains("in the way")
   })
@@ -128,10 +130,10 @@ test "ice still falls through a closed place" {
 test "closing or reopening a place leaves those below it as they were" {
   play(() => {
     school = open_school()
-    school.close(school.curtain, "Thin")
-    school.close(school.pillar, "Cracked")
+    close_place(school.guide, school.curtain, "Thin")
+    close_place(school.guide, school.pillar, "Cracked")
     expect book(school.bo, school.base, "09:00-12:00") succeeds
-    school.reopen(school.pillar)
+    reopen_place(school.guide, school.pillar)
     expect school.place(school.curtain).closure?.reason == "Thin"
   })
 }
@@ -140,10 +142,10 @@ test "an old screen can't lift a newer closure, and editing a place doesn't reop
   play(() => {
     school = open_school()
     details = school.place(school.pillar).details
-    school.close(school.pillar, "Wet")
+    close_place(school.guide, school.pillar, "Wet")
     seen = Seen.of(school.place(school.pillar))
-    school.reopen(school.pillar)
-    school.close(school.pillar, "Cracked")
+    reopen_place(school.guide, school.pillar)
+    close_place(school.guide, school.pillar, "Cracked")
     expect school.guide.send(Server.closures.reopen(seen)) fails e and e.code == "changed_elsewhere"
     _ = school.guide.send(Server.route_book.update(school.pillar, Edit.of(details, Details {
       ..details,
@@ -175,8 +177,9 @@ test "a closure's list goes all the way down, and a second closure doesn't repla
   play(() => {
     school = open_school()
     far_below = book(school.bo, school.base, "09:00-10:00", day: "2028-02-29")
-    school.close(school.pillar, "Cracked")
-    expect school.close(school.pillar, "Wet") fails e and e.message == "Pillar is closed: Cracked"
+    close_place(school.guide, school.pillar, "Cracked")
+    expect close_place(school.guide, school.pillar, "Wet") fails e
+      and e.message == "Pillar is closed: Cracked"
     found = school.guide.send(Server.closures.affected(school.pillar))
     expect found.on_it.is_empty()
     expect found.below_it.map(it => (it.id, it.instructor)) == [(far_below, "Bo")]
@@ -187,7 +190,7 @@ test "if an extension on a closed place races a booking below it, exactly one is
   play(() => {
     school = open_school()
     anns = book(school.ann, school.pillar, "03:00-12:00")
-    school.close(school.pillar, "Cracked")
+    close_place(school.guide, school.pillar, "Cracked")
     longer = Edit.of(plan(school.pillar, "03:00-12:00"), plan(school.pillar, "03:00-13:00"))
     simulate(only: [], () => {
       replies = tasks.map_index(2, i => {

@@ -3,7 +3,8 @@ import server/scenarios
 import ./bookings
 import ./main { play }
 import ./route_book
-import ./school { book, call_off, open_school, plan }
+import ./school { open_school }
+import ./steps { book, call_off, link_places, plan }
 
 with scenarios
 
@@ -22,11 +23,11 @@ test "a link is recorded once, and can be removed" {
 test "a link can't make a loop, or lead out of the book" {
   play(() => {
     school = open_school()
-    expect school.link(school.base, school.pillar) fails e
+    expect link_places(school.guide, school.base, school.pillar) fails e
       and e.message == "Pillar is above Base, so it can't lie below it too."
-    expect school.link(school.base, school.base) fails e
+    expect link_places(school.guide, school.base, school.base) fails e
       and e.message == "Base can't lie below itself."
-    expect school.link(school.base, "nowhere") fails e and e.kind is :not_found
+    expect link_places(school.guide, school.base, "nowhere") fails e and e.kind is :not_found
   })
 }
 
@@ -39,7 +40,7 @@ test "a link isn't held up by groups that are back to back, side by side or canc
     call_off(school.bo, book(school.bo, school.base, "09:00-12:00"))
     _ = book(school.bo, school.pillar, "09:00-12:00")
     expect school.guide.send(Server.links.clashing(school.slab, school.gully)).is_empty()
-    expect school.link(school.slab, school.gully) succeeds
+    expect link_places(school.guide, school.slab, school.gully) succeeds
   })
 }
 

@@ -2,13 +2,14 @@ import test_tabs { css }
 import server/scenarios {
   Checkpoint, PeerResponse, checkpoint, kill, last_as_reply, move_clock, set_peer, start, wait,
 }
-import ../share/slots { slot }
+import ../share/slots { slot, tomorrow }
 import ./closures
 import ./main { play }
 import ./people
-import ./school { book, call_off, end_early, open_school, skip_to }
+import ./school { open_school }
+import ./steps { book, call_off, close_place, end_early, line_for, reopen_place, skip_to }
 import ./users { invited, mails_to }
-import ./valley { Valley, line_for, open_valley, tomorrow }
+import ./valley { Valley, open_valley }
 
 test "a closure is emailed to those booked on the place, unless they've left the school"
     with scenarios {
@@ -19,7 +20,7 @@ test "a closure is emailed to those booked on the place, unless they've left the
     _ = book(leaver, school.pillar, "13:00-14:00")
     school.guide.send(Server.people.set_disabled(leaver_id, true))
     since = checkpoint()
-    school.close(school.pillar, "Cracked")
+    close_place(school.guide, school.pillar, "Cracked")
     wait(30s)
     expect since.outgoing_calls("MAIL").size == 1
     sent = last_as_reply(mails_to("ann", since))
@@ -36,7 +37,7 @@ test "a closure reaches each group on the place, even after a mail outage and a 
     _ = book(school.bo, school.pillar, "09:00-12:00", day: "2027-12-20")
     _ = book(below, school.base, "09:00-12:00")
     set_peer("smtp", :down)
-    school.close(school.pillar, "Cracked")
+    close_place(school.guide, school.pillar, "Cracked")
     wait(30s)
     kill()
 
@@ -57,7 +58,7 @@ test "a closure is still emailed if the mailbox was full at first" with scenario
     school = open_school()
     _ = book(school.ann, school.pillar, "09:00-12:00")
     set_peer("smtp", :status(552))
-    school.close(school.pillar, "Cracked")
+    close_place(school.guide, school.pillar, "Cracked")
     wait(30s)
 
     since = checkpoint()
@@ -77,7 +78,7 @@ test "however mail fails, and for however long, a notice is sent while its booki
     _ = book(school.ann, school.pillar, "09:00-12:00", day: "2027-03-20")
     bos = book(school.bo, school.slab, "09:00-12:00", day: "2027-03-20")
     set_peer("smtp", fault)
-    school.close(school.pillar, "Cracked")
+    close_place(school.guide, school.pillar, "Cracked")
     call_off(school.guide, bos, "Too warm")
     wait(2m)
     move_clock(length)
@@ -129,14 +130,14 @@ test "the board tells an instructor about their own upset plans, while they matt
     _ = book(school.bo, school.pillar, "13:00-14:00")
     call_off(school.ann, book(school.ann, school.gully, "09:00-12:00"))
     call_off(school.guide, book(school.ann, school.slab, "03:01-03:02"), "Too warm")
-    school.close(school.pillar, "Cracked")
+    close_place(school.guide, school.pillar, "Cracked")
     tab = school.ann.open_tab("/")
     expect tab.texts(css(".upset > div")) == [
       "Head guide canceled your booking: Too warm You no longer have Slab for Intro on Mon Mar 1, 03:01–03:02.",
       "Pillar is closed: Cracked You have it for Intro on Mon Mar 1, 09:00–12:00.",
     ]
 
-    school.reopen(school.pillar)
+    reopen_place(school.guide, school.pillar)
     wait(130s)
     expect tab.count(css(".upset")) == 0
   })
@@ -146,7 +147,7 @@ test "a notice's button says that it leads to the booking" with scenarios, test_
   play(() => {
     school = open_school()
     id = book(school.ann, school.pillar, "09:00-12:00")
-    school.close(school.pillar, "Cracked")
+    close_place(school.guide, school.pillar, "Cracked")
     tab = school.ann.open_tab("/")
     tab.click("View booking")
     expect tab.address() == "/bookings/{id}"
@@ -178,7 +179,7 @@ test "an instructor whose booking is ended on a closed place isn't told that the
   play(() => {
     school = open_school()
     anns = book(school.ann, school.pillar, "03:00-05:00")
-    school.close(school.pillar, "Cracked")
+    close_place(school.guide, school.pillar, "Cracked")
     wait(5s)
     since = checkpoint()
     end_early(school.guide, anns)
@@ -196,7 +197,7 @@ test "once a booking is called off, that's what its instructor is told, whatever
     school = open_school()
     anns = book(school.ann, school.pillar, "03:02-05:00")
     wait(delay)
-    if closing == "before" { school.close(school.pillar, "Cracked") }
+    if closing == "before" { close_place(school.guide, school.pillar, "Cracked") }
     wait(5s)
     since = checkpoint()
     if delay == 0s {
@@ -205,7 +206,7 @@ test "once a booking is called off, that's what its instructor is told, whatever
       end_early(school.guide, anns)
     }
 
-    if closing == "after" { school.close(school.pillar, "Cracked") }
+    if closing == "after" { close_place(school.guide, school.pillar, "Cracked") }
     wait(5s)
 
     told = if delay == 0s { "Head guide canceled your" } else { "Head guide ended your" }
@@ -219,7 +220,7 @@ test "a notice is shown from 14 days before its booking" with scenarios {
     school = open_school()
     sooner = book(school.ann, school.pillar, "09:00-12:00", day: "2027-03-14")
     _ = book(school.ann, school.pillar, "09:00-12:00", day: "2027-03-15")
-    school.close(school.pillar, "Cracked")
+    close_place(school.guide, school.pillar, "Cracked")
     expect school.ann.send(Server.notices.mine()).map(it => it.booking_id) == [sooner]
   })
 }
@@ -228,7 +229,7 @@ test "a notice's 14 days count back from when its booking starts" with scenarios
   play(() => {
     school = open_school()
     _ = book(school.ann, school.pillar, "02:00-17:00", day: "2027-03-15")
-    school.close(school.pillar, "Cracked")
+    close_place(school.guide, school.pillar, "Cracked")
     expect school.ann.send(Server.notices.mine()).size == 1
   })
 }
@@ -239,7 +240,7 @@ test "a notice is shown just from 14 days before its booking until it was due to
   play(() => {
     school = open_school()
     _ = book(school.ann, school.pillar, hours, day: "2027-03-20")
-    school.close(school.pillar, "Cracked")
+    close_place(school.guide, school.pillar, "Cracked")
     span = school_time.span_of(slot(hours, "2027-03-20"))
     for edge in [span.starts - 24h * 14, span.starts, span.ends] {
       for at in [edge - 30s, edge + 30s] {
@@ -264,7 +265,7 @@ test "a closure gives one email and one notice for each outing, and lists all it
     id = valley.book_usual()
     skip_to("08:00")
     since = checkpoint()
-    valley.close(valley.trail, "Avalanche")
+    close_place(valley.guide, valley.trail, "Avalanche")
     wait(30s)
     expect since.outgoing_calls("MAIL").size == 1
     sent = last_as_reply(mails_to("ann", since))
@@ -277,7 +278,7 @@ test "a closure gives one email and one notice for each outing, and lists all it
       == ["Trail 08:30–09:00", "Trail 13:00–13:30"]
 
     skip_to("10:00")
-    valley.close(valley.cave, "Flooded")
+    close_place(valley.guide, valley.cave, "Flooded")
     wait(30s)
     expect since.outgoing_calls("MAIL").size == 2
     expect told(valley) == [
@@ -296,7 +297,7 @@ test "each day of a course is told of a closure by itself" with scenarios {
       book(valley.ann, valley.trail, "15:00-16:00"),
     )
     since = checkpoint()
-    valley.close(valley.trail, "Avalanche")
+    close_place(valley.guide, valley.trail, "Avalanche")
     wait(30s)
     expect since.outgoing_calls("MAIL").size == 3 and told(valley).size == 3
   })
@@ -309,7 +310,7 @@ test "a late email about a closure is sent just while the outing still has a sto
     valley = open_valley()
     id = valley.book_usual()
     set_peer("smtp", :down)
-    valley.close(valley.trail, "Avalanche")
+    close_place(valley.guide, valley.trail, "Avalanche")
     wait(30s)
     match since_then {
       "first stop over" => skip_to("10:00")
@@ -351,7 +352,7 @@ test "calling off someone else's outing gives one email and one notice, until it
       valley.end(valley.guide, id, "Too warm")
     }
 
-    valley.close(valley.cave, "Flooded")
+    close_place(valley.guide, valley.cave, "Flooded")
     wait(30s)
     expect since.outgoing_calls("MAIL").size == 1
     expect last_as_reply(mails_to("ann", since)).contains(headline)
@@ -380,7 +381,7 @@ test "a notice about an outing is shown from 14 days before the outing starts" w
   play(() => {
     valley = open_valley()
     _ = valley.book_usual("2027-03-15")
-    valley.close(valley.cave, "Flooded")
+    close_place(valley.guide, valley.cave, "Flooded")
     skip_to("08:29")
     expect told(valley).is_empty()
     skip_to("08:30")
@@ -441,7 +442,7 @@ test "each kind of email that's waiting at a restart is sent once" with scenario
     skip_to("08:00")
     set_peer("smtp", :down)
     valley.cancel(valley.guide, next, "Too warm")
-    valley.close(valley.cave, "Icicles")
+    close_place(valley.guide, valley.cave, "Icicles")
     wait(30s)
     kill()
 
@@ -470,7 +471,7 @@ test "after an outage, a booking that was closed and then ended gets the ending'
     anns = book(school.ann, school.pillar, "09:00-12:00")
     skip_to("10:00")
     set_peer("smtp", :down)
-    school.close(school.pillar, "Cracked")
+    close_place(school.guide, school.pillar, "Cracked")
     end_early(school.guide, anns)
     wait(30s)
 

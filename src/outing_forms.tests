@@ -1,9 +1,10 @@
 // Booking, changing and calling off an outing, through the page.
 import test_tabs { BrowserTab, css }
 import server/scenarios { kill, move_clock, start, wait }
+import ../share/slots { at, tomorrow }
 import ./main { play }
-import ./school { book, change, plan, skip_to }
-import ./valley { at, open_valley, tomorrow, usual_stops }
+import ./steps { book, change, close_place, plan, skip_to }
+import ./valley { open_valley, usual_stops }
 
 fn problems(tab: BrowserTab) -> List<Text> { tab.texts(css(".problems li")) }
 
@@ -75,7 +76,7 @@ test "the form marks stops before it's finished, and follows other people's chan
     tab = valley.ann.open_tab("/outings/new?date={tomorrow}")
     set_stop(tab, 1, "Cave", "10:00")
     tab.click("Add a stop")
-    valley.close(valley.cave, "Flooded")
+    close_place(valley.guide, valley.cave, "Flooded")
     wait(3s)
     expect problems(tab) == ["Stop 1, Cave · Tue Mar 2, 09:00–10:00 Cave is closed: Flooded"]
     set_stop(tab, 2, "Trail", "10:00")
@@ -180,7 +181,7 @@ test "once it has begun, the form locks what's fixed, and lets a closed stop be 
   play(() => {
     valley = open_valley()
     id = valley.book_usual()
-    valley.close(valley.trail, "Avalanche")
+    close_place(valley.guide, valley.trail, "Avalanche")
     skip_to("11:00")
     tab = valley.ann.open_tab("/outings/{id}")
     tab.click("Change")
@@ -211,7 +212,7 @@ test "on a closed place, a save that alters nothing is accepted for a stop, but 
     valley = open_valley()
     (anns, bos) = (valley.book_usual(), book(valley.bo, valley.cave, "14:00-15:00", group: "Teens"))
     skip_to("08:00")
-    valley.close(valley.cave, "Icicles")
+    close_place(valley.guide, valley.cave, "Icicles")
     bo = valley.bo.open_tab("/bookings/{bos}")
     bo.click("Change")
     bo.click("Save")

@@ -3,14 +3,14 @@ import calls { Edit }
 import server/scenarios
 import ../share/itineraries { Itinerary, Stop }
 import ../share/plans { Plan }
-import ../share/slots { Slot, at_minute, clock, minute_of, today }
+import ../share/slots { Slot, at_minute, clock, date, minute_of, today }
 import ./bookings
 import ./main { play }
 import ./outing_preview
 import ./outings
 import ./schedule
-import ./school { skip_to }
-import ./valley { Valley, date, open_valley }
+import ./steps { close_place, skip_to }
+import ./valley { Valley, open_valley }
 
 type Spot = pillar | gully | trail | cave
 type Quarters = Int where 1 <= it <= 4
@@ -252,7 +252,7 @@ test "changes, previews and offered starts are just what the model allows" (
           if model.now < 18 * 60 { skip_to(clock(at_minute(model.now))) } else { return }
         }
         :close(spot) => if not model.closed_at.has(spot) {
-          valley.close(id_of(valley, spot), "Cracked")
+          close_place(valley.guide, id_of(valley, spot), "Cracked")
           model.closed_at[spot] = model.now
         }
         :bo_books(spot, hours_ahead, quarters) => {

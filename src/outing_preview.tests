@@ -1,8 +1,8 @@
 import server/scenarios
-import ../share/slots { clock }
+import ../share/slots { at, clock, date, tomorrow }
 import ./main { play }
-import ./school { book, skip_to }
-import ./valley { Valley, at, date, itinerary, line_for, new_stop, open_valley, tomorrow }
+import ./steps { book, close_place, itinerary, line_for, new_stop, skip_to }
+import ./valley { Valley, open_valley }
 
 with scenarios
 
@@ -40,7 +40,7 @@ test "every stop that can't be had is marked, with each reason" {
     valley = open_valley()
     _ = book(valley.bo, valley.gully, "08:00-14:00", day: tomorrow)
     _ = book(valley.bo, valley.cave, "12:30-13:00", day: tomorrow)
-    valley.close(valley.cave, "Flooded")
+    close_place(valley.guide, valley.cave, "Flooded")
     skip_to("08:50")
     expect said(valley, valley.usual(), [tomorrow]) == [
       "Mon Mar 1, 08:30–09:00: That start has already passed. Pick a later one.",

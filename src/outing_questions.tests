@@ -2,12 +2,12 @@
 import test_tabs { BrowserTab, css }
 import server/scenarios { checkpoint, move_clock, wait }
 import ../share/itineraries { Outing }
-import ../share/slots { at_minute, clock, minute_of }
+import ../share/slots { at, at_minute, clock, minute_of }
 import ./main { play }
 import ./notices
 import ./schedule
-import ./school { book, skip_to }
-import ./valley { Valley, at, open_valley, usual_stops }
+import ./steps { book, close_place, skip_to }
+import ./valley { Valley, open_valley, usual_stops }
 
 // Gives the answer with no signal, which then returns.
 fn confirm_and_reconnect(tab: BrowserTab) {
@@ -129,7 +129,7 @@ test "the question gives the next place's closure at once" with scenarios, test_
   play(() => {
     valley = open_valley()
     id = valley.book_usual()
-    valley.close(valley.cave, "Icicles")
+    close_place(valley.guide, valley.cave, "Icicles")
     skip_to("11:20")
     tab = valley.ann.open_tab("/outings/{id}")
     tab.click("Move on to Cave")
@@ -143,7 +143,7 @@ test "the question gives both a closure and a booking in the way" with scenarios
     id = valley.book_usual()
     _ = book(valley.bo, valley.cave, "11:00-11:45", group: "Teens")
     skip_to("11:20")
-    valley.close(valley.cave, "Icicles")
+    close_place(valley.guide, valley.cave, "Icicles")
     tab = valley.ann.open_tab("/outings/{id}")
     tab.click("Move on to Cave")
     expect tab.texts(css("dialog .alert"))
@@ -228,7 +228,7 @@ fn try_event(valley: Valley, id: Str, event: Event) {
       until = at_minute(minute_of(from) + 15 * quarters)
       _ = book(valley.bo, places[Int(spot)], "{clock(from)}-{clock(until)}", group: "Teens")
     }
-    :close(spot) => valley.close(places[Int(spot)], "Cracked")
+    :close(spot) => close_place(valley.guide, places[Int(spot)], "Cracked")
   }
 }
 

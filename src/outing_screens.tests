@@ -1,10 +1,11 @@
 // An outing's own screen, and how other screens show it, through the page.
 import test_tabs { BrowserTab, css }
 import server/scenarios { move_clock, wait }
+import ../share/slots { tomorrow }
 import ./main { play }
-import ./school { book, skip_to }
+import ./steps { book, book_outing, close_place, itinerary, new_stop, skip_to }
 import ./users { signed_in }
-import ./valley { book_outing, itinerary, new_stop, open_valley, tomorrow }
+import ./valley { open_valley }
 
 fn stops(tab: BrowserTab) -> List<Text> { tab.texts(css(".stops li")) }
 
@@ -14,7 +15,7 @@ test "an outing's page lists its stops in order, marking the present one and any
     valley = open_valley()
     id = valley.book_usual()
     skip_to("10:00")
-    valley.close(valley.trail, "Avalanche")
+    close_place(valley.guide, valley.trail, "Avalanche")
     tab = valley.bo.open_tab("/outings/{id}")
     expect tab.is_visible("Outing for Intro") and tab.is_visible("Mon Mar 1, 08:30–13:30")
     expect stops(tab) == [
@@ -38,7 +39,7 @@ test "a stop leads to its outing from the board, a place, a notice and its own a
   play(() => {
     valley = open_valley()
     id = valley.book_usual()
-    valley.close(valley.cave, "Flooded")
+    close_place(valley.guide, valley.cave, "Flooded")
     tab = valley.ann.open_tab("/?from=08:00&until=09:00")
     expect tab.texts(css("button.tile"))[..3]
       == ["Pillar Above Intro", "Gully Above Intro", "Trail Intro (Ann)"]
@@ -113,7 +114,7 @@ test "an outing's row shows a closure until its stop there is over" with scenari
     valley = open_valley()
     _ = valley.book_usual()
     skip_to("10:00")
-    valley.close(valley.cave, "Icicles")
+    close_place(valley.guide, valley.cave, "Icicles")
     tab = valley.ann.open_tab("/bookings")
     for (time, status) in [
       ("10:01", "Place closed"), ("12:30", "On closed ice"), ("13:00", "On the ice"),

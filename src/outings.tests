@@ -1,13 +1,15 @@
 import tasks
 import server/scenarios { kill, start }
+import ../share/slots { at, date, tomorrow }
 import ./bookings
 import ./links
 import ./main { play }
 import ./schedule
-import ./school { book, booking, call_off, change, end_early, plan, skip_to }
-import ./valley {
-  at, book_outing, date, itinerary, line_for, new_stop, open_valley, tomorrow, usual_stops,
+import ./steps {
+  book, book_outing, booking, call_off, change, close_place, end_early, itinerary, line_for,
+  link_places, new_stop, plan, skip_to,
 }
+import ./valley { open_valley, usual_stops }
 
 with scenarios
 
@@ -63,7 +65,7 @@ test "a request is for up to seven different days" {
 test "one stop that breaks a rule for bookings refuses them all" {
   play(() => {
     valley = open_valley()
-    valley.close(valley.gully, "Cracked")
+    close_place(valley.guide, valley.gully, "Cracked")
     for (day, from, second, reason) in [
       (
         tomorrow,
@@ -108,8 +110,8 @@ test "a link is held up by just the stops that it would put below another group"
     valley = open_valley()
     _ = valley.book_usual(tomorrow)
     _ = book(valley.bo, valley.gully, "09:00-13:00", day: tomorrow)
-    expect valley.link(valley.pillar, valley.cave) succeeds
-    expect valley.link(valley.gully, valley.cave) fails e
+    expect link_places(valley.guide, valley.pillar, valley.cave) succeeds
+    expect link_places(valley.guide, valley.gully, valley.cave) fails e
       and e.message.contains("Intro (Ann) on Cave")
     expect valley.guide.send(Server.links.clashing(valley.gully, valley.cave)).map(line_for)
       == ["Gully 09:00–13:00", "Cave 12:00–13:00"]

@@ -3,7 +3,8 @@ import server/scenarios { anonymous, checkpoint, wait }
 import ./main { play }
 import ./people
 import ./reset
-import ./school { book, call_off, open_school }
+import ./school { open_school }
+import ./steps { book, call_off }
 import ./users { email_of, head_guide, id_of, invited, mailed_code, signed_in }
 
 test "a head guide invites another, demotes them, and disables them" with scenarios, test_tabs {

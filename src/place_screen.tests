@@ -2,7 +2,8 @@
 import test_tabs { css }
 import server/scenarios { wait }
 import ./main { play }
-import ./school { book, call_off, open_school }
+import ./school { open_school }
+import ./steps { book, call_off }
 
 test "a place's screen shades everything below it, and marks what's overhead"
     with scenarios, test_tabs {

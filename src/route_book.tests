@@ -3,7 +3,8 @@ import server/saved_state
 import server/scenarios { anonymous }
 import ./main { play }
 import ./roles { Role }
-import ./school { add_place, book, change, open_school, plan }
+import ./school { open_school }
+import ./steps { add_place, book, change, close_place, plan }
 import ./users { head_guide, joined }
 
 const pillar = Details { name: "Pillar", crag: "Raven Creek", grade: "WI4" }
@@ -96,7 +97,7 @@ test "an edit can't take another place's name, or split a crag" with scenarios {
 test "respelling a crag reopens nothing, and an old screen can't undo it" with scenarios {
   play(() => {
     school = open_school()
-    school.close(school.base, "Cracked")
+    close_place(school.guide, school.base, "Cracked")
     (top, base) = (school.place(school.pillar).details, school.place(school.base).details)
     respelling = Edit.of(top, Details { ..top, crag: "RAVEN CREEK" })
     _ = school.guide.send(Server.route_book.update(school.pillar, respelling))
@@ -141,7 +142,7 @@ test "an old screen can't remove a place that has been closed since" with scenar
   play(() => {
     school = open_school()
     seen = Seen.of(school.place(school.slab))
-    school.close(school.slab, "Cracked")
+    close_place(school.guide, school.slab, "Cracked")
     expect school.guide.send(Server.route_book.remove(seen)) fails e
       and e.code == "changed_elsewhere"
   })

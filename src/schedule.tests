@@ -1,6 +1,7 @@
 import server/scenarios { anonymous, wait }
 import ./main { play }
-import ./school { book, call_off, open_school }
+import ./school { open_school }
+import ./steps { book, call_off }
 
 with scenarios
 

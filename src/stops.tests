@@ -2,15 +2,17 @@
 import calls { Edit }
 import tasks
 import server/scenarios { checkpoint, kill, move_clock, start, wait }
+import ../share/slots { at, date, tomorrow }
 import ./bookings
 import ./main { play }
 import ./notices
 import ./outings
 import ./schedule
-import ./school { add_place, book, plan, skip_to }
-import ./valley {
-  at, book_outing, date, itinerary, line_for, new_stop, open_valley, tomorrow, usual_stops,
+import ./steps {
+  add_place, book, book_outing, close_place, itinerary, line_for, link_places, new_stop, plan,
+  skip_to,
 }
+import ./valley { open_valley, usual_stops }
 
 with scenarios
 
@@ -153,7 +155,7 @@ test "a stop on a closed place can be left, shortened, moved or dropped, and not
   play(() => {
     valley = open_valley()
     id = valley.book_usual(tomorrow)
-    valley.close(valley.trail, "Avalanche")
+    close_place(valley.guide, valley.trail, "Avalanche")
     for detail in 0..5 {
       expect valley.change(id, (edit it) => match detail {
         0 => it.stops[3].until = at("13:31")
@@ -242,7 +244,7 @@ test "running late can't move a later stop on a closed place" {
     valley = open_valley()
     id = valley.book_usual()
     skip_to("08:00")
-    valley.close(valley.trail, "Avalanche")
+    close_place(valley.guide, valley.trail, "Avalanche")
     skip_to("11:00")
     expect valley.run_late(id, 1, 15) fails e and e.message.contains("Trail is closed: Avalanche")
     valley.change(id, (edit it) => { it.stops[1].until = at("12:15") })
@@ -257,7 +259,7 @@ test "a stop on a closed place is extended only if that stop had begun when it w
     valley = open_valley()
     id = valley.book_usual()
     skip_to(closed_at)
-    valley.close(valley.pillar, "Cracked")
+    close_place(valley.guide, valley.pillar, "Cracked")
     skip_to("11:00")
     if had_begun {
       valley.run_late(id, 1, 15)
@@ -431,7 +433,7 @@ test "a group can't move on to a place that another is on, above or below" {
   play(() => {
     valley = open_valley()
     ledge = add_place(valley.guide, "Ledge")
-    valley.link(valley.pillar, ledge)
+    link_places(valley.guide, valley.pillar, ledge)
     id = valley.book_usual()
     _ = book(
       valley.bo,
@@ -452,14 +454,14 @@ test "a group can move off a closed place, but not on to one" {
   play(() => {
     valley = open_valley()
     id = valley.book_usual()
-    valley.close(valley.pillar, "Cracked")
+    close_place(valley.guide, valley.pillar, "Cracked")
     skip_to("08:45")
     expect valley.move_on(id, 0) fails e
       and e.message == "The stop on Mon Mar 1, 08:45–12:00 can't be had. Pillar is closed: Cracked"
     expect valley.stops(id) == usual_stops
 
     // A later stop on a closed place stays as it was, so it's no obstacle.
-    valley.close(valley.trail, "Avalanche")
+    close_place(valley.guide, valley.trail, "Avalanche")
     skip_to("11:20")
     valley.move_on(id, 1)
     expect valley.stops(id) == moved_on

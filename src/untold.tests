@@ -5,9 +5,9 @@ import ../share/slots { today }
 import ./closures
 import ./main { play }
 import ./people
-import ./school { book, skip_to }
+import ./steps { book, book_outing, itinerary, new_stop, skip_to }
 import ./users { id_of, invited, mails_to }
-import ./valley { Valley, book_outing, itinerary, new_stop, open_valley }
+import ./valley { Valley, open_valley }
 
 fn set_disabled(valley: Valley, name: Str, is_disabled: Bool) {
   valley.guide.send(Server.people.set_disabled(id_of(valley.guide, name), is_disabled))

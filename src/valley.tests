@@ -1,22 +1,18 @@
-// The school that scenes about outings start from. Ice falls down these lines:
+// The school that scenes about outings start from, and what Ann does with hers.
+// Ice falls down these lines:
 //
 //   Pillar   Gully      Cave
 //        \   /
 //        Trail
 import calls { Edit, Seen }
-import time { Date, TimeOfDay }
 import server/scenarios { TestClient }
-import ../share/itineraries { Delay, Itinerary, Outing, Stop }
+import ../share/itineraries { Delay, Itinerary, Outing }
 import ../share/plans { Reason }
-import ../share/slots { today }
-import ./closures
-import ./links
+import ../share/slots { date, today }
 import ./outings
 import ./schedule
-import ./school { add_place }
+import ./steps { add_place, book_outing, itinerary, line_for, link_places, new_stop }
 import ./users { head_guide, joined }
-
-pub const tomorrow = "2027-03-02"
 
 pub data Valley {
   guide: TestClient,
@@ -40,27 +36,9 @@ pub fn open_valley() -> Valley {
     guide,
   }
 
-  valley.link(valley.pillar, valley.trail)
-  valley.link(valley.gully, valley.trail)
+  link_places(valley.guide, valley.pillar, valley.trail)
+  link_places(valley.guide, valley.gully, valley.trail)
   valley
-}
-
-pub fn Valley.link(self, upper: Str, lower: Str) { @guide.send(Server.links.add(upper, lower)) }
-
-pub fn Valley.close(self, id: Str, reason: Reason) {
-  @guide.send(Server.closures.close(id, reason))
-}
-
-pub fn at(clock: Str) -> TimeOfDay { TimeOfDay.parse(clock) else panic("not a time") }
-
-pub fn date(day: Str) -> Date { Date.parse(day) else panic("not a date") }
-
-pub fn new_stop(place_id: Str, until: Str) -> Stop {
-  Stop { id: "until {until}", place_id, until: at(until) }
-}
-
-pub fn itinerary(day: Str, from: Str, take stops: List<Stop>) -> Itinerary {
-  Itinerary { day: date(day), from: at(from), stops, group: "Intro", size: 4 }
 }
 
 pub fn Valley.usual(self, day: Str = today) -> Itinerary {
@@ -74,10 +52,6 @@ pub fn Valley.usual(self, day: Str = today) -> Itinerary {
 
 // Ann books her usual outing. This returns its id.
 pub fn Valley.book_usual(self, day: Str = today) -> Text { book_outing(@ann, @usual(day)) }
-
-pub fn book_outing(instructor: TestClient, wanted: Itinerary) -> Text {
-  copy instructor.send(Server.outings.add(wanted, []))[0]
-}
 
 pub fn Valley.outing(self, id: Str) -> Outing { @bo.send(Server.schedule.outing(id)).outing }
 
@@ -109,11 +83,6 @@ pub fn Valley.end(self, user: TestClient, id: Str, reason: Reason? = none) {
   shown = @outing(id)
   stop = shown.present_stop() else shown.stops[0]
   user.send(Server.outings.end_now(id, stop.id, Seen.of(shown.itinerary), reason))
-}
-
-// Such as "Cave 12:00–13:00", or "Cave 12:00–13:00 canceled".
-pub fn line_for(stop: plans.Booking) -> Text {
-  "{stop.place_name} {stop.plan.slot.hours()}{if stop.phase is :canceled { " canceled" } else { "" }}"
 }
 
 pub fn Valley.stops(self, id: Str) -> List<Text> { @outing(id).stops.map(line_for) }
