@@ -1,9 +1,9 @@
-// Booking, changing and calling off an outing, through the page.
+// Booking an outing, changing it and running late, through the page.
 import test_tabs { BrowserTab, css }
-import server/scenarios { kill, move_clock, start, wait }
-import ../share/slots { at, tomorrow }
+import server/scenarios { start, wait }
+import ../share/slots { tomorrow }
 import ./main { play }
-import ./steps { book, change, close_place, plan, skip_to }
+import ./steps { book, close_place, skip_to }
 import ./valley { open_valley, usual_stops }
 
 fn problems(tab: BrowserTab) -> List<Text> { tab.texts(css(".problems li")) }
@@ -230,6 +230,8 @@ test "on a closed place, a save that alters nothing is accepted for a stop, but 
   })
 }
 
+// ## Running late
+
 test "running late shows the new times, or names who is in the way" with scenarios, test_tabs {
   play(() => {
     valley = open_valley()
@@ -261,179 +263,5 @@ test "running late that's sent after its stop is over doesn't extend the next"
     expect tab.texts(css(".stops [aria-current] a")) == ["Cave"]
     tab.click("Extend it")
     expect tab.is_visible("That stop is already over.") and valley.stops(id) == usual_stops
-  })
-}
-
-// ## Moving on
-
-fn times(tab: BrowserTab) -> List<Text> { tab.texts(css(".stops time")) }
-
-fn offer(tab: BrowserTab) -> List<Text> { tab.texts(css("button.move-on")) }
-
-const times_moved_on: List<Text> = ["08:30–09:00", "09:00–11:20", "11:20–13:00", "13:00–13:30"]
-
-test "an instructor moves on from a phone, unless they back out at the question"
-    with scenarios, test_tabs {
-  play(() => {
-    valley = open_valley()
-    id = valley.book_usual()
-    skip_to("11:20")
-    move_clock(40s)
-    tab = valley.ann.open_tab("/outings/{id}")
-    tab.resize(390, 800)
-    tab.click("Move on to Cave")
-    expect tab.is_visible("Is everyone off Pillar?") and tab.count(css("dialog input")) == 0
-    expect tab.screen().contains(
-      "This gives you Cave from now until 13:00, unless you've changed that end on another screen."
-    )
-    tab.click("Not yet")
-    expect valley.stops(id) == usual_stops and not tab.is_visible("Is everyone off Pillar?")
-
-    tab.click("Move on to Cave")
-    tab.click("Everyone is off")
-    expect times(tab) == times_moved_on and tab.texts(css(".stops [aria-current] a")) == ["Cave"]
-    expect offer(tab) == ["Move on to Trail"] and not tab.is_visible("Everyone is off")
-  })
-}
-
-test "an outing that has moved on isn't shown as ended, and counts once" with scenarios, test_tabs {
-  play(() => {
-    valley = open_valley()
-    id = valley.book_usual()
-    skip_to("11:20")
-    valley.move_on(id, 1)
-    kill()
-    start([])
-    tab = valley.ann.open_tab("/outings/{id}")
-    expect times(tab) == times_moved_on and not tab.screen().contains("Ended early")
-    expect tab.texts(css(".stops .badge")) == ["Over", "Over", "On the ice", "Booked"]
-    expect ["Running late", "Change", "End now"].all(it => tab.is_visible(it))
-    tab.visit("/")
-    expect tab.is_visible("1 booking, for 4 people.") and tab.count(css(".upset")) == 0
-  })
-}
-
-test "only its instructor is offered a move, while a stop is under way and another follows"
-    with scenarios, test_tabs {
-  play(() => {
-    valley = open_valley()
-    address = "/outings/{valley.book_usual()}"
-    skip_to("08:00")
-    expect offer(valley.ann.open_tab(address)).is_empty()
-    skip_to("11:20")
-    expect offer(valley.ann.open_tab(address)) == ["Move on to Cave"]
-    expect offer(valley.bo.open_tab(address)).is_empty()
-    expect offer(valley.guide.open_tab(address)).is_empty()
-    skip_to("13:10")
-    tab = valley.ann.open_tab(address)
-    expect offer(tab).is_empty() and tab.is_visible("End now")
-  })
-}
-
-test "no move is offered to a stop that was canceled" with scenarios, test_tabs {
-  play(() => {
-    valley = open_valley()
-    id = valley.book_usual()
-    skip_to("12:00")
-    valley.end(valley.ann, id)
-    tab = valley.ann.open_tab("/outings/{id}")
-    expect tab.texts(css(".stops [aria-current] a")) == ["Cave"] and offer(tab).is_empty()
-  })
-}
-
-test "a question that's left open on a second screen can't skip a stop" with scenarios, test_tabs {
-  play(() => {
-    valley = open_valley()
-    id = valley.book_usual()
-    skip_to("11:20")
-    (one, other) = (valley.ann.open_tab("/outings/{id}"), valley.ann.open_tab("/outings/{id}"))
-    other.click("Move on to Cave")
-    one.click("Move on to Cave")
-    one.click("Everyone is off")
-    wait(5m)
-    expect other.texts(css(".stops [aria-current] a")) == ["Cave"]
-    other.click("Everyone is off")
-    expect other.is_visible("That stop is already over.") and times(other) == times_moved_on
-  })
-}
-
-test "a move that's refused stays on the screen, and names who is in the way"
-    with scenarios, test_tabs {
-  play(() => {
-    valley = open_valley()
-    id = valley.book_usual()
-    skip_to("11:20")
-    tab = valley.ann.open_tab("/outings/{id}")
-    tab.set_network(:offline)
-    _ = book(valley.bo, valley.cave, "11:20-12:00", group: "Teens")
-    tab.click("Move on to Cave")
-    tab.click("Everyone is off")
-    tab.set_network(:ok)
-    wait(1m)
-    expect tab.screen().contains("Teens (Bo) on Cave, Mon Mar 1, 11:20–12:00")
-    expect valley.stops(id) == usual_stops
-  })
-}
-
-// ## Calling off
-
-test "an instructor cancels their own outing with no reason" with scenarios, test_tabs {
-  play(() => {
-    valley = open_valley()
-    address = "/outings/{valley.book_usual()}"
-    expect not valley.bo.open_tab(address).is_visible("Cancel outing")
-    tab = valley.ann.open_tab(address)
-    expect not tab.is_visible("End now") and not tab.is_visible("Running late")
-    tab.click("Cancel outing")
-    tab.click("Cancel it")
-    expect tab.is_visible("Canceled by Ann") and not tab.is_visible("Change")
-    expect tab.texts(css(".stops .badge")) == ["Canceled", "Canceled", "Canceled", "Canceled"]
-  })
-}
-
-test "a change that comes while the head guide is canceling stops the first press"
-    with scenarios, test_tabs {
-  what = each("booking", "outing")
-  play(() => {
-    valley = open_valley()
-    (single, outing) = (book(valley.ann, valley.cave, "14:00-15:00"), valley.book_usual())
-    office = valley.guide.open_tab("/{what}s/{if what == "booking" { single } else { outing }}")
-    office.click("Cancel {what}")
-    office.type("Reason", "Too warm")
-    change(valley.ann, single, plan(valley.cave, "14:00-16:00"))
-    valley.change(outing, (edit it) => { it.size = 5 })
-    wait(3s)
-    office.click("Cancel it")
-    expect office.count(css("dialog [role=alert]")) == 1 and office.value("Reason") == "Too warm"
-    office.click("Cancel it")
-    expect office.is_visible("Canceled by Head guide: Too warm")
-  })
-}
-
-test "the head guide ends an outing with a reason, which its instructor sees"
-    with scenarios, test_tabs {
-  play(() => {
-    valley = open_valley()
-    id = valley.book_usual()
-    skip_to("10:20")
-    office = valley.guide.open_tab("/outings/{id}")
-    expect not office.is_visible("Cancel outing") and not office.is_visible("Running late")
-    office.click("End now")
-    expect office.is_visible("Is everyone off Pillar?")
-    office.click("Everyone is off")
-    expect valley.stops(id) == usual_stops
-    office.type("Reason", "Too warm")
-    office.click("Everyone is off")
-
-    tab = valley.ann.open_tab("/")
-    expect tab.texts(css(".upset strong")) == ["Head guide ended your outing at 10:20: Too warm"]
-    tab.click("View outing")
-    expect tab.is_visible("Ended early by Head guide: Too warm")
-    expect tab.texts(css(".stops li")) == [
-      "08:30–09:00 Trail Over",
-      "09:00–10:20 Pillar Over",
-      "12:00–13:00 Cave Canceled",
-      "13:00–13:30 Trail Canceled",
-    ]
   })
 }

@@ -1,4 +1,4 @@
-// Compares outings with a slow, plain model of the ticket's rules, on generated days.
+// Compares outings with a slow, plain model of the rules in NOTES.md, on generated days.
 import calls { Edit }
 import server/scenarios
 import ../share/itineraries { Itinerary, Stop }

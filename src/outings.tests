@@ -1,14 +1,11 @@
 import tasks
 import server/scenarios { kill, start }
-import ../share/slots { at, date, tomorrow }
+import ../share/slots { date, tomorrow }
 import ./bookings
 import ./links
 import ./main { play }
 import ./schedule
-import ./steps {
-  book, book_outing, booking, call_off, change, close_place, end_early, itinerary, line_for,
-  link_places, new_stop, plan, skip_to,
-}
+import ./steps { book, book_outing, call_off, change, close_place, end_early, itinerary, line_for, link_places, new_stop, plan, skip_to }
 import ./valley { open_valley, usual_stops }
 
 with scenarios

@@ -148,7 +148,7 @@ test "an old screen can't remove a place that has been closed since" with scenar
   })
 }
 
-test "a place that has been booked can't be removed" with scenarios {
+test "a place that has a booking on record can't be removed" with scenarios {
   play(() => {
     school = open_school()
     _ = book(school.ann, school.slab, "09:00-12:00")

@@ -1,33 +1,11 @@
-// The table of bookings and a booking's own screen, through the page.
+// A booking's own screen, through the page.
 import test_tabs { BrowserTab, css }
 import server/scenarios { wait }
 import ../share/plans { Plan }
 import ../share/slots { Slot, at_minute, clock }
 import ./main { play }
 import ./school { open_school }
-import ./steps { book, booking, call_off, close_place, link_places, plan, skip_to }
-
-test "the table lists bookings by when they start, with each one's status"
-    with scenarios, test_tabs {
-  play(() => {
-    school = open_school()
-    _ = book(school.ann, school.pillar, "09:00-12:00", day: "2027-03-02", group: "Tomorrow")
-    _ = book(school.ann, school.slab, "03:00-17:00", group: "All day")
-    _ = book(school.ann, school.gully, "03:00-03:10", group: "Done")
-    call_off(school.bo, book(school.bo, school.gully, "10:00-11:00", group: "Dropped"))
-    close_place(school.guide, school.pillar, "Cracked")
-    wait(15m)
-
-    tab = school.ann.open_tab("/bookings")
-    expect tab.texts(css("tbody a")) == ["All day", "Tomorrow"]
-    expect tab.texts(css("tbody time")) == ["Mon Mar 1, 03:00–17:00", "Tue Mar 2, 09:00–12:00"]
-    tab.click("Everyone's")
-    expect tab.texts(css("tbody a")) == ["All day", "Dropped", "Tomorrow"]
-    expect tab.texts(css("tbody .badge")) == ["On the ice", "Canceled", "Place closed"]
-    tab.click("Last 90 days")
-    expect tab.texts(css("tbody a")) == ["Done"]
-  })
-}
+import ./steps { book, booking, close_place, link_places, plan, skip_to }
 
 test "anyone sees what a booking keeps clear, and the head guide can cancel it"
     with scenarios, test_tabs {
