@@ -5,7 +5,10 @@ import ./bookings
 import ./links
 import ./main { play }
 import ./schedule
-import ./steps { book, book_outing, call_off, change, close_place, end_early, itinerary, line_for, link_places, new_stop, plan, skip_to }
+import ./steps {
+  book, book_outing, call_off, change, close_place, end_early, itinerary, line_for, link_places,
+  new_stop, plan, skip_to,
+}
 import ./valley { open_valley, usual_stops }
 
 with scenarios
