@@ -7,7 +7,7 @@ limits src/main.stet
   may read $BACKUP_SENT
   // `including` lets an operator link a subfolder to another disk, which they name in MORE_DATA.
   may edit ($DATA or data) including $MORE_DATA
-  // No mutation may excuse itself from the proofs in src/state.stet.
+  // No mutation may excuse itself from the proofs in src/rules.stet.
   nobody may use saved_state.Tx.skip_proof
   // An account has its email address, which is only for the head guide's list and for sending mail.
   only src/people, deps/server may use members.Members.list

@@ -45,7 +45,7 @@ pub spec fn has_a_place(db: State, outing_id: Text, at: Moment) -> Bool {
   any id: Text { holds_for(db, id, outing_id, at) }
 }
 
-// `State.invariants` proves that each change keeps `outings_join_up`. These lemmas say what it's
+// rules.stet proves that each change keeps `outings_join_up`. These lemmas say what it's
 // for.
 pub proof fn holds_at_first() { claim outings_join_up(State {}) }
 

@@ -26,7 +26,7 @@ pub spec fn no_place_is_shared(db: State) -> Bool {
   every one_id: Text, other_id: Text, at: Moment { not share_a_place(db, one_id, other_id, at) }
 }
 
-// `State.rules` proves the first two of each change. These lemmas cover a server's whole life.
+// rules.stet proves the first two of each change. These lemmas cover a server's whole life.
 pub proof fn holds_at_first_and_as_time_passes(db: State, now: Moment, later: Moment) {
   claim nobody_is_below(State {}, now)
   claim if nobody_is_below(db, now) and now <= later { nobody_is_below(db, later) }
