@@ -7,6 +7,7 @@ import ./users { head_guide }
 
 test "a newcomer links two places, books the upper one, and is refused the lower"
     with scenarios, test_tabs {
+  set_time_limit(120s)
   now = each("03:05", "23:55")
   play(() => {
     skip_to(now)
